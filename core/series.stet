@@ -1,0 +1,138 @@
+// One line of a chart, and the searches on it. All of this is in data values, and knows no pixels.
+
+// A gap breaks the line between the points on either side of it.
+pub type Sample = point(x: F64, y: F64) | gap
+
+pub data Point {
+  x: F64,
+  y: F64,
+  record: Size,  // Its position among the samples that the caller gave, counting gaps.
+  run: Size,     // Two points have the same run if there's no gap between them.
+}
+
+// Each case holds the position of the sample that's at fault.
+pub type SeriesError = not_finite(record: Int) | out_of_order(record: Int)
+
+SeriesError is Shown {
+  fn text(self) -> Text {
+    match self {
+      :not_finite(record) => "sample {record} isn't finite (mark a missing value with a gap)"
+      :out_of_order(record) => "sample {record} has a lower x than the point before it"
+    }
+  }
+}
+
+pub type Series { pub readonly points: List<Point>, pub readonly y_axis: Size }
+  claim is_in_order(@points)
+
+// Points have to be in order of x, and may share one. y_axis is a position in the chart's y axes.
+pub fn Series.new(samples: [Sample], y_axis: Size = 0) -> Series fails SeriesError {
+  claim if succeeds { result.y_axis == y_axis }
+  claim if succeeds {
+    are_from(result.points, samples) and has_all(result.points, samples)
+  }
+
+  claim if succeeds { breaks_at_gaps(result.points) }
+
+  var points = List<Point>(), run: Size = 0
+  for record, sample in samples {
+    invariant run + points.size == record
+    invariant every i, point in points { point.run + i == point.record and point.run <= run }
+    invariant is_in_order(points)
+    invariant are_from(points, samples) and has_all(points, samples[..record])
+
+    match sample {
+      :gap => run += 1
+      :point(x, y) => {
+        if not x.is_finite() or not y.is_finite() { fail :not_finite(record) }
+        if points.last() is some(last) and x < last.x { fail :out_of_order(record) }
+        points.push(Point { x, y, record, run })
+      }
+    }
+  }
+
+  Series { points, y_axis }
+}
+
+// A range of x, which includes both of its ends.
+pub type Range { pub readonly low: F64, pub readonly high: F64 }
+  where low.is_finite() and high.is_finite() and low <= high
+
+// The ends may come in either order. Returns none if one of them isn't finite.
+pub fn Range.of(a: F64, b: F64) -> Range? {
+  claim (result is not none) == (a.is_finite() and b.is_finite())
+  claim if result is some(range) { range.low == min(a, b) and range.high == max(a, b) }
+
+  if not a.is_finite() or not b.is_finite() { return none }
+  if a <= b { Range { low: a, high: b } } else { Range { low: b, high: a } }
+}
+
+pub fn Range.has(self, value: F64) -> Bool { @low <= value <= @high }
+
+// Returns the index of the first point in the range, and the index after the last.
+pub fn Series.indexes_in(self, range: Range) -> (Size, Size) {
+  claim result.0 <= result.1 <= @points.size
+  claim every i, point in @points {
+    (result.0 <= i < result.1) == (range.low <= point.x <= range.high)
+  }
+
+  (
+    @points.partition_point(point => point.x < range.low),
+    @points.partition_point(point => point.x <= range.high),
+  )
+}
+
+// Returns the points in the range, without copying them.
+pub fn Series.points_in(self, range: Range) -> [Point] {
+  claim every point in result {
+    range.low <= point.x <= range.high and includes(@points, point)
+  }
+
+  claim every point in @points {
+    if range.low <= point.x <= range.high { includes(result, point) }
+  }
+
+  claim is_in_order(result)
+
+  (start, end) = @indexes_in(range)
+  @points[start..end]
+}
+
+pub spec fn includes(points: [Point], point: Point) -> Bool {
+  any other in points { identical(other, point) }
+}
+
+pub spec fn is_in_order(points: [Point]) -> Bool {
+  (every point in points { point.x.is_finite() and point.y.is_finite() })
+    and every j in 0..points.size {
+      every i in 0..j {
+        points[i].x <= points[j].x
+          and points[i].run <= points[j].run
+          and points[i].record < points[j].record
+      }
+    }
+}
+
+// Each point has the values of the sample that its record names.
+spec fn are_from(points: [Point], samples: [Sample]) -> Bool {
+  every point in points {
+    point.record < samples.size
+      and samples[point.record] is :point(x, y)
+      and x == point.x
+      and y == point.y
+  }
+}
+
+// Only the gaps are left out.
+spec fn has_all(points: [Point], samples: [Sample]) -> Bool {
+  every record, sample in samples {
+    sample is :gap or any point in points { point.record == record }
+  }
+}
+
+// The run changes exactly where a sample was left out.
+spec fn breaks_at_gaps(points: [Point]) -> Bool {
+  every i in 1..points.size {
+    (points[i].run == points[i - 1].run) == (points[i].record == points[i - 1].record + 1)
+  }
+}
