@@ -4,6 +4,7 @@ pub module
 
 must only panic explicitly
 
+import ./core/axis
 import ./core/series
 
 pub type Sample = series.Sample
@@ -11,3 +12,7 @@ pub type Point = series.Point
 pub type Series = series.Series
 pub type SeriesError = series.SeriesError
 pub type Range = series.Range
+
+pub type Scale = axis.Scale
+pub type Axis = axis.Axis
+pub type AxisError = axis.AxisError

@@ -54,7 +54,7 @@ pub fn Series.new(samples: [Sample], y_axis: Size = 0) -> Series fails SeriesErr
   Series { points, y_axis }
 }
 
-// A range of x, which includes both of its ends.
+// A range of values or pixels, which includes both of its ends.
 pub type Range { pub readonly low: F64, pub readonly high: F64 }
   where low.is_finite() and high.is_finite() and low <= high
 
@@ -68,6 +68,13 @@ pub fn Range.of(a: F64, b: F64) -> Range? {
 }
 
 pub fn Range.has(self, value: F64) -> Bool { @low <= value <= @high }
+
+// Returns the closest value that's in the range, or its low end for a NaN.
+pub fn Range.nearest(self, value: F64) -> F64 {
+  claim @has(result)
+
+  if value > @high { @high } else if value >= @low { value } else { @low }
+}
 
 // Returns the index of the first point in the range, and the index after the last.
 pub fn Series.indexes_in(self, range: Range) -> (Size, Size) {

@@ -1,0 +1,101 @@
+// Converts between data values and pixels.
+
+import ./series { Range }
+
+// How values are spread along an axis. In a custom scale, `forward` has to be strictly increasing
+// or decreasing, and `inverse` has to undo it.
+pub type Scale = linear | log | custom(forward: fn(F64) -> F64, inverse: fn(F64) -> F64)
+
+fn Scale.forward(self, value: F64) -> F64 {
+  match self {
+    :linear => value
+    :log => value.ln()
+    :custom(forward, _) => forward(value)
+  }
+}
+
+fn Scale.inverse(self, position: F64) -> F64 {
+  match self {
+    :linear => position
+    :log => position.exp()
+    :custom(_, inverse) => inverse(position)
+  }
+}
+
+pub type AxisError = bad_values | bad_pixels
+
+AxisError is Shown {
+  fn text(self) -> Text {
+    match self {
+      :bad_values => "an axis needs two different, finite values that its scale can place"
+      :bad_pixels => "an axis needs two different pixels, each within 2^31 of 0"
+    }
+  }
+}
+
+// Readout rows are placed on whole pixels, which have to fit in 32 bits.
+const pixel_limit = 2_147_483_647.0
+
+// One end of an axis. A position is a value that the scale has been applied to.
+data End { value: F64, position: F64, pixel: F64 }
+
+pub type Axis {
+  pub readonly values: Range,  // The values that are in view.
+  pub readonly pixels: Range,
+  scale: Scale,
+  start: End,
+  end: End,
+}
+
+// Puts values.0 at pixels.0, and values.1 at pixels.1. Either pair may run backward, as the pixels
+// of a y axis usually do.
+pub fn Axis.new(values: (F64, F64), pixels: (F64, F64), take scale: Scale = :linear) -> Axis
+    fails AxisError {
+  start = End { value: values.0, position: scale.forward(values.0), pixel: pixels.0 }
+  end = End { value: values.1, position: scale.forward(values.1), pixel: pixels.1 }
+
+  value_range = Range.of(values.0, values.1) else fail :bad_values
+  span = end.position - start.position
+  if not span.is_finite() or span == 0.0 { fail :bad_values }
+
+  pixel_range = Range.of(pixels.0, pixels.1) else fail :bad_pixels
+  if pixels.0 == pixels.1 or max(pixels.0.abs(), pixels.1.abs()) > pixel_limit { fail :bad_pixels }
+
+  Axis { values: value_range, pixels: pixel_range, scale, start, end }
+}
+
+// Returns none if the value is out of view.
+pub fn Axis.to_pixel(self, value: F64) -> F64? {
+  if @values.has(value) { @nearest_pixel(value) } else { none }
+}
+
+// Like to_pixel, but a value that's out of view gets the pixel of the end that it's beyond.
+pub fn Axis.nearest_pixel(self, value: F64) -> F64 {
+  @pixels.nearest(@project(@values.nearest(value)))
+}
+
+// Carries on beyond the ends, as a clipped line does. The result isn't finite if the scale has no
+// place for the value, as a log scale has none for 0.
+pub fn Axis.project(self, value: F64) -> F64 {
+  fraction = (@scale.forward(value) - @start.position) / (@end.position - @start.position)
+  @start.pixel + fraction * (@end.pixel - @start.pixel)
+}
+
+// A pixel at or beyond an end gets exactly that end's value, with no rounding.
+pub fn Axis.to_value(self, pixel: F64) -> F64 {
+  claim @values.has(result)
+
+  fraction = (pixel - @start.pixel) / (@end.pixel - @start.pixel)
+  @values.nearest(
+    if fraction <= 0.0 {
+      @start.value
+    } else if fraction >= 1.0 {
+      @end.value
+    } else {
+      @scale.inverse(@start.position + fraction * (@end.position - @start.position))
+    }
+  )
+}
+
+// Whether values fall as pixels rise.
+pub fn Axis.is_reversed(self) -> Bool { (@start.value < @end.value) != (@start.pixel < @end.pixel) }
