@@ -6,6 +6,7 @@ must only panic explicitly
 
 import ./core/axis
 import ./core/series
+import ./core/spacing
 
 pub type Sample = series.Sample
 pub type Point = series.Point
@@ -16,3 +17,5 @@ pub type Range = series.Range
 pub type Scale = axis.Scale
 pub type Axis = axis.Axis
 pub type AxisError = axis.AxisError
+
+pub type RowHeight = spacing.RowHeight
