@@ -5,6 +5,8 @@ pub module
 must only panic explicitly
 
 import ./core/axis
+import ./core/chart
+import ./core/readout
 import ./core/series
 import ./core/spacing
 
@@ -19,3 +21,10 @@ pub type Axis = axis.Axis
 pub type AxisError = axis.AxisError
 
 pub type RowHeight = spacing.RowHeight
+pub type Axes = chart.Axes
+pub type MissingAxis = chart.MissingAxis
+pub type Pixel = chart.Pixel
+
+pub type Reading = readout.Reading
+pub type Row = readout.Row
+pub type Readout = readout.Readout

@@ -69,6 +69,11 @@ pub fn Range.of(a: F64, b: F64) -> Range? {
 
 pub fn Range.has(self, value: F64) -> Bool { @low <= value <= @high }
 
+// The smallest range that holds both.
+pub fn Range.covering(self, other: Range) -> Range {
+  Range { low: min(@low, other.low), high: max(@high, other.high) }
+}
+
 // Returns the closest value that's in the range, or its low end for a NaN.
 pub fn Range.nearest(self, value: F64) -> F64 {
   claim @has(result)
@@ -103,6 +108,51 @@ pub fn Series.points_in(self, range: Range) -> [Point] {
 
   (start, end) = @indexes_in(range)
   @points[start..end]
+}
+
+// Returns the index of the point whose x is closest, wherever the gaps are. A tie goes to the left.
+pub fn Series.nearest(self, x: F64) -> Size? {
+  claim (result is none) == @points.is_empty()
+  claim if result is some(index) { index < @points.size }
+
+  if @points.is_empty() { return none }
+  after = @points.partition_point(point => point.x < x)
+  if after == 0 { return 0 }
+  if after == @points.size { return after - 1 }
+  if @points[after].x == x or @points[after].x - x < x - @points[after - 1].x {
+    after
+  } else {
+    after - 1
+  }
+}
+
+// Returns the index of the point that stands for the series at x, or none if no line is drawn
+// there.
+pub fn Series.reading_at(self, x: F64) -> Size? {
+  require x.is_finite()
+
+  claim (result is not none) == is_drawn_at(@points, x)
+  claim if result is some(index) { index < @points.size and is_unbroken(@points, index, x) }
+
+  after = @points.partition_point(point => point.x < x)
+  next = try @points.get(after)
+  if next.x == x or (after > 0 and @points[after - 1].run == next.run) { @nearest(x) } else { none }
+}
+
+// Whether x is at a point, or between two that the line joins.
+pub spec fn is_drawn_at(points: [Point], x: F64) -> Bool {
+  (any point in points { point.x == x }) or any i in 1..points.size {
+    points[i - 1].x < x < points[i].x and points[i - 1].run == points[i].run
+  }
+}
+
+// Whether the way from a point to x is free of gaps.
+pub spec fn is_unbroken(points: [Point], index: Int, x: F64) -> Bool {
+  every i in 1..points.size {
+    if points[i - 1].run != points[i].run {
+      if index < i { x <= points[i - 1].x } else { points[i].x <= x }
+    }
+  }
 }
 
 pub spec fn includes(points: [Point], point: Point) -> Bool {

@@ -29,3 +29,10 @@ test "any finite points in order are accepted" (pairs: List<(F64, F64)>) {
   series = Series(sorted.map(((x, y)) => Sample.point(x, y)))
   expect series.points.map(point => (point.x, point.y)) == sorted
 }
+
+test "a series is read at its nearest point, but not in a gap or past an end" {
+  series =
+    Series([:point(0.0, 0.0), :point(4.0, 0.0), :gap, :point(6.0, 0.0), :gap, :point(9.0, 0.0)])
+  expect [0.0, 2.0, 2.1, 4.0, 6.0, 9.0].map(x => series.reading_at(x) else -1) == [0, 0, 1, 1, 2, 3]
+  expect series.reading_at(each(-0.1, 4.1, 5.9, 6.1, 9.1)) is none
+}

@@ -1,0 +1,67 @@
+// The series together with the axes that they're drawn on.
+
+import ./axis { Axis }
+import ./series { Point, Range, Series }
+
+pub data Pixel { x: F64, y: F64 }
+
+// Several y axes can share the same pixels, or be stacked as panes.
+pub data Axes { x: Axis, y: List<Axis> }
+
+// A series, and an index into its points.
+pub data PointId { series: Size, index: Size }
+
+pub data MissingAxis { y_axis: Size }
+
+MissingAxis is Shown {
+  fn text(self) -> Text { "the chart needs a y axis at position {@y_axis}" }
+}
+
+pub type Chart { pub readonly series: List<Series>, pub readonly axes: Axes }
+  claim has_y_axes(@axes, @series)
+
+pub fn Chart.new(take series: List<Series>, take axes: Axes) -> Chart fails MissingAxis {
+  claim succeeds == has_y_axes(old axes, old series)
+  claim if succeeds {
+    identical(result.series, old series) and identical(result.axes, old axes)
+  }
+
+  check_y_axes(axes, series)
+  Chart { series, axes }
+}
+
+fn check_y_axes(axes: Axes, series: [Series]) fails MissingAxis {
+  claim succeeds == has_y_axes(axes, series)
+
+  if axes.y.is_empty() { fail MissingAxis { y_axis: 0 } }
+  for line in series {
+    if line.y_axis >= axes.y.size { fail MissingAxis { y_axis: line.y_axis } }
+  }
+}
+
+pub spec fn has_y_axes(axes: Axes, series: [Series]) -> Bool {
+  axes.y.size > 0 and every line in series { line.y_axis < axes.y.size }
+}
+
+pub fn Chart.has(self, id: PointId) -> Bool {
+  id.series < @series.size and id.index < @series[id.series].points.size
+}
+
+pub fn Chart.point(self, id: PointId) -> Point {
+  require @has(id)
+
+  @series[id.series].points[id.index]
+}
+
+pub fn Chart.y_axis(self, series: Size) -> read Axis {
+  require series < @series.size
+
+  @axes.y[@series[series].y_axis]
+}
+
+// The pixels from the top of the highest y axis to the bottom of the lowest.
+pub fn Chart.vertical_pixels(self) -> Range {
+  var pixels = @axes.y[0].pixels
+  for axis in @axes.y { pixels = pixels.covering(axis.pixels) }
+  pixels
+}

@@ -1,0 +1,105 @@
+// What to draw for the point that the crosshair is on.
+
+import ./chart { Chart, PointId }
+import ./series { Point, is_drawn_at, is_unbroken }
+import ./spacing { RowHeight, spread }
+
+// A point, and where it's drawn. Each pixel is none if that value is out of its axis's view.
+pub data Reading { series: Size, point: Point, pixel_x: F64?, pixel_y: F64? }
+
+pub data Row { reading: Reading, top: Int }
+
+pub data Readout {
+  crosshair: Reading,
+  rows: List<Row>,             // From top to bottom. One of them is the crosshair's own.
+  crowded_out: List<Reading>,  // The readings that the plot is too short to have rows for.
+}
+
+pub fn readout(chart: Chart, focus: PointId, row_height: RowHeight) -> Readout {
+  require chart.has(focus)
+
+  claim is_faithful(result, chart, focus)
+  claim is_spaced(result.rows, row_height)
+
+  var readings = readings_at(chart, focus)
+  readings.sort_by(reading => level(chart, reading))
+
+  pixels = chart.vertical_pixels()
+  top = to_i32(pixels.low.ceil())
+  bottom = Int(to_i32(pixels.high.floor()))
+
+  // The crosshair's row is shown even in a plot that's too short for it, along with as many of its
+  // neighbors as there's room for.
+  room = max(bottom - top, Int(row_height))
+  count = min(readings.size, room / row_height)
+  own = readings.find_where(reading => reading.series == focus.series)
+    else panic("the focused series has a reading")
+  first = (own - count / 2).clamp(0, readings.size - count)
+  shown = readings[first..first + count]
+
+  wanted_tops = shown.map(reading => level(chart, reading) - F64(row_height) / 2.0)
+  tops = spread(wanted_tops, row_height, top, top + room)
+  Readout {
+    crosshair: readings[own],
+    rows: List.filled_by(count, i => Row { reading: shown[i], top: tops[i] }),
+    crowded_out: readings[..first] + readings[first + count..],
+  }
+}
+
+// One reading for each series that's drawn at the focused point's x.
+fn readings_at(chart: Chart, focus: PointId) -> List<Reading> {
+  require chart.has(focus)
+
+  claim every reading in result { is_true(reading, chart, focus) }
+
+  x = chart.point(focus).x
+  var readings = List<Reading>()
+  for series, line in chart.series {
+    // Of several points that share an x, the focused series has to show the one that's focused.
+    index = if series == focus.series { focus.index } else { line.reading_at(x) else continue }
+    point = line.points[index]
+    readings.push(Reading {
+      series,
+      point,
+      pixel_x: chart.axes.x.to_pixel(point.x),
+      pixel_y: chart.y_axis(series).to_pixel(point.y),
+    })
+  }
+
+  readings
+}
+
+// The height that a reading's row would like to be centered on.
+fn level(chart: Chart, reading: Reading) -> F64 {
+  require reading.series < chart.series.size
+
+  chart.y_axis(reading.series).nearest_pixel(reading.point.y)
+}
+
+fn to_i32(pixel: F64) -> i32 {
+  i32(pixel.to_int(-(1 << 31), (1 << 31) - 1) else panic("an axis's pixels fit in 32 bits"))
+}
+
+pub spec fn is_faithful(readout: Readout, chart: Chart, focus: PointId) -> Bool {
+  chart.has(focus)
+    and readout.crosshair.series == focus.series
+    and identical(readout.crosshair.point, chart.point(focus))
+    and (every row in readout.rows { is_true(row.reading, chart, focus) })
+    and every reading in readout.crowded_out { is_true(reading, chart, focus) }
+}
+
+// The reading is one of its series' points, with no gap between it and the crosshair.
+spec fn is_true(reading: Reading, chart: Chart, focus: PointId) -> Bool {
+  if not chart.has(focus) or reading.series >= chart.series.size { return false }
+  points = chart.series[reading.series].points
+  x = chart.point(focus).x
+  (reading.series != focus.series or identical(reading.point, chart.point(focus)))
+    and is_drawn_at(points, x)
+    and any i, point in points {
+      identical(point, reading.point) and is_unbroken(points, i, x)
+    }
+}
+
+pub spec fn is_spaced(rows: [Row], row_height: Int) -> Bool {
+  rows.size > 0 and every i in 1..rows.size { rows[i - 1].top + row_height <= rows[i].top }
+}
