@@ -97,5 +97,10 @@ pub fn Axis.to_value(self, pixel: F64) -> F64 {
   )
 }
 
+// The values in view between two pixels.
+pub fn Axis.values_between(self, a: F64, b: F64) -> Range {
+  Range.of(@to_value(a), @to_value(b)) else panic("the values in view are finite")
+}
+
 // Whether values fall as pixels rise.
 pub fn Axis.is_reversed(self) -> Bool { (@start.value < @end.value) != (@start.pixel < @end.pixel) }

@@ -5,6 +5,14 @@ import ./series { Point, Range, Series }
 
 pub data Pixel { x: F64, y: F64 }
 
+// A length in pixels.
+pub type Distance = F64 where it >= 0.0
+
+pub fn Pixel.distance_to(self, other: Pixel) -> F64 {
+  (dx, dy) = (other.x - @x, other.y - @y)
+  (dx * dx + dy * dy).sqrt()
+}
+
 // Several y axes can share the same pixels, or be stacked as panes.
 pub data Axes { x: Axis, y: List<Axis> }
 
@@ -64,4 +72,19 @@ pub fn Chart.vertical_pixels(self) -> Range {
   var pixels = @axes.y[0].pixels
   for axis in @axes.y { pixels = pixels.covering(axis.pixels) }
   pixels
+}
+
+pub fn Chart.is_in_view(self, id: PointId) -> Bool {
+  require @has(id)
+
+  point = @point(id)
+  @axes.x.values.has(point.x) and @y_axis(id.series).values.has(point.y)
+}
+
+// Where a point is drawn, even if that's outside the plot.
+pub fn Chart.project(self, id: PointId) -> Pixel {
+  require @has(id)
+
+  point = @point(id)
+  Pixel { x: @axes.x.project(point.x), y: @y_axis(id.series).project(point.y) }
 }

@@ -139,6 +139,25 @@ pub fn Series.reading_at(self, x: F64) -> Size? {
   if next.x == x or (after > 0 and @points[after - 1].run == next.run) { @nearest(x) } else { none }
 }
 
+// Returns the start and end of the points that can be reached from x without crossing a gap. From
+// inside a gap, those are the runs on both sides of it.
+pub fn Series.indexes_reachable_from(self, x: F64) -> (Size, Size) {
+  require x.is_finite()
+
+  claim result.1 <= @points.size
+  claim every index in result.0..result.1 { crosses_no_gap(@points, index, x) }
+
+  if @points.is_empty() { return (0, 0) }
+  start = @points.partition_point(point => point.x < x)
+  end = @points.partition_point(point => point.x <= x)
+  first = if start < end or start == 0 { start } else { start - 1 }
+  last = if start < end or end == @points.size { end - 1 } else { end }
+  (
+    @points.partition_point(point => point.run < @points[first].run),
+    @points.partition_point(point => point.run <= @points[last].run),
+  )
+}
+
 // Whether x is at a point, or between two that the line joins.
 pub spec fn is_drawn_at(points: [Point], x: F64) -> Bool {
   (any point in points { point.x == x }) or any i in 1..points.size {
@@ -151,6 +170,19 @@ pub spec fn is_unbroken(points: [Point], index: Int, x: F64) -> Bool {
   every i in 1..points.size {
     if points[i - 1].run != points[i].run {
       if index < i { x <= points[i - 1].x } else { points[i].x <= x }
+    }
+  }
+}
+
+// Like is_unbroken, but the way may end inside a gap, so long as it doesn't get to the far side.
+pub spec fn crosses_no_gap(points: [Point], index: Int, x: F64) -> Bool {
+  every i in 1..points.size {
+    if points[i - 1].run != points[i].run {
+      if index < i {
+        x <= points[i - 1].x or x < points[i].x
+      } else {
+        points[i].x <= x or points[i - 1].x < x
+      }
     }
   }
 }

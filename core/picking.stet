@@ -1,0 +1,147 @@
+// Decides which point the pointer means. Each series offers one point, and the closest line wins.
+
+import ./chart { Chart, Distance, Pixel, PointId }
+import ./series { Range, crosses_no_gap }
+
+// The distance is from the pointer to the series' line, which may be much closer than the point.
+data Offer { id: PointId, distance: Distance }
+
+// `held` is the series that the crosshair is on now.
+pub fn pick(
+  chart: Chart,
+  pointer: Pixel,
+  held: Size?,
+  snap: Distance,
+  stickiness: Distance,
+) -> PointId? {
+  claim if result is some(id) { is_fair(chart, pointer, id) }
+
+  var offers = List<Offer>()
+  for series in 0..chart.series.size {
+    invariant every offer in offers { is_fair(chart, pointer, offer.id) }
+
+    if offer_from(chart, series, pointer, snap) is some(offer) { offers.push(offer) }
+  }
+
+  offers[try choose(offers, held, stickiness)].id
+}
+
+// The held series keeps the crosshair until another is closer by more than `stickiness`.
+fn choose(offers: [Offer], held: Size?, stickiness: Distance) -> Size? {
+  claim (result is none) == offers.is_empty()
+  claim if result is some(chosen) {
+    chosen < offers.size
+      and if offers[chosen].id.series == held {
+        is_close_enough(offers[chosen], offers, stickiness)
+      } else {
+        every offer in offers {
+          offers[chosen].distance <= offer.distance
+            and not (offer.id.series == held and is_close_enough(offer, offers, stickiness))
+        }
+      }
+  }
+
+  closest = try offers.find_min_by(offer => offer.distance)
+  limit = offers[closest].distance + stickiness
+  offers.find_where(offer => offer.id.series == held and offer.distance <= limit) else closest
+}
+
+fn offer_from(chart: Chart, series: Size, pointer: Pixel, snap: Distance) -> Offer? {
+  require series < chart.series.size
+
+  claim if result is some(offer) { is_fair(chart, pointer, offer.id) }
+
+  line = chart.series[series]
+  x = chart.axes.x.to_value(pointer.x)
+  (first, limit) = line.indexes_reachable_from(x)
+  (start, end) = line.indexes_in(chart.axes.x.values_between(pointer.x - snap, pointer.x + snap))
+  before = max(start - 1, first)
+  after = min(end + 1, limit)
+
+  // Among the points just above and below the pointer, height decides, so a spike in dense data is
+  // easy to catch. Failing those, the crosshair follows the line to the nearer end of its segment.
+  id = try (closest_in_view(
+    chart,
+    series,
+    max(start, first),
+    min(end, limit),
+    at => pointer.distance_to(at),
+  )
+    else if line.reading_at(x) is none {
+      none
+    } else {
+      closest_in_view(chart, series, before, after, at => (at.x - pointer.x).abs())
+    })
+
+  to_point = pointer.distance_to(chart.project(id))
+  distance = to_point.min_ignoring_nan(distance_to_line(chart, series, before, after, pointer))
+  Offer { id, distance: Distance.of(distance) else panic("NaN was ignored") }
+}
+
+// Of the points from start up to end that are in view, returns the one that measures least.
+fn closest_in_view(
+  chart: Chart,
+  series: Size,
+  start: Size,
+  end: Size,
+  measure: fn(Pixel) -> F64,
+) -> PointId? {
+  require series < chart.series.size and end <= chart.series[series].points.size
+
+  claim if result is some(id) {
+    id.series == series and start <= id.index < end and chart.is_in_view(id)
+  }
+
+  var closest: PointId? = none, least = F64.infinity()
+  for index in start..end {
+    invariant if closest is some(id) {
+      id.series == series and start <= id.index < end and chart.is_in_view(id)
+    }
+
+    id = PointId { series, index }
+    if not chart.is_in_view(id) { continue }
+    distance = measure(chart.project(id))
+    if distance < least {
+      closest = id
+      least = distance
+    }
+  }
+
+  closest
+}
+
+// Measures to the segments that join the points from start up to end. A segment that has an end
+// which the axes can't place isn't drawn, and measures as NaN.
+fn distance_to_line(chart: Chart, series: Size, start: Size, end: Size, pointer: Pixel) -> F64 {
+  require series < chart.series.size and end <= chart.series[series].points.size
+
+  points = chart.series[series].points
+  var least = F64.infinity()
+  for index in start + 1..end {
+    if points[index - 1].run != points[index].run { continue }
+    from = chart.project(PointId { series, index: index - 1 })
+    to = chart.project(PointId { series, index })
+    least = least.min_ignoring_nan(distance_to_segment(pointer, from, to))
+  }
+
+  least
+}
+
+fn distance_to_segment(pointer: Pixel, from: Pixel, to: Pixel) -> F64 {
+  (dx, dy) = (to.x - from.x, to.y - from.y)
+  length_squared = dx * dx + dy * dy
+  if length_squared == 0.0 { return pointer.distance_to(from) }
+  along = (((pointer.x - from.x) * dx + (pointer.y - from.y) * dy) / length_squared).clamp(0.0, 1.0)
+  pointer.distance_to(Pixel { x: from.x + along * dx, y: from.y + along * dy })
+}
+
+// The point is real, it's in view, and it isn't on the far side of a gap from the pointer.
+pub spec fn is_fair(chart: Chart, pointer: Pixel, id: PointId) -> Bool {
+  chart.has(id)
+    and chart.is_in_view(id)
+    and crosses_no_gap(chart.series[id.series].points, id.index, chart.axes.x.to_value(pointer.x))
+}
+
+spec fn is_close_enough(offer: Offer, offers: [Offer], stickiness: F64) -> Bool {
+  every other in offers { offer.distance <= other.distance + stickiness }
+}

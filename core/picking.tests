@@ -1,0 +1,61 @@
+import ./axis { Axis }
+import ./chart { Axes }
+import ./fixtures { flat, plain_axes, plain_chart }
+import ./series { Sample, Series }
+
+// Returns the series and the record.
+fn picked(chart: Chart, x: F64, y: F64, held: Size? = none) -> (Int, Int)? {
+  id = try pick(chart, Pixel { x, y }, held, 4.0, 4.0)
+  (id.series, chart.point(id).record)
+}
+
+test "the crosshair follows the pointer's x, however far the line is" {
+  chart = plain_chart([[:point(0.0, 100.0), :point(40.0, 0.0), :point(80.0, 100.0)]])
+  expect picked(chart, 21.0, 100.0) == (0, 1) and picked(chart, 19.0, 0.0) == (0, 0)
+}
+
+test "a sparse line under the pointer beats a closer point on another line" {
+  chart = plain_chart([flat(50.0), [:point(0.0, 40.0), :point(100.0, 40.0)]])
+  expect picked(chart, 60.0, 41.0) == (1, 1)
+}
+
+test "a spike that's thinner than a pixel can be picked" {
+  samples =
+    List.filled_by(1000, i => Sample.point(F64(i) / 10.0, if i == 503 { 90.0 } else { 10.0 }))
+  expect picked(plain_chart([samples]), 52.0, 85.0) == (0, 503)
+  expect picked(plain_chart([samples]), 52.0, 10.0) == (0, 520)
+}
+
+test "in a gap or past an end, only a point within snapping distance is picked" {
+  chart = plain_chart([[:point(10.0, 5.0), :point(20.0, 5.0), :gap, :point(60.0, 5.0)]])
+  expect picked(chart, each(5.0, 25.0, 40.0, 55.0, 65.0), 5.0) is none
+  expect picked(chart, 23.0, 5.0) == (0, 1) and picked(chart, each(57.0, 63.0), 5.0) == (0, 3)
+}
+
+test "a closer point on the far side of a narrow gap isn't picked" {
+  chart = plain_chart([[:point(10.0, 5.0), :point(20.0, 5.0), :gap, :point(21.0, 90.0)]])
+  expect picked(chart, 19.5, 90.0) == (0, 1) and picked(chart, 20.5, 90.0) == (0, 3)
+}
+
+test "a point that's out of view isn't picked" {
+  expect picked(plain_chart([[:point(-1.0, 5.0), :point(90.0, 5.0)]]), 1.0, 5.0) == (0, 1)
+  expect picked(plain_chart([flat(101.0), flat(0.0)]), 50.0, 100.0) == (1, 5)
+}
+
+test "a value that a log axis can't place doesn't hide its neighbors" {
+  axes = Axes { ..plain_axes(), y: [Axis((1.0, 100.0), (0.0, 100.0), :log)] }
+  line = Series([:point(10.0, 10.0), :point(20.0, each(0.0, -1.0)), :point(30.0, 10.0)])
+  expect picked(Chart([Series(flat(100.0)), line], axes), 19.0, 50.0) == (1, 0)
+}
+
+test "the held line is kept until another is clearly closer" {
+  chart = plain_chart([flat(40.0), flat(50.0)])
+  expect picked(chart, 50.0, 46.0) == (1, 5)
+  expect picked(chart, 50.0, 47.0, held: 0) == (0, 5)
+    and picked(chart, 50.0, 47.5, held: 0) == (1, 5)
+}
+
+test "the held line is let go where it has a gap" {
+  chart = plain_chart([[:point(0.0, 40.0), :gap, :point(100.0, 40.0)], flat(90.0)])
+  expect picked(chart, 50.0, 40.0, held: 0) == (1, 5)
+}
