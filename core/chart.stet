@@ -38,6 +38,11 @@ pub fn Chart.new(take series: List<Series>, take axes: Axes) -> Chart fails Miss
   Chart { series, axes }
 }
 
+pub fn Chart.set_axes(edit self, take axes: Axes) fails MissingAxis {
+  check_y_axes(axes, @series)
+  @axes = axes
+}
+
 fn check_y_axes(axes: Axes, series: [Series]) fails MissingAxis {
   claim succeeds == has_y_axes(axes, series)
 
@@ -72,6 +77,10 @@ pub fn Chart.vertical_pixels(self) -> Range {
   var pixels = @axes.y[0].pixels
   for axis in @axes.y { pixels = pixels.covering(axis.pixels) }
   pixels
+}
+
+pub fn Chart.is_in_plot(self, pixel: Pixel) -> Bool {
+  @axes.x.pixels.has(pixel.x) and @vertical_pixels().has(pixel.y)
 }
 
 pub fn Chart.is_in_view(self, id: PointId) -> Bool {

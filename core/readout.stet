@@ -15,7 +15,7 @@ pub data Readout {
   crowded_out: List<Reading>,  // The readings that the plot is too short to have rows for.
 }
 
-pub fn readout(chart: Chart, focus: PointId, row_height: RowHeight) -> Readout {
+pub fn readout_at(chart: Chart, focus: PointId, row_height: RowHeight) -> Readout {
   require chart.has(focus)
 
   claim is_faithful(result, chart, focus)
