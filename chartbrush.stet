@@ -9,6 +9,7 @@ must only panic explicitly
 
 import ./core/axis
 import ./core/chart { Chart }
+import ./core/navigation { Step, entry_point, take_step }
 import ./core/picking { pick }
 import ./core/readout { is_faithful, is_spaced, readout_at }
 import ./core/series
@@ -43,7 +44,26 @@ pub data Options {
 }
 
 // Positions are in the same pixels as the axes, with y growing downward.
-pub type Event = pointer_move(Pixel) | pointer_leave
+pub type Event = pointer_move(Pixel) | pointer_leave | key(Key)
+
+pub type Key = left | right | up | down | home | end | escape
+
+// Converts the `key` of a browser's keyboard event.
+pub fn Key.from_browser(name: Str) -> Key? {
+  match name {
+    "ArrowLeft" => :left
+    "ArrowRight" => :right
+    "ArrowUp" => :up
+    "ArrowDown" => :down
+    "Home" => :home
+    "End" => :end
+    "Escape" => :escape
+    else => none
+  }
+}
+
+// An event that's ignored can be left to the rest of the application.
+pub type Outcome = ignored | handled
 
 pub data BadPointer {}
 
@@ -55,6 +75,8 @@ pub type Inspector {
   chart: Chart,
   options: Options,
   pub readonly focus: PointId? = none,  // The point that the crosshair is on.
+  is_keyboard_focus: Bool = false,
+  pointer: Pixel? = none,  // Where it was last seen.
 }
   claim if @focus is some(id) { @chart.has(id) }
 
@@ -78,22 +100,57 @@ pub fn Inspector.set_axes(edit self, take axes: Axes) fails MissingAxis {
   @chart.set_axes(axes)
 }
 
-pub fn Inspector.handle(edit self, event: Event) fails BadPointer {
+pub fn Inspector.handle(edit self, event: Event) -> Outcome fails BadPointer {
   match event {
     :pointer_move(pointer) => {
       if not pointer.x.is_finite() or not pointer.y.is_finite() { fail BadPointer {} }
       @hover(pointer)
     }
-    :pointer_leave => @focus = none
+    :pointer_leave => @hover(none)
+    :key(key) => @press_key(key)
   }
 }
 
-fn Inspector.hover(edit self, pointer: Pixel) {
-  @focus = if @chart.is_in_plot(pointer) {
-    pick(@chart, pointer, @focus?.series, @options.snap, @options.stickiness)
-  } else {
-    none
+fn Inspector.hover(edit self, pointer: Pixel?) -> Outcome {
+  has_moved = replace(edit @pointer, pointer) != pointer
+  over_plot = if pointer is some(at) and @chart.is_in_plot(at) { pointer } else { none }
+
+  // A browser reports a move when the page changes under a resting pointer, which mustn't undo what
+  // the keys did.
+  if @is_keyboard_focus and (over_plot is none or not has_moved) { return :ignored }
+  @is_keyboard_focus = false
+
+  at = over_plot else return @clear_focus()
+  @focus = pick(@chart, at, @focus?.series, @options.snap, @options.stickiness)
+  :handled
+}
+
+fn Inspector.press_key(edit self, key: Key) -> Outcome {
+  is_reversed = @chart.axes.x.is_reversed()
+  match key {
+    :left => @navigate(if is_reversed { :next_point } else { :previous_point })
+    :right => @navigate(if is_reversed { :previous_point } else { :next_point })
+    :up => @navigate(:previous_series)
+    :down => @navigate(:next_series)
+    :home => @navigate(:first_point)
+    :end => @navigate(:last_point)
+    :escape => @clear_focus()
   }
+}
+
+fn Inspector.navigate(edit self, step: Step) -> Outcome {
+  from = @focus else entry_point(@chart) else return :ignored
+
+  // The first arrow key only brings the crosshair in, so that the entry point isn't skipped.
+  is_entering = @focus is none and step is not (:first_point | :last_point)
+  @focus = if is_entering { from } else { take_step(@chart, from, step) }
+  @is_keyboard_focus = true
+  :handled
+}
+
+fn Inspector.clear_focus(edit self) -> Outcome {
+  @is_keyboard_focus = false
+  if @focus.take() is none { :ignored } else { :handled }
 }
 
 // Returns the crosshair and its rows, or none if it isn't on a point.

@@ -4,7 +4,13 @@ fn inspect(lines: [List<Sample>]) -> Inspector {
   Inspector(lines.map(samples => Series(samples)), plain_axes())
 }
 
-fn Inspector.move_to(edit self, x: F64, y: F64 = 50.0) { @handle(:pointer_move(Pixel { x, y })) }
+fn Inspector.move_to(edit self, x: F64, y: F64 = 50.0) {
+  _ = @handle(:pointer_move(Pixel { x, y }))
+}
+
+fn Inspector.press(edit self, keys: [Key]) {
+  for key in keys { _ = @handle(:key(key)) }
+}
 
 fn Inspector.zoom(edit self, values: (F64, F64), pixels: (F64, F64) = (0.0, 100.0)) {
   @set_axes(Axes { ..plain_axes(), x: Axis(values, pixels) })
@@ -21,7 +27,7 @@ test "the crosshair shows only while the pointer is in the plot" {
   expect inspector.shown() is none
   inspector.move_to(32.0)
   expect inspector.shown() == (0, 3)
-  inspector.handle(each(:pointer_leave, :pointer_move(Pixel { x: 32.0, y: 101.0 })))
+  _ = inspector.handle(each(:pointer_leave, :pointer_move(Pixel { x: 32.0, y: 101.0 })))
   expect inspector.shown() is none
 }
 
@@ -50,4 +56,62 @@ test "bad input is refused, and changes nothing" {
   expect inspector.move_to(each(F64.nan(), F64.infinity())) fails BadPointer {}
   expect inspector.set_axes(Axes { ..plain_axes(), y: [] }) fails MissingAxis { y_axis: 0 }
   expect inspector.shown() == (0, 3)
+}
+
+test "arrow keys visit points that share a pixel or an x, and step over gaps" {
+  var inspector =
+    inspect([[:point(5.0, 1.0), :point(5.0, 1.0), :point(5.001, 2.0), :gap, :point(900.0, 3.0)]])
+  for record in [0, 1, 2, 4, 4] {
+    inspector.press([:right])
+    expect inspector.shown() == (0, record)
+  }
+
+  for record in [2, 1, 0, 0] {
+    inspector.press([:left])
+    expect inspector.shown() == (0, record)
+  }
+}
+
+test "up and down skip empty series, and land on the nearest x" {
+  var inspector = inspect([[], flat(50.0), [], [:point(3.0, 0.0), :gap, :point(42.0, 0.0)], []])
+  inspector.move_to(30.0)
+  inspector.press([:down, :down])
+  expect inspector.shown() == (3, 2)
+  inspector.press([:up, :up])
+  expect inspector.shown() == (1, 4)
+}
+
+test "keys come in at the first point in view, and left and right follow the screen" {
+  var inspector = inspect([flat(50.0)])
+  inspector.zoom((75.0, 25.0))
+  inspector.press([:down])
+  expect inspector.shown() == (0, 3)
+  inspector.press([:left])
+  expect inspector.shown() == (0, 4)
+  inspector.press([:escape, :end])
+  expect inspector.shown() == (0, 10)
+  inspector.press([:home])
+  expect inspector.shown() == (0, 0)
+}
+
+test "only a real move over the plot takes the crosshair from the keys" {
+  var inspector = inspect([flat(50.0)])
+  inspector.move_to(30.0)
+  inspector.press([:right])
+  inspector.move_to(30.0)
+  inspector.move_to(-5.0)
+  expect inspector.handle(:pointer_leave) == :ignored and inspector.shown() == (0, 4)
+  inspector.move_to(31.0)
+  expect inspector.shown() == (0, 3)
+}
+
+test "a key with nothing to act on is left to the application" {
+  var inspector = inspect([[], [:gap]])
+  expect inspector.handle(:key(each(Key.all))) == :ignored
+}
+
+test "a browser's key names are understood" {
+  names = ["ArrowLeft", "ArrowRight", "ArrowUp", "ArrowDown", "Home", "End", "Escape", "Tab"]
+  expect names.filter_map(name => Key.from_browser(name))
+    == [:left, :right, :up, :down, :home, :end, :escape]
 }

@@ -1,0 +1,74 @@
+// Moves the focus by keyboard. Steps count points and series, and never pixels or heights, so that
+// points which are drawn on top of each other are all reached.
+
+import ./chart { Chart, PointId }
+
+pub type Step =
+  | previous_point
+  | next_point
+  | first_point
+  | last_point
+  | previous_series
+  | next_series
+
+// Where the keyboard comes in: the first point in the x axis's view, of the first series that has
+// one. Failing that, it's the first point there is.
+pub fn entry_point(chart: Chart) -> PointId? {
+  claim (result is none) == chart.series.all(line => line.points.is_empty())
+  claim if result is some(id) { chart.has(id) }
+
+  for series, line in chart.series {
+    (start, end) = line.indexes_in(chart.axes.x.values)
+    if start < end { return PointId { series, index: start } }
+  }
+
+  PointId { series: try chart.series.find_where(line => not line.points.is_empty()), index: 0 }
+}
+
+// A step that has nowhere to go stays where it is.
+pub fn take_step(chart: Chart, from: PointId, step: Step) -> PointId {
+  require chart.has(from)
+
+  claim chart.has(result)
+
+  // No series that has points is passed over.
+  claim every series, line in chart.series {
+    if not line.points.is_empty() {
+      (if step == :previous_series and series < from.series {
+        series <= result.series < from.series
+      })
+        and (if step == :next_series and series > from.series {
+          from.series < result.series <= series
+        })
+    }
+  }
+
+  last = chart.series[from.series].points.size - 1
+  match step {
+    :previous_point => PointId { ..from, index: max(from.index - 1, 0) }
+    :next_point => PointId { ..from, index: min(from.index + 1, last) }
+    :first_point => PointId { ..from, index: 0 }
+    :last_point => PointId { ..from, index: last }
+    :previous_series => {
+      for series in reverse 0..from.series {
+        if counterpart(chart, from, series) is some(id) { return id }
+      }
+
+      from
+    }
+    :next_series => {
+      for series in from.series + 1..chart.series.size {
+        if counterpart(chart, from, series) is some(id) { return id }
+      }
+
+      from
+    }
+  }
+}
+
+// The point of another series that's nearest in x, or none if that series is empty.
+fn counterpart(chart: Chart, from: PointId, series: Size) -> PointId? {
+  require chart.has(from) and series < chart.series.size
+
+  PointId { series, index: try chart.series[series].nearest(chart.point(from).x) }
+}
