@@ -8,6 +8,7 @@ pub module
 must only panic explicitly
 
 import ./core/axis
+import ./core/brushes { Brushes }
 import ./core/chart { Chart }
 import ./core/navigation { Step, entry_point, take_step }
 import ./core/picking { pick }
@@ -36,15 +37,25 @@ pub type Row = readout.Row
 pub type Readout = readout.Readout
 pub type RowHeight = spacing.RowHeight
 
+pub type Brush = brushes.Brush
+pub type BrushId = brushes.BrushId
+
 // These are all in pixels.
 pub data Options {
   row_height: RowHeight = 18,  // Including the space between rows.
-  snap: Distance = 4.0,        // How far to each side of the pointer a point counts as under it.
+  snap: Distance = 4.0,  // How far to each side of the pointer a point counts as under it.
   stickiness: Distance = 4.0,  // How much closer another line has to be to take the crosshair.
+  drag_threshold: Distance = 3.0,  // How far sideways a press has to go to be more than a click.
 }
 
 // Positions are in the same pixels as the axes, with y growing downward.
-pub type Event = pointer_move(Pixel) | pointer_leave | key(Key)
+pub type Event =
+  | pointer_move(Pixel)
+  | pointer_down(Pixel)
+  | pointer_up(Pixel)
+  | pointer_leave
+  | pointer_cancel
+  | key(Key)
 
 pub type Key = left | right | up | down | home | end | escape
 
@@ -62,8 +73,9 @@ pub fn Key.from_browser(name: Str) -> Key? {
   }
 }
 
-// An event that's ignored can be left to the rest of the application.
-pub type Outcome = ignored | handled
+// An event that's ignored can be left to the rest of the application. A drag is reported as a
+// change once, when it's let go.
+pub type Outcome = ignored | handled | brush_changed(BrushId)
 
 pub data BadPointer {}
 
@@ -77,6 +89,7 @@ pub type Inspector {
   pub readonly focus: PointId? = none,  // The point that the crosshair is on.
   is_keyboard_focus: Bool = false,
   pointer: Pixel? = none,  // Where it was last seen.
+  brush_set: Brushes = Brushes(),
 }
   claim if @focus is some(id) { @chart.has(id) }
 
@@ -95,20 +108,57 @@ pub fn Inspector.axes(self) -> read Axes { @chart.axes }
 // Call this after a resize, a zoom or a pan.
 pub fn Inspector.set_axes(edit self, take axes: Axes) fails MissingAxis {
   claim @focus == old @focus and identical(@series(), (old self).series())
+  claim identical(@brushes(), (old self).brushes())
+  claim every id: BrushId { identical(@selection(id), (old self).selection(id)) }
   claim if succeeds { identical(@axes(), old axes) } else { identical(self, old self) }
 
   @chart.set_axes(axes)
 }
 
 pub fn Inspector.handle(edit self, event: Event) -> Outcome fails BadPointer {
+  if event is :pointer_move(at) | :pointer_down(at) | :pointer_up(at) {
+    if not at.x.is_finite() or not at.y.is_finite() { fail BadPointer {} }
+  }
+
   match event {
-    :pointer_move(pointer) => {
-      if not pointer.x.is_finite() or not pointer.y.is_finite() { fail BadPointer {} }
-      @hover(pointer)
-    }
+    :pointer_move(at) => @move_pointer(at)
+    :pointer_down(at) => @press_pointer(at)
+    :pointer_up(at) => @release_pointer(at)
     :pointer_leave => @hover(none)
+    :pointer_cancel => {
+      outcome = @hover(none)
+      if @is_dragging() { @cancel_drag() } else { outcome }
+    }
     :key(key) => @press_key(key)
   }
+}
+
+fn Inspector.move_pointer(edit self, at: Pixel) -> Outcome {
+  outcome = @hover(at)
+  @brush_set.drag_to(@chart, at.x, @options.drag_threshold)
+  if @is_dragging() { :handled } else { outcome }
+}
+
+fn Inspector.press_pointer(edit self, at: Pixel) -> Outcome {
+  // A drag that's still under way has lost its release.
+  @brush_set.cancel()
+
+  // A finger arrives with no move before it.
+  outcome = @hover(at)
+  if not @chart.is_in_plot(at) { return outcome }
+  @brush_set.press(@chart, at.x)
+  :handled
+}
+
+fn Inspector.release_pointer(edit self, at: Pixel) -> Outcome {
+  if not @is_dragging() { return :ignored }
+  _ = @move_pointer(at)
+  if @brush_set.release() is some(id) { :brush_changed(id) } else { :handled }
+}
+
+fn Inspector.cancel_drag(edit self) -> Outcome {
+  @brush_set.cancel()
+  :handled
 }
 
 fn Inspector.hover(edit self, pointer: Pixel?) -> Outcome {
@@ -134,7 +184,7 @@ fn Inspector.press_key(edit self, key: Key) -> Outcome {
     :down => @navigate(:next_series)
     :home => @navigate(:first_point)
     :end => @navigate(:last_point)
-    :escape => @clear_focus()
+    :escape => if @is_dragging() { @cancel_drag() } else { @clear_focus() }
   }
 }
 
@@ -162,3 +212,35 @@ pub fn Inspector.readout(self) -> Readout? {
 
   readout_at(@chart, try @focus, @options.row_height)
 }
+
+// Oldest first, and as they stand partway through a drag. `Axis.pixels_of` says where to draw one.
+pub fn Inspector.brushes(self) -> List<Brush> { @brush_set.all() }
+
+pub fn Inspector.brush_range(self, id: BrushId) -> Range? { @brush_set.range(id) }
+
+// Returns the points inside a brush, with a slice for each series, or none if there's no such
+// brush.
+pub fn Inspector.selection(self, id: BrushId) -> List<[Point]>? {
+  claim (result is none) == (@brush_range(id) is none)
+  claim if result is some(selected) and @brush_range(id) is some(range) {
+    selected.size == @series().size
+      and every i, line in @series() { series.is_exactly_inside(selected[i], line.points, range) }
+  }
+
+  range = try @brush_range(id)
+  var selected = List<[Point]>()
+  for line in @chart.series { selected.push(line.points_in(range)) }
+  selected
+}
+
+// True from a press in the plot until it's let go or canceled.
+pub fn Inspector.is_dragging(self) -> Bool { @brush_set.is_dragging() }
+
+pub fn Inspector.add_brush(edit self, range: Range) -> BrushId { @brush_set.add(range) }
+
+// This and remove_brush return false if there's no such brush. They cancel a drag of it.
+pub fn Inspector.set_brush(edit self, id: BrushId, range: Range) -> Bool {
+  @brush_set.set(id, range)
+}
+
+pub fn Inspector.remove_brush(edit self, id: BrushId) -> Bool { @brush_set.remove(id) }

@@ -12,6 +12,25 @@ fn Inspector.press(edit self, keys: [Key]) {
   for key in keys { _ = @handle(:key(key)) }
 }
 
+fn Inspector.press_at(edit self, x: F64) { _ = @handle(:pointer_down(Pixel { x, y: 50.0 })) }
+
+fn Inspector.release_at(edit self, x: F64) -> Outcome { @handle(:pointer_up(Pixel { x, y: 50.0 })) }
+
+fn Inspector.drag(edit self, from: F64, to: F64) {
+  @press_at(from)
+  _ = @release_at(to)
+}
+
+fn Inspector.ranges(self) -> List<(F64, F64)> {
+  @brushes().map(brush => (brush.range.low, brush.range.high))
+}
+
+fn Inspector.records(self, id: BrushId) -> List<List<Int>>? {
+  (try @selection(id)).map(points => points.map(point => Int(point.record)))
+}
+
+fn between(a: F64, b: F64) -> Range { Range.of(a, b) else panic("the ends are finite") }
+
 fn Inspector.zoom(edit self, values: (F64, F64), pixels: (F64, F64) = (0.0, 100.0)) {
   @set_axes(Axes { ..plain_axes(), x: Axis(values, pixels) })
 }
@@ -114,4 +133,73 @@ test "a browser's key names are understood" {
   names = ["ArrowLeft", "ArrowRight", "ArrowUp", "ArrowDown", "Home", "End", "Escape", "Tab"]
   expect names.filter_map(name => Key.from_browser(name))
     == [:left, :right, :up, :down, :home, :end, :escape]
+}
+
+test "a drag draws a brush, which selects each series' records" {
+  var inspector = inspect([flat(50.0), [:point(20.0, 999.0), :gap, :point(25.0, 1.0)], []])
+  inspector.press_at(40.0)
+  inspector.move_to(30.0)
+  expect inspector.ranges() == [(30.0, 40.0)]
+  :brush_changed(id) = inspector.release_at(20.0) else panic("a brush was drawn")
+  expect inspector.records(id) == [[2, 3, 4], [0, 2], []]
+
+  inspector.zoom(each((25.0, 26.0), (1e9, -1e9), (70.0, 80.0)), (0.0, 7.0))
+  expect inspector.records(id) == [[2, 3, 4], [0, 2], []]
+}
+
+test "a click, or a press outside the plot, draws nothing" {
+  var inspector = inspect([flat(50.0)])
+  inspector.drag(40.0, 42.0)
+  inspector.drag(-1.0, 42.0)
+  expect inspector.ranges() == [] and not inspector.is_dragging()
+}
+
+test "a drag carries on outside the plot, and stops at the axis's end" {
+  var inspector = inspect([flat(50.0)])
+  inspector.press_at(50.0)
+  _ = inspector.handle(:pointer_leave)
+  inspector.move_to(500.0, -500.0)
+  expect inspector.ranges() == [(50.0, 100.0)]
+}
+
+test "a drag from one point's pixel to another's includes both" {
+  var inspector = inspect([flat(50.0)])
+  inspector.zoom((7.0, 130.0), (0.0, 333.0))
+  from = each(1..5)
+  pixels = [from, from + 5].map(i => inspector.axes().x.nearest_pixel(F64(i) * 10.0).round())
+  inspector.drag(pixels[0], pixels[1])
+  expect inspector.ranges() == [(F64(from) * 10.0, F64(from + 5) * 10.0)]
+}
+
+test "a zoom during a drag moves neither edge" {
+  var inspector = inspect([flat(50.0)])
+  inspector.press_at(20.0)
+  inspector.move_to(50.0)
+  inspector.zoom((0.0, 10.0))
+  _ = inspector.release_at(50.0)
+  expect inspector.ranges() == [(20.0, 50.0)]
+}
+
+test "a drag is dropped by Escape, a cancel, or another press" {
+  var inspector = inspect([flat(50.0)])
+  inspector.press_at(20.0)
+  inspector.move_to(50.0)
+  _ = inspector.handle(each(:key(:escape), :pointer_cancel, :pointer_down(Pixel {
+    x: 60.0,
+    y: 0.0,
+  })))
+
+  _ = inspector.release_at(60.0)
+  expect inspector.ranges() == []
+}
+
+test "the caller can add, set and remove brushes, and an id isn't reused" {
+  var inspector = inspect([flat(50.0)])
+  first = inspector.add_brush(between(0.0, 10.0))
+  second = inspector.add_brush(between(20.0, 30.0))
+  expect inspector.set_brush(first, between(1.0, 2.0))
+  expect inspector.ranges() == [(1.0, 2.0), (20.0, 30.0)]
+  expect inspector.remove_brush(second) and inspector.add_brush(between(5.0, 6.0)) != second
+  expect not inspector.remove_brush(second) and not inspector.set_brush(second, between(1.0, 2.0))
+  expect inspector.records(second) is none
 }

@@ -102,5 +102,11 @@ pub fn Axis.values_between(self, a: F64, b: F64) -> Range {
   Range.of(@to_value(a), @to_value(b)) else panic("the values in view are finite")
 }
 
+// The pixels of the part of a range that's in view, or none if no part is.
+pub fn Axis.pixels_of(self, range: Range) -> Range? {
+  if range.high < @values.low or range.low > @values.high { return none }
+  Range.of(@nearest_pixel(range.low), @nearest_pixel(range.high))
+}
+
 // Whether values fall as pixels rise.
 pub fn Axis.is_reversed(self) -> Bool { (@start.value < @end.value) != (@start.pixel < @end.pixel) }

@@ -35,3 +35,9 @@ test "an axis that can't be inverted is refused" {
   expect Axis((each(0.0, -1.0), 10.0), (0.0, 9.0), :log) fails :bad_values
   expect Axis((0.0, 1.0), (5.0, each(5.0, F64.nan(), 1e10))) fails :bad_pixels
 }
+
+test "a range's pixels are clipped to the view" {
+  axis = Axis((0.0, 10.0), (300.0, 100.0))
+  expect Range.of(5.0, 99.0).map(range => axis.pixels_of(range) == Range.of(100.0, 200.0)) == true
+  expect Range.of(11.0, 99.0).map(range => axis.pixels_of(range) is none) == true
+}

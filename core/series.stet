@@ -96,15 +96,7 @@ pub fn Series.indexes_in(self, range: Range) -> (Size, Size) {
 
 // Returns the points in the range, without copying them.
 pub fn Series.points_in(self, range: Range) -> [Point] {
-  claim every point in result {
-    range.low <= point.x <= range.high and includes(@points, point)
-  }
-
-  claim every point in @points {
-    if range.low <= point.x <= range.high { includes(result, point) }
-  }
-
-  claim is_in_order(result)
+  claim is_exactly_inside(result, @points, range)
 
   (start, end) = @indexes_in(range)
   @points[start..end]
@@ -187,7 +179,18 @@ pub spec fn crosses_no_gap(points: [Point], index: Int, x: F64) -> Bool {
   }
 }
 
-pub spec fn includes(points: [Point], point: Point) -> Bool {
+// Every point in the range is selected, once and in order, and nothing else is.
+pub spec fn is_exactly_inside(selected: [Point], points: [Point], range: Range) -> Bool {
+  (every point in selected {
+    range.low <= point.x <= range.high and includes(points, point)
+  })
+    and (every point in points {
+      if range.low <= point.x <= range.high { includes(selected, point) }
+    })
+    and is_in_order(selected)
+}
+
+spec fn includes(points: [Point], point: Point) -> Bool {
   any other in points { identical(other, point) }
 }
 

@@ -1,0 +1,99 @@
+// The brushes, and the drag that's under way. Every range here is in data values.
+
+import ./chart { Chart, Distance }
+import ./series { Range }
+
+// An id is never used again after its brush is removed.
+pub type BrushId = distinct Int
+
+pub data Brush { id: BrushId, range: Range }
+
+// A drag only writes to its draft, so canceling it leaves nothing to undo.
+type Drag {
+  id: BrushId,
+  anchor: F64,  // The value of the edge that stays put.
+  pressed_x: F64,
+  last_x: F64,
+  draft: Range? = none,  // None while the press could still be a click.
+}
+
+pub type Brushes { settled: Map<BrushId, Range> = Map(), next_id: Int = 0, drag: Drag? = none }
+
+pub fn Brushes.new() -> Brushes { Brushes {} }
+
+// A brush that's being dragged has the range that it would get if it were let go now.
+pub fn Brushes.range(self, id: BrushId) -> Range? {
+  if @drag is some(drag) and drag.id == id and drag.draft is some(draft) { return draft }
+  try @settled.get(id)
+}
+
+// Oldest first.
+pub fn Brushes.all(self) -> List<Brush> {
+  var ranges = copy @settled
+  if @drag is some(drag) and drag.draft is some(draft) { ranges[drag.id] = draft }
+  ranges.map((id, range) => Brush { id, range })
+}
+
+pub fn Brushes.is_dragging(self) -> Bool { @drag is not none }
+
+pub fn Brushes.add(edit self, range: Range) -> BrushId {
+  id = @new_id()
+  @settled[id] = range
+  id
+}
+
+// This and `remove` return false if there's no such brush. They cancel a drag of it.
+pub fn Brushes.set(edit self, id: BrushId, range: Range) -> Bool {
+  if @range(id) is none { return false }
+  if @drag?.id == id { @cancel() }
+  @settled[id] = range
+  true
+}
+
+pub fn Brushes.remove(edit self, id: BrushId) -> Bool {
+  if @range(id) is none { return false }
+  if @drag?.id == id { @cancel() }
+  @settled.retain((other, _) => other != id)
+  true
+}
+
+fn Brushes.new_id(edit self) -> BrushId {
+  @next_id += 1
+  BrushId(@next_id)
+}
+
+pub fn Brushes.press(edit self, chart: Chart, x: F64) {
+  @drag = Drag { id: @new_id(), anchor: edge_at(chart, x), pressed_x: x, last_x: x }
+}
+
+pub fn Brushes.drag_to(edit self, chart: Chart, x: F64, threshold: Distance) {
+  edit drag = @drag else return
+
+  // After a zoom, a pointer that hasn't moved is over another value, and the brush mustn't follow.
+  if replace(edit drag.last_x, x) == x { return }
+  if drag.draft is none and (x - drag.pressed_x).abs() < threshold { return }
+
+  drag.draft = Range.of(drag.anchor, edge_at(chart, x)) else panic("both edges are finite")
+}
+
+// Ends the drag, and returns the brush that it drew.
+pub fn Brushes.release(edit self) -> BrushId? {
+  drag = try @drag.take()
+  @settled[drag.id] = try drag.draft
+  drag.id
+}
+
+pub fn Brushes.cancel(edit self) { @drag = none }
+
+// The value for an edge that's put at a pixel. Within half a pixel of a point, it's that point's x,
+// so that rounding can't leave out a point that the pointer was on.
+fn edge_at(chart: Chart, x: F64) -> F64 {
+  axis = chart.axes.x
+  value = axis.to_value(x)
+  if x <= axis.pixels.low or x >= axis.pixels.high { return value }
+
+  close_values = axis.values_between(x - 0.5, x + 0.5)
+  neighbors = chart.series.filter_map(line => line.points[try line.nearest(value)].x)
+  neighbors.filter(other => close_values.has(other)).min_by(other => (other - value).abs())
+    else value
+}
