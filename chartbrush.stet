@@ -10,6 +10,7 @@ must only panic explicitly
 import ./core/axis
 import ./core/brushes { Brushes }
 import ./core/chart { Chart }
+import ./core/grabbing { grab_at }
 import ./core/navigation { Step, entry_point, take_step }
 import ./core/picking { pick }
 import ./core/readout { is_faithful, is_spaced, readout_at }
@@ -39,12 +40,15 @@ pub type RowHeight = spacing.RowHeight
 
 pub type Brush = brushes.Brush
 pub type BrushId = brushes.BrushId
+pub type BrushPart = grabbing.BrushPart
+pub type Grab = grabbing.Grab
 
 // These are all in pixels.
 pub data Options {
   row_height: RowHeight = 18,  // Including the space between rows.
   snap: Distance = 4.0,  // How far to each side of the pointer a point counts as under it.
   stickiness: Distance = 4.0,  // How much closer another line has to be to take the crosshair.
+  edge_reach: Distance = 5.0,  // How far from a brush's edge a press grabs it.
   drag_threshold: Distance = 3.0,  // How far sideways a press has to go to be more than a click.
 }
 
@@ -146,7 +150,7 @@ fn Inspector.press_pointer(edit self, at: Pixel) -> Outcome {
   // A finger arrives with no move before it.
   outcome = @hover(at)
   if not @chart.is_in_plot(at) { return outcome }
-  @brush_set.press(@chart, at.x)
+  @brush_set.press(@chart, at.x, @grab_at(at))
   :handled
 }
 
@@ -231,6 +235,12 @@ pub fn Inspector.selection(self, id: BrushId) -> List<[Point]>? {
   var selected = List<[Point]>()
   for line in @chart.series { selected.push(line.points_in(range)) }
   selected
+}
+
+// What a press would take hold of, for choosing a cursor.
+pub fn Inspector.grab_at(self, at: Pixel) -> Grab? {
+  if not @chart.is_in_plot(at) { return none }
+  grab_at(@brushes(), @chart.axes.x, at.x, @options.edge_reach)
 }
 
 // True from a press in the plot until it's let go or canceled.

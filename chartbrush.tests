@@ -203,3 +203,69 @@ test "the caller can add, set and remove brushes, and an id isn't reused" {
   expect not inspector.remove_brush(second) and not inspector.set_brush(second, between(1.0, 2.0))
   expect inspector.records(second) is none
 }
+
+test "an edge is resized, and can cross the other one" {
+  var inspector = inspect([flat(50.0)])
+  inspector.drag(20.0, 60.0)
+  inspector.drag(62.0, 70.0)
+  expect inspector.ranges() == [(20.0, 70.0)]
+  inspector.drag(20.0, 90.0)
+  expect inspector.ranges() == [(70.0, 90.0)]
+}
+
+test "resizing leaves alone an edge that's out of view" {
+  var inspector = inspect([flat(50.0)])
+  _ = inspector.add_brush(between(-0.1, 60.0))
+  inspector.drag(60.0, 30.0)
+  expect inspector.ranges() == [(-0.1, 30.0)]
+}
+
+test "a moved brush keeps its width, and can't be lost off the plot" {
+  var inspector = inspect([flat(50.0)])
+  inspector.drag(10.0, 40.0)
+  inspector.drag(25.0, 50.0)
+  expect inspector.ranges() == [(35.0, 65.0)]
+  inspector.drag(50.0, 900.0)
+  expect inspector.ranges() == [(85.0, 115.0)]
+}
+
+test "on a log axis, a moved brush keeps its width on the screen" {
+  var inspector = inspect([flat(50.0)])
+  inspector.set_axes(Axes { ..plain_axes(), x: Axis((1.0, 1e4), (0.0, 100.0), :log) })
+  id = inspector.add_brush(between(10.0, 100.0))
+
+  // Bringing it back restores its exact ends.
+  inspector.press_at(35.0)
+  inspector.move_to(77.7)
+  expect inspector.release_at(35.0) == :handled and inspector.ranges() == [(10.0, 100.0)]
+
+  inspector.press_at(35.0)
+  expect inspector.release_at(60.0) == :brush_changed(id)
+  (low, high) = inspector.ranges()[0]
+  expect low.is_near(100.0, 1e-9) and high.is_near(1000.0, 1e-9)
+
+  // The scale has no place for this one's low end, so it can't slide.
+  expect inspector.set_brush(id, between(each(0.0, -5.0), 100.0))
+  inspector.press_at(25.0)
+  expect inspector.release_at(60.0) == :handled
+}
+
+test "a click on a brush, or a canceled drag, leaves it as it was" {
+  var inspector = inspect([flat(50.0)])
+  inspector.drag(20.0, 60.0)
+  x = each(22.0, 40.0, 63.0)
+  inspector.drag(x, x + 1.0)
+  inspector.press_at(x)
+  inspector.move_to(90.0)
+  inspector.press([:escape])
+  expect inspector.release_at(90.0) == :ignored and inspector.ranges() == [(20.0, 60.0)]
+}
+
+test "a brush that's removed during its drag doesn't come back" {
+  var inspector = inspect([flat(50.0)])
+  id = inspector.add_brush(between(20.0, 60.0))
+  inspector.press_at(40.0)
+  inspector.move_to(50.0)
+  expect inspector.remove_brush(id)
+  expect inspector.release_at(55.0) == :ignored and inspector.ranges() == []
+}

@@ -108,5 +108,19 @@ pub fn Axis.pixels_of(self, range: Range) -> Range? {
   Range.of(@nearest_pixel(range.low), @nearest_pixel(range.high))
 }
 
+// Slides a range as far along the axis as it is from one value to another, keeping its width on the
+// screen. Returns none if the scale has no place for an end.
+pub fn Axis.slide(self, range: Range, from: F64, to: F64) -> Range? {
+  shift = @scale.forward(to) - @scale.forward(from)
+
+  // Going through the scale and back could round an end past a point that's on it.
+  if shift == 0.0 { return range }
+
+  low = @scale.forward(range.low) + shift
+  high = @scale.forward(range.high) + shift
+  if not low.is_finite() or not high.is_finite() { return none }
+  Range.of(@scale.inverse(low), @scale.inverse(high))
+}
+
 // Whether values fall as pixels rise.
 pub fn Axis.is_reversed(self) -> Bool { (@start.value < @end.value) != (@start.pixel < @end.pixel) }

@@ -1,6 +1,7 @@
 // The brushes, and the drag that's under way. Every range here is in data values.
 
 import ./chart { Chart, Distance }
+import ./grabbing { Grab }
 import ./series { Range }
 
 // An id is never used again after its brush is removed.
@@ -8,10 +9,14 @@ pub type BrushId = distinct Int
 
 pub data Brush { id: BrushId, range: Range }
 
+// Drawing and resizing both stretch a brush from the edge that stays put. A move carries the
+// original range by the value that was under the pointer, so that rounding doesn't build up.
+type Grip = stretching(anchor: F64) | carrying(range: Range, grabbed: F64)
+
 // A drag only writes to its draft, so canceling it leaves nothing to undo.
 type Drag {
   id: BrushId,
-  anchor: F64,  // The value of the edge that stays put.
+  grip: Grip,
   pressed_x: F64,
   last_x: F64,
   draft: Range? = none,  // None while the press could still be a click.
@@ -62,8 +67,17 @@ fn Brushes.new_id(edit self) -> BrushId {
   BrushId(@next_id)
 }
 
-pub fn Brushes.press(edit self, chart: Chart, x: F64) {
-  @drag = Drag { id: @new_id(), anchor: edge_at(chart, x), pressed_x: x, last_x: x }
+// A press that grabs nothing begins a new brush.
+pub fn Brushes.press(edit self, chart: Chart, x: F64, grab: Grab?) {
+  id = grab?.brush.id else @new_id()
+  grip: Grip = match grab {
+    none => :stretching(edge_at(chart, x))
+    some(Grab { brush, part: :low_edge }) => :stretching(brush.range.high)
+    some(Grab { brush, part: :high_edge }) => :stretching(brush.range.low)
+    some(Grab { brush, part: :body }) => :carrying(brush.range, chart.axes.x.to_value(x))
+  }
+
+  @drag = Drag { id, grip, pressed_x: x, last_x: x }
 }
 
 pub fn Brushes.drag_to(edit self, chart: Chart, x: F64, threshold: Distance) {
@@ -73,13 +87,19 @@ pub fn Brushes.drag_to(edit self, chart: Chart, x: F64, threshold: Distance) {
   if replace(edit drag.last_x, x) == x { return }
   if drag.draft is none and (x - drag.pressed_x).abs() < threshold { return }
 
-  drag.draft = Range.of(drag.anchor, edge_at(chart, x)) else panic("both edges are finite")
+  axis = chart.axes.x
+  drag.draft = match drag.grip {
+    :stretching(anchor) => Range.of(anchor, edge_at(chart, x)) else panic("both edges are finite")
+    :carrying(range, grabbed) => axis.slide(range, grabbed, axis.to_value(x)) else return
+  }
 }
 
-// Ends the drag, and returns the brush that it drew.
+// Ends the drag, and returns the brush that it drew or changed, if any.
 pub fn Brushes.release(edit self) -> BrushId? {
   drag = try @drag.take()
-  @settled[drag.id] = try drag.draft
+  range = try drag.draft
+  if @settled.get(drag.id) == range { return none }
+  @settled[drag.id] = range
   drag.id
 }
 

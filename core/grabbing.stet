@@ -1,0 +1,42 @@
+// Decides which part of which brush a press would take hold of.
+
+import ./axis { Axis }
+import ./brushes { Brush, BrushId }
+import ./chart { Distance }
+
+// The low edge is the one with the lower value, whichever side of the screen it's on.
+pub type BrushPart = low_edge | high_edge | body
+
+pub data Grab { brush: Brush, part: BrushPart }
+
+// The distance is to the edge that's grabbed, and is infinite for a body.
+data Candidate { grab: Grab, distance: F64, is_inside: Bool, width: F64 }
+
+// The nearest edge wins, and where two brushes meet, the one that the pointer is in. Among bodies
+// it's the narrowest, so that a wide brush can't bury a narrow one, and then the newest.
+pub fn grab_at(brushes: [Brush], axis: Axis, x: F64, edge_reach: Distance) -> Grab? {
+  candidates = brushes.reversed().filter_map(brush => candidate(brush, axis, x, edge_reach))
+  candidates.min_by(each => (each.distance, not each.is_inside, each.width))?.grab
+}
+
+fn candidate(brush: Brush, axis: Axis, x: F64, edge_reach: Distance) -> Candidate? {
+  pixels = try axis.pixels_of(brush.range)
+  width = pixels.high - pixels.low
+  is_inside = pixels.has(x)
+
+  // A narrow brush keeps its middle half to be moved by.
+  reach = if is_inside { min(edge_reach, width / 4.0) } else { edge_reach }
+  is_on_left = x < pixels.low + width / 2.0
+  (part, value) = if is_on_left != axis.is_reversed() {
+    (BrushPart.low_edge, brush.range.low)
+  } else {
+    (BrushPart.high_edge, brush.range.high)
+  }
+
+  if axis.to_pixel(value) is some(edge) and (edge - x).abs() <= reach {
+    return Candidate { grab: Grab { brush, part }, distance: (edge - x).abs(), is_inside, width }
+  }
+
+  if not is_inside { return none }
+  Candidate { grab: Grab { brush, part: :body }, distance: F64.infinity(), is_inside, width }
+}
