@@ -61,7 +61,7 @@ pub type Event =
   | pointer_cancel
   | key(Key)
 
-pub type Key = left | right | up | down | home | end | escape
+pub type Key = left | right | up | down | home | end | escape | delete
 
 // Converts the `key` of a browser's keyboard event.
 pub fn Key.from_browser(name: Str) -> Key? {
@@ -73,13 +73,14 @@ pub fn Key.from_browser(name: Str) -> Key? {
     "Home" => :home
     "End" => :end
     "Escape" => :escape
+    "Delete" | "Backspace" => :delete
     else => none
   }
 }
 
 // An event that's ignored can be left to the rest of the application. A drag is reported as a
 // change once, when it's let go.
-pub type Outcome = ignored | handled | brush_changed(BrushId)
+pub type Outcome = ignored | handled | brush_changed(BrushId) | brush_removed(BrushId)
 
 pub data BadPointer {}
 
@@ -189,7 +190,16 @@ fn Inspector.press_key(edit self, key: Key) -> Outcome {
     :home => @navigate(:first_point)
     :end => @navigate(:last_point)
     :escape => if @is_dragging() { @cancel_drag() } else { @clear_focus() }
+    :delete => @remove_active_brush()
   }
+}
+
+fn Inspector.remove_active_brush(edit self) -> Outcome {
+  // During a drag, the active brush may not be the one that the person is holding.
+  if @is_dragging() { return :ignored }
+  id = @active_brush() else return :ignored
+  if not @remove_brush(id) { panic("the active brush exists") }
+  :brush_removed(id)
 }
 
 fn Inspector.navigate(edit self, step: Step) -> Outcome {
@@ -236,6 +246,9 @@ pub fn Inspector.selection(self, id: BrushId) -> List<[Point]>? {
   for line in @chart.series { selected.push(line.points_in(range)) }
   selected
 }
+
+// The brush that was last clicked or dragged, which the delete key removes.
+pub fn Inspector.active_brush(self) -> BrushId? { @brush_set.active }
 
 // What a press would take hold of, for choosing a cursor.
 pub fn Inspector.grab_at(self, at: Pixel) -> Grab? {

@@ -131,6 +131,7 @@ test "a key with nothing to act on is left to the application" {
 
 test "a browser's key names are understood" {
   names = ["ArrowLeft", "ArrowRight", "ArrowUp", "ArrowDown", "Home", "End", "Escape", "Tab"]
+  expect Key.from_browser(each("Delete", "Backspace")) == :delete
   expect names.filter_map(name => Key.from_browser(name))
     == [:left, :right, :up, :down, :home, :end, :escape]
 }
@@ -268,4 +269,22 @@ test "a brush that's removed during its drag doesn't come back" {
   inspector.move_to(50.0)
   expect inspector.remove_brush(id)
   expect inspector.release_at(55.0) == :ignored and inspector.ranges() == []
+}
+
+test "Delete removes the brush that was last clicked or dragged" {
+  var inspector = inspect([flat(50.0)])
+  inspector.drag(10.0, 30.0)
+  inspector.drag(60.0, 80.0)
+  [first, second] = inspector.brushes().map(brush => brush.id) else panic("two were drawn")
+  expect inspector.active_brush() == second
+
+  inspector.drag(45.0, 45.0)
+  expect inspector.handle(:key(:delete)) == :ignored
+
+  inspector.drag(20.0, 20.0)
+  inspector.press_at(70.0)
+  expect inspector.handle(:key(:delete)) == :ignored
+  inspector.press([:escape])
+  expect inspector.handle(:key(:delete)) == :brush_removed(first)
+  expect inspector.handle(:key(:delete)) == :ignored and inspector.ranges() == [(60.0, 80.0)]
 }

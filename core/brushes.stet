@@ -22,7 +22,12 @@ type Drag {
   draft: Range? = none,  // None while the press could still be a click.
 }
 
-pub type Brushes { settled: Map<BrushId, Range> = Map(), next_id: Int = 0, drag: Drag? = none }
+pub type Brushes {
+  settled: Map<BrushId, Range> = Map(),
+  next_id: Int = 0,
+  drag: Drag? = none,
+  pub readonly active: BrushId? = none,
+}
 
 pub fn Brushes.new() -> Brushes { Brushes {} }
 
@@ -58,6 +63,7 @@ pub fn Brushes.set(edit self, id: BrushId, range: Range) -> Bool {
 pub fn Brushes.remove(edit self, id: BrushId) -> Bool {
   if @range(id) is none { return false }
   if @drag?.id == id { @cancel() }
+  if @active == id { @active = none }
   @settled.retain((other, _) => other != id)
   true
 }
@@ -97,6 +103,7 @@ pub fn Brushes.drag_to(edit self, chart: Chart, x: F64, threshold: Distance) {
 // Ends the drag, and returns the brush that it drew or changed, if any.
 pub fn Brushes.release(edit self) -> BrushId? {
   drag = try @drag.take()
+  @active = if drag.draft is not none or @settled.has(drag.id) { drag.id } else { none }
   range = try drag.draft
   if @settled.get(drag.id) == range { return none }
   @settled[drag.id] = range
