@@ -103,6 +103,8 @@ pub fn Inspector.new(
   take axes: Axes,
   options: Options = Options {},
 ) -> Inspector fails MissingAxis {
+  claim if succeeds { identical(result.series(), old all_series) }
+
   Inspector { chart: Chart(all_series, axes), options }
 }
 
@@ -118,6 +120,18 @@ pub fn Inspector.set_axes(edit self, take axes: Axes) fails MissingAxis {
   claim if succeeds { identical(@axes(), old axes) } else { identical(self, old self) }
 
   @chart.set_axes(axes)
+}
+
+// Swaps in new data, such as a longer series. Brushes keep their ranges, and the crosshair stays if
+// the series at the same position still has a point with the same values.
+pub fn Inspector.set_series(edit self, take all_series: List<Series>) fails MissingAxis {
+  claim identical(@brushes(), (old self).brushes())
+  claim if succeeds { identical(@series(), old all_series) } else { identical(self, old self) }
+
+  focused = @focus.map(id => (id.series, @chart.point(id)))
+  @chart.set_series(all_series)
+  @focus = if focused is some((position, point)) { @chart.find(position, point) } else { none }
+  if @focus is none { @is_keyboard_focus = false }
 }
 
 pub fn Inspector.handle(edit self, event: Event) -> Outcome fails BadPointer {

@@ -288,3 +288,24 @@ test "Delete removes the brush that was last clicked or dragged" {
   expect inspector.handle(:key(:delete)) == :brush_removed(first)
   expect inspector.handle(:key(:delete)) == :ignored and inspector.ranges() == [(60.0, 80.0)]
 }
+
+test "new data keeps the brushes, and the crosshair if its point is still there" {
+  var inspector = inspect([flat(50.0)])
+  id = inspector.add_brush(between(90.0, 200.0))
+  inspector.move_to(30.0)
+
+  inspector.set_series([Series(flat(50.0)[2..] + [Sample.point(110.0, 1.0)])])
+  expect inspector.shown() == (0, 1) and inspector.records(id) == [[7, 8, 9]]
+  expect inspector.set_series([Series([], y_axis: 1)]) fails MissingAxis { y_axis: 1 }
+
+  inspector.set_series(each([Series(flat(51.0))], [Series([])], []))
+  expect inspector.shown() is none and inspector.ranges() == [(90.0, 200.0)]
+}
+
+test "new data doesn't send the keys back to the first of several equal points" {
+  twins = List.filled(3, Sample.point(5.0, 5.0))
+  var inspector = inspect([twins])
+  inspector.press([:right, :right])
+  inspector.set_series([Series(twins + twins)])
+  expect inspector.shown() == (0, 1)
+}

@@ -43,6 +43,11 @@ pub fn Chart.set_axes(edit self, take axes: Axes) fails MissingAxis {
   @axes = axes
 }
 
+pub fn Chart.set_series(edit self, take series: List<Series>) fails MissingAxis {
+  check_y_axes(@axes, series)
+  @series = series
+}
+
 fn check_y_axes(axes: Axes, series: [Series]) fails MissingAxis {
   claim succeeds == has_y_axes(axes, series)
 
@@ -64,6 +69,19 @@ pub fn Chart.point(self, id: PointId) -> Point {
   require @has(id)
 
   @series[id.series].points[id.index]
+}
+
+// Finds a point with the same values as one from an earlier version of a series. Of several, it's
+// the one whose record is closest.
+pub fn Chart.find(self, series: Size, wanted: Point) -> PointId? {
+  claim if result is some(id) { @has(id) }
+
+  line = try @series.get(series)
+  (start, end) = line.indexes_in(try Range.of(wanted.x, wanted.x))
+  twins = line.points[start..end]
+  closest =
+    try twins.find_min_by(point => (point.y != wanted.y, (point.record - wanted.record).abs()))
+  if twins[closest].y == wanted.y { PointId { series, index: start + closest } } else { none }
 }
 
 pub fn Chart.y_axis(self, series: Size) -> read Axis {
