@@ -4,7 +4,8 @@ import ./chart { Chart, Distance, Pixel, PointId }
 import ./series { Range, crosses_no_gap }
 
 // The distance is from the pointer to the series' line, which may be much closer than the point.
-data Offer { id: PointId, distance: Distance }
+// Where lines coincide, the nearer point breaks the tie.
+data Offer { id: PointId, distance: Distance, to_point: Distance }
 
 // `held` is the series that the crosshair is on now.
 pub fn pick(
@@ -41,7 +42,7 @@ fn choose(offers: [Offer], held: Size?, stickiness: Distance) -> Size? {
       }
   }
 
-  closest = try offers.find_min_by(offer => offer.distance)
+  closest = try offers.find_min_by(offer => (offer.distance, offer.to_point))
   limit = offers[closest].distance + stickiness
   offers.find_where(offer => offer.id.series == held and offer.distance <= limit) else closest
 }
@@ -52,7 +53,7 @@ fn offer_from(chart: Chart, series: Size, pointer: Pixel, snap: Distance) -> Off
   claim if result is some(offer) { is_fair(chart, pointer, offer.id) }
 
   line = chart.series[series]
-  x = chart.axes.x.to_value(pointer.x)
+  x = value_under(chart, series, pointer)
   (first, limit) = line.indexes_reachable_from(x)
   (start, end) = line.indexes_in(chart.axes.x.values_between(pointer.x - snap, pointer.x + snap))
   before = max(start - 1, first)
@@ -73,9 +74,20 @@ fn offer_from(chart: Chart, series: Size, pointer: Pixel, snap: Distance) -> Off
       closest_in_view(chart, series, before, after, at => (at.x - pointer.x).abs())
     })
 
-  to_point = pointer.distance_to(chart.project(id))
+  to_point = try Distance.of(pointer.distance_to(chart.project(id)))  // NaN if it can't be placed.
   distance = to_point.min_ignoring_nan(distance_to_line(chart, series, before, after, pointer))
-  Offer { id, distance: Distance.of(distance) else panic("NaN was ignored") }
+  Offer { id, distance: Distance.of(distance) else panic("NaN was ignored"), to_point }
+}
+
+// The pointer's x as a value. On a point's own pixel it's exactly that point's x, since rounding
+// could otherwise put it on the other side of a gap that has no width.
+fn value_under(chart: Chart, series: Size, pointer: Pixel) -> F64 {
+  require series < chart.series.size
+
+  line = chart.series[series]
+  value = chart.axes.x.to_value(pointer.x)
+  nearest = line.points[line.nearest(value) else return value].x
+  if chart.axes.x.to_pixel(nearest) == pointer.x { nearest } else { value }
 }
 
 // Of the points from start up to end that are in view, returns the one that measures least.
@@ -139,7 +151,11 @@ fn distance_to_segment(pointer: Pixel, from: Pixel, to: Pixel) -> F64 {
 pub spec fn is_fair(chart: Chart, pointer: Pixel, id: PointId) -> Bool {
   chart.has(id)
     and chart.is_in_view(id)
-    and crosses_no_gap(chart.series[id.series].points, id.index, chart.axes.x.to_value(pointer.x))
+    and crosses_no_gap(
+      chart.series[id.series].points,
+      id.index,
+      value_under(chart, id.series, pointer),
+    )
 }
 
 spec fn is_close_enough(offer: Offer, offers: [Offer], stickiness: F64) -> Bool {

@@ -19,6 +19,11 @@ test "a sparse line under the pointer beats a closer point on another line" {
   expect picked(chart, 60.0, 41.0) == (1, 1)
 }
 
+test "where lines coincide, the nearer point wins" {
+  chart = plain_chart([[:point(0.0, 50.0), :point(100.0, 50.0)], flat(50.0)])
+  expect picked(chart, 30.0, 50.0) == (1, 3)
+}
+
 test "a spike that's thinner than a pixel can be picked" {
   samples =
     List.filled_by(1000, i => Sample.point(F64(i) / 10.0, if i == 503 { 90.0 } else { 10.0 }))
@@ -35,6 +40,13 @@ test "in a gap or past an end, only a point within snapping distance is picked" 
 test "a closer point on the far side of a narrow gap isn't picked" {
   chart = plain_chart([[:point(10.0, 5.0), :point(20.0, 5.0), :gap, :point(21.0, 90.0)]])
   expect picked(chart, 19.5, 90.0) == (0, 1) and picked(chart, 20.5, 90.0) == (0, 3)
+}
+
+test "both sides of a jump can be picked, though the pixel doesn't convert back exactly" {
+  axes = Axes { ..plain_axes(), x: Axis((0.5, 5.0), (0.0, 40.0), :log) }
+  chart = Chart([Series([:point(1.0, 0.0), :point(3.0, 2.0), :gap, :point(3.0, 1.0)])], axes)
+  x = axes.x.nearest_pixel(3.0)
+  expect picked(chart, x, 2.0) == (0, 1) and picked(chart, x, 1.0) == (0, 3)
 }
 
 test "a point that's out of view isn't picked" {
