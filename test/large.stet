@@ -1,0 +1,43 @@
+// Runs each kind of event on five series of a million points, and prints how long it takes.
+
+import chartbrush { Axes, Axis, Event, Inspector, Pixel, Sample, Series }
+
+const size = 1_000_000
+
+fn wave(phase: Int) -> Series {
+  Series(List.filled_by(size, i => {
+    if i % 100_000 == 99_999 {
+      Sample.gap
+    } else {
+      Sample.point(F64(i), (F64(i + phase * 9000) / 7000.0).sin())
+    }
+  }))
+}
+
+// Handles the events, and asks after each for all that a chart would draw.
+fn time(label: Str, edit inspector: Inspector, events: [Event]) {
+  start = Clock.monotonic()
+  for event in events {
+    _ = inspector.handle(event)
+    if inspector.readout() is none { panic("{label}: the crosshair is missing") }
+    for brush in inspector.brushes() { _ = inspector.selection(brush.id) }
+  }
+
+  Console.print("{label}: {(Clock.monotonic() - start) / events.size} each")
+}
+
+fn main() {
+  start = Clock.monotonic()
+  axes = Axes { x: Axis((0.0, F64(size)), (0.0, 1000.0)), y: [Axis((-1.0, 1.0), (400.0, 0.0))] }
+  var inspector = Inspector(List.filled_by(5, phase => wave(phase)), axes)
+  Console.print("loading: {Clock.monotonic() - start}")
+
+  sweep = List.filled_by(1000, x => Event.pointer_move(Pixel { x: F64(x + 1), y: 200.0 }))
+  time("hovering", edit inspector, sweep)
+  time("dragging", edit inspector, [Event.pointer_down(Pixel { x: 0.0, y: 200.0 })] + sweep)
+  time("keys", edit inspector, [Event.key(:home)] + List.filled(size, Event.key(:right)))
+
+  if inspector.readout()?.crosshair.point.record != size - 2 { panic("the keys missed the end") }
+  selected = inspector.selection(inspector.brushes()[0].id) else panic("the brush is missing")
+  if selected.any(points => points.size != size - 10) { panic("the brush missed some points") }
+}
