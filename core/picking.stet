@@ -61,22 +61,22 @@ fn offer_from(chart: Chart, series: Size, pointer: Pixel, snap: Distance) -> Off
 
   // Among the points just above and below the pointer, height decides, so a spike in dense data is
   // easy to catch. Failing those, the crosshair follows the line to the nearer end of its segment.
-  id = try (closest_in_view(
+  under = closest_in_view(
     chart,
     series,
     max(start, first),
     min(end, limit),
     at => pointer.distance_to(at),
   )
-    else if line.reading_at(x) is none {
-      none
-    } else {
-      closest_in_view(chart, series, before, after, at => (at.x - pointer.x).abs())
-    })
+  if under is none and line.reading_at(x) is none { return none }
+  id = try (under
+    else closest_in_view(chart, series, before, after, at => (at.x - pointer.x).abs()))
 
+  // A point that's under the pointer counts as part of the line, as it may have no segments.
   to_point = try Distance.of(pointer.distance_to(chart.project(id)))  // NaN if it can't be placed.
-  distance = to_point.min_ignoring_nan(distance_to_line(chart, series, before, after, pointer))
-  Offer { id, distance: Distance.of(distance) else panic("NaN was ignored"), to_point }
+  to_line = distance_to_line(chart, series, before, after, pointer, snap)
+  distance = if under is none and to_line.is_finite() { to_line } else { min(to_line, to_point) }
+  Offer { id, distance, to_point }
 }
 
 // The pointer's x as a value. On a point's own pixel it's exactly that point's x, since rounding
@@ -122,29 +122,49 @@ fn closest_in_view(
   closest
 }
 
-// Measures to the segments that join the points from start up to end. A segment that has an end
-// which the axes can't place isn't drawn, and measures as NaN.
-fn distance_to_line(chart: Chart, series: Size, start: Size, end: Size, pointer: Pixel) -> F64 {
+// Measures to the segments that join the points from start up to end. It's infinite if there are
+// none.
+fn distance_to_line(
+  chart: Chart,
+  series: Size,
+  start: Size,
+  end: Size,
+  pointer: Pixel,
+  snap: Distance,
+) -> Distance {
   require series < chart.series.size and end <= chart.series[series].points.size
 
   points = chart.series[series].points
-  var least = F64.infinity()
+  var least: Distance = F64.infinity()
   for index in start + 1..end {
     if points[index - 1].run != points[index].run { continue }
     from = chart.project(PointId { series, index: index - 1 })
     to = chart.project(PointId { series, index })
-    least = least.min_ignoring_nan(distance_to_segment(pointer, from, to))
+    least = min(least, distance_to_segment(pointer, from, to, snap) else continue)
   }
 
   least
 }
 
-fn distance_to_segment(pointer: Pixel, from: Pixel, to: Pixel) -> F64 {
+// Only the part within `snap` of the pointer's x counts. Otherwise a long segment would seem closer
+// than short ones along the same path, and the crosshair would jump between such lines. Returns
+// none if there's no such part, or if the axes can't place an end.
+fn distance_to_segment(pointer: Pixel, from: Pixel, to: Pixel, snap: Distance) -> Distance? {
   (dx, dy) = (to.x - from.x, to.y - from.y)
-  length_squared = dx * dx + dy * dy
-  if length_squared == 0.0 { return pointer.distance_to(from) }
-  along = (((pointer.x - from.x) * dx + (pointer.y - from.y) * dy) / length_squared).clamp(0.0, 1.0)
-  pointer.distance_to(Pixel { x: from.x + along * dx, y: from.y + along * dy })
+  if dx == 0.0 and dy == 0.0 { return Distance.of(pointer.distance_to(from)) }
+
+  // These are fractions of the way along the segment.
+  (left, right) = ((pointer.x - snap - from.x) / dx, (pointer.x + snap - from.x) / dx)
+  (low, high) = if dx == 0.0 {
+    (0.0, 1.0)
+  } else {
+    (max(min(left, right), 0.0), min(max(left, right), 1.0))
+  }
+
+  if not (low <= high) { return none }
+  foot = ((pointer.x - from.x) * dx + (pointer.y - from.y) * dy) / (dx * dx + dy * dy)
+  along = foot.clamp(low, high)
+  Distance.of(pointer.distance_to(Pixel { x: from.x + along * dx, y: from.y + along * dy }))
 }
 
 // The point is real, it's in view, and it isn't on the far side of a gap from the pointer.

@@ -71,3 +71,13 @@ test "the held line is let go where it has a gap" {
   chart = plain_chart([[:point(0.0, 40.0), :gap, :point(100.0, 40.0)], flat(90.0)])
   expect picked(chart, 50.0, 40.0, held: 0) == (1, 5)
 }
+
+test "of two close lines, the held one is kept everywhere, however differently they're sampled" {
+  coarse: List<Sample> = [:point(0.0, 10.0), :point(50.0, 90.0), :point(100.0, 10.0)]
+  fine = List.filled_by(101, x => Sample.point(F64(x), 92.0 - F64((x - 50).abs()) * 1.6))
+  chart = plain_chart([coarse, fine])
+  held = each(0, 1)
+  for x in 0..=100 {
+    for y in 0..=100 by 5 { expect picked(chart, F64(x), F64(y), held)?.0 == held }
+  }
+}
