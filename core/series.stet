@@ -137,7 +137,9 @@ pub fn Series.indexes_reachable_from(self, x: F64) -> (Size, Size) {
   require x.is_finite()
 
   claim result.1 <= @points.size
-  claim every index in result.0..result.1 { crosses_no_gap(@points, index, x) }
+  claim every index in 0..@points.size {
+    (result.0 <= index < result.1) == crosses_no_gap(@points, index, x)
+  }
 
   if @points.is_empty() { return (0, 0) }
   start = @points.partition_point(point => point.x < x)
