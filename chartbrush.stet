@@ -13,6 +13,7 @@ import ./core/chart { Chart }
 import ./core/grabbing { grab_at }
 import ./core/navigation { Step, entry_point, take_step }
 import ./core/picking { pick }
+import ./core/range
 import ./core/readout { is_faithful, is_spaced, readout_at }
 import ./core/series
 import ./core/spacing
@@ -21,7 +22,7 @@ pub type Sample = series.Sample
 pub type Point = series.Point
 pub type Series = series.Series
 pub type SeriesError = series.SeriesError
-pub type Range = series.Range
+pub type Range = range.Range
 
 pub type Scale = axis.Scale
 pub type Axis = axis.Axis

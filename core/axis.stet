@@ -1,6 +1,6 @@
 // Converts between data values and pixels.
 
-import ./series { Range }
+import ./range { Range }
 
 // How values are spread along an axis. In a custom scale, `forward` has to be strictly increasing
 // or decreasing, and `inverse` has to undo it.

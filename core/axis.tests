@@ -1,3 +1,5 @@
+import ./range { Range }
+
 fn is_at(pixel: F64?, expected: F64) -> Bool {
   pixel is some(found) and found.is_near(expected, 1e-9)
 }

@@ -2,7 +2,7 @@
 
 import ./chart { Chart, Distance }
 import ./grabbing { Grab }
-import ./series { Range }
+import ./range { Range }
 
 // An id is never used again after its brush is removed.
 pub type BrushId = distinct Int

@@ -1,7 +1,8 @@
 // The series together with the axes that they're drawn on.
 
 import ./axis { Axis }
-import ./series { Point, Range, Series }
+import ./range { Range }
+import ./series { Point, Series }
 
 pub data Pixel { x: F64, y: F64 }
 

@@ -1,4 +1,4 @@
-import ./series { Range }
+import ./range { Range }
 
 // The brushes' ids count from 0, and each value is drawn at the pixel with the same number.
 fn grabbed(ranges: [(F64, F64)], x: F64, axis: Axis) -> (Int, BrushPart)? {

@@ -1,7 +1,7 @@
 // Decides which point the pointer means. Each series offers one point, and the closest line wins.
 
 import ./chart { Chart, Distance, Pixel, PointId }
-import ./series { Range, crosses_no_gap }
+import ./series { crosses_no_gap }
 
 // The distance is from the pointer to the series' line, which may be much closer than the point.
 // Where lines coincide, the nearer point breaks the tie.

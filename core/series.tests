@@ -1,3 +1,5 @@
+import ./range { Range }
+
 fn records_in(series: Series, a: F64, b: F64) -> List<Int> {
   series.points_in(Range.of(a, b) else panic("the ends are finite")).map(point => Int(point.record))
 }
