@@ -15,3 +15,26 @@
 5. The arrow keys get me to every point, even where many share a pixel.
 6. The crosshair doesn't flicker between close lines when my hand shakes.
 7. Readout rows never overlap.
+
+## Other rules
+- Among points within 4 pixels of the pointer's x, the closest is picked, so thin spikes can be
+  caught. With none that near, it's the nearer end of the segment that the pointer is above or below.
+- In a gap or past a line's end, the pointer picks from that line only within those 4 pixels.
+- Lines are taken to be straight between their points when distances are measured.
+- Lines that stay within 4 pixels of each other can't be switched by pointing. Up and Down do that.
+- Up and Down go in the order that the series were given, skip empty ones, and don't wrap around.
+- Left and Right follow the screen, so they swap on a reversed axis.
+- The first arrow key shows the first point in view. A crosshair that keys placed stays until
+  Escape, or until the pointer really moves over the plot. One that the pointer placed goes when it
+  leaves.
+- A value that's above or below its y axis's view keeps its row, at that edge.
+- Rows are on whole pixels, so an axis's pixels have to be within 2^31 of 0.
+- When rows don't all fit, those next to the crosshair's are kept. Its own is always shown.
+- A press that moves less than 3 pixels sideways is a click, and changes no range.
+- An edge that's dragged to within half a pixel of a point lands on that point's x.
+- An edge stops at the axis's end, and may cross the other edge. A brush that's moved keeps its
+  width on the screen, and may hang off the plot. It can't be moved while its scale has no place for
+  one of its ends, as a log scale has none for 0.
+- Where brushes overlap, a press takes the nearest edge, or else the narrowest brush.
+- A zoom during a drag leaves the brush alone until the pointer moves sideways again.
+- After new data, the crosshair stays only if its series still has a point with the same x and y.
