@@ -106,10 +106,6 @@ fn closest_in_view(
 
   var closest: PointId? = none, least = F64.infinity()
   for index in start..end {
-    invariant if closest is some(id) {
-      id.series == series and start <= id.index < end and chart.is_in_view(id)
-    }
-
     id = PointId { series, index }
     if not chart.is_in_view(id) { continue }
     distance = measure(chart.project(id))

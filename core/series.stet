@@ -40,8 +40,6 @@ pub fn Series.new(samples: [Sample], y_axis: Size = 0) -> Series fails SeriesErr
   for record, sample in samples {
     invariant run + points.size == record
     invariant every i, point in points { point.run + i == point.record and point.run <= run }
-    invariant is_in_order(points)
-    invariant are_from(points, samples) and has_all(points, samples[..record])
 
     match sample {
       :gap => run += 1

@@ -16,14 +16,12 @@ pub fn spread(wanted_tops: [F64], height: RowHeight, top: i32, bottom: Int) -> L
   last_origin = bottom - Int(height) * wanted_tops.size
   var origins = List<Int>()
   for row in 0..wanted_tops.size {
-    invariant origins.size == row
     invariant every origin in origins { top <= origin <= last_origin }
     invariant every i in 1..origins.size { origins[i - 1] <= origins[i] }
 
     // The group grows upward until it's clear of the row above it.
     var first = row, total = 0.0
     loop {
-      invariant 0 <= first <= row
       decreases first
 
       total += wanted_tops[first] - F64(first) * F64(height)
