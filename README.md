@@ -86,5 +86,5 @@ The proofs trust the standard library's sort, and don't cover the functions of a
 ## What's only tested
 Converting between values and pixels, which point is nearest, that no series is missing from the
 readout, where its rows go, and what each drag, click and other key does. Generated sessions compare
-the readout and the selections with a plain reading of the samples (tests/sessions.tests). Six
+the readout and the selections with a plain reading of the samples (tests/sessions.tests). A few
 internal assumptions are checked at run time, and would panic.
