@@ -1,11 +1,7 @@
 # Notes
 
 ## Open questions
-- Should a brush limit y too? The spec says "ranges", so a brush is a range of x, across all series.
-- What does a series show when it has no point at the crosshair's x? It shows its nearest point on
-  the unbroken line that the crosshair crosses. In a gap, or past either end, it has no row.
-- Should an arrow key scroll a zoomed chart? The caller owns the axes, so the focus moves out of
-  view, and the readout says so.
+None.
 
 ## Rules that always hold
 1. The readout only shows points that I supplied, with the values that I supplied.
@@ -17,6 +13,10 @@
 7. Readout rows never overlap.
 
 ## Other rules
+- A brush is a range of x alone, across all series.
+- A series that has no point at the crosshair's x shows its nearest point on the unbroken line that
+  the crosshair crosses. In a gap, or past either end, it has no row.
+- The keys may take the crosshair out of view. The readout says so, and the caller scrolls.
 - Among points within 4 pixels of the pointer's x, the closest is picked, so thin spikes can be
   caught. With none that near, it's the nearer end of the segment that the pointer is above or below.
 - In a gap or past a line's end, the pointer picks from that line only within those 4 pixels.
