@@ -60,6 +60,60 @@ test "a shaking hand doesn't flicker between lines that keep crossing" {
   }
 }
 
+// On this chart a unit of x is 10 pixels, and a unit of y is 4, counting up from pixel 400.
+fn inspect_wide(lines: [List<Sample>]) -> Inspector {
+  axes = Axes { x: Axis((0.0, 100.0), (0.0, 1000.0)), y: [Axis((0.0, 100.0), (400.0, 0.0))] }
+  Inspector(lines.map(samples => Series(samples)), axes)
+}
+
+// Makes six moves, to pixels 504 and 505 in turn, and returns what's shown after each.
+fn Inspector.shake(edit self, y: F64) -> List<(Int, Int)?> {
+  List.filled_by(6, i => {
+    @move_to(F64(504 + i % 2), y)
+    @shown()
+  })
+}
+
+const with_outage: List<Sample> = [
+  :point(0.0, 50.0),
+  :point(50.0, 50.0),
+  :gap,
+  :point(80.0, 50.0),
+  :point(100.0, 50.0),
+]
+
+const just_below: List<Sample> = [:point(0.0, 47.5), :point(50.0, 47.5), :point(100.0, 47.5)]
+
+const resuming: List<Sample> = [
+  :point(0.0, 50.0),
+  :point(20.0, 50.0),
+  :gap,
+  :point(50.9, 50.0),
+  :point(100.0, 50.0),
+]
+
+test "a shake at the start of an outage settles on the other line, as far as the margin" {
+  var inspector = inspect_wide([with_outage, just_below])
+  expect inspector.shake(200.0).map(shown => shown?.0) == [0, 1, 1, 1, 1, 1]
+  inspector.move_to(501.0, 200.0)
+  expect inspector.shown() == (1, 1)
+  inspector.move_to(500.0, 200.0)
+  expect inspector.shown() == (0, 1)
+}
+
+test "a shake between two steep steps settles" {
+  var inspector = inspect_wide([
+    [:point(0.0, 50.0), :point(50.0, 50.0), :point(50.0, 90.0), :point(100.0, 90.0)],
+    [:point(0.0, 50.5), :point(50.9, 50.5), :point(50.9, 90.5), :point(100.0, 90.5)],
+  ])
+  expect inspector.shake(120.0).map(shown => shown?.0) == [0, 1, 1, 1, 1, 1]
+}
+
+test "a shake keeps the crosshair's point where its new line has none to offer" {
+  var inspector = inspect_wide([with_outage, resuming])
+  expect inspector.shake(200.0) == [(0, 1), (1, 3), (1, 3), (1, 3), (1, 3), (1, 3)]
+}
+
 test "the crosshair stays on its point as the axes change" {
   var inspector = inspect([flat(50.0)])
   inspector.move_to(30.0)
