@@ -2,8 +2,9 @@
 // reading of the caller's own samples.
 
 import chartbrush {
-  Axes, Axis, Event, Inspector, Key, Options, Pixel, Range, Readout, Sample, Scale, Series,
+  Axes, Axis, Event, Inspector, Key, Options, Pixel, PointId, Range, Readout, Sample, Scale, Series,
 }
+import random
 
 // Values are few, so that points often share an x, a height or a pixel.
 type Advance = Int where 0 <= it <= 3
@@ -144,6 +145,71 @@ test "pointing straight at a point in view puts the crosshair on a line there" (
       crosshair = inspector.readout()?.crosshair else panic("nothing was picked")
       expect crosshair.point.x == point.x and crosshair.point.y == point.y
     }
+  }
+}
+
+// Whether a point is in view, with no whole gap drawn between it and a pixel's x.
+fn can_stay_on(inspector: Inspector, id: PointId, x: F64) -> Bool {
+  axes = inspector.axes()
+  points = inspector.series()[id.series].points
+  point = points[id.index]
+  if not axes.x.values.has(point.x) or not axes.y[0].values.has(point.y) { return false }
+
+  value = points.first_where(other => axes.x.to_pixel(other.x) == x)?.x else axes.x.to_value(x)
+  if points.any(other => other.run == point.run and other.x == value) { return true }
+  points.all(other => {
+    other.run == point.run or if other.run < point.run { other.x < value } else { other.x > value }
+  })
+}
+
+// Shakes between two spots, and expects each change of line but the first to be a forced one.
+fn check_shake(take inspector: Inspector, spots: [Pixel; 2]) {
+  var has_changed = false
+  for turn in 0..6 {
+    at = spots[turn % 2]
+    before = inspector.focus
+    _ = inspector.handle(:pointer_move(at))
+    if before is some(from) and inspector.focus is some(to) and to.series != from.series {
+      expect not (has_changed and can_stay_on(inspector, from, at.x))
+      has_changed = true
+    }
+  }
+}
+
+test "after any session, a shake changes line once at most" (
+  a: List<Piece>,
+  b: List<Piece>,
+  c: List<Piece>,
+  view: View,
+  actions: List<Action>,
+  y: Spot,
+) {
+  var inspector = inspect([a, b, c].map(pieces => samples_of(pieces)), view)
+  for action in actions { perform(edit inspector, action) }
+
+  // The pointer sweeps across, so that shakes begin at every distance from a change of line.
+  for x in 0..=40 {
+    at = Pixel { x: F64(x), y: F64(y) }
+    for (dx, dy) in [(1.0, 0.0), (-1.0, 0.0), (0.0, 1.0), (0.6, -0.8)] {
+      check_shake(inspector, [at, Pixel { x: at.x + dx, y: at.y + dy }])
+    }
+
+    _ = inspector.handle(:pointer_move(at))
+  }
+}
+
+test "on noisy lines, a shake changes line once at most" (seed: u64) {
+  var rng = random.new(seed)
+  lines = List.filled_by(2, _ => {
+    size = 150 + rng.below(100)
+    Series(List.filled_by(size + 1, i => Sample.point(F64(i) / F64(size), rng.float())))
+  })
+
+  axes = Axes { x: Axis((0.0, 1.0), (0.0, 1000.0)), y: [Axis((0.0, 1.0), (400.0, 0.0))] }
+  inspector = Inspector(lines, axes)
+  for _ in 0..200 {
+    at = Pixel { x: F64(rng.below(1000)), y: F64(rng.below(400)) }
+    check_shake(inspector, [at, Pixel { ..at, x: at.x + 1.0 }])
   }
 }
 
