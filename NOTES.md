@@ -9,7 +9,8 @@ None.
 3. A brush gives me every record in its range, and no other.
 4. Resizing or zooming never changes what a brush selects, or which point the crosshair is on.
 5. The arrow keys get me to every point, even where many share a pixel.
-6. The crosshair doesn't flicker between close lines when my hand shakes.
+6. While my hand shakes between two spots a pixel apart, the crosshair changes line once at most,
+   whatever shape the lines have, unless staying would put it across a gap or out of view.
 7. Readout rows never overlap.
 
 ## Other rules
@@ -22,6 +23,13 @@ None.
 - In a gap or past a line's end, the pointer picks from that line only within those 4 pixels.
 - Lines are taken to be straight between their points when distances are measured.
 - Lines that stay within 4 pixels of each other can't be switched by pointing. Up and Down do that.
+- When pointing changes the crosshair's line, the new line is kept while the pointer is within the
+  margin (`stickiness`) of that spot, measured straight, the margin itself included. A crosshair
+  that first appears hasn't changed line. A caller who sets a margin under a pixel gives up rule 6.
+- Where that line has no point to offer, the crosshair stays on the one that it has. If that's out
+  of view or across a gap, it's picked afresh, and a line that takes over is kept in turn.
+- The keeping ends when the pointer goes beyond the margin or leaves, the crosshair is hidden, or a
+  key moves it. A zoom, new data that keeps its point, or a key that moves nothing doesn't end it.
 - Up and Down go in the order that the series were given, skip empty ones, and don't wrap around.
 - Left and Right follow the screen, so they swap on a reversed axis.
 - The first arrow key shows the first point in view. A crosshair that keys placed stays until

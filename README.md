@@ -58,7 +58,7 @@ longer session with two series, a resize of a brush and a zoom.
 ## What the person does
 | Input | Effect |
 |-|-|
-| Point | The crosshair goes to a point on the closest line, and keeps that line until another is more than 4 pixels closer. |
+| Point | The crosshair goes to a point on the closest line, and keeps that line until another is more than 4 pixels closer. After a change of line, it keeps the new one while the pointer is within 4 pixels of where that happened. |
 | Drag | Draws a brush, moves one by its body, or resizes one by an edge. |
 | Left, Right, Home, End | The neighboring, first or last point of the series. `Key.from_browser` converts a browser's key names. |
 | Up, Down | The previous or next series, at its nearest x. |

@@ -12,7 +12,7 @@ import ./core/brushes { Brushes }
 import ./core/chart { Chart }
 import ./core/grabbing { grab_at }
 import ./core/navigation { Step, entry_point, take_step }
-import ./core/picking { pick }
+import ./core/picking { pick, pick_on_line }
 import ./core/range
 import ./core/readout { is_faithful, is_spaced, readout_at }
 import ./core/series
@@ -47,9 +47,11 @@ pub type Grab = grabbing.Grab
 // These are all in pixels.
 pub data Options {
   row_height: RowHeight = 18,  // Including the space between rows.
-  snap: Distance = 4.0,  // How far to each side of the pointer a point counts as under it.
-  stickiness: Distance = 4.0,  // How much closer another line has to be to take the crosshair.
-  edge_reach: Distance = 5.0,  // How far from a brush's edge a press grabs it.
+  snap: Distance = 4.0,        // How far to each side of the pointer a point counts as under it.
+  // How much closer another line has to be to take the crosshair, and how far the pointer can then
+  // stray without losing it.
+  stickiness: Distance = 4.0,
+  edge_reach: Distance = 5.0,      // How far from a brush's edge a press grabs it.
   drag_threshold: Distance = 3.0,  // How far sideways a press has to go to be more than a click.
 }
 
@@ -95,9 +97,11 @@ pub type Inspector {
   pub readonly focus: PointId? = none,  // The point that the crosshair is on.
   is_keyboard_focus: Bool = false,
   pointer: Pixel? = none,  // Where it was last seen.
+  // Where pointing took the crosshair to its line from another, while that still holds it there.
+  switched_at: Pixel? = none,
   brush_set: Brushes = Brushes(),
 }
-  claim if @focus is some(id) { @chart.has(id) }
+  claim if @focus is some(id) { @chart.has(id) } else { @switched_at is none }
 
 pub fn Inspector.new(
   take all_series: List<Series>,
@@ -132,7 +136,10 @@ pub fn Inspector.set_series(edit self, take all_series: List<Series>) fails Miss
   focused = @focus.map(id => (id.series, @chart.point(id)))
   @chart.set_series(all_series)
   @focus = if focused is some((position, point)) { @chart.find(position, point) } else { none }
-  if @focus is none { @is_keyboard_focus = false }
+  if @focus is none {
+    @is_keyboard_focus = false
+    @switched_at = none
+  }
 }
 
 pub fn Inspector.handle(edit self, event: Event) -> Outcome fails BadPointer {
@@ -184,6 +191,7 @@ fn Inspector.cancel_drag(edit self) -> Outcome {
 fn Inspector.hover(edit self, pointer: Pixel?) -> Outcome {
   has_moved = replace(edit @pointer, pointer) != pointer
   over_plot = if pointer is some(at) and @chart.is_in_plot(at) { pointer } else { none }
+  if not @is_near_switch(pointer) { @switched_at = none }
 
   // A browser reports a move when the page changes under a resting pointer, which mustn't undo what
   // the keys did.
@@ -191,8 +199,28 @@ fn Inspector.hover(edit self, pointer: Pixel?) -> Outcome {
   @is_keyboard_focus = false
 
   at = over_plot else return @clear_focus()
-  @focus = pick(@chart, at, @focus?.series, @options.snap, @options.stickiness)
+  @point_at(at)
   :handled
+}
+
+fn Inspector.is_near_switch(self, pointer: Pixel?) -> Bool {
+  @switched_at is some(spot) and pointer is some(at) and spot.distance_to(at) <= @options.stickiness
+}
+
+// One pixel can change which line is closest by any amount, as at a gap or a steep step. So near a
+// change of line, the other lines aren't considered unless the crosshair can't stay on its own.
+fn Inspector.point_at(edit self, at: Pixel) {
+  if @switched_at is not none
+      and @focus is some(id)
+      and pick_on_line(@chart, at, id, @options.snap) is some(kept) {
+    @focus = kept
+    return
+  }
+
+  held = @focus?.series
+  @focus = pick(@chart, at, held, @options.snap, @options.stickiness)
+  has_switched = held is not none and @focus is some(picked) and picked.series != held
+  @switched_at = if has_switched { at } else { none }
 }
 
 fn Inspector.press_key(edit self, key: Key) -> Outcome {
@@ -222,13 +250,16 @@ fn Inspector.navigate(edit self, step: Step) -> Outcome {
 
   // The first arrow key only brings the crosshair in, so that the entry point isn't skipped.
   is_entering = @focus is none and step is not (:first_point | :last_point)
-  @focus = if is_entering { from } else { take_step(@chart, from, step) }
+  to = if is_entering { from } else { take_step(@chart, from, step) }
+  if @focus != to { @switched_at = none }
+  @focus = to
   @is_keyboard_focus = true
   :handled
 }
 
 fn Inspector.clear_focus(edit self) -> Outcome {
   @is_keyboard_focus = false
+  @switched_at = none
   if @focus.take() is none { :ignored } else { :handled }
 }
 

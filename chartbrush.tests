@@ -61,9 +61,9 @@ test "a shaking hand doesn't flicker between lines that keep crossing" {
 }
 
 // On this chart a unit of x is 10 pixels, and a unit of y is 4, counting up from pixel 400.
-fn inspect_wide(lines: [List<Sample>]) -> Inspector {
+fn inspect_wide(lines: [List<Sample>], options: Options = Options {}) -> Inspector {
   axes = Axes { x: Axis((0.0, 100.0), (0.0, 1000.0)), y: [Axis((0.0, 100.0), (400.0, 0.0))] }
-  Inspector(lines.map(samples => Series(samples)), axes)
+  Inspector(lines.map(samples => Series(samples)), axes, options)
 }
 
 // Makes six moves, to pixels 504 and 505 in turn, and returns what's shown after each.
@@ -112,6 +112,76 @@ test "a shake between two steep steps settles" {
 test "a shake keeps the crosshair's point where its new line has none to offer" {
   var inspector = inspect_wide([with_outage, resuming])
   expect inspector.shake(200.0) == [(0, 1), (1, 3), (1, 3), (1, 3), (1, 3), (1, 3)]
+}
+
+// The crosshair has just gone from the line with the outage to this one, at pixel (505, 200).
+fn switched_to(line: List<Sample>) -> Inspector {
+  var inspector = inspect_wide([with_outage, line])
+  inspector.move_to(504.0, 200.0)
+  inspector.move_to(505.0, 200.0)
+  inspector
+}
+
+test "the margin around a change of line is round, and is the caller's stickiness" {
+  (stickiness, x, y, series) = each(
+    (5.0, 502.0, 196.0, 1),
+    (5.0, 501.0, 196.0, 0),
+    (1.0, 504.0, 200.0, 1),
+    (1.0, 503.0, 200.0, 0),
+  )
+
+  var inspector = inspect_wide([with_outage, just_below], Options { stickiness })
+  _ = inspector.shake(200.0)
+  inspector.move_to(x, y)
+  expect inspector.focus?.series == series
+}
+
+test "the crosshair still follows the pointer along its new line" {
+  var inspector = switched_to(List.filled_by(1001, i => Sample.point(F64(i) / 10.0, 47.5)))
+  inspector.move_to(502.0, 200.0)
+  expect inspector.shown() == (1, 502)
+}
+
+test "the new line isn't kept across a gap, and the line that takes over is kept in turn" {
+  var inspector = switched_to([:point(50.3, 999.0), :gap, :point(50.5, 50.0)])
+  expect inspector.shown() == (1, 2)
+  inspector.move_to(502.0, 200.0)
+  expect inspector.shown() == (0, 1)
+  inspector.move_to(506.0, 200.0)
+  expect inspector.shown() == (0, 1)
+}
+
+test "the new line is kept through a pan, unless its point goes out of view" {
+  var inspector = switched_to(just_below)
+  (bottom, series) = each((1.0, 1), (49.0, 0))
+  inspector.set_axes(Axes { ..inspector.axes(), y: [Axis((bottom, bottom + 100.0), (400.0, 0.0))] })
+  inspector.move_to(504.0, 200.0)
+  expect inspector.shown() == (series, 1)
+}
+
+test "straying, hiding the crosshair or moving it by key lets go of the new line" {
+  var inspector = switched_to(just_below)
+  far = Pixel { x: 510.0, y: 200.0 }
+  _ = inspector.handle(each(:pointer_move(far), :pointer_leave, :key(:escape), :key(:right)))
+  inspector.move_to(504.0, 200.0)
+  expect inspector.shown() == (0, 1)
+}
+
+test "a key that moves nothing doesn't let go of the new line, though leaving then does" {
+  var inspector = switched_to(just_below)
+  inspector.press([:down, :delete])
+  has_left = each(false, true)
+  if has_left { _ = inspector.handle(:pointer_leave) }
+  inspector.move_to(504.0, 200.0)
+  expect inspector.shown() == (if has_left { 0 } else { 1 }, 1)
+}
+
+test "new data lets go of the new line only if it hides the crosshair" {
+  var inspector = switched_to(just_below)
+  (y, expected) = each((47.5, (1, 5)), (47.0, (0, 1)))
+  inspector.set_series([Series(with_outage), Series(flat(y))])
+  inspector.move_to(504.0, 200.0)
+  expect inspector.shown() == expected
 }
 
 test "the crosshair stays on its point as the axes change" {

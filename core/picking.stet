@@ -27,6 +27,23 @@ pub fn pick(
   offers[try choose(offers, held, stickiness)].id
 }
 
+// Picks from the held point's line alone. Where that has nothing to offer, the held point stays,
+// unless it's out of view or across a gap.
+pub fn pick_on_line(chart: Chart, pointer: Pixel, held: PointId, snap: Distance) -> PointId? {
+  require chart.has(held)
+
+  claim if result is some(id) {
+    id.series == held.series and is_fair(chart, pointer, id)
+  } else {
+    not is_fair(chart, pointer, held)
+  }
+
+  if offer_from(chart, held.series, pointer, snap) is some(offer) { return offer.id }
+  x = value_under(chart, held.series, pointer)
+  (first, limit) = chart.series[held.series].indexes_reachable_from(x)
+  if chart.is_in_view(held) and first <= held.index < limit { held } else { none }
+}
+
 // The held series keeps the crosshair until another is closer by more than `stickiness`.
 fn choose(offers: [Offer], held: Size?, stickiness: Distance) -> Size? {
   claim (result is none) == offers.is_empty()
