@@ -74,9 +74,12 @@ milliseconds, and a key one or two microseconds (test/large.stet).
   gap between the point and the crosshair. Its rows never overlap.
 - A point that's picked for the pointer is in view, and isn't on the far side of a gap from the
   pointer's x value. Turning the pixel into that value is only tested.
-- Given each line's distance from the pointer, the crosshair's line is kept unless another is closer
-  by more than the margin, and otherwise the closest is chosen. Measuring those distances is only
-  tested.
+- Once a move has changed the crosshair's line, no run of moves over the plot, within the margin of
+  that spot, takes it off that line, unless its point would be across a gap or out of view
+  (proved.stet).
+- When a line is picked afresh, the crosshair's line is kept unless another is closer by more than
+  the margin, and otherwise the closest is chosen. Measuring the distances, here and in the rule
+  above, is only tested.
 - A selection has every point in the brush's range, once and in order, and no other.
 - `set_axes` changes no brush, no selection, and not the crosshair's point.
 - From any state, the arrow keys alone reach any point (proved.stet).
@@ -84,7 +87,9 @@ milliseconds, and a key one or two microseconds (test/large.stet).
 The proofs trust the standard library's sort, and don't cover the functions of a custom scale.
 
 ## What's only tested
-Converting between values and pixels, which point is nearest, that no series is missing from the
-readout, where its rows go, and what each drag, click and other key does. Generated sessions compare
-the readout and the selections with a plain reading of the samples (tests/sessions.tests). A few
-internal assumptions are checked at run time, and would panic.
+Converting between values and pixels, which point is nearest, when a new line is let go, that no
+series is missing from the readout, where its rows go, and what each drag, click and other key does.
+Generated sessions compare the readout and the selections with a plain reading of the samples, and
+check that a shaking hand settles on one line (tests/sessions.tests).
+
+A few internal assumptions are checked at run time, and would panic.

@@ -92,13 +92,13 @@ BadPointer is Shown {
 }
 
 pub type Inspector {
-  chart: Chart,
-  options: Options,
+  internal readonly chart: Chart,
+  internal readonly options: Options,
   pub readonly focus: PointId? = none,  // The point that the crosshair is on.
   is_keyboard_focus: Bool = false,
   pointer: Pixel? = none,  // Where it was last seen.
   // Where pointing took the crosshair to its line from another, while that still holds it there.
-  switched_at: Pixel? = none,
+  internal readonly switched_at: Pixel? = none,
   brush_set: Brushes = Brushes(),
 }
   claim if @focus is some(id) { @chart.has(id) } else { @switched_at is none }

@@ -1,6 +1,7 @@
 // Laws about several calls, each written as a function that makes them. Users can't import this.
 
-import ./chartbrush { Inspector, Key, PointId }
+import ./chartbrush { Inspector, Key, Pixel, PointId }
+import ./core/picking { is_fair }
 
 // From any state, and on any axes, the arrow keys alone get to any point.
 pub fn walk_to(edit inspector: Inspector, target: PointId) {
@@ -32,4 +33,35 @@ pub fn walk_to(edit inspector: Inspector, target: PointId) {
 
     _ = inspector.handle(:key(key))
   }
+}
+
+// Once a move has changed the crosshair's line, no number of moves within the margin of it takes
+// the crosshair off that line, until its point would be across a gap or out of view.
+pub fn stays_settled(edit inspector: Inspector, start: Pixel, spots: [Pixel]) -> ProofOnly<Bool> {
+  require inspector.chart.is_in_plot(start)
+  require every at in spots {
+    inspector.chart.is_in_plot(at) and start.distance_to(at) <= inspector.options.stickiness
+  }
+
+  claim succeeds and result
+
+  first = inspector.focus else return proof_only(true)
+  _ = inspector.handle(:pointer_move(start))
+  second = inspector.focus else return proof_only(true)
+  if second.series == first.series { return proof_only(true) }
+
+  spec var can_stay = true
+  for at in spots {
+    invariant if can_stay {
+      inspector.focus?.series == second.series and identical(inspector.switched_at, start)
+    }
+
+    invariant identical(inspector.chart, (old inspector).chart)
+    invariant identical(inspector.options, (old inspector).options)
+
+    spec can_stay = can_stay and inspector.focus is some(id) and is_fair(inspector.chart, at, id)
+    _ = inspector.handle(:pointer_move(at))
+  }
+
+  proof_only(not can_stay or inspector.focus?.series == second.series)
 }
