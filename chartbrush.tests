@@ -375,6 +375,51 @@ test "on a log axis, a moved brush keeps its width on the screen" {
   expect inspector.release_at(60.0) == :handled
 }
 
+fn level_at(xs: [F64]) -> List<Sample> { xs.map(x => Sample.point(x, 50.0)) }
+
+// A reading for each of days 0 to 90, 10 pixels apart.
+fn inspect_days() -> Inspector {
+  var inspector = inspect([level_at(List.filled_by(91, day => F64(day)))])
+  inspector.zoom((0.0, 90.0), (0.0, 900.0))
+  inspector
+}
+
+test "a week that's moved by a day is still a week" {
+  var inspector = inspect_days()
+  inspector.drag(100.0, 160.0)
+  inspector.drag(130.0, each(140.0, 140.4))
+  expect inspector.records(inspector.brushes()[0].id) == [[11, 12, 13, 14, 15, 16, 17]]
+  expect inspector.ranges() == [(11.0, 17.0)]
+}
+
+test "a moved edge that's near no point stays where it's put" {
+  var inspector = inspect_days()
+  inspector.drag(100.0, 160.0)
+  inspector.drag(130.0, 145.0)
+  expect inspector.records(inspector.brushes()[0].id) == [[12, 13, 14, 15, 16, 17]]
+  (low, high) = inspector.ranges()[0]
+  expect low.is_near(11.5, 1e-9) and high.is_near(17.5, 1e-9)
+}
+
+test "on a log axis, a moved brush keeps the records on its edges" {
+  var inspector = inspect([level_at([1.0, 10.0, 100.0, 1e3, 1e4])])
+  inspector.set_axes(Axes { ..plain_axes(), x: Axis((1.0, 1e4), (0.0, 400.0), :log) })
+  inspector.drag(100.0, 200.0)
+  (to, range, first) = each((250.0, (100.0, 1e3), 2), (350.0, (1e3, 1e4), 3))
+  inspector.drag(150.0, to)
+  expect inspector.records(inspector.brushes()[0].id) == [[first, first + 1]]
+  expect inspector.ranges() == [range]
+}
+
+test "a brush that's brought back keeps its old range, though its edges are near points" {
+  var inspector = inspect_days()
+  id = inspector.add_brush(between(10.02, 16.02))
+  inspector.press_at(130.0)
+  inspector.move_to(200.0)
+  expect inspector.release_at(130.0) == :handled and inspector.ranges() == [(10.02, 16.02)]
+  expect inspector.records(id) == [[11, 12, 13, 14, 15, 16]]
+}
+
 test "a click on a brush, or a canceled drag, leaves it as it was" {
   var inspector = inspect([flat(50.0)])
   inspector.drag(20.0, 60.0)
