@@ -1,7 +1,11 @@
 # Notes
 
 ## Open questions
-None.
+- Should a moved edge land on points that are out of view? Only points in view pull it, but rounding
+  could then drop the record on an edge that hangs off the plot, against rule 8. So it lands on such
+  a point within a thousandth of a pixel.
+- Where several points share a pixel, is an edge on all of them? It lands on the nearest, so those
+  beyond that one aren't selected.
 
 ## Rules that always hold
 1. The readout only shows points that I supplied, with the values that I supplied.
@@ -12,6 +16,7 @@ None.
 6. While my hand shakes between two spots a pixel apart, the crosshair changes line once at most,
    whatever shape the lines have, unless staying would put it across a gap or out of view.
 7. Readout rows never overlap.
+8. If I move a brush so that its edge is on a point, that point is selected.
 
 ## Other rules
 - A brush is a range of x alone, across all series.
@@ -39,10 +44,15 @@ None.
 - Rows are on whole pixels, so an axis's pixels have to be within 2^31 of 0.
 - When rows don't all fit, those next to the crosshair's are kept. Its own is always shown.
 - A press that moves less than 3 pixels sideways is a click, and changes no range.
-- An edge that's dragged to within half a pixel of a point lands on that point's x.
-- An edge stops at the axis's end, and may cross the other edge. A brush that's moved keeps its
-  width on the screen, and may hang off the plot. It can't be moved while its scale has no place for
-  one of its ends, as a log scale has none for 0.
+- An edge that's drawn, resized or moved to within half a pixel of a point in the x axis's view
+  lands on that point's x. Of several, in any series, it takes the nearest: on the screen for a
+  move, and otherwise by value. A range that's set from code is never adjusted.
+- A drawn or resized edge stops at the axis's end, and may cross the other edge.
+- A moved brush's edges land separately, so it keeps its width on the screen to within a pixel,
+  however long the drag. It may hang off the plot. It can't be moved while its scale has no place
+  for one of its ends, as a log scale has none for 0.
+- Partway through a drag, a brush has the range that letting go would give. Brought back to where it
+  was grabbed, it has exactly its old range, and reports no change.
 - Where brushes overlap, a press takes the nearest edge, or else the narrowest brush.
 - A zoom during a drag leaves the brush alone until the pointer moves sideways again.
 - After new data, the crosshair stays only if its series still has a point with the same x and y.

@@ -59,7 +59,7 @@ longer session with two series, a resize of a brush and a zoom.
 | Input | Effect |
 |-|-|
 | Point | The crosshair goes to a point on the closest line, and keeps that line until another is more than 4 pixels closer. After a change of line, it keeps the new one while the pointer is within 4 pixels of where that happened. |
-| Drag | Draws a brush, moves one by its body, or resizes one by an edge. |
+| Drag | Draws a brush, moves one by its body, or resizes one by an edge. An edge that comes within half a pixel of a point in view lands on it. |
 | Left, Right, Home, End | The neighboring, first or last point of the series. `Key.from_browser` converts a browser's key names. |
 | Up, Down | The previous or next series, at its nearest x. |
 | Escape | Cancels a drag, or else hides the crosshair. |
@@ -90,6 +90,7 @@ The proofs trust the standard library's sort, and don't cover the functions of a
 Converting between values and pixels, which point is nearest, when a new line is let go, that no
 series is missing from the readout, where its rows go, and what each drag, click and other key does.
 Generated sessions compare the readout and the selections with a plain reading of the samples, and
-check that a shaking hand settles on one line (tests/sessions.tests).
+check that a shaking hand settles on one line (tests/sessions.tests). Generated moves check that a
+point on a moved brush's edge is selected (tests/moving.tests).
 
 A few internal assumptions are checked at run time, and would panic.

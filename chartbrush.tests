@@ -411,6 +411,35 @@ test "on a log axis, a moved brush keeps the records on its edges" {
   expect inspector.ranges() == [range]
 }
 
+test "a week that's moved by any number of days has its days, even those out of view" {
+  var inspector = inspect_days()
+  inspector.set_series([Series(level_at(List.filled_by(121, i => F64(i - 10))))])
+  for day in 0..=90 {
+    id = inspector.add_brush(between(10.0, 16.0))
+    inspector.drag(130.0, F64(day * 10))
+    expect inspector.ranges() == [(F64(day - 3), F64(day + 3))] and inspector.remove_brush(id)
+  }
+}
+
+test "a moved edge lands on a point that's exactly half a pixel away, and no further" {
+  var inspector = inspect_days()
+  (offset, lands) = each((0.5, true), (-0.5, true), (0.501, false), (-0.501, false))
+  for day in 20..80 {
+    id = inspector.add_brush(between(10.0, 16.0))
+    inspector.drag(130.0, F64(day * 10) + offset)
+    (low, high) = inspector.ranges()[0]
+    expect (low == F64(day - 3)) == lands and (high == F64(day + 3)) == lands
+    expect inspector.remove_brush(id)
+  }
+}
+
+test "a moved edge lands on the nearest point in view, past nearer ones that are out of it" {
+  var inspector = inspect([level_at([-0.3, -0.2, 0.125, 20.125]), level_at([0.25, 19.5])])
+  _ = inspector.add_brush(between(40.0, 60.0))
+  inspector.drag(50.0, 9.75)
+  expect inspector.ranges() == [(0.125, 19.5)]
+}
+
 test "a brush that's brought back keeps its old range, though its edges are near points" {
   var inspector = inspect_days()
   id = inspector.add_brush(between(10.02, 16.02))
@@ -418,6 +447,17 @@ test "a brush that's brought back keeps its old range, though its edges are near
   inspector.move_to(200.0)
   expect inspector.release_at(130.0) == :handled and inspector.ranges() == [(10.02, 16.02)]
   expect inspector.records(id) == [[11, 12, 13, 14, 15, 16]]
+}
+
+test "a brush can be brought back to the value that it was grabbed by, after a pan" {
+  var inspector = inspect_days()
+  _ = inspector.add_brush(between(10.02, 16.02))
+  inspector.press_at(130.0)
+  inspector.move_to(200.0)
+  first_day = F64(each(1..12))
+  inspector.zoom((first_day, first_day + 90.0), (0.0, 900.0))
+  expect inspector.release_at(130.0 - 10.0 * first_day) == :handled
+  expect inspector.ranges() == [(10.02, 16.02)]
 }
 
 test "a click on a brush, or a canceled drag, leaves it as it was" {

@@ -4,6 +4,12 @@ import ./chart { Chart, Distance }
 import ./grabbing { Grab }
 import ./range { Range }
 
+// Pixels that are this close are taken to differ only by rounding.
+const same_spot = 0.001
+
+// A little over, so that a distance of exactly half a pixel counts however it's rounded.
+const half_pixel = 0.5 + 1e-9
+
 // An id is never used again after its brush is removed.
 pub type BrushId = distinct Int
 
@@ -93,10 +99,9 @@ pub fn Brushes.drag_to(edit self, chart: Chart, x: F64, threshold: Distance) {
   if replace(edit drag.last_x, x) == x { return }
   if drag.draft is none and (x - drag.pressed_x).abs() < threshold { return }
 
-  axis = chart.axes.x
   drag.draft = match drag.grip {
     :stretching(anchor) => Range.of(anchor, edge_at(chart, x)) else panic("both edges are finite")
-    :carrying(range, grabbed) => axis.slide(range, grabbed, axis.to_value(x)) else return
+    :carrying(range, grabbed) => carry(chart, range, grabbed, x) else return
   }
 }
 
@@ -123,4 +128,38 @@ fn edge_at(chart: Chart, x: F64) -> F64 {
   neighbors = chart.series.filter_map(line => line.points[try line.nearest(value)].x)
   neighbors.filter(other => close_values.has(other)).min_by(other => (other - value).abs())
     else value
+}
+
+// The range of a brush that's carried to a pixel, or none if the scale has no place for an end.
+fn carry(chart: Chart, range: Range, grabbed: F64, x: F64) -> Range? {
+  axis = chart.axes.x
+  to = axis.to_value(x)
+
+  // Back where it was grabbed, a brush has its old range, whatever points are near its edges.
+  if (axis.project(to) - axis.project(grabbed)).abs() <= same_spot { return range }
+  slid = try axis.slide(range, grabbed, to)
+  Range.of(land_edge(chart, slid.low), land_edge(chart, slid.high))
+}
+
+// A moved edge lands on the nearest point in view that's within half a pixel. It may be off the
+// plot, where it only lands on a point that rounding made it miss.
+fn land_edge(chart: Chart, edge: F64) -> F64 {
+  axis = chart.axes.x
+  pixel = axis.project(edge)
+
+  // The neighbors of an edge that's off the plot may not include the nearest point in view.
+  neighbors =
+    chart.series.flat_map(line => line.around(edge) + line.around(axis.values.nearest(edge)))
+
+  var landed = edge, least = F64.infinity()
+  for point in neighbors {
+    distance = (axis.project(point.x) - pixel).abs()
+    reach = if axis.values.has(point.x) { half_pixel } else { same_spot }
+    if distance <= reach and distance < least {
+      landed = point.x
+      least = distance
+    }
+  }
+
+  landed
 }

@@ -75,6 +75,12 @@ pub fn Series.points_in(self, range: Range) -> [Point] {
   @points[start..end]
 }
 
+// Returns the last point before x and the first at or after it, where there are such points.
+internal fn Series.around(self, x: F64) -> [Point] {
+  after = @points.partition_point(point => point.x < x)
+  @points[max(after - 1, 0)..min(after + 1, @points.size)]
+}
+
 // Returns the index of the point whose x is closest, wherever the gaps are. A tie goes to the left.
 pub fn Series.nearest(self, x: F64) -> Size? {
   claim (result is none) == @points.is_empty()

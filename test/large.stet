@@ -1,6 +1,6 @@
 // Runs each kind of event on five series of a million points, and prints how long it takes.
 
-import chartbrush { Axes, Axis, Event, Inspector, Pixel, Sample, Series }
+import chartbrush { Axes, Axis, Event, Inspector, Pixel, Range, Sample, Series }
 
 const size = 1_000_000
 
@@ -40,4 +40,12 @@ fn main() {
   if inspector.readout()?.crosshair.point.record != size - 2 { panic("the keys missed the end") }
   selected = inspector.selection(inspector.brushes()[0].id) else panic("the brush is missing")
   if selected.any(points => points.size != size - 10) { panic("the brush missed some points") }
+
+  _ = inspector.handle(:pointer_cancel)
+  id = inspector.add_brush(Range.of(5000.0, 25_000.0) else panic("the ends are finite"))
+  grab = Event.pointer_down(Pixel { x: 15.0, y: 200.0 })
+  time("moving", edit inspector, [grab] + sweep[..950])
+  if inspector.brush_range(id) != Range.of(940_000.0, 960_000.0) {
+    panic("an edge missed its point")
+  }
 }
