@@ -56,9 +56,6 @@ pub fn stays_settled(edit inspector: Inspector, start: Pixel, spots: [Pixel]) ->
       inspector.focus?.series == second.series and identical(inspector.switched_at, start)
     }
 
-    invariant identical(inspector.chart, (old inspector).chart)
-    invariant identical(inspector.options, (old inspector).options)
-
     spec can_stay = can_stay and inspector.focus is some(id) and is_fair(inspector.chart, at, id)
     _ = inspector.handle(:pointer_move(at))
   }
