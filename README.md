@@ -65,8 +65,8 @@ longer session with two series, a resize of a brush and a zoom.
 | Escape | Cancels a drag, or else hides the crosshair. |
 | Delete | Removes the brush that was last clicked or dragged. |
 
-With five series of a million points each across 1,000 pixels, a pointer move takes one or two
-milliseconds, and a key one or two microseconds (test/large.stet).
+With five series of a million points each across 1,000 pixels, a pointer move takes two
+milliseconds or less, even in a drag, and a key one or two microseconds (test/large.stet).
 
 ## What's proved
 - A series that's accepted has exactly the points that you gave.

@@ -48,9 +48,11 @@ pub type Grab = grabbing.Grab
 pub data Options {
   row_height: RowHeight = 18,  // Including the space between rows.
   snap: Distance = 4.0,        // How far to each side of the pointer a point counts as under it.
-  // How much closer another line has to be to take the crosshair, and how far the pointer can then
-  // stray without losing it.
+
+  // How much closer another line has to be to take the crosshair. That line then keeps it while the
+  // pointer is within this distance of where it did so.
   stickiness: Distance = 4.0,
+
   edge_reach: Distance = 5.0,      // How far from a brush's edge a press grabs it.
   drag_threshold: Distance = 3.0,  // How far sideways a press has to go to be more than a click.
 }
