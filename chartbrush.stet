@@ -12,7 +12,7 @@ import ./core/brushes { Brushes }
 import ./core/chart { Chart }
 import ./core/grabbing { grab_at }
 import ./core/navigation { Step, entry_point, take_step }
-import ./core/picking { pick, pick_on_line }
+import ./core/picking { is_fair, pick, pick_on_line }
 import ./core/range
 import ./core/readout { is_faithful, is_spaced, readout_at }
 import ./core/series
@@ -104,13 +104,19 @@ pub type Inspector {
   brush_set: Brushes = Brushes(),
 }
   claim if @focus is some(id) { @chart.has(id) } else { @switched_at is none }
+  claim if @is_keyboard_focus { @focus is not none }
+  claim every pub method except [handle] {
+    if @is_keyboard_focus { old @is_keyboard_focus }
+  }
 
 pub fn Inspector.new(
   take all_series: List<Series>,
   take axes: Axes,
   options: Options = Options {},
 ) -> Inspector fails MissingAxis {
-  claim if succeeds { identical(result.series(), old all_series) }
+  claim if succeeds {
+    identical(result.series(), old all_series) and result.focus is none
+  }
 
   Inspector { chart: Chart(all_series, axes), options }
 }
@@ -145,6 +151,30 @@ pub fn Inspector.set_series(edit self, take all_series: List<Series>) fails Miss
 }
 
 pub fn Inspector.handle(edit self, event: Event) -> Outcome fails BadPointer {
+  spec was = old self
+
+  claim fails == (position_of(event) is some(at) and not (at.x.is_finite() and at.y.is_finite()))
+  claim if fails { identical(self, was) }
+  claim identical(@chart, was.chart) and identical(@options, was.options)
+
+  // A pointer event leaves the crosshair in view, on the pointer's side of every gap, or hides it.
+  claim if succeeds and event is not :key(_) {
+    if leaves_crosshair_alone(was, event) {
+      @focus == was.focus and @is_keyboard_focus == was.is_keyboard_focus
+    } else {
+      not @is_keyboard_focus
+        and if @focus is some(id) {
+          position_of(event) is some(at) and @chart.is_in_plot(at) and is_fair(@chart, at, id)
+        }
+    }
+  }
+
+  // Whether the pointer is resting is judged by where it really was.
+  claim if succeeds {
+    is_unseen = event is :key(_) or is_stray_release(was, event)
+    identical(@pointer, if is_unseen { was.pointer } else { position_of(event) })
+  }
+
   if event is :pointer_move(at) | :pointer_down(at) | :pointer_up(at) {
     if not at.x.is_finite() or not at.y.is_finite() { fail BadPointer {} }
   }
@@ -212,6 +242,8 @@ fn Inspector.is_near_switch(self, pointer: Pixel?) -> Bool {
 // One pixel can change which line is closest by any amount, as at a gap or a steep step. So near a
 // change of line, the other lines aren't considered unless the crosshair can't stay on its own.
 fn Inspector.point_at(edit self, at: Pixel) {
+  proved require not @is_keyboard_focus
+
   if @switched_at is not none
       and @focus is some(id)
       and pick_on_line(@chart, at, id, @options.snap) is some(kept) {
@@ -315,3 +347,17 @@ pub fn Inspector.set_brush(edit self, id: BrushId, range: Range) -> Bool {
 }
 
 pub fn Inspector.remove_brush(edit self, id: BrushId) -> Bool { @brush_set.remove(id) }
+
+spec fn position_of(event: Event) -> Pixel? {
+  if event is :pointer_move(at) | :pointer_down(at) | :pointer_up(at) { at } else { none }
+}
+
+spec fn is_stray_release(was: Inspector, event: Event) -> Bool {
+  event is :pointer_up(_) and not was.is_dragging()
+}
+
+// Only a real move over the plot takes the crosshair from the keys.
+spec fn leaves_crosshair_alone(was: Inspector, event: Event) -> Bool {
+  is_real_move = position_of(event) is some(at) and was.chart.is_in_plot(at) and was.pointer != at
+  is_stray_release(was, event) or (was.is_keyboard_focus and not is_real_move)
+}

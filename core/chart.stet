@@ -93,6 +93,13 @@ pub fn Chart.y_axis(self, series: Size) -> read Axis {
 
 // The pixels from the top of the highest y axis to the bottom of the lowest.
 pub fn Chart.vertical_pixels(self) -> Range {
+  claim every axis in @axes.y {
+    result.low <= axis.pixels.low and axis.pixels.high <= result.high
+  }
+
+  claim any axis in @axes.y { axis.pixels.low == result.low }
+  claim any axis in @axes.y { axis.pixels.high == result.high }
+
   var pixels = @axes.y[0].pixels
   for axis in @axes.y { pixels = pixels.covering(axis.pixels) }
   pixels
@@ -104,6 +111,14 @@ pub fn Chart.is_in_plot(self, pixel: Pixel) -> Bool {
 
 pub fn Chart.is_in_view(self, id: PointId) -> Bool {
   require @has(id)
+
+  spec line = @series[id.series]
+  spec xs = @axes.x.values
+  spec ys = @axes.y[line.y_axis].values
+
+  claim result
+    == (xs.low <= line.points[id.index].x <= xs.high
+      and ys.low <= line.points[id.index].y <= ys.high)
 
   point = @point(id)
   @axes.x.values.has(point.x) and @y_axis(id.series).values.has(point.y)

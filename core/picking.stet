@@ -101,6 +101,11 @@ fn offer_from(chart: Chart, series: Size, pointer: Pixel, snap: Distance) -> Off
 fn value_under(chart: Chart, series: Size, pointer: Pixel) -> F64 {
   require series < chart.series.size
 
+  spec axis = chart.axes.x
+
+  claim axis.values.has(result)
+  claim result == axis.to_value(pointer.x) or axis.to_pixel(result) == pointer.x
+
   line = chart.series[series]
   value = chart.axes.x.to_value(pointer.x)
   nearest = line.points[line.nearest(value) else return value].x
