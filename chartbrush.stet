@@ -175,6 +175,25 @@ pub fn Inspector.handle(edit self, event: Event) -> Outcome fails BadPointer {
     identical(@pointer, if is_unseen { was.pointer } else { position_of(event) })
   }
 
+  claim if only_inspects(was, event) { identical(@brush_set, was.brush_set) }
+
+  // An event makes a lasting change to a brush exactly when it says so.
+  claim if succeeds {
+    every id: BrushId {
+      (before, after) = (was.brush_set.settled.get(id), @brush_set.settled.get(id))
+      if result == :brush_changed(id) {
+        event is :pointer_up(_)
+          and was.brush_set.held() == id
+          and after is not none
+          and after != before
+      } else if result == :brush_removed(id) {
+        event is :key(:delete) and was.active_brush() == id and before is not none and after is none
+      } else {
+        identical(after, before)
+      }
+    }
+  }
+
   if event is :pointer_move(at) | :pointer_down(at) | :pointer_up(at) {
     if not at.x.is_finite() or not at.y.is_finite() { fail BadPointer {} }
   }
@@ -332,6 +351,8 @@ pub fn Inspector.active_brush(self) -> BrushId? { @brush_set.active }
 
 // What a press would take hold of, for choosing a cursor.
 pub fn Inspector.grab_at(self, at: Pixel) -> Grab? {
+  claim if result is some(grab) { identical(@brush_range(grab.brush.id), grab.brush.range) }
+
   if not @chart.is_in_plot(at) { return none }
   grab_at(@brushes(), @chart.axes.x, at.x, @options.edge_reach)
 }
@@ -360,4 +381,13 @@ spec fn is_stray_release(was: Inspector, event: Event) -> Bool {
 spec fn leaves_crosshair_alone(was: Inspector, event: Event) -> Bool {
   is_real_move = position_of(event) is some(at) and was.chart.is_in_plot(at) and was.pointer != at
   is_stray_release(was, event) or (was.is_keyboard_focus and not is_real_move)
+}
+
+// Pointing with no drag under way, and the keys that move the crosshair.
+spec fn only_inspects(was: Inspector, event: Event) -> Bool {
+  match event {
+    :pointer_leave | :key(:left | :right | :up | :down | :home | :end) => true
+    :pointer_move(_) | :pointer_up(_) | :pointer_cancel | :key(:escape) => not was.is_dragging()
+    :pointer_down(_) | :key(:delete) => false
+  }
 }

@@ -29,22 +29,40 @@ type Drag {
 }
 
 pub type Brushes {
-  settled: Map<BrushId, Range> = Map(),
+  pub readonly settled: Map<BrushId, Range> = Map(),  // Without the drag that's under way.
   next_id: Int = 0,
   drag: Drag? = none,
   pub readonly active: BrushId? = none,
 }
+  claim every id, _ in @settled { Int(id) <= @next_id }
+  claim if @drag is some(drag) { Int(drag.id) <= @next_id }
+  claim if @active is some(id) { @settled.has(id) }
+
+// The brush that's being dragged, or the id that one which is being drawn will have.
+pub spec fn Brushes.held(self) -> BrushId? { @drag?.id }
+
+// Whether an id has ever been given out.
+pub spec fn Brushes.has_used(self, id: BrushId) -> Bool { Int(id) <= @next_id }
 
 pub fn Brushes.new() -> Brushes { Brushes {} }
 
 // A brush that's being dragged has the range that it would get if it were let go now.
 pub fn Brushes.range(self, id: BrushId) -> Range? {
+  claim @held() == id or identical(result, @settled.get(id))
+
   if @drag is some(drag) and drag.id == id and drag.draft is some(draft) { return draft }
   try @settled.get(id)
 }
 
 // Oldest first.
 pub fn Brushes.all(self) -> List<Brush> {
+  claim every brush in result { identical(@range(brush.id), brush.range) }
+  claim every id: BrushId {
+    @range(id) is none or any brush in result { brush.id == id }
+  }
+
+  claim result.all_distinct(brush => brush.id)
+
   var ranges = copy @settled
   if @drag is some(drag) and drag.draft is some(draft) { ranges[drag.id] = draft }
   ranges.map((id, range) => Brush { id, range })
@@ -81,6 +99,8 @@ fn Brushes.new_id(edit self) -> BrushId {
 
 // A press that grabs nothing begins a new brush.
 pub fn Brushes.press(edit self, chart: Chart, x: F64, grab: Grab?) {
+  proved require if grab is some(taken) { @settled.has(taken.brush.id) }
+
   id = grab?.brush.id else @new_id()
   grip: Grip = match grab {
     none => :stretching(edge_at(chart, x))

@@ -15,6 +15,10 @@ data Candidate { grab: Grab, distance: F64, is_inside: Bool, width: F64 }
 // The nearest edge wins, and where two brushes meet, the one that the pointer is in. Among bodies
 // it's the narrowest, so that a wide brush can't bury a narrow one, and then the newest.
 pub fn grab_at(brushes: [Brush], axis: Axis, x: F64, edge_reach: Distance) -> Grab? {
+  claim if result is some(grab) {
+    any brush in brushes { identical(brush, grab.brush) }
+  }
+
   candidates = brushes.reversed().filter_map(brush => candidate(brush, axis, x, edge_reach))
   candidates.min_by(each => (each.distance, not each.is_inside, each.width))?.grab
 }
