@@ -101,7 +101,7 @@ pub type Inspector {
   pointer: Pixel? = none,  // Where it was last seen.
   // Where pointing took the crosshair to its line from another, while that still holds it there.
   internal readonly switched_at: Pixel? = none,
-  brush_set: Brushes = Brushes(),
+  internal readonly brush_set: Brushes = Brushes(),
 }
   claim if @focus is some(id) { @chart.has(id) } else { @switched_at is none }
   claim if @is_keyboard_focus { @focus is not none }

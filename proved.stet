@@ -1,6 +1,6 @@
 // Laws about several calls, each written as a function that makes them. Users can't import this.
 
-import ./chartbrush { Inspector, Key, Pixel, PointId }
+import ./chartbrush { Axes, BrushId, Event, Inspector, Key, Outcome, Pixel, PointId, Series }
 import ./core/picking { is_fair }
 
 // From any state, and on any axes, the arrow keys alone get to any point.
@@ -61,4 +61,107 @@ pub fn stays_settled(edit inspector: Inspector, start: Pixel, spots: [Pixel]) ->
   }
 
   proof_only(not can_stay or inspector.focus?.series == second.series)
+}
+
+// What the person or the chart can do between a press and its release, without ending the drag.
+pub type Interlude = move(Pixel) | leave | key(Key) | zoom(Axes) | new_data(List<Series>)
+
+// Presses, and then goes through the interludes, carrying on after any that's refused.
+fn start_drag(edit inspector: Inspector, at: Pixel, interludes: [Interlude]) {
+  proved require not inspector.is_dragging() and inspector.chart.is_in_plot(at)
+
+  spec was = old inspector
+
+  claim succeeds and identical(inspector.brush_set.settled, was.brush_set.settled)
+  claim inspector.brush_set.held() is some(held) and is_target(was, at, held)
+
+  _ = inspector.handle(:pointer_down(at))
+  spec target = inspector.brush_set.held()
+  for interlude in interludes {
+    invariant identical(inspector.brush_set.settled, was.brush_set.settled)
+    invariant inspector.brush_set.held() == target
+
+    match interlude {
+      :move(to) => _ = inspector.handle(:pointer_move(to)) catch _ { continue }
+      :leave => _ = inspector.handle(:pointer_leave)
+      :key(key) => if key != :escape { _ = inspector.handle(:key(key)) }
+      :zoom(axes) => inspector.set_axes(axes) catch _ {}
+      :new_data(all_series) => inspector.set_series(all_series) catch _ {}
+    }
+  }
+}
+
+// A press takes the brush that `grab_at` names, or else begins a new one.
+spec fn is_target(was: Inspector, at: Pixel, id: BrushId) -> Bool {
+  if was.grab_at(at) is some(grab) { grab.brush.id == id } else { not was.brush_set.has_used(id) }
+}
+
+// However a drag goes, every brush but its own is shown as it was before the press.
+pub fn drag_spares_others(edit inspector: Inspector, from: Pixel, interludes: [Interlude]) {
+  require not inspector.is_dragging() and inspector.chart.is_in_plot(from)
+
+  claim succeeds
+    and inspector.brush_set.held() is some(held)
+    and is_target(old inspector, from, held)
+    and every id: BrushId {
+      id == held or identical(inspector.brush_range(id), (old inspector).brush_range(id))
+    }
+
+  start_drag(edit inspector, from, interludes)
+}
+
+// A drag that's canceled, or whose release is lost, leaves every brush as it was before the press.
+pub fn cancel_undoes_drag(
+  edit inspector: Inspector,
+  from: Pixel,
+  interludes: [Interlude],
+  last: Event,
+) {
+  require not inspector.is_dragging() and inspector.chart.is_in_plot(from)
+  require last is :pointer_cancel | :key(:escape) | :pointer_down(_)
+
+  claim succeeds or (last is :pointer_down(at) and not (at.x.is_finite() and at.y.is_finite()))
+  claim if succeeds { identical(inspector.brushes(), (old inspector).brushes()) }
+  claim last is :pointer_down(_) or not inspector.is_dragging()
+
+  start_drag(edit inspector, from, interludes)
+  _ = inspector.handle(last)
+}
+
+// Letting go reports a brush exactly if its range isn't what it was before the press.
+pub fn release_reports_change(
+  edit inspector: Inspector,
+  from: Pixel,
+  interludes: [Interlude],
+  to: Pixel,
+) -> Outcome {
+  require not inspector.is_dragging() and inspector.chart.is_in_plot(from)
+  require to.x.is_finite() and to.y.is_finite()
+
+  claim succeeds and not inspector.is_dragging()
+  claim succeeds and every id: BrushId {
+    (result == :brush_changed(id)) == (inspector.brush_range(id) != (old inspector).brush_range(id))
+  }
+
+  claim succeeds
+    and if result is :brush_changed(id) {
+      is_target(old inspector, from, id)
+    } else {
+      result == :handled
+    }
+
+  start_drag(edit inspector, from, interludes)
+  inspector.handle(:pointer_up(to))
+}
+
+// What's shown partway through a drag is what letting go there gives.
+pub fn release_keeps_draft(edit inspector: Inspector, at: Pixel, id: BrushId) -> Bool {
+  require at.x.is_finite() and at.y.is_finite()
+
+  claim succeeds and result
+
+  _ = inspector.handle(:pointer_move(at))
+  shown = inspector.brush_range(id)
+  _ = inspector.handle(:pointer_up(at))
+  inspector.brush_range(id) == shown
 }
