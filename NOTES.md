@@ -56,3 +56,4 @@
 - Where brushes overlap, a press takes the nearest edge, or else the narrowest brush.
 - A zoom during a drag leaves the brush alone until the pointer moves sideways again.
 - After new data, the crosshair stays only if its series still has a point with the same x and y.
+- A press during a drag cancels that drag. It isn't ignored, even if it's outside the plot.

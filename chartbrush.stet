@@ -175,6 +175,11 @@ pub fn Inspector.handle(edit self, event: Event) -> Outcome fails BadPointer {
     identical(@pointer, if is_unseen { was.pointer } else { position_of(event) })
   }
 
+  // There's nothing to redraw after an event that's ignored.
+  claim if succeeds and result == :ignored {
+    @focus == was.focus and identical(@brush_set, was.brush_set)
+  }
+
   claim if only_inspects(was, event) { identical(@brush_set, was.brush_set) }
 
   // An event makes a lasting change to a brush exactly when it says so.
@@ -219,11 +224,15 @@ fn Inspector.move_pointer(edit self, at: Pixel) -> Outcome {
 
 fn Inspector.press_pointer(edit self, at: Pixel) -> Outcome {
   // A drag that's still under way has lost its release.
+  was_dragging = @is_dragging()
   @brush_set.cancel()
 
   // A finger arrives with no move before it.
   outcome = @hover(at)
-  if not @chart.is_in_plot(at) { return outcome }
+  if not @chart.is_in_plot(at) {
+    return if was_dragging { :handled } else { outcome }
+  }
+
   @brush_set.press(@chart, at.x, @grab_at(at))
   :handled
 }

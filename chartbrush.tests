@@ -318,6 +318,15 @@ test "a drag is dropped by Escape, a cancel, or another press" {
   expect inspector.ranges() == []
 }
 
+test "a press outside the plot isn't ignored if it drops a drag" {
+  var inspector = inspect([])
+  inspector.press_at(20.0)
+  inspector.move_to(50.0)
+  outside = Event.pointer_down(Pixel { x: -5.0, y: 50.0 })
+  expect inspector.handle(outside) == :handled and inspector.ranges() == []
+  expect inspector.handle(outside) == :ignored
+}
+
 test "the caller can add, set and remove brushes, and an id isn't reused" {
   var inspector = inspect([flat(50.0)])
   first = inspector.add_brush(between(0.0, 10.0))
