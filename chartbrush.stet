@@ -9,13 +9,13 @@ must only panic explicitly
 
 import ./core/axis
 import ./core/brushes { Brushes }
-import ./core/chart { Chart }
+import ./core/chart { Chart, has_y_axes }
 import ./core/grabbing { grab_at }
 import ./core/navigation { Step, entry_point, take_step }
 import ./core/picking { is_fair, pick, pick_on_line }
 import ./core/range
 import ./core/readout { is_faithful, is_spaced, readout_at }
-import ./core/series
+import ./core/series { is_twin }
 import ./core/spacing
 
 pub type Sample = series.Sample
@@ -114,6 +114,7 @@ pub fn Inspector.new(
   take axes: Axes,
   options: Options = Options {},
 ) -> Inspector fails MissingAxis {
+  claim succeeds == has_y_axes(old axes, old all_series)
   claim if succeeds {
     identical(result.series(), old all_series) and result.focus is none
   }
@@ -127,6 +128,7 @@ pub fn Inspector.axes(self) -> read Axes { @chart.axes }
 
 // Call this after a resize, a zoom or a pan.
 pub fn Inspector.set_axes(edit self, take axes: Axes) fails MissingAxis {
+  claim succeeds == has_y_axes(old axes, @series())
   claim @focus == old @focus and identical(@series(), (old self).series())
   claim identical(@brushes(), (old self).brushes())
   claim every id: BrushId { identical(@selection(id), (old self).selection(id)) }
@@ -138,8 +140,21 @@ pub fn Inspector.set_axes(edit self, take axes: Axes) fails MissingAxis {
 // Swaps in new data, such as a longer series. Brushes keep their ranges, and the crosshair stays if
 // the series at the same position still has a point with the same values.
 pub fn Inspector.set_series(edit self, take all_series: List<Series>) fails MissingAxis {
+  claim succeeds == has_y_axes(@axes(), old all_series)
   claim identical(@brushes(), (old self).brushes())
   claim if succeeds { identical(@series(), old all_series) } else { identical(self, old self) }
+
+  // The crosshair stays exactly if its series still has a point with the same values.
+  claim if old @focus is some(from) {
+    point = (old self).chart.point(from)
+    if @focus is some(to) {
+      to.series == from.series and is_twin(@chart.point(to), point)
+    } else {
+      not @chart.has_twin(from.series, point)
+    }
+  } else {
+    @focus is none
+  }
 
   focused = @focus.map(id => (id.series, @chart.point(id)))
   @chart.set_series(all_series)
@@ -369,14 +384,46 @@ pub fn Inspector.grab_at(self, at: Pixel) -> Grab? {
 // True from a press in the plot until it's let go or canceled.
 pub fn Inspector.is_dragging(self) -> Bool { @brush_set.is_dragging() }
 
-pub fn Inspector.add_brush(edit self, range: Range) -> BrushId { @brush_set.add(range) }
+pub fn Inspector.add_brush(edit self, range: Range) -> BrushId {
+  claim not (old @brush_set).has_used(result) and identical(@brush_range(result), range)
+  claim changes_only(old self, self, result)
+
+  @brush_set.add(range)
+}
 
 // This and remove_brush return false if there's no such brush. They cancel a drag of it.
 pub fn Inspector.set_brush(edit self, id: BrushId, range: Range) -> Bool {
+  claim result == ((old self).brush_range(id) is not none)
+  claim if result {
+    identical(@brush_range(id), range) and changes_only(old self, self, id)
+  } else {
+    identical(self, old self)
+  }
+
   @brush_set.set(id, range)
 }
 
-pub fn Inspector.remove_brush(edit self, id: BrushId) -> Bool { @brush_set.remove(id) }
+pub fn Inspector.remove_brush(edit self, id: BrushId) -> Bool {
+  claim result == ((old self).brush_range(id) is not none)
+  claim if result {
+    @brush_range(id) is none and changes_only(old self, self, id)
+  } else {
+    identical(self, old self)
+  }
+
+  @brush_set.remove(id)
+}
+
+// The other brushes and the crosshair are as they were, and a drag goes on unless it was of this
+// one.
+spec fn changes_only(was: Inspector, now: Inspector, id: BrushId) -> Bool {
+  held = was.brush_set.held()
+  now.focus == was.focus
+    and (if held == id { not now.is_dragging() } else { now.brush_set.held() == held })
+    and every other: BrushId {
+      other == id or identical(now.brush_range(other), was.brush_range(other))
+    }
+}
 
 spec fn position_of(event: Event) -> Pixel? {
   if event is :pointer_move(at) | :pointer_down(at) | :pointer_up(at) { at } else { none }

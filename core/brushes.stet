@@ -37,6 +37,7 @@ pub type Brushes {
   claim every id, _ in @settled { Int(id) <= @next_id }
   claim if @drag is some(drag) { Int(drag.id) <= @next_id }
   claim if @active is some(id) { @settled.has(id) }
+  claim every method { @next_id >= old @next_id }
 
 // The brush that's being dragged, or the id that one which is being drawn will have.
 pub spec fn Brushes.held(self) -> BrushId? { @drag?.id }

@@ -2,7 +2,7 @@
 
 import ./axis { Axis }
 import ./range { Range }
-import ./series { Point, Series }
+import ./series { Point, Series, is_twin }
 
 pub data Pixel { x: F64, y: F64 }
 
@@ -75,7 +75,11 @@ pub fn Chart.point(self, id: PointId) -> Point {
 // Finds a point with the same values as one from an earlier version of a series. Of several, it's
 // the one whose record is closest.
 pub fn Chart.find(self, series: Size, wanted: Point) -> PointId? {
-  claim if result is some(id) { @has(id) }
+  claim if result is some(id) {
+    @has(id) and id.series == series and is_twin(@point(id), wanted)
+  } else {
+    not @has_twin(series, wanted)
+  }
 
   line = try @series.get(series)
   (start, end) = line.indexes_in(try Range.of(wanted.x, wanted.x))
@@ -83,6 +87,10 @@ pub fn Chart.find(self, series: Size, wanted: Point) -> PointId? {
   closest =
     try twins.find_min_by(point => (point.y != wanted.y, (point.record - wanted.record).abs()))
   if twins[closest].y == wanted.y { PointId { series, index: start + closest } } else { none }
+}
+
+pub spec fn Chart.has_twin(self, series: Int, wanted: Point) -> Bool {
+  @series.get(series) is some(line) and any point in line.points { is_twin(point, wanted) }
 }
 
 pub fn Chart.y_axis(self, series: Size) -> read Axis {

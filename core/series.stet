@@ -29,6 +29,7 @@ pub type Series { pub readonly points: List<Point>, pub readonly y_axis: Size }
 
 // Points have to be in order of x, and may share one. y_axis is a position in the chart's y axes.
 pub fn Series.new(samples: [Sample], y_axis: Size = 0) -> Series fails SeriesError {
+  claim if is_acceptable(samples) { succeeds }
   claim if succeeds { result.y_axis == y_axis }
   claim if succeeds {
     are_from(result.points, samples) and has_all(result.points, samples)
@@ -171,6 +172,8 @@ pub spec fn is_exactly_inside(selected: [Point], points: [Point], range: Range) 
     and is_in_order(selected)
 }
 
+pub spec fn is_twin(a: Point, b: Point) -> Bool { a.x == b.x and a.y == b.y }
+
 spec fn includes(points: [Point], point: Point) -> Bool {
   any other in points { identical(other, point) }
 }
@@ -184,6 +187,16 @@ pub spec fn is_in_order(points: [Point]) -> Bool {
           and points[i].record < points[j].record
       }
     }
+}
+
+spec fn is_acceptable(samples: [Sample]) -> Bool {
+  every j, sample in samples {
+    if sample is :point(x, y) {
+      x.is_finite() and y.is_finite() and every i in 0..j {
+        if samples[i] is :point(earlier, _) { earlier <= x }
+      }
+    }
+  }
 }
 
 // Each point has the values of the sample that its record names.
