@@ -14,7 +14,7 @@ import ./core/grabbing { grab_at }
 import ./core/navigation { Step, entry_point, take_step }
 import ./core/picking { is_fair, pick, pick_on_line }
 import ./core/range
-import ./core/readout { is_faithful, is_spaced, readout_at }
+import ./core/readout { fits_plot, is_complete, is_faithful, is_spaced, readout_at }
 import ./core/series { is_twin }
 import ./core/spacing
 
@@ -344,7 +344,10 @@ fn Inspector.clear_focus(edit self) -> Outcome {
 pub fn Inspector.readout(self) -> Readout? {
   claim (result is none) == (@focus is none)
   claim if result is some(shown) and @focus is some(id) {
-    is_faithful(shown, @chart, id) and is_spaced(shown.rows, @options.row_height)
+    is_faithful(shown, @chart, id)
+      and is_complete(shown, @chart)
+      and is_spaced(shown.rows, @options.row_height)
+      and fits_plot(shown, @chart.vertical_pixels(), @options.row_height)
   }
 
   readout_at(@chart, try @focus, @options.row_height)

@@ -66,6 +66,9 @@ pub fn Axis.new(values: (F64, F64), pixels: (F64, F64), take scale: Scale = :lin
 
 // Returns none if the value is out of view.
 pub fn Axis.to_pixel(self, value: F64) -> F64? {
+  claim (result is not none) == (@values.low <= value <= @values.high)
+  claim if result is some(pixel) { @pixels.low <= pixel <= @pixels.high }
+
   if @values.has(value) { @nearest_pixel(value) } else { none }
 }
 

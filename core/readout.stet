@@ -1,7 +1,8 @@
 // What to draw for the point that the crosshair is on.
 
 import ./chart { Chart, PointId }
-import ./series { Point, is_drawn_at, is_unbroken }
+import ./range { Range }
+import ./series { Point, Series, is_drawn_at, is_unbroken }
 import ./spacing { RowHeight, spread }
 
 // A point, and where it's drawn. Each pixel is none if that value is out of its axis's view.
@@ -19,7 +20,9 @@ pub fn readout_at(chart: Chart, focus: PointId, row_height: RowHeight) -> Readou
   require chart.has(focus)
 
   claim is_faithful(result, chart, focus)
+  claim is_complete(result, chart)
   claim is_spaced(result.rows, row_height)
+  claim fits_plot(result, chart.vertical_pixels(), row_height)
 
   var readings = readings_at(chart, focus)
   readings.sort_by(reading => level(chart, reading))
@@ -39,9 +42,20 @@ pub fn readout_at(chart: Chart, focus: PointId, row_height: RowHeight) -> Readou
 
   wanted_tops = shown.map(reading => level(chart, reading) - F64(row_height) / 2.0)
   tops = spread(wanted_tops, row_height, top, top + room)
+  rows = List.filled_by(count, i => Row { reading: shown[i], top: tops[i] })
+  prove identical(rows.map(row => row.reading), shown)
+  prove every series, line in chart.series {
+    count_for(readings, series) == readings_due(line, chart.point(focus).x)
+  }
+
+  prove every series in 0..chart.series.size {
+    count_for(shown, series) + count_for(readings[..first] + readings[first + count..], series)
+      == count_for(readings, series)
+  }
+
   Readout {
     crosshair: readings[own],
-    rows: List.filled_by(count, i => Row { reading: shown[i], top: tops[i] }),
+    rows,
     crowded_out: readings[..first] + readings[first + count..],
   }
 }
@@ -51,10 +65,17 @@ fn readings_at(chart: Chart, focus: PointId) -> List<Reading> {
   require chart.has(focus)
 
   claim every reading in result { is_true(reading, chart, focus) }
+  claim every series, line in chart.series {
+    count_for(result, series) == readings_due(line, chart.point(focus).x)
+  }
 
   x = chart.point(focus).x
   var readings = List<Reading>()
   for series, line in chart.series {
+    invariant every other, other_line in chart.series {
+      count_for(readings, other) == if other < series { readings_due(other_line, x) } else { 0 }
+    }
+
     // Of several points that share an x, the focused series has to show the one that's focused.
     index = if series == focus.series { focus.index } else { line.reading_at(x) else continue }
     point = line.points[index]
@@ -84,20 +105,51 @@ pub spec fn is_faithful(readout: Readout, chart: Chart, focus: PointId) -> Bool 
   chart.has(focus)
     and readout.crosshair.series == focus.series
     and identical(readout.crosshair.point, chart.point(focus))
+    and is_true(readout.crosshair, chart, focus)
     and (every row in readout.rows { is_true(row.reading, chart, focus) })
     and every reading in readout.crowded_out { is_true(reading, chart, focus) }
 }
 
-// The reading is one of its series' points, with no gap between it and the crosshair.
+// The reading is one of its series' points, at that point's own pixels, with no gap between it and
+// the crosshair.
 spec fn is_true(reading: Reading, chart: Chart, focus: PointId) -> Bool {
   if not chart.has(focus) or reading.series >= chart.series.size { return false }
   points = chart.series[reading.series].points
+  y_axis = chart.axes.y.get(chart.series[reading.series].y_axis) else return false
   x = chart.point(focus).x
   (reading.series != focus.series or identical(reading.point, chart.point(focus)))
+    and identical(reading.pixel_x, chart.axes.x.to_pixel(reading.point.x))
+    and identical(reading.pixel_y, y_axis.to_pixel(reading.point.y))
     and is_drawn_at(points, x)
     and any i, point in points {
       identical(point, reading.point) and is_unbroken(points, i, x)
     }
+}
+
+// Each series that's drawn at the crosshair's x is there once, and the crosshair's own has a row.
+pub spec fn is_complete(readout: Readout, chart: Chart) -> Bool {
+  (any row in readout.rows { identical(row.reading, readout.crosshair) })
+    and every series, line in chart.series {
+      count_for(readout.rows.map(row => row.reading), series)
+          + count_for(readout.crowded_out, series)
+        == readings_due(line, readout.crosshair.point.x)
+    }
+}
+
+spec fn count_for(readings: [Reading], series: Int) -> Int {
+  readings.count(reading => reading.series == series)
+}
+
+spec fn readings_due(line: Series, x: F64) -> Int {
+  if is_drawn_at(line.points, x) { 1 } else { 0 }
+}
+
+// The rows are inside the plot, unless it's too short for one, and none is left out that would fit.
+pub spec fn fits_plot(readout: Readout, plot: Range, row_height: Int) -> Bool {
+  top = plot.low.ceil().to_int() else return false
+  bottom = plot.high.floor().to_int() else return false
+  (every row in readout.rows { top <= row.top <= max(top, bottom - row_height) })
+    and (readout.crowded_out.is_empty() or (readout.rows.size + 1) * row_height > bottom - top)
 }
 
 pub spec fn is_spaced(rows: [Row], row_height: Int) -> Bool {
