@@ -47,7 +47,8 @@
 - An edge that's drawn, resized or moved to within half a pixel of a point in the x axis's view
   lands on that point's x. Of several, in any series, it takes the nearest: on the screen for a
   move, and otherwise by value. A range that's set from code is never adjusted.
-- A drawn or resized edge stops at the axis's end, and may cross the other edge.
+- A drawn or resized edge may cross the other edge. At or beyond the axis's end it has that end's
+  value, whatever points are near.
 - A moved brush's edges land separately, so it keeps its width on the screen to within a pixel,
   however long the drag. It may hang off the plot. It can't be moved while its scale has no place
   for one of its ends, as a log scale has none for 0.

@@ -449,6 +449,30 @@ test "a moved edge lands on the nearest point in view, past nearer ones that are
   expect inspector.ranges() == [(0.125, 19.5)]
 }
 
+test "a drawn edge lands on a point that's exactly half a pixel away, and no further" {
+  (offset, lands) = each((0.5, true), (-0.5, true), (0.501, false), (-0.501, false))
+  var inspector = inspect_days()
+  for day in 1..80 {
+    inspector.drag(F64(day * 10) + offset, 850.0)
+    expect (inspector.ranges()[0].0 == F64(day)) == lands
+    inspector.press([:delete])
+  }
+}
+
+test "a drawn edge lands on a point in view, past a nearer one that's out of it" {
+  var inspector = inspect([level_at([-0.125, 0.5])])
+  inspector.drag(50.0, 0.125)
+  expect inspector.ranges() == [(0.5, 50.0)]
+}
+
+test "on a log axis, a drawn edge lands on a point in reach, past a nearer value that isn't" {
+  // These are 0.505 and 0.492 pixels from 100, which is at pixel 20.
+  var inspector = inspect([level_at([89.02, 112.0])])
+  inspector.set_axes(Axes { ..plain_axes(), x: Axis((1.0, 1e10), (0.0, 100.0), :log) })
+  inspector.drag(0.0, 20.0)
+  expect inspector.ranges() == [(1.0, 112.0)]
+}
+
 test "a brush that's brought back keeps its old range, though its edges are near points" {
   var inspector = inspect_days()
   id = inspector.add_brush(between(10.02, 16.02))

@@ -145,10 +145,12 @@ fn edge_at(chart: Chart, x: F64) -> F64 {
   value = axis.to_value(x)
   if x <= axis.pixels.low or x >= axis.pixels.high { return value }
 
-  close_values = axis.values_between(x - 0.5, x + 0.5)
-  neighbors = chart.series.filter_map(line => line.points[try line.nearest(value)].x)
-  neighbors.filter(other => close_values.has(other)).min_by(other => (other - value).abs())
-    else value
+  // The nearer of a series' two neighbors may be out of view or out of reach when the other isn't.
+  neighbors = chart.series.flat_map(line => line.around(value).map(point => point.x))
+  in_reach = neighbors.filter(
+    other => axis.values.has(other) and (axis.project(other) - x).abs() <= half_pixel
+  )
+  in_reach.min_by(other => (other - value).abs()) else value
 }
 
 // The range of a brush that's carried to a pixel, or none if the scale has no place for an end.

@@ -1,45 +1,15 @@
 // Moves brushes about on generated charts, and compares their edges with the points' pixels.
 
-import chartbrush { Axes, Axis, BrushId, Inspector, Pixel, Range, Sample, Scale, Series }
-
-// Values are in tenths, since most of those are rounded.
-type Tenths = Int where 1 <= it <= 120
-type Width = Int where 20 <= it <= 1000
-type Percent = Int where -10 <= it <= 110
-type Spread = linear | log | custom
-
-data Scene {
-  a: List<Tenths>,
-  b: List<Tenths>,
-  view: (Tenths, Tenths),
-  brush: (Tenths, Tenths),
-  width: Width,
-  spread: Spread,
-}
-
-// A custom scale that falls as its values rise.
-fn to_magnitude(brightness: F64) -> F64 { -2.5 * brightness.log10() }
-fn from_magnitude(magnitude: F64) -> F64 { F64(10).pow(magnitude / -2.5) }
-
-fn value_of(tenths: Tenths) -> F64 { F64(tenths) / 10.0 }
-
-fn spot(x: F64) -> Pixel { Pixel { x, y: 0.0 } }
+import chartbrush { BrushId, Inspector, Range }
+import ./scenes { Percent, Scene, inspect, spot, value_of }
 
 // A brush that's being moved, with its range from before and the pixel where it was grabbed.
 data Move { inspector: Inspector, id: BrushId, original: Range, grabbed: F64 }
 
 // Returns none if the scene has no body of a brush in view to grab.
 fn start_move(scene: Scene) -> Move? {
-  if scene.view.0 == scene.view.1 { return none }
-  scale: Scale = match scene.spread {
-    :linear => :linear
-    :log => :log
-    :custom => :custom(to_magnitude, from_magnitude)
-  }
-
-  axis = Axis((value_of(scene.view.0), value_of(scene.view.1)), (0.0, F64(scene.width)), scale)
-  lines = [scene.a, scene.b].map(xs => Series(xs.sorted().map(x => Sample.point(value_of(x), 9.0))))
-  var inspector = Inspector(lines, Axes { x: axis, y: [Axis((0.0, 1.0), (0.0, 1.0))] })
+  var inspector = try inspect(scene)
+  axis = inspector.axes().x
   original = try Range.of(value_of(scene.brush.0), value_of(scene.brush.1))
   id = inspector.add_brush(original)
 

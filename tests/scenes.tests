@@ -1,0 +1,40 @@
+// Generated charts for the tests of brushes, on every kind of scale and in either direction.
+
+import chartbrush { Axes, Axis, Inspector, Pixel, Sample, Scale, Series }
+
+// Values are in tenths, since most of those are rounded.
+pub type Tenths = Int where 1 <= it <= 120
+pub type Width = Int where 20 <= it <= 1000
+pub type Percent = Int where -10 <= it <= 110
+pub type Spread = linear | log | custom
+
+pub data Scene {
+  a: List<Tenths>,
+  b: List<Tenths>,
+  view: (Tenths, Tenths),
+  brush: (Tenths, Tenths),
+  width: Width,
+  spread: Spread,
+}
+
+// A custom scale that falls as its values rise.
+fn to_magnitude(brightness: F64) -> F64 { -2.5 * brightness.log10() }
+fn from_magnitude(magnitude: F64) -> F64 { F64(10).pow(magnitude / -2.5) }
+
+pub fn value_of(tenths: Tenths) -> F64 { F64(tenths) / 10.0 }
+
+pub fn spot(x: F64) -> Pixel { Pixel { x, y: 0.0 } }
+
+// The chart without its brush, or none if the view is empty.
+pub fn inspect(scene: Scene) -> Inspector? {
+  if scene.view.0 == scene.view.1 { return none }
+  scale: Scale = match scene.spread {
+    :linear => :linear
+    :log => :log
+    :custom => :custom(to_magnitude, from_magnitude)
+  }
+
+  axis = Axis((value_of(scene.view.0), value_of(scene.view.1)), (0.0, F64(scene.width)), scale)
+  lines = [scene.a, scene.b].map(xs => Series(xs.sorted().map(x => Sample.point(value_of(x), 9.0))))
+  Inspector(lines, Axes { x: axis, y: [Axis((0.0, 1.0), (0.0, 1.0))] })
+}
