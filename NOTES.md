@@ -54,7 +54,9 @@
   for one of its ends, as a log scale has none for 0.
 - Partway through a drag, a brush has the range that letting go would give. Brought back to where it
   was grabbed, it has exactly its old range, and reports no change.
-- Where brushes overlap, a press takes the nearest edge, or else the narrowest brush.
+- Where brushes overlap, a press takes the nearest edge, or else the brush that's narrowest on the
+  screen. A tie goes to a brush that the pointer is in, then the narrowest, then the newest.
+- A brush keeps its middle half to be moved by, and an edge that's out of view can't be grabbed.
 - A zoom during a drag leaves the brush alone until the pointer moves sideways again.
 - After new data, the crosshair stays only if its series still has a point with the same x and y.
 - A press during a drag cancels that drag. It isn't ignored, even if it's outside the plot.

@@ -31,7 +31,11 @@ fn candidate(brush: Brush, axis: Axis, x: F64, edge_reach: Distance) -> Candidat
   // A narrow brush keeps its middle half to be moved by.
   reach = if is_inside { min(edge_reach, width / 4.0) } else { edge_reach }
   is_on_left = x < pixels.low + width / 2.0
-  (part, value) = if is_on_left != axis.is_reversed() {
+
+  // If only one edge is in view, it's that one, even where no width is left to tell the sides by.
+  (has_low, has_high) = (axis.values.has(brush.range.low), axis.values.has(brush.range.high))
+  is_low = if has_low == has_high { is_on_left != axis.is_reversed() } else { has_low }
+  (part, value) = if is_low {
     (BrushPart.low_edge, brush.range.low)
   } else {
     (BrushPart.high_edge, brush.range.high)

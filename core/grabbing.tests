@@ -35,6 +35,11 @@ test "an edge that's out of view can't be grabbed" {
   expect grabbed([(-9.0, -1.0)], 0.0, plain()) is none
 }
 
+test "an edge at the plot's end can be grabbed when the rest of its brush is out of view" {
+  expect grabbed([(-9.0, 0.0)], each(0.0, 3.0), plain()) == (0, :high_edge)
+  expect grabbed([(100.0, 109.0)], each(100.0, 97.0), plain()) == (0, :low_edge)
+}
+
 test "brushes that touch or overlap can each be grabbed" {
   touching = [(10.0, 40.0), (40.0, 90.0)]
   expect grabbed(touching, 39.0, plain()) == (0, :high_edge)

@@ -1,0 +1,78 @@
+// Presses all across charts with overlapping brushes, and compares what's grabbed with a plain
+// reading of the rules. A value is drawn at a whole pixel, so that ties are exact.
+
+import chartbrush { Axes, Axis, BrushPart, Inspector, Options, Pixel, Range }
+
+const width = 32
+
+type Value = Int where -4 <= it <= 36
+type Reach = Int where 0 <= it <= 6
+type Ends = List<(Value, Value)> where it.size <= 6
+
+data Layout { brushes: Ends, reach: Reach, is_reversed: Bool }
+
+// A part that a press could take. The least rank wins.
+data Choice { brush: Int, part: BrushPart, rank: (Bool, F64, Bool, F64, Int) }
+
+fn Layout.pixel_of(self, value: Int) -> F64 {
+  F64(if @is_reversed { width - value } else { value })
+}
+
+// Edges come before bodies. Then it's the nearest, the one whose brush the pointer is in, the
+// narrowest on the screen, and the newest.
+fn Layout.choices(self, x: F64) -> List<Choice> {
+  var choices = List<Choice>()
+  if x < 0.0 or x > F64(width) { return choices }
+  for brush, (a, b) in @brushes {
+    (low, high) = (min(a, b), max(a, b))
+    if high < 0 or low > width { continue }
+    (from, to) = (@pixel_of(max(low, 0)), @pixel_of(min(high, width)))
+    shown = (to - from).abs()
+    is_inside = min(from, to) <= x <= max(from, to)
+    if is_inside {
+      choices.push(Choice { brush, part: :body, rank: (true, 0.0, false, shown, -brush) })
+    }
+
+    for (part, value) in [(BrushPart.low_edge, low), (BrushPart.high_edge, high)] {
+      distance = (@pixel_of(value) - x).abs()
+      if not (0 <= value <= width) or distance > F64(@reach) { continue }
+      if is_inside and distance > shown / 4.0 { continue }
+
+      // Where both edges are at one pixel, it's the one on the pointer's side.
+      is_left = (part == :low_edge) != @is_reversed
+      if low == high and is_left != (x < from) { continue }
+      choices.push(Choice { brush, part, rank: (false, distance, not is_inside, shown, -brush) })
+    }
+  }
+
+  choices
+}
+
+fn Layout.inspect(self) -> Inspector {
+  x = Axis((0.0, F64(width)), (@pixel_of(0), @pixel_of(width)))
+  var inspector = Inspector([], Axes { x, y: [x] }, Options { edge_reach: F64(@reach) })
+  for (a, b) in @brushes {
+    _ = inspector.add_brush(Range.of(F64(a), F64(b)) else panic("both are finite"))
+  }
+
+  inspector
+}
+
+test "a press takes the nearest edge, or else the narrowest brush" (layout: Layout) {
+  var inspector = layout.inspect()
+  brushes = inspector.brushes()
+  for half in -2..=2 * width + 2 {
+    at = Pixel { x: F64(half) / 2.0, y: 1.0 }
+    expected = layout.choices(at.x).min_by(choice => choice.rank)
+    grab = inspector.grab_at(at)
+    expect grab?.brush == expected.map(choice => brushes[choice.brush])
+    expect grab?.part == expected?.part
+    expect inspector.grab_at(Pixel { ..at, y: -1.0 }) is none
+
+    // A click makes that brush the active one, and changes no range.
+    active = if 0 <= half <= 2 * width { grab?.brush.id } else { inspector.active_brush() }
+    _ = inspector.handle(:pointer_down(at))
+    _ = inspector.handle(:pointer_up(at))
+    expect inspector.active_brush() == active and inspector.brushes() == brushes
+  }
+}
