@@ -57,8 +57,7 @@ test "each edge follows the pointer or lands on the nearest point, all through a
 ) {
   var move = start_move(scene) else return
   axis = move.inspector.axes().x
-  for stop in stops {
-    x = F64(stop * scene.width) / 100.0
+  for x in stops.map(stop => F64(stop * scene.width) / 100.0) + [move.grabbed] {
     _ = move.inspector.handle(:pointer_move(spot(x)))
     shown = move.inspector.brush_range(move.id) else panic("the brush is missing")
     shift = axis.pixels.nearest(x) - move.grabbed
