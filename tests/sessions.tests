@@ -2,7 +2,8 @@
 // reading of the caller's own samples.
 
 import chartbrush {
-  Axes, Axis, Event, Inspector, Key, Options, Pixel, PointId, Range, Readout, Sample, Scale, Series,
+  Axes, Axis, Brush, BrushId, Event, Inspector, Key, MissingAxis, Options, Pixel, PointId, Range,
+  Reading, Readout, Sample, Scale, Series,
 }
 import random
 
@@ -11,7 +12,23 @@ type Advance = Int where 0 <= it <= 3
 type Small = Int where 0 <= it <= 8
 type Piece = point(Advance, Small) | gap
 type Spot = Int where -2 <= it <= 42
-data View { low: Small, extra: Small, is_reversed: Bool, is_log: Bool, is_narrow: Bool }
+type AxisNumber = Int where 0 <= it <= 1
+data Line { pieces: List<Piece>, y_axis: AxisNumber }
+
+// A second y axis may share the first one's pixels, or be in a pane below it.
+type Panes = single | overlaid | stacked
+
+data View {
+  low: Small,
+  extra: Small,
+  is_reversed: Bool,
+  is_log: Bool,
+  is_narrow: Bool,
+  panes: Panes,
+}
+
+// Which brush, counting back from the newest that there has been, even if it's gone.
+type Age = Int where 0 <= it <= 2
 
 type Action =
   | move(Spot, Spot)
@@ -21,6 +38,11 @@ type Action =
   | cancel
   | key(Key)
   | zoom(View)
+  | replace_data(List<Line>)
+  | stream(dropped: Advance, y: Small)
+  | add_brush(Small, Small)
+  | set_brush(Age, Small, Small)
+  | remove_brush(Age)
 
 const options = Options { row_height: 15 }
 
@@ -44,25 +66,134 @@ fn axes_of(view: View) -> Axes {
   values = (F64(view.low) + 0.5, F64(view.low + 2 * view.extra + 1))
   width = if view.is_narrow { 2.0 } else { 40.0 }
   pixels = if view.is_reversed { (width, 0.0) } else { (0.0, width) }
-  Axes { x: Axis(values, pixels, scale), y: [Axis((1.0, 7.0), (40.0, 0.0), scale)] }
-}
-
-fn inspect(lines: [List<Sample>], view: View) -> Inspector {
-  Inspector(lines.map(samples => Series(samples)), axes_of(view), options)
-}
-
-fn perform(edit inspector: Inspector, action: Action) {
-  event: Event = match action {
-    :move(x, y) => :pointer_move(Pixel { x: F64(x), y: F64(y) })
-    :press(x) => :pointer_down(Pixel { x: F64(x), y: 20.0 })
-    :release(x) => :pointer_up(Pixel { x: F64(x), y: 20.0 })
-    :leave => :pointer_leave
-    :cancel => :pointer_cancel
-    :key(key) => :key(key)
-    :zoom(view) => return inspector.set_axes(axes_of(view))
+  y: List<Axis> = match view.panes {
+    :single => [Axis((1.0, 7.0), (40.0, 0.0), scale)]
+    :overlaid => [Axis((1.0, 7.0), (40.0, 0.0), scale), Axis((0.0, 5.0), (0.0, 40.0))]
+    :stacked => [Axis((1.0, 7.0), (18.0, 0.0), scale), Axis((3.0, 8.0), (40.0, 22.0))]
   }
 
-  _ = inspector.handle(event)
+  Axes { x: Axis(values, pixels, scale), y }
+}
+
+// A series as its caller knows it.
+data Source { samples: List<Sample>, y_axis: Size }
+
+fn source_of(line: Line) -> Source {
+  Source { samples: samples_of(line.pieces), y_axis: line.y_axis }
+}
+
+fn series_of(sources: [Source]) -> List<Series> {
+  sources.map(source => Series(source.samples, source.y_axis))
+}
+
+// Loses its oldest samples and gains a point, as live data does.
+fn streamed(source: Source, dropped: Advance, y: Small) -> Source {
+  kept = source.samples[min(dropped, source.samples.size)..]
+  x = if kept.last_where(sample => sample is not :gap) is some(:point(last, _)) {
+    last + 1.0
+  } else {
+    1.0
+  }
+
+  Source { ..source, samples: kept + [Sample.point(x, F64(y))] }
+}
+
+fn between(a: Small, b: Small) -> Range { Range.of(F64(a), F64(b)) else panic("both are finite") }
+
+// An Inspector, and what its caller knows from its own calls and from the outcomes of events.
+data Session {
+  inspector: Inspector,
+  sources: List<Source>,
+  axes: Axes,
+  brushes: List<Brush> = [],
+  seen_ids: List<BrushId> = [],
+}
+
+fn Session.new(lines: [Line], view: View) -> Session {
+  axes = axes_of(view)
+  sources = lines.map(line => source_of(Line {
+    ..line,
+    y_axis: if view.panes == :single { 0 } else { line.y_axis },
+  }))
+
+  Session { inspector: Inspector(series_of(sources), axes, options), sources, axes }
+}
+
+fn Session.perform(edit self, action: Action) {
+  match action {
+    :move(x, y) => @handle(:pointer_move(Pixel { x: F64(x), y: F64(y) }))
+    :press(x) => @handle(:pointer_down(Pixel { x: F64(x), y: 20.0 }))
+    :release(x) => @handle(:pointer_up(Pixel { x: F64(x), y: 20.0 }))
+    :leave => @handle(:pointer_leave)
+    :cancel => @handle(:pointer_cancel)
+    :key(key) => @handle(:key(key))
+    :zoom(view) => @set_axes(axes_of(view))
+    :replace_data(lines) => @set_sources(lines.map(line => source_of(line)))
+    :stream(dropped, y) => @set_sources(@sources.map(source => streamed(source, dropped, y)))
+    :add_brush(a, b) => @remember(@inspector.add_brush(between(a, b)), between(a, b))
+    :set_brush(age, a, b) => if @seen_ids.reversed().get(age) is some(id) {
+      exists = @inspector.brushes().any(brush => brush.id == id)
+      expect @inspector.set_brush(id, between(a, b)) == exists
+      if exists { @remember(id, between(a, b)) }
+    }
+    :remove_brush(age) => if @seen_ids.reversed().get(age) is some(id) {
+      exists = @inspector.brushes().any(brush => brush.id == id)
+      expect @inspector.remove_brush(id) == exists
+      @brushes.retain(brush => brush.id != id)
+    }
+  }
+
+  for brush in @inspector.brushes() { @seen_ids.push_unique(brush.id) }
+}
+
+fn Session.remember(edit self, id: BrushId, range: Range) {
+  if @brushes.find_where(brush => brush.id == id) is some(at) {
+    @brushes[at].range = range
+  } else {
+    @brushes.push(Brush { id, range })
+  }
+}
+
+fn Session.handle(edit self, event: Event) {
+  match @inspector.handle(event) {
+    :brush_changed(id) => @remember(id, @inspector.brush_range(id) else panic("it's missing"))
+    :brush_removed(id) => @brushes.retain(brush => brush.id != id)
+    :ignored | :handled => {}
+  }
+}
+
+fn Session.set_axes(edit self, axes: Axes) {
+  if @sources.any(source => source.y_axis >= axes.y.size) {
+    expect @inspector.set_axes(axes) fails MissingAxis { y_axis: 1 }
+    return
+  }
+
+  @inspector.set_axes(axes)
+  @axes = axes
+}
+
+fn Session.set_sources(edit self, sources: List<Source>) {
+  if sources.any(source => source.y_axis >= @axes.y.size) {
+    expect @inspector.set_series(series_of(sources)) fails MissingAxis { y_axis: 1 }
+    return
+  }
+
+  before = @inspector.readout()?.crosshair
+  @inspector.set_series(series_of(sources))
+  @sources = sources
+  after = @inspector.readout()?.crosshair
+  expect after.map(reading => (Int(reading.series), Int(reading.point.record)))
+    == successor(before, sources)
+}
+
+// The series and record that a crosshair goes to in new data: the closest with the same values.
+fn successor(crosshair: Reading?, sources: [Source]) -> (Int, Int)? {
+  Reading { series, point, .. } = try crosshair
+  samples = (try sources.get(series)).samples
+  twins = List
+    .filled_by(samples.size, record => record)
+    .filter(record => samples[record] == :point(point.x, point.y))
+  (series, try twins.min_by(record => (record - point.record).abs()))
 }
 
 // The records that could stand for a series at x: those at x, or else the nearer end of the
@@ -89,61 +220,106 @@ fn records_in(samples: [Sample], range: Range) -> List<Int> {
   records
 }
 
-fn check_readout(shown: Readout, lines: [List<Sample>]) {
+fn Session.check_readout(self, shown: Readout) {
   readings = shown.rows.map(row => row.reading) + shown.crowded_out
-  for series, samples in lines {
-    allowed = records_at(samples, shown.crosshair.point.x)
+  expect readings.all(reading => reading.series < @sources.size)
+  for series, source in @sources {
+    allowed = records_at(source.samples, shown.crosshair.point.x)
     found = readings.filter(reading => reading.series == series)
     expect found.size == min(allowed.size, 1)
     for reading in found {
       expect allowed.has(reading.point.record)
-      expect samples[reading.point.record] == :point(reading.point.x, reading.point.y)
+      expect source.samples[reading.point.record] == :point(reading.point.x, reading.point.y)
+      expect reading.pixel_x == @axes.x.to_pixel(reading.point.x)
+      expect reading.pixel_y == @axes.y[source.y_axis].to_pixel(reading.point.y)
     }
   }
 
   expect shown.rows.size == min(readings.size, 2)
   expect shown.rows.any(row => row.reading == shown.crosshair)
   expect shown.rows.all(row => 0 <= row.top and row.top + 15 <= 40)
+
+  // The rows are in the order of their lines on the screen, whichever axes those are on.
+  levels = shown.rows.map(
+    row => @axes.y[@sources[row.reading.series].y_axis].nearest_pixel(row.reading.point.y)
+  )
+  expect levels.is_sorted()
+}
+
+fn Session.check(self) {
+  if @inspector.readout() is some(shown) { @check_readout(shown) }
+
+  brushes = @inspector.brushes()
+  for brush in brushes {
+    selected = @inspector.selection(brush.id) else panic("a listed brush has a selection")
+    records = selected.map(points => points.map(point => Int(point.record)))
+    expect records == @sources.map(source => records_in(source.samples, brush.range))
+  }
+
+  // Only the brush that's being dragged can be other than the caller was told.
+  if @inspector.is_dragging() {
+    expect brushes.count(brush => not @brushes.has(brush)) <= 1
+    expect brushes.first_items(@brushes.size).map(brush => brush.id)
+      == @brushes.map(brush => brush.id)
+  } else {
+    expect brushes == @brushes
+  }
+
+  if @inspector.active_brush() is some(id) { expect @inspector.brush_range(id) is not none }
 }
 
 test "a session shows what the samples say" (
-  a: List<Piece>,
-  b: List<Piece>,
-  c: List<Piece>,
+  a: Line,
+  b: Line,
+  c: Line,
   view: View,
   actions: List<Action>,
 ) {
-  lines = [a, b, c].map(pieces => samples_of(pieces))
-  var inspector = inspect(lines, view)
+  var session = Session([a, b, c], view)
   for action in actions {
-    perform(edit inspector, action)
-    if inspector.readout() is some(shown) { check_readout(shown, lines) }
+    session.perform(action)
+    session.check()
+  }
+}
 
-    for brush in inspector.brushes() {
-      selected = inspector.selection(brush.id) else panic("a listed brush has a selection")
-      records = selected.map(points => points.map(point => Int(point.record)))
-      expect records == lines.map(samples => records_in(samples, brush.range))
+// A list of actions seldom has much going on during a drag, so here each one interrupts a drag.
+test "a session shows what the samples say, whatever happens during its drags" (
+  a: Line,
+  b: Line,
+  view: View,
+  drags: List<(Spot, Action, Spot)>,
+) {
+  var session = Session([a, b], view)
+  for (from, interruption, to) in drags {
+    for action in [Action.press(from), :move(to, 20), interruption, :release(to)] {
+      session.perform(action)
+      session.check()
     }
-
-    if inspector.active_brush() is some(id) { expect inspector.brush_range(id) is not none }
   }
 }
 
 test "pointing straight at a point in view puts the crosshair on a line there" (
-  a: List<Piece>,
-  b: List<Piece>,
+  a: Line,
+  b: Line,
   view: View,
 ) {
-  fresh = inspect([a, b].map(pieces => samples_of(pieces)), view)
+  fresh = Session([a, b], view).inspector
   for line in fresh.series() {
     for point in line.points {
       x = fresh.axes().x.to_pixel(point.x) else continue
-      y = fresh.axes().y[0].to_pixel(point.y) else continue
+      y = fresh.axes().y[line.y_axis].to_pixel(point.y) else continue
 
       var inspector = copy fresh
       _ = inspector.handle(:pointer_move(Pixel { x, y }))
       crosshair = inspector.readout()?.crosshair else panic("nothing was picked")
-      expect crosshair.point.x == point.x and crosshair.point.y == point.y
+      expect crosshair.point.x == point.x
+
+      // On the other y axis, a point that's drawn at the same spot has another value.
+      if fresh.series()[crosshair.series].y_axis == line.y_axis {
+        expect crosshair.point.y == point.y
+      }
+
+      expect crosshair.pixel_y == y
     }
   }
 }
@@ -151,9 +327,10 @@ test "pointing straight at a point in view puts the crosshair on a line there" (
 // Whether a point is in view, with no whole gap drawn between it and a pixel's x.
 fn can_stay_on(inspector: Inspector, id: PointId, x: F64) -> Bool {
   axes = inspector.axes()
-  points = inspector.series()[id.series].points
+  line = inspector.series()[id.series]
+  points = line.points
   point = points[id.index]
-  if not axes.x.values.has(point.x) or not axes.y[0].values.has(point.y) { return false }
+  if not axes.x.values.has(point.x) or not axes.y[line.y_axis].values.has(point.y) { return false }
 
   value = points.first_where(other => axes.x.to_pixel(other.x) == x)?.x else axes.x.to_value(x)
   if points.any(other => other.run == point.run and other.x == value) { return true }
@@ -177,15 +354,16 @@ fn check_shake(take inspector: Inspector, spots: [Pixel; 2]) {
 }
 
 test "after any session, a shake changes line once at most" (
-  a: List<Piece>,
-  b: List<Piece>,
-  c: List<Piece>,
+  a: Line,
+  b: Line,
+  c: Line,
   view: View,
   actions: List<Action>,
   y: Spot,
 ) {
-  var inspector = inspect([a, b, c].map(pieces => samples_of(pieces)), view)
-  for action in actions { perform(edit inspector, action) }
+  var session = Session([a, b, c], view)
+  for action in actions { session.perform(action) }
+  edit inspector = session.inspector
 
   // The pointer sweeps across, so that shakes begin at every distance from a change of line.
   for x in 0..=40 {
