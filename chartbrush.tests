@@ -142,6 +142,13 @@ test "the crosshair still follows the pointer along its new line" {
   expect inspector.shown() == (1, 502)
 }
 
+test "on its new line, the crosshair still snaps as far as the caller said" {
+  spiked: List<Sample> = [:point(0.0, 40.0), :point(51.0, 40.0), :point(51.7, 50.0)]
+  var inspector = inspect_wide([with_outage, spiked], Options { snap: 8.0 })
+  for x in [490.0, 509.0, 510.0] { inspector.move_to(x, 200.0) }
+  expect inspector.shown() == (1, 2)
+}
+
 test "the new line isn't kept across a gap, and the line that takes over is kept in turn" {
   var inspector = switched_to([:point(50.3, 999.0), :gap, :point(50.5, 50.0)])
   expect inspector.shown() == (1, 2)
@@ -277,6 +284,30 @@ test "a click, or a press outside the plot, draws nothing" {
   inspector.drag(40.0, 42.0)
   inspector.drag(-1.0, 42.0)
   expect inspector.ranges() == [] and not inspector.is_dragging()
+}
+
+test "the caller says how far a click may go" {
+  var inspector = inspect_wide([], Options { drag_threshold: 10.0 })
+  inspector.drag(500.0, 509.0)
+  expect inspector.ranges() == []
+  inspector.drag(500.0, 510.0)
+  expect inspector.ranges() == [(50.0, 51.0)]
+}
+
+test "a drag from end to end takes the whole view, though there are points just inside it" {
+  var inspector = inspect([level_at([0.25, 99.75])])
+  inspector.drag(0.0, 100.0)
+  expect inspector.ranges() == [(0.0, 100.0)]
+}
+
+test "keys move the crosshair during a drag, and Escape then cancels only the drag" {
+  var inspector = inspect([flat(50.0)])
+  inspector.press_at(20.0)
+  inspector.move_to(50.0)
+  inspector.press([:end, :left])
+  expect inspector.shown() == (0, 9) and inspector.ranges() == [(20.0, 50.0)]
+  inspector.press([:escape])
+  expect inspector.shown() == (0, 9) and inspector.ranges() == []
 }
 
 test "a drag carries on outside the plot, and stops at the axis's end" {
@@ -511,6 +542,15 @@ test "a brush that's removed during its drag doesn't come back" {
   inspector.move_to(50.0)
   expect inspector.remove_brush(id)
   expect inspector.release_at(55.0) == :ignored and inspector.ranges() == []
+}
+
+test "a range that's set during its brush's drag isn't overwritten" {
+  var inspector = inspect([flat(50.0)])
+  id = inspector.add_brush(between(20.0, 60.0))
+  inspector.press_at(40.0)
+  inspector.move_to(50.0)
+  expect inspector.set_brush(id, between(1.0, 2.0))
+  expect inspector.release_at(55.0) == :ignored and inspector.ranges() == [(1.0, 2.0)]
 }
 
 test "Delete removes the brush that was last clicked or dragged" {

@@ -42,6 +42,12 @@ test "a closer point on the far side of a narrow gap isn't picked" {
   expect picked(chart, 19.5, 90.0) == (0, 1) and picked(chart, 20.5, 90.0) == (0, 3)
 }
 
+test "a lone point counts as its line, though a segment of that line is near in x" {
+  chart =
+    plain_chart([[:point(10.0, 5.0), :point(20.0, 5.0), :gap, :point(22.0, 90.0)], flat(80.0)])
+  expect picked(chart, 21.0, 90.0) == (0, 3)
+}
+
 test "both sides of a jump can be picked, though the pixel doesn't convert back exactly" {
   axes = Axes { ..plain_axes(), x: Axis((0.5, 5.0), (0.0, 40.0), :log) }
   chart = Chart([Series([:point(1.0, 0.0), :point(3.0, 2.0), :gap, :point(3.0, 1.0)])], axes)

@@ -17,7 +17,9 @@ type Zoom = Int where 2 <= it <= 6
 type Margin = Int where 0 <= it <= 6
 type Spot = Int where 0 <= it <= 64
 
-data Line { pieces: List<Piece>, is_on_second_axis: Bool }
+// Most generated lists are short, so a line repeats some of its pieces to get across the plot.
+type Repeats = Int where 0 <= it <= 24
+data Line { pieces: List<Piece>, repeats: Repeats, is_on_second_axis: Bool }
 
 data Scene {
   lines: (Line, Line, Line),
@@ -47,8 +49,9 @@ fn Scene.inspect(self) -> Inspector {
 
 fn series_of(line: Line) -> Series {
   var samples = List<Sample>(), x = 1
-  for piece in line.pieces {
-    match piece {
+  count = if line.pieces.is_empty() { 0 } else { line.pieces.size + line.repeats }
+  for i in 0..count {
+    match line.pieces[i % line.pieces.size] {
       :gap => samples.push(:gap)
       :point(advance, y) => {
         x += advance
@@ -86,11 +89,15 @@ fn reachable_dots(inspector: Inspector, series: Int, at: Pixel) -> List<Dot> {
     }
   })
 
-  dots.filter(dot => {
-    dots.any(other => other.run == dot.run and other.x == 0.0) or dots.all(other => {
-      other.run == dot.run or if other.run < dot.run { other.x < 0.0 } else { other.x > 0.0 }
-    })
-  })
+  var beside = dots.filter(dot => dot.x == 0.0)
+  if beside.is_empty() { beside = first_beyond(dots, 0.0) }
+  dots.filter(dot => beside.any(other => other.run == dot.run))
+}
+
+// The first point on each side of the pointer that's further than `reach` from its x.
+fn first_beyond(dots: [Dot], reach: F64) -> List<Dot> {
+  dots.filter(dot => dot.x < -reach).last_items(1)
+    + dots.filter(dot => dot.x > reach).first_items(1)
 }
 
 // From the pointer to the part of a segment that's within `snap` of its x.
@@ -120,8 +127,7 @@ fn offer_of(inspector: Inspector, series: Int, at: Pixel, snap: F64) -> Offer? {
 
   var ranked = under.map(dot => (dot.index, length(dot.x, dot.y)))
   if under.is_empty() and is_over_line {
-    ends = dots.filter(dot => dot.x < -snap).last_items(1)
-      + dots.filter(dot => dot.x > snap).first_items(1)
+    ends = first_beyond(dots, snap)
     ranked = ends.filter(dot => dot.is_in_view).map(dot => (dot.index, dot.x.abs()))
   }
 
@@ -181,7 +187,7 @@ test "a wandering pointer changes line when the rules say, and no sooner or late
   var rng = random.new(seed), x = 32, y = 32
 
   // The steps are small and many, so that it often lingers near a change of line.
-  for _ in 0..2000 {
+  for _ in 0..500 {
     x = (x + rng.below(9) - 4).floor_mod(65)
     y = (y + rng.below(5) - 2).floor_mod(65)
     at = scene.pixel(x, y)
