@@ -184,7 +184,13 @@ pub fn Inspector.handle(edit self, event: Event) -> Outcome fails BadPointer {
     }
   }
 
-  // Whether the pointer is resting is judged by where it really was.
+  // That exception depends on who placed the crosshair and where the pointer was, so both are
+  // exact.
+  claim if succeeds and event is :key(key) {
+    is_by_key = was.is_keyboard_focus or key is not (:escape | :delete)
+    @is_keyboard_focus == (@focus is not none and is_by_key)
+  }
+
   claim if succeeds {
     is_unseen = event is :key(_) or is_stray_release(was, event)
     identical(@pointer, if is_unseen { was.pointer } else { position_of(event) })
