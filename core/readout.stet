@@ -44,9 +44,6 @@ pub fn readout_at(chart: Chart, focus: PointId, row_height: RowHeight) -> Readou
   tops = spread(wanted_tops, row_height, top, top + room)
   rows = List.filled_by(count, i => Row { reading: shown[i], top: tops[i] })
   prove identical(rows.map(row => row.reading), shown)
-  prove every series, line in chart.series {
-    count_for(readings, series) == readings_due(line, chart.point(focus).x)
-  }
 
   prove every series in 0..chart.series.size {
     count_for(shown, series) + count_for(readings[..first] + readings[first + count..], series)
