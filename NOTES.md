@@ -1,6 +1,9 @@
 # Notes
 
 ## Open questions
+- Should a resized edge that's brought back to where it was grabbed get its old value, as a moved
+  brush does? Today it goes to the pointer, which may have grabbed it from 5 pixels away, and a change
+  is reported. Restoring it would make the edge jump at that one pixel.
 - Should a moved edge land on points that are out of view? Only points in view pull it, but rounding
   could then drop the record on an edge that hangs off the plot, against rule 8. So it lands on such
   a point within a thousandth of a pixel.
@@ -52,11 +55,12 @@
 - A moved brush's edges land separately, so it keeps its width on the screen to within a pixel,
   however long the drag. It may hang off the plot. It can't be moved while its scale has no place
   for one of its ends, as a log scale has none for 0.
-- Partway through a drag, a brush has the range that letting go would give. Brought back to where it
-  was grabbed, it has exactly its old range, and reports no change.
+- Partway through a drag, a brush has the range that letting go would give. A moved brush that's
+  brought back to where it was grabbed has exactly its old range, and reports no change.
 - Where brushes overlap, a press takes the nearest edge, or else the brush that's narrowest on the
   screen. A tie goes to a brush that the pointer is in, then the narrowest, then the newest.
 - A brush keeps its middle half to be moved by, and an edge that's out of view can't be grabbed.
 - A zoom during a drag leaves the brush alone until the pointer moves sideways again.
 - After new data, the crosshair stays only if its series still has a point with the same x and y.
 - A press during a drag cancels that drag. It isn't ignored, even if it's outside the plot.
+- A release with no drag under way is ignored, and doesn't move the crosshair.

@@ -69,28 +69,64 @@ With five series of a million points each across 1,000 pixels, a pointer move ta
 milliseconds or less, even in a drag, and a key one or two microseconds (test/large.stet).
 
 ## What's proved
-- A series that's accepted has exactly the points that you gave.
-- The readout shows only real points, each from a line that's drawn at the crosshair's x, with no
-  gap between the point and the crosshair. Its rows never overlap.
-- A point that's picked for the pointer is in view, and isn't on the far side of a gap from the
-  pointer's x value. Turning the pixel into that value is only tested.
-- Once a move has changed the crosshair's line, no run of moves over the plot, within the margin of
-  that spot, takes it off that line, unless its point would be across a gap or out of view
-  (proved.stet).
-- When a line is picked afresh, the crosshair's line is kept unless another is closer by more than
-  the margin, and otherwise the closest is chosen. Measuring the distances, here and in the rule
-  above, is only tested.
-- A selection has every point in the brush's range, once and in order, and no other.
+**Your data**
+- A series of finite points in order is accepted, and has exactly the points that you gave. Series
+  and axes are refused only for a missing y axis, and an event only for a position that isn't finite.
+  A call that's refused changes nothing.
 - `set_axes` changes no brush, no selection, and not the crosshair's point.
-- From any state, the arrow keys alone reach any point (proved.stet).
+- `set_series` changes no brush, and keeps the crosshair exactly if its series still has a point with
+  the same values.
 
-The proofs trust the standard library's sort, and don't cover the functions of a custom scale.
+**The crosshair**
+- After a pointer event it's hidden, or it's on a point that's in view and isn't on the far side of a
+  gap from the pointer's x value. There are two exceptions, which leave it as it was: a release with
+  no drag under way, and any event but a real move over the plot while the keys have placed it. That
+  a point is picked at all, which one, and turning the pixel into a value are only tested.
+- Once a move has changed the crosshair's line, no run of moves over the plot, within the margin of
+  that spot, takes it off that line, unless its point would be across a gap or out of view.
+- When a line is picked afresh, the crosshair's line is kept unless another is closer by more than
+  the margin, and otherwise the closest is chosen. That's proved of the choice alone. Giving it the
+  right line and margin, and measuring the distances here and in the rule above, are only tested.
+- From any state, the arrow keys alone reach any point.
+
+**The readout**
+- It has one reading for each series that's drawn at the crosshair's x, and no others. Each is a real
+  point, with no gap between it and the crosshair. That it's the nearest is only tested.
+- A reading's pixels are those that its series' own axes give for its point, and each is none exactly
+  if that value is out of view. The axes' arithmetic is only tested.
+- The crosshair's own reading always has a row. Rows never overlap, and are inside the plot if it's
+  tall enough for one. A reading is crowded out only if another row wouldn't fit.
+
+**Brushes**
+- A selection has every point in the brush's range, once and in order, and no other. `brushes()`
+  lists each brush once, with that range.
+- Pointing with no drag under way, the arrow keys, Home and End leave every brush alone.
+- A drag changes only the brush that `grab_at` named, or else a new one, whatever moves, keys, zooms
+  and new data come during it. If it's canceled, every brush is as it was before the press.
+- Letting go where the pointer last moved gives the range that was shown. A release returns
+  `:brush_changed` exactly if the range isn't what it was before the press. The only other event that
+  makes a lasting change is Delete, which can only remove the active brush, and reports that.
+- An event that's `:ignored` changes neither a brush nor the crosshair.
+- Adding, setting or removing a brush from code does just that, and cancels a drag of that brush
+  alone. A new brush never gets an id that's been used.
+
+The laws about several calls are in proved.stet. The proofs trust the standard library's sort, and
+don't cover the functions of a custom scale.
 
 ## What's only tested
-Converting between values and pixels, which point is nearest, when a new line is let go, that no
-series is missing from the readout, where its rows go, and what each drag, click and other key does.
-Generated sessions compare the readout and the selections with a plain reading of the samples, and
-check that a shaking hand settles on one line (tests/sessions.tests). Generated moves check that a
-point on a moved brush's edge is selected (tests/moving.tests).
+Generated tests compare each of these with a plain reading of the rules.
 
-A few internal assumptions are checked at run time, and would panic.
+| What | Where |
+|-|-|
+| Which line and point the pointer picks, and when a new line is let go | tests/pointing.tests |
+| What a press grabs where brushes overlap, and which brush a click makes active | tests/pressing.tests |
+| The range from drawing or resizing, and what counts as a click | tests/stretching.tests |
+| The range from a move, and that a point on a moved edge is selected | tests/moving.tests |
+| Which point a reading shows, the order of rows and of brushes, and that a shaking hand settles, in sessions with zooms, new data, brushes from code and two y axes | tests/sessions.tests |
+| That rows are moved apart as little as possible | core/spacing.tests |
+
+Examples test the conversion between values and pixels, where each key takes the crosshair, and which
+rows are kept when they don't all fit.
+
+A few internal assumptions are checked at run time, and would panic. The proofs cover the calls that
+get past those.
