@@ -103,15 +103,16 @@ milliseconds or less, even in a drag, and a key one or two microseconds (test/la
 - Pointing with no drag under way, the arrow keys, Home and End leave every brush alone.
 - A drag changes only the brush that `grab_at` named, or else a new one, whatever moves, keys, zooms
   and new data come during it. If it's canceled, every brush is as it was before the press.
-- Letting go where the pointer last moved gives the range that was shown. A release returns
+- A release straight after a move to the same spot gives the range that was shown. A release returns
   `:brush_changed` exactly if the range isn't what it was before the press. The only other event that
   makes a lasting change is Delete, which can only remove the active brush, and reports that.
 - An event that's `:ignored` changes neither a brush nor the crosshair.
 - Adding, setting or removing a brush from code does just that, and cancels a drag of that brush
   alone. A new brush never gets an id that's been used.
 
-The laws about several calls are in proved.stet. The proofs trust the standard library's sort, and
-don't cover the functions of a custom scale.
+The laws about several calls are in proved.stet, and those about a whole drag start with no other
+under way. The proofs trust the standard library's sort, and don't cover the functions of a custom
+scale.
 
 ## What's only tested
 Generated tests compare each of these with a plain reading of the rules.
