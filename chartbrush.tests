@@ -415,6 +415,31 @@ test "on a log axis, a moved brush keeps its width on the screen" {
   expect inspector.release_at(60.0) == :handled
 }
 
+fn root(value: F64) -> F64 { value.sqrt() }
+fn square(position: F64) -> F64 { position * position }
+fn reciprocal(value: F64) -> F64 { 1.0 / value }
+
+test "a brush that's moved past the end of a square root scale doesn't fold back" {
+  var inspector = inspect([])
+  x = Axis((0.0, 64.0), (0.0, 800.0), :custom(root, square))
+  inspector.set_axes(Axes { ..plain_axes(), x })
+  _ = inspector.add_brush(between(1.0, 49.0))
+  inspector.press_at(400.0)
+  inspector.move_to(300.0)
+  expect inspector.ranges() == [(0.0, 36.0)]
+  _ = inspector.release_at(100.0)
+  expect inspector.ranges() == [(0.0, 36.0)]
+}
+
+test "a brush that's moved past the end of a reciprocal scale doesn't turn inside out" {
+  var inspector = inspect([])
+  x = Axis((1.0, 10.0), (0.0, 900.0), :custom(reciprocal, reciprocal))
+  inspector.set_axes(Axes { ..plain_axes(), x })
+  _ = inspector.add_brush(between(2.0, 10.0))
+  inspector.drag(600.0, 800.0)
+  expect inspector.ranges() == [(2.0, 10.0)]
+}
+
 fn level_at(xs: [F64]) -> List<Sample> { xs.map(x => Sample.point(x, 50.0)) }
 
 // A reading for each of days 0 to 90, 10 pixels apart.
