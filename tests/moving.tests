@@ -21,6 +21,19 @@ fn start_move(scene: Scene) -> Move? {
   Move { inspector, id, original, grabbed }
 }
 
+// How far the brush's edges would be from the end of the scale, if it were carried to a pixel.
+fn Move.room(self, scene: Scene, x: F64) -> F64 {
+  axis = @inspector.axes().x
+  shift = axis.pixels.nearest(x) - @grabbed
+  min(
+    scene.room_at(axis, axis.project(@original.low) + shift),
+    scene.room_at(axis, axis.project(@original.high) + shift),
+  )
+}
+
+// This close to the end of a scale, a brush may either move or stay.
+const brink = 0.1
+
 test "a point that a moved edge is put on is selected" (scene: Scene) {
   move = start_move(scene) else return
   axis = move.inspector.axes().x
@@ -28,7 +41,7 @@ test "a point that a moved edge is put on is selected" (scene: Scene) {
     for point in line.points {
       for edge in [move.original.low, move.original.high] {
         x = move.grabbed + axis.project(point.x) - axis.project(edge)
-        if not axis.pixels.has(x) { continue }
+        if not axis.pixels.has(x) or move.room(scene, x) <= brink { continue }
 
         var inspector = copy move.inspector
         _ = inspector.handle(:pointer_up(spot(x)))
@@ -58,12 +71,15 @@ test "each edge follows the pointer or lands on the nearest point, all through a
   var move = start_move(scene) else return
   axis = move.inspector.axes().x
   for x in stops.map(stop => F64(stop * scene.width) / 100.0) + [move.grabbed] {
+    before = move.inspector.brush_range(move.id)
     _ = move.inspector.handle(:pointer_move(spot(x)))
     shown = move.inspector.brush_range(move.id) else panic("the brush is missing")
     shift = axis.pixels.nearest(x) - move.grabbed
     if shift == 0.0 {
       expect shown == move.original
-    } else {
+    } else if move.room(scene, x) < -brink {
+      expect shown == before
+    } else if move.room(scene, x) > brink {
       check_edge(move.inspector, shown.low, axis.project(move.original.low) + shift)
       check_edge(move.inspector, shown.high, axis.project(move.original.high) + shift)
     }
@@ -72,5 +88,16 @@ test "each edge follows the pointer or lands on the nearest point, all through a
     outcome = released.handle(:pointer_up(spot(x)))
     expect released.brush_range(move.id) == shown
     expect outcome == if shown == move.original { :handled } else { :brush_changed(move.id) }
+  }
+}
+
+test "a moved brush keeps its width on the screen, wherever it's taken" (scene: Scene) {
+  var move = start_move(scene) else return
+  axis = move.inspector.axes().x
+  width = axis.project(move.original.high) - axis.project(move.original.low)
+  for x in 0..=scene.width {
+    _ = move.inspector.handle(:pointer_move(spot(F64(x))))
+    shown = move.inspector.brush_range(move.id) else panic("the brush is missing")
+    expect (axis.project(shown.high) - axis.project(shown.low) - width).abs() <= 1.0 + brink
   }
 }

@@ -6,7 +6,7 @@ import chartbrush { Axes, Axis, Inspector, Pixel, Sample, Scale, Series }
 pub type Tenths = Int where 1 <= it <= 120
 pub type Width = Int where 20 <= it <= 1000
 pub type Percent = Int where -10 <= it <= 110
-pub type Spread = linear | log | custom
+pub type Spread = linear | log | magnitude | root | reciprocal
 
 pub data Scene {
   a: List<Tenths>,
@@ -21,6 +21,22 @@ pub data Scene {
 fn to_magnitude(brightness: F64) -> F64 { -2.5 * brightness.log10() }
 fn from_magnitude(magnitude: F64) -> F64 { F64(10).pow(magnitude / -2.5) }
 
+// These two scales come to an end. Their inverses still give a number for a position beyond it.
+fn root(value: F64) -> F64 { value.sqrt() }
+fn square(position: F64) -> F64 { position * position }
+fn reciprocal(value: F64) -> F64 { 1.0 / value }
+
+// How many pixels short of its scale's end a pixel is. It's negative beyond that end.
+pub fn Scene.room_at(self, axis: Axis, pixel: F64) -> F64 {
+  end = match @spread {
+    :linear | :log | :magnitude => return F64.infinity()
+    :root => axis.project(0.0)
+    :reciprocal => axis.project(F64.infinity())
+  }
+
+  if end < 0.0 { pixel - end } else { end - pixel }
+}
+
 pub fn value_of(tenths: Tenths) -> F64 { F64(tenths) / 10.0 }
 
 pub fn spot(x: F64) -> Pixel { Pixel { x, y: 0.0 } }
@@ -31,7 +47,9 @@ pub fn inspect(scene: Scene) -> Inspector? {
   scale: Scale = match scene.spread {
     :linear => :linear
     :log => :log
-    :custom => :custom(to_magnitude, from_magnitude)
+    :magnitude => :custom(to_magnitude, from_magnitude)
+    :root => :custom(root, square)
+    :reciprocal => :custom(reciprocal, reciprocal)
   }
 
   axis = Axis((value_of(scene.view.0), value_of(scene.view.1)), (0.0, F64(scene.width)), scale)
