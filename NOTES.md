@@ -54,7 +54,8 @@
   value, whatever points are near.
 - A moved brush's edges land separately, so it keeps its width on the screen to within a pixel,
   however long the drag. It may hang off the plot. It can't be moved while its scale has no place
-  for one of its ends, as a log scale has none for 0.
+  for one of its ends, as a log scale has none for 0. If a move would take an end beyond its scale,
+  as below 0 on a square root scale, the brush stays where it was last shown.
 - Partway through a drag, a brush has the range that letting go would give. A moved brush that's
   brought back to where it was grabbed has exactly its old range, and reports no change.
 - Where brushes overlap, a press takes the nearest edge, or else the brush that's narrowest on the

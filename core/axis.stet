@@ -121,8 +121,16 @@ pub fn Axis.slide(self, range: Range, from: F64, to: F64) -> Range? {
 
   low = @scale.forward(range.low) + shift
   high = @scale.forward(range.high) + shift
-  if not low.is_finite() or not high.is_finite() { return none }
-  Range.of(@scale.inverse(low), @scale.inverse(high))
+  slid = try Range.of(@scale.inverse(low), @scale.inverse(high))
+
+  // Beyond the end of a scale, such as a square root's, its inverse gives a value from elsewhere.
+  if @is_at(slid.low, low) and @is_at(slid.high, high) { slid } else { none }
+}
+
+// Whether a value is drawn at a position, to a tenth of a pixel, since an inverse may be inexact.
+fn Axis.is_at(self, value: F64, position: F64) -> Bool {
+  per_pixel = (@end.position - @start.position) / (@end.pixel - @start.pixel)
+  (@scale.forward(value) - position).abs() <= 0.1 * per_pixel.abs()
 }
 
 // Whether values fall as pixels rise.

@@ -122,7 +122,7 @@ pub fn Brushes.drag_to(edit self, chart: Chart, x: F64, threshold: Distance) {
 
   drag.draft = match drag.grip {
     :stretching(anchor) => Range.of(anchor, edge_at(chart, x)) else panic("both edges are finite")
-    :carrying(range, grabbed) => carry(chart, range, grabbed, x) else return
+    :carrying(range, grabbed) => carry(chart, range, grabbed, x) else drag.draft else range
   }
 }
 
