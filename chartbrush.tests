@@ -498,6 +498,21 @@ test "a moved edge lands on a point that's exactly half a pixel away, and no fur
   }
 }
 
+test "on an axis of timestamps, a moved brush keeps the records on its edges" {
+  // A reading each millisecond. The first case hangs off the plot, and the second is half a pixel
+  // out.
+  (start, step, to, first) = each((1.8e9, 0.001, 0.0, 2), (1.8e12, 1.0, 200.5, 22))
+  times = List.filled_by(121, i => start + F64(i - 10) * step)
+  var inspector = inspect([level_at(times)])
+  inspector.zoom((times[10], times[100]), (0.0, 900.0))
+  id = inspector.add_brush(between(times[20], times[36]))
+  inspector.press_at(180.0)
+  for ahead in 0..8 {
+    inspector.move_to(to + F64(10 * ahead))
+    expect inspector.records(id) == [List.filled_by(17, i => first + ahead + i)]
+  }
+}
+
 test "a moved edge lands on the nearest point in view, past nearer ones that are out of it" {
   var inspector = inspect([level_at([-0.3, -0.2, 0.125, 20.125]), level_at([0.25, 19.5])])
   _ = inspector.add_brush(between(40.0, 60.0))
