@@ -1,0 +1,92 @@
+// Evenly spaced readings look the same in any units, so they have to behave the same, however those
+// units are rounded. The answers here come from whole numbers of pixels, and not from the axis.
+
+import chartbrush { Axes, Axis, BrushId, Inspector, Pixel, Range, Sample, Series }
+
+table Units    | first: F64 | step: F64 {
+  days         | 0.0        | 1.0
+  tenths       | -3.0       | 0.1
+  centiseconds | 1.8e9      | 0.01
+  milliseconds | 1.8e9      | 0.001
+  whole_millis | 1.8e12     | 1.0
+  whole_nanos  | 1.8e18     | 1e6
+  decades      | 0.0        | 0.2  // These are exponents, on a log axis.
+}
+
+type Spacing = Int where 6 <= it <= 20
+type Last = Int where 12 <= it <= 100
+type Left = Int where 0 <= it <= 60
+
+// Readings 0 to `last` are in view, `spacing` pixels apart.
+data Grid { units: Units, spacing: Spacing, last: Last, left: Left, is_reversed: Bool }
+
+// How many more readings there are beyond each end of the view.
+const beyond = 5
+
+fn Grid.value(self, reading: Int) -> F64 {
+  position = @units.first + F64(reading) * @units.step
+  if @units == :decades { F64(10).pow(position) } else { position }
+}
+
+fn Grid.pixel(self, reading: Int, offset: F64 = 0.0, y: F64 = 50.0) -> Pixel {
+  steps = if @is_reversed { @last - reading } else { reading }
+  Pixel { x: F64(@left + steps * @spacing) + offset, y }
+}
+
+fn Grid.axes(self, pan: Int = 0) -> Axes {
+  values = (@value(pan), @value(pan + @last))
+  x = Axis(values, (@pixel(0).x, @pixel(@last).x), if @units == :decades { :log } else { :linear })
+  Axes { x, y: [Axis((0.0, 100.0), (0.0, 100.0))] }
+}
+
+fn Grid.values(self) -> List<F64> {
+  List.filled_by(@last + 1 + 2 * beyond, i => @value(i - beyond))
+}
+
+fn Grid.range(self, first: Int, last: Int) -> Range {
+  Range.of(@value(first), @value(last)) else panic("both are finite")
+}
+
+fn level_at(xs: [F64]) -> Series { Series(xs.map(x => Sample.point(x, 50.0))) }
+
+// Expects a brush to have just these readings, in every series.
+fn check_selected(inspector: Inspector, id: BrushId, first: Int, last: Int) {
+  for points in inspector.selection(id) else panic("the brush is missing") {
+    expect points.map(point => point.record - beyond)
+      == List.filled_by(last - first + 1, i => first + i)
+  }
+}
+
+test "a week that's moved by whole readings, to within half a pixel, is still a week" (grid: Grid) {
+  var inspector = Inspector([level_at(grid.values())], grid.axes())
+  id = inspector.add_brush(grid.range(3, 9))
+  _ = inspector.handle(:pointer_down(grid.pixel(6)))
+  for middle in 0..=grid.last {
+    is_in_view = 3 <= middle <= grid.last - 3
+    for offset in [-0.5, 0.0, 0.5] {
+      if offset != 0.0 and not is_in_view { continue }
+      _ = inspector.handle(:pointer_move(grid.pixel(middle, offset)))
+      check_selected(inspector, id, middle - 3, middle + 3)
+    }
+
+    // A little further, and one edge has left its reading out.
+    if is_in_view {
+      _ = inspector.handle(
+        :pointer_move(grid.pixel(middle, if grid.is_reversed { -0.6 } else { 0.6 }))
+      )
+      check_selected(inspector, id, middle - 2, middle + 3)
+    }
+  }
+}
+
+test "a brush that's brought back to its reading after a pan has its old range" (grid: Grid) {
+  var inspector = Inspector([], grid.axes())
+  id = inspector.add_brush(grid.range(3, 9))
+  for pan in -5..=5 {
+    inspector.set_axes(grid.axes())
+    _ = inspector.handle(:pointer_down(grid.pixel(6, 1.0)))
+    inspector.set_axes(grid.axes(pan))
+    expect inspector.handle(:pointer_up(grid.pixel(6 - pan, 1.0))) == :handled
+    expect inspector.brush_range(id) == grid.range(3, 9)
+  }
+}
