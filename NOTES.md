@@ -6,7 +6,7 @@
   is reported. Restoring it would make the edge jump at that one pixel.
 - Should a moved edge land on points that are out of view? Only points in view pull it, but rounding
   could then drop the record on an edge that hangs off the plot, against rule 8. So it lands on such
-  a point within a thousandth of a pixel.
+  a point within a thousandth of a pixel, plus rounding.
 - Where several points share a pixel, is an edge on all of them? It lands on the nearest, so those
   beyond that one aren't selected.
 
@@ -65,3 +65,6 @@
 - After new data, the crosshair stays only if its series still has a point with the same x and y.
 - A press during a drag cancels that drag. It isn't ignored, even if it's outside the plot.
 - A release with no drag under way is ignored, and doesn't move the crosshair.
+- A limit in pixels allows for rounding, by about four floats at the size of the axis's values, and
+  by a tenth of a pixel at most. So in a view of under about 40 floats a pixel, an edge may miss its
+  point. For timestamps since 1970 that's 10 microseconds a pixel, and subtracting a start avoids it.

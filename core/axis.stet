@@ -39,9 +39,17 @@ const pixel_limit = 2_147_483_647.0
 // One end of an axis. A position is a value that the scale has been applied to.
 data End { value: F64, position: F64, pixel: F64 }
 
+// How many pixels a conversion may be out by. The least covers the arithmetic on pixels, and the
+// most keeps a view of very few floats from stretching each tolerance out of shape.
+internal type Rounding = F64 where least_rounding <= it <= most_rounding
+
+const least_rounding = 1e-9
+const most_rounding = 0.1
+
 pub type Axis {
   pub readonly values: Range,  // The values that are in view.
   pub readonly pixels: Range,
+  internal readonly rounding: Rounding,
   scale: Scale,
   start: End,
   end: End,
@@ -61,7 +69,19 @@ pub fn Axis.new(values: (F64, F64), pixels: (F64, F64), take scale: Scale = :lin
   pixel_range = Range.of(pixels.0, pixels.1) else fail :bad_pixels
   if pixels.0 == pixels.1 or max(pixels.0.abs(), pixels.1.abs()) > pixel_limit { fail :bad_pixels }
 
-  Axis { values: value_range, pixels: pixel_range, scale, start, end }
+  rounding = rounding_between(start, end, scale)
+  Axis { values: value_range, pixels: pixel_range, rounding, scale, start, end }
+}
+
+// Large values, such as timestamps, are rounded by much more than small ones. A moved edge and the
+// point that it's meant for may have been rounded by a few floats in all.
+fn rounding_between(start: End, end: End, scale: Scale) -> Rounding {
+  start_step = (scale.forward(start.value.nextafter(end.value)) - start.position).abs()
+  end_step = (scale.forward(end.value.nextafter(start.value)) - end.position).abs()
+  position_step = max(start.position.abs(), end.position.abs()) * F64.epsilon()
+  step = max(max(start_step, end_step), position_step)
+  pixels = (step / (end.position - start.position) * (end.pixel - start.pixel)).abs()
+  (4.0 * pixels).max_ignoring_nan(least_rounding).min_ignoring_nan(most_rounding)
 }
 
 // Returns none if the value is out of view.
@@ -82,6 +102,11 @@ pub fn Axis.nearest_pixel(self, value: F64) -> F64 {
 pub fn Axis.project(self, value: F64) -> F64 {
   fraction = (@scale.forward(value) - @start.position) / (@end.position - @start.position)
   @start.pixel + fraction * (@end.pixel - @start.pixel)
+}
+
+// Whether a value is drawn within reach of a pixel. Exactly that far counts, however it's rounded.
+internal fn Axis.is_within(self, value: F64, pixel: F64, reach: F64) -> Bool {
+  (@project(value) - pixel).abs() <= reach + @rounding
 }
 
 // A pixel at or beyond an end gets exactly that end's value, with no rounding.

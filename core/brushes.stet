@@ -4,11 +4,10 @@ import ./chart { Chart, Distance }
 import ./grabbing { Grab }
 import ./range { Range }
 
-// Pixels that are this close are taken to differ only by rounding.
+// Pixels that are this close are taken to be the same.
 const same_spot = 0.001
 
-// A little over, so that a distance of exactly half a pixel counts however it's rounded.
-const half_pixel = 0.5 + 1e-9
+const half_pixel = 0.5
 
 // An id is never used again after its brush is removed.
 pub type BrushId = distinct Int
@@ -147,9 +146,8 @@ fn edge_at(chart: Chart, x: F64) -> F64 {
 
   // The nearer of a series' two neighbors may be out of view or out of reach when the other isn't.
   neighbors = chart.series.flat_map(line => line.around(value).map(point => point.x))
-  in_reach = neighbors.filter(
-    other => axis.values.has(other) and (axis.project(other) - x).abs() <= half_pixel
-  )
+  in_reach =
+    neighbors.filter(other => axis.values.has(other) and axis.is_within(other, x, half_pixel))
   in_reach.min_by(other => (other - value).abs()) else value
 }
 
@@ -159,7 +157,7 @@ fn carry(chart: Chart, range: Range, grabbed: F64, x: F64) -> Range? {
   to = axis.to_value(x)
 
   // Back where it was grabbed, a brush has its old range, whatever points are near its edges.
-  if (axis.project(to) - axis.project(grabbed)).abs() <= same_spot { return range }
+  if axis.is_within(to, axis.project(grabbed), same_spot) { return range }
   slid = try axis.slide(range, grabbed, to)
   Range.of(land_edge(chart, slid.low), land_edge(chart, slid.high))
 }
@@ -178,7 +176,7 @@ fn land_edge(chart: Chart, edge: F64) -> F64 {
   for point in neighbors {
     distance = (axis.project(point.x) - pixel).abs()
     reach = if axis.values.has(point.x) { half_pixel } else { same_spot }
-    if distance <= reach and distance < least {
+    if axis.is_within(point.x, pixel, reach) and distance < least {
       landed = point.x
       least = distance
     }
