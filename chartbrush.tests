@@ -513,6 +513,14 @@ test "on an axis of timestamps, a moved brush keeps the records on its edges" {
   }
 }
 
+test "an edge on two points whose x differs only by rounding selects both" {
+  var inspector = inspect([level_at([0.3]), level_at([0.30000000000000004])])
+  inspector.zoom((0.0, 1.0))
+  for (from, to) in each([(0.0, 30.0)], [(20.0, 60.0), (30.0, 40.0)]) { inspector.drag(from, to) }
+
+  expect inspector.records(inspector.brushes()[0].id) == [[0], [0]]
+}
+
 test "a moved edge lands on the nearest point in view, past nearer ones that are out of it" {
   var inspector = inspect([level_at([-0.3, -0.2, 0.125, 20.125]), level_at([0.25, 19.5])])
   _ = inspector.add_brush(between(40.0, 60.0))
