@@ -90,3 +90,33 @@ test "a brush that's brought back to its reading after a pan has its old range" 
     expect inspector.brush_range(id) == grid.range(3, 9)
   }
 }
+
+type Nudge = Int where -2 <= it <= 2
+
+// A value as another way of computing it might have rounded it.
+fn nudged(value: F64, floats: Nudge) -> F64 {
+  var moved = value
+  for _ in 0..floats.abs() { moved = moved.nextafter(F64(floats) * F64.infinity()) }
+  moved
+}
+
+test "series that round their readings differently have the same ones selected" (
+  grid: Grid,
+  nudges: [Nudge; 5],
+) {
+  xs = grid.values()
+  others = List.filled_by(xs.size, i => nudged(xs[i], nudges[i % 5]))
+  var inspector = Inspector([level_at(xs), level_at(others)], grid.axes())
+
+  // The edges stay off the axis's ends, where no point is landed on.
+  for start in 2..grid.last - 8 {
+    // This draws a brush, moves it, and resizes each edge.
+    for (from, to, first, last) in [(0, 4, 0, 4), (2, 3, 1, 5), (1, -1, -1, 5), (5, 6, -1, 6)] {
+      _ = inspector.handle(:pointer_down(grid.pixel(start + from)))
+      _ = inspector.handle(:pointer_up(grid.pixel(start + to)))
+      check_selected(inspector, inspector.brushes()[0].id, start + first, start + last)
+    }
+
+    _ = inspector.handle(:key(:delete))
+  }
+}
