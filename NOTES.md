@@ -8,7 +8,7 @@
   could then drop the record on an edge that hangs off the plot, against rule 8. So it lands on such
   a point within a thousandth of a pixel, plus rounding.
 - Where several points share a pixel, is an edge on all of them? It lands on the nearest, so those
-  beyond that one aren't selected.
+  beyond that one aren't selected, unless their x differs from it only by rounding.
 
 ## Rules that always hold
 1. The readout only shows points that I supplied, with the values that I supplied.
@@ -49,7 +49,8 @@
 - A press that moves less than 3 pixels sideways is a click, and changes no range.
 - An edge that's drawn, resized or moved to within half a pixel of a point in the x axis's view
   lands on that point's x. Of several, in any series, it takes the nearest: on the screen for a
-  move, and otherwise by value. A range that's set from code is never adjusted.
+  move, and otherwise by value. It takes in any whose x differs from that one's only by rounding.
+  A range that's set from code is never adjusted.
 - A drawn or resized edge may cross the other edge. At or beyond the axis's end it has that end's
   value, whatever points are near.
 - A moved brush's edges land separately, so it keeps its width on the screen to within a pixel,

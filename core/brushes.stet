@@ -16,7 +16,7 @@ pub data Brush { id: BrushId, range: Range }
 
 // Drawing and resizing both stretch a brush from the edge that stays put. A move carries the
 // original range by the value that was under the pointer, so that rounding doesn't build up.
-type Grip = stretching(anchor: F64) | carrying(range: Range, grabbed: F64)
+type Grip = stretching(anchor: Range) | carrying(range: Range, grabbed: F64)
 
 // A drag only writes to its draft, so canceling it leaves nothing to undo.
 type Drag {
@@ -104,8 +104,8 @@ pub fn Brushes.press(edit self, chart: Chart, x: F64, grab: Grab?) {
   id = grab?.brush.id else @new_id()
   grip: Grip = match grab {
     none => :stretching(edge_at(chart, x))
-    some(Grab { brush, part: :low_edge }) => :stretching(brush.range.high)
-    some(Grab { brush, part: :high_edge }) => :stretching(brush.range.low)
+    some(Grab { brush, part: :low_edge }) => :stretching(only(brush.range.high))
+    some(Grab { brush, part: :high_edge }) => :stretching(only(brush.range.low))
     some(Grab { brush, part: :body }) => :carrying(brush.range, chart.axes.x.to_value(x))
   }
 
@@ -120,7 +120,7 @@ pub fn Brushes.drag_to(edit self, chart: Chart, x: F64, threshold: Distance) {
   if drag.draft is none and (x - drag.pressed_x).abs() < threshold { return }
 
   drag.draft = match drag.grip {
-    :stretching(anchor) => Range.of(anchor, edge_at(chart, x)) else panic("both edges are finite")
+    :stretching(anchor) => anchor.covering(edge_at(chart, x))
     :carrying(range, grabbed) => carry(chart, range, grabbed, x) else drag.draft else range
   }
 }
@@ -137,18 +137,19 @@ pub fn Brushes.release(edit self) -> BrushId? {
 
 pub fn Brushes.cancel(edit self) { @drag = none }
 
-// The value for an edge that's put at a pixel. Within half a pixel of a point, it's that point's x,
+// The values that an edge at a pixel has to cover. Within half a pixel of a point, it lands there,
 // so that rounding can't leave out a point that the pointer was on.
-fn edge_at(chart: Chart, x: F64) -> F64 {
+fn edge_at(chart: Chart, x: F64) -> Range {
   axis = chart.axes.x
   value = axis.to_value(x)
-  if x <= axis.pixels.low or x >= axis.pixels.high { return value }
+  if x <= axis.pixels.low or x >= axis.pixels.high { return only(value) }
 
   // The nearer of a series' two neighbors may be out of view or out of reach when the other isn't.
   neighbors = chart.series.flat_map(line => line.around(value).map(point => point.x))
   in_reach =
     neighbors.filter(other => axis.values.has(other) and axis.is_within(other, x, half_pixel))
-  in_reach.min_by(other => (other - value).abs()) else value
+  nearest = in_reach.min_by(other => (other - value).abs()) else return only(value)
+  land_on(chart, nearest)
 }
 
 // The range of a brush that's carried to a pixel, or none if the scale has no place for an end.
@@ -159,12 +160,12 @@ fn carry(chart: Chart, range: Range, grabbed: F64, x: F64) -> Range? {
   // Back where it was grabbed, a brush has its old range, whatever points are near its edges.
   if axis.is_within(to, axis.project(grabbed), same_spot) { return range }
   slid = try axis.slide(range, grabbed, to)
-  Range.of(land_edge(chart, slid.low), land_edge(chart, slid.high))
+  land_edge(chart, slid.low).covering(land_edge(chart, slid.high))
 }
 
 // A moved edge lands on the nearest point in view that's within half a pixel. It may be off the
 // plot, where it only lands on a point that rounding made it miss.
-fn land_edge(chart: Chart, edge: F64) -> F64 {
+fn land_edge(chart: Chart, edge: F64) -> Range {
   axis = chart.axes.x
   pixel = axis.project(edge)
 
@@ -172,15 +173,32 @@ fn land_edge(chart: Chart, edge: F64) -> F64 {
   neighbors =
     chart.series.flat_map(line => line.around(edge) + line.around(axis.values.nearest(edge)))
 
-  var landed = edge, least = F64.infinity()
-  for point in neighbors {
-    distance = (axis.project(point.x) - pixel).abs()
+  in_reach = neighbors.filter(point => {
     reach = if axis.values.has(point.x) { half_pixel } else { same_spot }
-    if axis.is_within(point.x, pixel, reach) and distance < least {
-      landed = point.x
-      least = distance
+    axis.is_within(point.x, pixel, reach)
+  })
+
+  nearest = in_reach.min_by(point => (axis.project(point.x) - pixel).abs()) else return only(edge)
+  land_on(chart, nearest.x)
+}
+
+// An edge on a point is also on those whose x differs only by rounding, as 3 * 0.1 does from 0.3.
+fn land_on(chart: Chart, x: F64) -> Range {
+  axis = chart.axes.x
+  pixel = axis.project(x)
+  var landed = only(x)
+  for line in chart.series {
+    points = line.points
+    start = points.partition_point(point => point.x < x and not axis.is_within(point.x, pixel, 0.0))
+    end = points.partition_point(point => point.x <= x or axis.is_within(point.x, pixel, 0.0))
+    if start < end {
+      landed = landed.covering(only(points[start].x)).covering(only(points[end - 1].x))
     }
   }
 
   landed
+}
+
+fn only(value: F64) -> Range {
+  Range.of(value, value) else panic("every edge and point is finite")
 }
