@@ -191,6 +191,19 @@ test "new data lets go of the new line only if it hides the crosshair" {
   expect inspector.shown() == expected
 }
 
+test "a point that's exactly as far as the pointer snaps is picked, wherever it is" {
+  day = F64(each(50, 7))
+  var inspector = inspect_wide([[:point(day, 50.0)]])
+  inspector.move_to(day * 10.0 + 4.0)
+  expect inspector.shown() == (0, 0)
+}
+
+test "pointing straight at one side of a jump doesn't pick the other" {
+  var inspector = inspect([[:point(7.0, 10.0), :gap, :point(7.0, 90.0)]])
+  inspector.move_to(7.0, 10.0)
+  expect inspector.shown() == (0, 0)
+}
+
 test "the crosshair stays on its point as the axes change" {
   var inspector = inspect([flat(50.0)])
   inspector.move_to(30.0)
@@ -376,6 +389,20 @@ test "an edge is resized, and can cross the other one" {
   expect inspector.ranges() == [(20.0, 70.0)]
   inspector.drag(20.0, 90.0)
   expect inspector.ranges() == [(70.0, 90.0)]
+}
+
+test "a press that's exactly within reach of an edge resizes its brush" {
+  var inspector = inspect([])
+  _ = inspector.add_brush(between(7.0, 60.0))
+  inspector.drag(2.0, 25.0)
+  expect inspector.ranges() == [(25.0, 60.0)]
+}
+
+test "of two overlapping brushes of one width, a press takes the newer" {
+  var inspector = inspect([])
+  _ = inspector.add_brush(between(7.0, 57.0))
+  newer = inspector.add_brush(between(25.0, 75.0))
+  expect inspector.grab_at(Pixel { x: 40.0, y: 50.0 })?.brush.id == newer
 }
 
 test "resizing leaves alone an edge that's out of view" {
