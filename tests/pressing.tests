@@ -1,5 +1,5 @@
 // Presses all across charts with overlapping brushes, and compares what's grabbed with a plain
-// reading of the rules. A value is drawn at a whole pixel, so that ties are exact.
+// reading of the rules. A value is drawn at a whole pixel, so that there are many ties.
 
 import chartbrush { Axes, Axis, BrushPart, Inspector, Options, Pixel, Range }
 
@@ -9,7 +9,7 @@ type Value = Int where -4 <= it <= 36
 type Reach = Int where 0 <= it <= 6
 type Ends = List<(Value, Value)> where it.size <= 6
 
-data Layout { brushes: Ends, reach: Reach, is_reversed: Bool }
+data Layout { brushes: Ends, reach: Reach, is_reversed: Bool, is_rounded: Bool }
 
 // A part that a press could take. The least rank wins.
 data Choice { brush: Int, part: BrushPart, rank: (Bool, F64, Bool, F64, Int) }
@@ -48,11 +48,16 @@ fn Layout.choices(self, x: F64) -> List<Choice> {
   choices
 }
 
+// The picture is the same either way, so a press has to take the same part.
+fn Layout.value_of(self, value: Int) -> F64 {
+  if @is_rounded { 0.7 + F64(value) * 0.1 } else { F64(value) }
+}
+
 fn Layout.inspect(self) -> Inspector {
-  x = Axis((0.0, F64(width)), (@pixel_of(0), @pixel_of(width)))
+  x = Axis((@value_of(0), @value_of(width)), (@pixel_of(0), @pixel_of(width)))
   var inspector = Inspector([], Axes { x, y: [x] }, Options { edge_reach: F64(@reach) })
   for (a, b) in @brushes {
-    _ = inspector.add_brush(Range.of(F64(a), F64(b)) else panic("both are finite"))
+    _ = inspector.add_brush(Range.of(@value_of(a), @value_of(b)) else panic("both are finite"))
   }
 
   inspector

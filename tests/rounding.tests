@@ -1,7 +1,7 @@
 // Evenly spaced readings look the same in any units, so they have to behave the same, however those
 // units are rounded. The answers here come from whole numbers of pixels, and not from the axis.
 
-import chartbrush { Axes, Axis, BrushId, Inspector, Pixel, Range, Sample, Series }
+import chartbrush { Axes, Axis, BrushId, Inspector, Options, Pixel, Range, Sample, Series }
 
 table Units    | first: F64 | step: F64 {
   days         | 0.0        | 1.0
@@ -118,5 +118,56 @@ test "series that round their readings differently have the same ones selected" 
     }
 
     _ = inspector.handle(:key(:delete))
+  }
+}
+
+type Reach = Int where 0 <= it <= 5
+
+fn index_at(edit inspector: Inspector, at: Pixel) -> Size? {
+  _ = inspector.handle(:pointer_move(at))
+  inspector.focus?.index
+}
+
+test "the pointer snaps exactly as far as the caller said, to every reading" (
+  grid: Grid,
+  reach: Reach,
+) {
+  snap = F64(reach)
+  for reading in 1..grid.last {
+    column = Series([10.0, 50.0, 90.0].map(y => Sample.point(grid.value(reading), y)))
+    var inspector = Inspector([column], grid.axes(), Options { snap })
+    for side in [-1.0, 1.0] {
+      expect index_at(edit inspector, grid.pixel(reading, side * snap)) == 1
+      expect index_at(edit inspector, grid.pixel(reading, side * (snap + 0.1))) is none
+    }
+  }
+}
+
+test "both sides of a jump are picked from its own pixel, and only one from beside it" (
+  grid: Grid,
+) {
+  ahead = if grid.is_reversed { -0.1 } else { 0.1 }
+  for reading in 1..grid.last {
+    x = grid.value(reading)
+    var inspector = Inspector([Series([:point(x, 10.0), :gap, :point(x, 90.0)])], grid.axes())
+    for index, y in [10.0, 90.0] {
+      expect index_at(edit inspector, grid.pixel(reading, 0.0, y)) == index
+      expect index_at(edit inspector, grid.pixel(reading, -ahead, y)) == 0
+      expect index_at(edit inspector, grid.pixel(reading, ahead, y)) == 1
+    }
+  }
+}
+
+test "an edge is grabbed from exactly as far as the caller said, at every reading" (
+  grid: Grid,
+  reach: Reach,
+) {
+  outward = if grid.is_reversed { 1.0 } else { -1.0 }
+  edge_reach = F64(reach)
+  for reading in 1..grid.last {
+    var inspector = Inspector([], grid.axes(), Options { edge_reach })
+    _ = inspector.add_brush(grid.range(reading, grid.last))
+    expect inspector.grab_at(grid.pixel(reading, outward * edge_reach))?.part == :low_edge
+    expect inspector.grab_at(grid.pixel(reading, outward * (edge_reach + 0.1))) is none
   }
 }
