@@ -14,23 +14,41 @@ data Candidate { grab: Grab, distance: F64, is_inside: Bool, width: F64 }
 
 // The nearest edge wins, and where two brushes meet, the one that the pointer is in. Among bodies
 // it's the narrowest, so that a wide brush can't bury a narrow one, and then the newest.
+fn Candidate.beats(self, older: Candidate, rounding: F64) -> Bool {
+  if @distance + rounding < older.distance { return true }
+  if older.distance + rounding < @distance { return false }
+  if @is_inside != older.is_inside { return @is_inside }
+  @width <= older.width + rounding
+}
+
+// The brushes come oldest first.
 pub fn grab_at(brushes: [Brush], axis: Axis, x: F64, edge_reach: Distance) -> Grab? {
   claim if result is some(grab) {
     any brush in brushes { identical(brush, grab.brush) }
   }
 
-  candidates = brushes.reversed().filter_map(brush => candidate(brush, axis, x, edge_reach))
-  candidates.min_by(each => (each.distance, not each.is_inside, each.width))?.grab
+  var best: Candidate? = none
+  for brush in brushes {
+    invariant if best is some(found) {
+      any other in brushes { identical(other, found.grab.brush) }
+    }
+
+    next = candidate(brush, axis, x, edge_reach) else continue
+    if best is some(older) and not next.beats(older, axis.rounding) { continue }
+    best = next
+  }
+
+  best?.grab
 }
 
 fn candidate(brush: Brush, axis: Axis, x: F64, edge_reach: Distance) -> Candidate? {
   pixels = try axis.pixels_of(brush.range)
   width = pixels.high - pixels.low
-  is_inside = pixels.has(x)
+  is_inside = (pixels.nearest(x) - x).abs() <= axis.rounding
 
   // A narrow brush keeps its middle half to be moved by.
   reach = if is_inside { min(edge_reach, width / 4.0) } else { edge_reach }
-  is_on_left = x < pixels.low + width / 2.0
+  is_on_left = x + axis.rounding < pixels.low + width / 2.0
 
   // If only one edge is in view, it's that one, even where no width is left to tell the sides by.
   (has_low, has_high) = (axis.values.has(brush.range.low), axis.values.has(brush.range.high))
@@ -41,7 +59,7 @@ fn candidate(brush: Brush, axis: Axis, x: F64, edge_reach: Distance) -> Candidat
     (BrushPart.high_edge, brush.range.high)
   }
 
-  if axis.to_pixel(value) is some(edge) and (edge - x).abs() <= reach {
+  if axis.to_pixel(value) is some(edge) and (edge - x).abs() <= reach + axis.rounding {
     return Candidate { grab: Grab { brush, part }, distance: (edge - x).abs(), is_inside, width }
   }
 

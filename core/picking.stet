@@ -72,7 +72,8 @@ fn offer_from(chart: Chart, series: Size, pointer: Pixel, snap: Distance) -> Off
   line = chart.series[series]
   x = value_under(chart, series, pointer)
   (first, limit) = line.indexes_reachable_from(x)
-  (start, end) = line.indexes_in(chart.axes.x.values_between(pointer.x - snap, pointer.x + snap))
+  reach = snap + chart.axes.x.rounding
+  (start, end) = line.indexes_in(chart.axes.x.values_between(pointer.x - reach, pointer.x + reach))
   before = max(start - 1, first)
   after = min(end + 1, limit)
 
@@ -104,12 +105,14 @@ fn value_under(chart: Chart, series: Size, pointer: Pixel) -> F64 {
   spec axis = chart.axes.x
 
   claim axis.values.has(result)
-  claim result == axis.to_value(pointer.x) or axis.to_pixel(result) == pointer.x
+  claim result == axis.to_value(pointer.x)
+    or (axis.to_pixel(result) is some(pixel) and (pixel - pointer.x).abs() <= axis.rounding)
 
   line = chart.series[series]
   value = chart.axes.x.to_value(pointer.x)
   nearest = line.points[line.nearest(value) else return value].x
-  if chart.axes.x.to_pixel(nearest) == pointer.x { nearest } else { value }
+  drawn_at = chart.axes.x.to_pixel(nearest) else return value
+  if (drawn_at - pointer.x).abs() <= chart.axes.x.rounding { nearest } else { value }
 }
 
 // Of the points from start up to end that are in view, returns the one that measures least.
