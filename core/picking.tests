@@ -60,6 +60,25 @@ test "a point that's out of view isn't picked" {
   expect picked(plain_chart([flat(101.0), flat(0.0)]), 50.0, 100.0) == (1, 5)
 }
 
+test "a line that's clipped to its pane doesn't take the pointer in another" {
+  panes = [Axis((90.0, 110.0), (40.0, 0.0)), Axis((0.0, 10.0), (100.0, 50.0))]
+  price = Series([:point(0.0, 100.0), :point(50.0, 50.0), :point(100.0, 100.0)])
+  volume = Series(flat(2.0), y_axis: 1)
+  expect picked(Chart([price, volume], Axes { ..plain_axes(), y: panes }), 30.0, 80.0) == (1, 3)
+}
+
+test "a line that has left the plot isn't as close as one that's drawn there" {
+  chart = plain_chart([[:point(0.0, 1.0), :point(100.0, -5.0)], flat(20.0)])
+  expect picked(chart, 50.0, 5.0) == (1, 5)
+}
+
+test "a line to a huge value is measured where it's drawn" {
+  spike: List<Sample> = [:point(40.0, 50.0), :point(50.0, each(1e20, 1e300)), :point(60.0, 50.0)]
+  chart = plain_chart([spike, flat(10.0), flat(90.0)])
+  x = each(40.0, 60.0)
+  expect picked(chart, x, 1.0)?.0 == 1 and picked(chart, x, 80.0)?.0 == 0
+}
+
 test "a value that a log axis can't place doesn't hide its neighbors" {
   axes = Axes { ..plain_axes(), y: [Axis((1.0, 100.0), (0.0, 100.0), :log)] }
   line = Series([:point(10.0, 10.0), :point(20.0, each(0.0, -1.0)), :point(30.0, 10.0)])
