@@ -100,16 +100,37 @@ fn first_beyond(dots: [Dot], reach: F64) -> List<Dot> {
     + dots.filter(dot => dot.x > reach).first_items(1)
 }
 
-// From the pointer to the part of a segment that's within `snap` of its x.
-fn distance_to_segment(a: Dot, b: Dot, snap: F64) -> F64? {
-  if a.x > snap or b.x < -snap { return none }
-  if a.x == b.x {
-    return length(a.x, F64(0).clamp(min(a.y, b.y), max(a.y, b.y)))
+// Where a series is drawn within `snap` of the pointer's x, measured as its dots are.
+data Frame { left: F64, right: F64, top: F64, bottom: F64 }
+
+fn frame_of(inspector: Inspector, series: Int, at: Pixel, snap: F64) -> Frame {
+  behind = if inspector.axes().x.is_reversed() { size - at.x } else { at.x }
+  pane = inspector.axes().y[inspector.series()[series].y_axis].pixels
+  Frame {
+    left: -min(snap, behind),
+    right: min(snap, size - behind),
+    top: pane.low - at.y,
+    bottom: pane.high - at.y,
+  }
+}
+
+// From the pointer to the part of a segment that's in the frame.
+fn distance_to_segment(a: Dot, b: Dot, frame: Frame) -> F64? {
+  var left = max(a.x, frame.left), right = min(b.x, frame.right)
+  (top, bottom) = (max(min(a.y, b.y), frame.top), min(max(a.y, b.y), frame.bottom))
+  if left > right or top > bottom { return none }
+  if a.x == b.x { return length(a.x, F64(0).clamp(top, bottom)) }
+
+  if a.y != b.y {
+    crossings = [top, bottom].map(y => a.x + (y - a.y) * (b.x - a.x) / (b.y - a.y)).sorted()
+    left = max(left, crossings[0])
+    right = min(right, crossings[1])
+    if left > right { return none }
   }
 
   slope = (b.y - a.y) / (b.x - a.x)
   intercept = a.y - slope * a.x
-  x = (-slope * intercept / (1.0 + slope * slope)).clamp(max(a.x, -snap), min(b.x, snap))
+  x = (-slope * intercept / (1.0 + slope * slope)).clamp(left, right)
   length(x, intercept + slope * x)
 }
 
@@ -132,12 +153,14 @@ fn offer_of(inspector: Inspector, series: Int, at: Pixel, snap: F64) -> Offer? {
   }
 
   least = try ranked.map(pair => pair.1).min()
-  distances = segments.filter_map(((a, b)) => distance_to_segment(a, b, snap))
+  indexes = ranked.filter(pair => pair.1 <= least + rounding).map(pair => pair.0)
+  frame = frame_of(inspector, series, at, snap)
+  distances = segments.filter_map(((a, b)) => distance_to_segment(a, b, frame))
     + under.map(dot => length(dot.x, dot.y))
-  Offer {
-    indexes: ranked.filter(pair => pair.1 <= least + rounding).map(pair => pair.0),
-    distance: distances.min() else panic("a line that offers a point is near the pointer's x"),
-  }
+
+  // A line that's out of view here is as far as its point, which in a tie is the first.
+  own = dots.first_where(dot => dot.index == indexes[0]) else panic("it's one of the dots")
+  Offer { indexes, distance: distances.min() else length(own.x, own.y) }
 }
 
 fn Scene.offers(self, inspector: Inspector, at: Pixel) -> List<Offer?> {
@@ -213,5 +236,29 @@ test "a wandering pointer changes line when the rules say, and no sooner or late
     scene.check_pick(after, offers, before?.series)
     has_switched = before is some(from) and after is some(to) and from.series != to.series
     switched_at = if has_switched { at } else { none }
+  }
+}
+
+type Exponent = Int where 6 <= it <= 300
+
+test "a spike takes the pointer along the part that's drawn, however far it goes" (
+  exponent: Exponent,
+  is_downward: Bool,
+) {
+  // The spike leaves the middle of the upper pane. A level line is in the middle of the lower.
+  peak = F64(10).powi(exponent) * if is_downward { 1.0 } else { -1.0 }
+  spike = Series([:point(20.0, 16.0), :point(30.0, peak), :point(40.0, 16.0)])
+  level = Series([:point(0.0, 48.0), :point(size, 48.0)], y_axis: 1)
+  panes = [(0.0, 32.0), (32.0, size)].map(ends => Axis(ends, ends))
+  var inspector = Inspector([spike, level], Axes { x: Axis((0.0, size), (0.0, size)), y: panes })
+
+  for x in [20.0, 40.0] {
+    for row in 0..64 {
+      y = F64(row) + 0.5
+      to_spike = y - if is_downward { y.clamp(16.0, 32.0) } else { y.clamp(0.0, 16.0) }
+      _ = inspector.handle(:pointer_leave)
+      _ = inspector.handle(:pointer_move(Pixel { x, y }))
+      expect inspector.focus?.series == if to_spike.abs() < (y - 48.0).abs() { 0 } else { 1 }
+    }
   }
 }
