@@ -29,7 +29,9 @@
 - Among points within 4 pixels of the pointer's x, the closest is picked, so thin spikes can be
   caught. With none that near, it's the nearer end of the segment that the pointer is above or below.
 - In a gap or past a line's end, the pointer picks from that line only within those 4 pixels.
-- Lines are taken to be straight between their points when distances are measured.
+- Lines are taken to be straight between their points when distances are measured. Only the part
+  that's in its own axes' view counts. A line with no such part near the pointer's x is as far away
+  as the point that it offers.
 - Lines that stay within 4 pixels of each other can't be switched by pointing. Up and Down do that.
 - When pointing changes the crosshair's line, the new line is kept while the pointer is within the
   margin (`stickiness`) of that spot, measured straight, the margin itself included. A crosshair

@@ -156,36 +156,64 @@ fn distance_to_line(
   require series < chart.series.size and end <= chart.series[series].points.size
 
   points = chart.series[series].points
+  window = window_for(chart, series, pointer, snap)
   var least: Distance = F64.infinity()
   for index in start + 1..end {
     if points[index - 1].run != points[index].run { continue }
     from = chart.project(PointId { series, index: index - 1 })
     to = chart.project(PointId { series, index })
-    least = min(least, distance_to_segment(pointer, from, to, snap) else continue)
+    least = min(least, distance_to_segment(pointer, from, to, window) else continue)
   }
 
   least
 }
 
-// Only the part within `snap` of the pointer's x counts. Otherwise a long segment would seem closer
-// than short ones along the same path, and the crosshair would jump between such lines. Returns
-// none if there's no such part, or if the axes can't place an end.
-fn distance_to_segment(pointer: Pixel, from: Pixel, to: Pixel, snap: Distance) -> Distance? {
-  (dx, dy) = (to.x - from.x, to.y - from.y)
-  if dx == 0.0 and dy == 0.0 { return Distance.of(pointer.distance_to(from)) }
+// The pixels in which a line's distance is measured, from low to high.
+data Window { xs: (F64, F64), ys: (F64, F64) }
 
-  // These are fractions of the way along the segment.
-  (left, right) = ((pointer.x - snap - from.x) / dx, (pointer.x + snap - from.x) / dx)
-  (low, high) = if dx == 0.0 {
-    (0.0, 1.0)
-  } else {
-    (max(min(left, right), 0.0), min(max(left, right), 1.0))
+// Only the part of a line that's in view counts, and only within `snap` of the pointer's x.
+// Otherwise a long segment would seem closer than short ones along the same path, and the crosshair
+// would jump between such lines.
+fn window_for(chart: Chart, series: Size, pointer: Pixel, snap: Distance) -> Window {
+  require series < chart.series.size
+
+  x = chart.axes.x
+  y = chart.y_axis(series)
+  (left, right) = (x.pixels.nearest(pointer.x - snap), x.pixels.nearest(pointer.x + snap))
+  Window {
+    xs: (left - x.rounding, right + x.rounding),
+    ys: (y.pixels.low - y.rounding, y.pixels.high + y.rounding),
   }
+}
 
+// Returns none if no part is in the window, or if the axes can't place an end.
+fn distance_to_segment(pointer: Pixel, a: Pixel, b: Pixel, window: Window) -> Distance? {
+  // Measured from an end that's very far away, all that's in view would be lost in rounding.
+  (from, to) = if pointer.distance_to(a) <= pointer.distance_to(b) { (a, b) } else { (b, a) }
+  (dx, dy) = (to.x - from.x, to.y - from.y)
+  across = try fractions_within(window.xs, from.x, dx)
+  down = try fractions_within(window.ys, from.y, dy)
+  (low, high) = (max(across.0, down.0), min(across.1, down.1))
   if not (low <= high) { return none }
-  foot = ((pointer.x - from.x) * dx + (pointer.y - from.y) * dy) / (dx * dx + dy * dy)
+
+  // The direction is scaled down, since its square could overflow.
+  size = max(dx.abs(), dy.abs())
+  if size == 0.0 { return Distance.of(pointer.distance_to(from)) }
+  (ux, uy) = (dx / size, dy / size)
+  foot = ((pointer.x - from.x) * ux + (pointer.y - from.y) * uy) / (dx * ux + dy * uy)
   along = foot.clamp(low, high)
   Distance.of(pointer.distance_to(Pixel { x: from.x + along * dx, y: from.y + along * dy }))
+}
+
+// The fractions of the way along a step between which it's within the limits, if it ever is.
+fn fractions_within(limits: (F64, F64), from: F64, step: F64) -> (F64, F64)? {
+  if step == 0.0 {
+    return if limits.0 <= from <= limits.1 { (0.0, 1.0) } else { none }
+  }
+
+  (a, b) = ((limits.0 - from) / step, (limits.1 - from) / step)
+  (low, high) = (max(min(a, b), 0.0), min(max(a, b), 1.0))
+  if low <= high { (low, high) } else { none }
 }
 
 // The point is real, it's in view, and it isn't on the far side of a gap from the pointer.
