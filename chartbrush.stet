@@ -108,6 +108,12 @@ pub type Inspector {
   claim every pub method except [handle] {
     if @is_keyboard_focus { old @is_keyboard_focus }
   }
+  claim every pub method { identical(@options, old @options) }
+  claim every pub method {
+    every used: BrushId {
+      if (old @brush_set).has_used(used) { @brush_set.has_used(used) }
+    }
+  }
 
 pub fn Inspector.new(
   take all_series: List<Series>,
@@ -116,7 +122,13 @@ pub fn Inspector.new(
 ) -> Inspector fails MissingAxis {
   claim succeeds == has_y_axes(old axes, old all_series)
   claim if succeeds {
-    identical(result.series(), old all_series) and result.focus is none
+    identical(result.series(), old all_series)
+      and identical(result.axes(), old axes)
+      and identical(result.options, options)
+  }
+
+  claim if succeeds {
+    result.focus is none and every id: BrushId { result.brush_range(id) is none }
   }
 
   Inspector { chart: Chart(all_series, axes), options }
@@ -141,7 +153,7 @@ pub fn Inspector.set_axes(edit self, take axes: Axes) fails MissingAxis {
 // the series at the same position still has a point with the same values.
 pub fn Inspector.set_series(edit self, take all_series: List<Series>) fails MissingAxis {
   claim succeeds == has_y_axes(@axes(), old all_series)
-  claim identical(@brushes(), (old self).brushes())
+  claim identical(@brushes(), (old self).brushes()) and identical(@axes(), (old self).axes())
   claim if succeeds { identical(@series(), old all_series) } else { identical(self, old self) }
 
   // The crosshair stays exactly if its series still has a point with the same values.
@@ -423,11 +435,12 @@ pub fn Inspector.remove_brush(edit self, id: BrushId) -> Bool {
   @brush_set.remove(id)
 }
 
-// The other brushes and the crosshair are as they were, and a drag goes on unless it was of this
-// one.
+// The chart, the other brushes and the crosshair are as they were, and a drag goes on unless it was
+// of this one.
 spec fn changes_only(was: Inspector, now: Inspector, id: BrushId) -> Bool {
   held = was.brush_set.held()
-  now.focus == was.focus
+  identical(now.chart, was.chart)
+    and now.focus == was.focus
     and (if held == id { not now.is_dragging() } else { now.brush_set.held() == held })
     and every other: BrushId {
       other == id or identical(now.brush_range(other), was.brush_range(other))

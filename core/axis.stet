@@ -59,6 +59,11 @@ pub type Axis {
 // of a y axis usually do.
 pub fn Axis.new(values: (F64, F64), pixels: (F64, F64), take scale: Scale = :linear) -> Axis
     fails AxisError {
+  // Every claim about what's in view rests on this.
+  claim if succeeds {
+    Range.of(values.0, values.1) == result.values and Range.of(pixels.0, pixels.1) == result.pixels
+  }
+
   start = End { value: values.0, position: scale.forward(values.0), pixel: pixels.0 }
   end = End { value: values.1, position: scale.forward(values.1), pixel: pixels.1 }
 

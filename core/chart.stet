@@ -114,6 +114,12 @@ pub fn Chart.vertical_pixels(self) -> Range {
 }
 
 pub fn Chart.is_in_plot(self, pixel: Pixel) -> Bool {
+  // The plot takes in every pane, and the space between panes.
+  claim result
+    == (@axes.x.pixels.low <= pixel.x <= @axes.x.pixels.high
+      and (any axis in @axes.y { axis.pixels.low <= pixel.y })
+      and any axis in @axes.y { pixel.y <= axis.pixels.high })
+
   @axes.x.pixels.has(pixel.x) and @vertical_pixels().has(pixel.y)
 }
 
