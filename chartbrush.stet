@@ -394,7 +394,8 @@ pub fn Inspector.selection(self, id: BrushId) -> List<[Point]>? {
 // The brush that was last clicked or dragged, which the delete key removes.
 pub fn Inspector.active_brush(self) -> BrushId? { @brush_set.active }
 
-// What a press would take hold of, for choosing a cursor.
+// What a press would take hold of, for choosing a cursor. During a drag it goes by the brushes as
+// they're shown, though a press would cancel that drag first.
 pub fn Inspector.grab_at(self, at: Pixel) -> Grab? {
   claim if result is some(grab) { identical(@brush_range(grab.brush.id), grab.brush.range) }
 

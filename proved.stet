@@ -128,6 +128,20 @@ pub fn cancel_undoes_drag(
   _ = inspector.handle(last)
 }
 
+// A press during a drag does just what it would after that drag was canceled, so the laws about a
+// whole drag carry over to one that follows a lost release.
+pub fn press_starts_afresh(edit inspector: Inspector, at: Pixel) -> ProofOnly<Bool> {
+  require inspector.is_dragging() and at.x.is_finite() and at.y.is_finite()
+
+  claim succeeds and result
+
+  var canceled = copy inspector
+  _ = canceled.handle(:key(:escape))
+  _ = canceled.handle(:pointer_down(at))
+  _ = inspector.handle(:pointer_down(at))
+  proof_only(identical(inspector.brush_set, canceled.brush_set))
+}
+
 // Letting go reports a brush exactly if its range isn't what it was before the press.
 pub fn release_reports_change(
   edit inspector: Inspector,
