@@ -372,7 +372,16 @@ pub fn Inspector.readout(self) -> Readout? {
 }
 
 // Oldest first, and as they stand partway through a drag. `Axis.pixels_of` says where to draw one.
-pub fn Inspector.brushes(self) -> List<Brush> { @brush_set.all() }
+pub fn Inspector.brushes(self) -> List<Brush> {
+  claim every brush in result { identical(@brush_range(brush.id), brush.range) }
+  claim every id: BrushId {
+    @brush_range(id) is none or any brush in result { brush.id == id }
+  }
+
+  claim result.all_distinct(brush => brush.id)
+
+  @brush_set.all()
+}
 
 pub fn Inspector.brush_range(self, id: BrushId) -> Range? { @brush_set.range(id) }
 
