@@ -3,12 +3,17 @@
 ## Open questions
 - Should a resized edge that's brought back to where it was grabbed get its old value, as a moved
   brush does? Today it goes to the pointer, which may have grabbed it from 5 pixels away, and a change
-  is reported. Restoring it would make the edge jump at that one pixel.
+  is reported: grabbed 2 pixels inside and put back, days 10 to 16 lose day 10. Restoring it would
+  make the edge jump at that one pixel, unless the edge kept its distance from the pointer throughout.
 - Should a moved edge land on points that are out of view? Only points in view pull it, but rounding
   could then drop the record on an edge that hangs off the plot, against rule 8. So it lands on such
   a point within a thousandth of a pixel, plus rounding.
 - Where several points share a pixel, is an edge on all of them? It lands on the nearest, so those
   beyond that one aren't selected, unless their x differs from it only by rounding.
+- Should a crosshair that Escape hid stay hidden until the pointer really moves? Today any move event
+  shows it again, even the kind that a browser sends when the page changes under a resting pointer.
+- Should a brush that's moved beyond the end of its scale, as below 0 on a square root scale, go as
+  far as it can? Today it stays where it was last shown, so a fast drag stops short.
 
 ## Rules that always hold
 1. The readout only shows points that I supplied, with the values that I supplied.
@@ -29,6 +34,7 @@
 - Among points within 4 pixels of the pointer's x, the closest is picked, so thin spikes can be
   caught. With none that near, it's the nearer end of the segment that the pointer is above or below.
 - In a gap or past a line's end, the pointer picks from that line only within those 4 pixels.
+- The pointer picks only points in view, so a segment with both ends out of view offers none.
 - Lines are taken to be straight between their points when distances are measured. Only the part
   that's in its own axes' view counts. A line with no such part near the pointer's x is as far away
   as the point that it offers.
@@ -42,13 +48,15 @@
   key moves it. A zoom, new data that keeps its point, or a key that moves nothing doesn't end it.
 - Up and Down go in the order that the series were given, skip empty ones, and don't wrap around.
 - Left and Right follow the screen, so they swap on a reversed axis.
-- The first arrow key shows the first point in view. A crosshair that keys placed stays until
-  Escape, or until the pointer really moves over the plot. One that the pointer placed goes when it
-  leaves.
+- The first arrow key shows the first point in the x axis's view, whatever its y, of the first series
+  that has one. A crosshair that keys placed stays until Escape, or until the pointer really moves
+  over the plot. One that the pointer placed goes when it leaves. An arrow key, Home or End counts as
+  placing it even if there's nowhere to go.
 - A value that's above or below its y axis's view keeps its row, at that edge.
 - Rows are on whole pixels, so an axis's pixels have to be within 2^31 of 0.
 - When rows don't all fit, those next to the crosshair's are kept. Its own is always shown.
 - A press that moves less than 3 pixels sideways is a click, and changes no range.
+- A click in the plot but on no brush leaves none active, so Delete then does nothing.
 - An edge that's drawn, resized or moved to within half a pixel of a point in the x axis's view
   lands on that point's x. Of several, in any series, it takes the nearest: on the screen for a
   move, and otherwise by value. It takes in any whose x differs from that one's only by rounding.
@@ -68,6 +76,7 @@
 - After new data, the crosshair stays only if its series still has a point with the same x and y.
 - A press during a drag cancels that drag. It isn't ignored, even if it's outside the plot.
 - A release with no drag under way is ignored, and doesn't move the crosshair.
-- A limit in pixels allows for rounding, by about four floats at the size of the axis's values, and
-  by a tenth of a pixel at most. So in a view of under about 40 floats a pixel, an edge may miss its
-  point. For timestamps since 1970 that's 10 microseconds a pixel, and subtracting a start avoids it.
+- Snapping, grabbing and landing allow for rounding: a few floats at the size of the axis's values,
+  and a tenth of a pixel at most. So an edge may miss its point in a view of only some 30 floats a
+  pixel. For timestamps since 1970 that's under 10 microseconds a pixel, and subtracting a start
+  avoids it. Rounding may decide between lines that are equally close, or exactly the margin apart.

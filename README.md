@@ -53,7 +53,7 @@ longer session with two series, a resize of a brush and a zoom.
 | `readout()` | The crosshair's point and pixels, and a row for each series that's drawn at its x. A pixel is none if it's out of view. Readings that have no room for a row are in `crowded_out`. |
 | `brushes()` | Each brush's id and range. `axes().x.pixels_of(range)` says where it goes. |
 | `selection(id)` | The points in a brush, ends included, as a slice for each series. |
-| `active_brush()`, `grab_at(pixel)` | The brush to highlight, and what a press would grab, for the cursor. |
+| `active_brush()`, `grab_at(pixel)` | The brush to highlight, and what a press would grab, for the cursor. During a drag, `grab_at` goes by the brushes as they're shown. |
 
 ## What the person does
 | Input | Effect |
@@ -70,18 +70,21 @@ milliseconds or less, even in a drag, and a key one or two microseconds (test/la
 
 ## What's proved
 **Your data**
-- A series of finite points in order is accepted, and has exactly the points that you gave. Series
-  and axes are refused only for a missing y axis, and an event only for a position that isn't finite.
-  A call that's refused changes nothing.
+- A series of finite points in order is accepted, and has exactly the points that you gave. An
+  `Inspector` refuses series and axes only for a missing y axis, and an event only for a position that
+  isn't finite. A call that's refused changes nothing.
+- An axis has the view and the pixels that you gave. Which axes `Axis` accepts is only tested.
+- A new `Inspector` has your series, axes and options, and no brush. No call changes the options.
 - `set_axes` changes no brush, no selection, and not the crosshair's point.
-- `set_series` changes no brush, and keeps the crosshair exactly if its series still has a point with
-  the same values.
+- `set_series` changes no brush or axis, and keeps the crosshair exactly if its series still has a
+  point with the same values.
 
 **The crosshair**
 - After a pointer event it's hidden, or it's on a point that's in view and isn't on the far side of a
   gap from the pointer's x value. There are two exceptions, which leave it as it was: a release with
   no drag under way, and any event but a real move over the plot while the keys have placed it. That
-  a point is picked at all, which one, and turning the pixel into a value are only tested.
+  a point is picked at all, which one, and turning the pixel into a value are only tested. A pointer
+  that's within rounding of a point's pixel, which is a tenth of a pixel at most, may count as at its x.
 - Once a move has changed the crosshair's line, no run of moves over the plot, within the margin of
   that spot, takes it off that line, unless its point would be across a gap or out of view.
 - When a line is picked afresh, the crosshair's line is kept unless another is closer by more than
@@ -103,6 +106,7 @@ milliseconds or less, even in a drag, and a key one or two microseconds (test/la
 - Pointing with no drag under way, the arrow keys, Home and End leave every brush alone.
 - A drag changes only the brush that `grab_at` named, or else a new one, whatever moves, keys, zooms
   and new data come during it. If it's canceled, every brush is as it was before the press.
+- A press during a drag does to the brushes just what it would after that drag was canceled.
 - A release straight after a move to the same spot gives the range that was shown. A release returns
   `:brush_changed` exactly if the range isn't what it was before the press. The only other event that
   makes a lasting change is Delete, which can only remove the active brush, and reports that.
@@ -122,7 +126,8 @@ Generated tests compare each of these with a plain reading of the rules.
 | Which line and point the pointer picks, and when a new line is let go | tests/pointing.tests |
 | What a press grabs where brushes overlap, and which brush a click makes active | tests/pressing.tests |
 | The range from drawing or resizing, and what counts as a click | tests/stretching.tests |
-| The range from a move, and that a point on a moved edge is selected | tests/moving.tests |
+| The range from a move, that it keeps its width, and that a point on a moved edge is selected | tests/moving.tests |
+| That landing, snapping and grabbing are the same in any units, including timestamps | tests/rounding.tests |
 | Which point a reading shows, the order of rows and of brushes, and that a shaking hand settles, in sessions with zooms, new data, brushes from code and two y axes | tests/sessions.tests |
 | That rows are moved apart as little as possible | core/spacing.tests |
 
