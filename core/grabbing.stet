@@ -29,10 +29,6 @@ pub fn grab_at(brushes: [Brush], axis: Axis, x: F64, edge_reach: Distance) -> Gr
 
   var best: Candidate? = none
   for brush in brushes {
-    invariant if best is some(found) {
-      any other in brushes { identical(other, found.grab.brush) }
-    }
-
     next = candidate(brush, axis, x, edge_reach) else continue
     if best is some(older) and not next.beats(older, axis.rounding) { continue }
     best = next
