@@ -5,15 +5,8 @@
   brush does? Today it goes to the pointer, which may have grabbed it from 5 pixels away, and a change
   is reported: grabbed 2 pixels inside and put back, days 10 to 16 lose day 10. Restoring it would
   make the edge jump at that one pixel, unless the edge kept its distance from the pointer throughout.
-- Should a moved edge land on points that are out of view? Only points in view pull it, but rounding
-  could then drop the record on an edge that hangs off the plot, against rule 8. So it lands on such
-  a point within a thousandth of a pixel, plus rounding.
-- Where several points share a pixel, is an edge on all of them? It lands on the nearest, so those
-  beyond that one aren't selected, unless their x differs from it only by rounding.
 - Should a crosshair that Escape hid stay hidden until the pointer really moves? Today any move event
   shows it again, even the kind that a browser sends when the page changes under a resting pointer.
-- Should a brush that's moved beyond the end of its scale, as below 0 on a square root scale, go as
-  far as it can? Today it stays where it was last shown, so a fast drag stops short.
 
 ## Rules that always hold
 1. The readout only shows points that I supplied, with the values that I supplied.
@@ -60,7 +53,9 @@
 - An edge that's drawn, resized or moved to within half a pixel of a point in the x axis's view
   lands on that point's x. Of several, in any series, it takes the nearest: on the screen for a
   move, and otherwise by value. It takes in any whose x differs from that one's only by rounding.
-  A range that's set from code is never adjusted.
+  Other points in the same pixel that lie beyond it aren't selected. A range that's set from code is
+  never adjusted.
+- A moved edge lands on a point that's out of view only within a thousandth of a pixel, plus rounding.
 - A drawn or resized edge may cross the other edge. At or beyond the axis's end it has that end's
   value, whatever points are near.
 - A moved brush's edges land separately, so it keeps its width on the screen to within a pixel,
