@@ -476,6 +476,61 @@ fn inspect_days() -> Inspector {
   inspector
 }
 
+test "an edge that's grabbed from beside it and put back leaves the week as it was" {
+  var inspector = inspect_days()
+  id = inspector.add_brush(between(10.0, 16.0))
+  (from, to) = each((158.0, 200.0), (102.0, 60.0))
+  inspector.press_at(from)
+  inspector.move_to(to)
+  expect inspector.release_at(from) == :handled and inspector.ranges() == [(10.0, 16.0)]
+  expect inspector.records(id) == [[10, 11, 12, 13, 14, 15, 16]]
+}
+
+test "a resized edge keeps its distance from the pointer, and the crosshair doesn't" {
+  var inspector = inspect_days()
+  _ = inspector.add_brush(between(10.0, 16.0))
+  inspector.press_at(158.0)
+  (x, edge) = each((200.0, 20.2), (204.0, 20.6))
+  inspector.move_to(x)
+  (low, high) = inspector.ranges()[0]
+  expect low == 10.0 and high.is_near(edge, 1e-9) and inspector.shown() == (0, 20)
+}
+
+test "a resized edge lands and crosses by its own pixel, and ends by that or the pointer's" {
+  var inspector = inspect_days()
+  _ = inspector.add_brush(between(10.0, 16.0))
+  (from, to, range) = each(
+    (158.0, 168.0, (10.0, 17.0)),
+    (163.0, 173.0, (10.0, 17.0)),
+    (158.0, 48.0, (5.0, 10.0)),
+    (158.0, 898.0, (10.0, 90.0)),
+    (163.0, 900.0, (10.0, 90.0)),
+  )
+
+  inspector.drag(from, to)
+  expect inspector.ranges() == [range]
+}
+
+test "an edge that's put back has its old value, though it's near a point" {
+  var inspector = inspect_days()
+  id = inspector.add_brush(between(10.02, 16.02))
+  inspector.press_at(100.0)
+  inspector.move_to(60.0)
+  expect inspector.ranges() == [(6.0, 16.02)]
+  expect inspector.release_at(100.0) == :handled and inspector.ranges() == [(10.02, 16.02)]
+  expect inspector.records(id) == [[11, 12, 13, 14, 15, 16]]
+}
+
+test "a resized edge keeps its distance in pixels through a zoom, and can be put back after it" {
+  var inspector = inspect_days()
+  id = inspector.add_brush(between(10.0, 16.0))
+  inspector.press_at(158.0)
+  inspector.move_to(200.0)
+  inspector.zoom((0.0, 45.0), (0.0, 900.0))
+  (to, high, outcome) = each((338.0, 17.0, Outcome.brush_changed(id)), (318.0, 16.0, :handled))
+  expect inspector.release_at(to) == outcome and inspector.ranges() == [(10.0, high)]
+}
+
 test "a week that's moved by a day is still a week" {
   var inspector = inspect_days()
   inspector.drag(100.0, 160.0)
