@@ -168,6 +168,30 @@ pub fn release_reports_change(
   inspector.handle(:pointer_up(to))
 }
 
+// An edge that's grabbed and put back leaves every brush as it was, wherever it was grabbed from
+// and whatever came between, so long as the x axis is as it was when the pointer comes back.
+pub fn put_edge_back(
+  edit inspector: Inspector,
+  from: Pixel,
+  interludes: [Interlude],
+  away: Pixel,
+  back_y: F64,
+) -> Outcome {
+  require not inspector.is_dragging()
+  require inspector.grab_at(from) is some(grab) and grab.part != :body
+  require away.x.is_finite() and away.y.is_finite() and away.x != from.x
+  require back_y.is_finite()
+
+  claim succeeds and result == :handled
+  claim every id: BrushId { inspector.brush_range(id) == (old inspector).brush_range(id) }
+
+  x = copy inspector.axes().x
+  start_drag(edit inspector, from, interludes)
+  _ = inspector.handle(:pointer_move(away))
+  inspector.set_axes(Axes { ..inspector.axes(), x })
+  inspector.handle(:pointer_up(Pixel { x: from.x, y: back_y }))
+}
+
 // What's shown partway through a drag is what letting go there gives.
 pub fn release_keeps_draft(edit inspector: Inspector, at: Pixel, id: BrushId) -> Bool {
   require at.x.is_finite() and at.y.is_finite()

@@ -91,6 +91,40 @@ test "a brush that's brought back to its reading after a pan has its old range" 
   }
 }
 
+// How many pixels from an edge a press is.
+type Beside = Int where -5 <= it <= 5
+
+test "an edge that's grabbed from beside it lands on each reading, and on the axis's ends" (
+  grid: Grid,
+  beside: Beside,
+) {
+  // The readings at the ends are left out, so that no point pulls the edge there.
+  xs = grid.values().filter(x => x != grid.value(0) and x != grid.value(grid.last))
+  var inspector = Inspector([level_at(xs)], grid.axes())
+  id = inspector.add_brush(grid.range(3, 9))
+  for (edge, anchor) in [(3, 9), (9, 3)] {
+    _ = inspector.handle(:pointer_down(grid.pixel(edge, F64(beside))))
+    for reading in 0..=grid.last {
+      _ = inspector.handle(:pointer_move(grid.pixel(reading, F64(beside))))
+      expect inspector.brush_range(id) == grid.range(anchor, reading)
+    }
+
+    _ = inspector.handle(:pointer_cancel)
+  }
+}
+
+test "an edge that's put back after a pan has its old value" (grid: Grid, beside: Beside) {
+  var inspector = Inspector([], grid.axes())
+  id = inspector.add_brush(grid.range(6, 11))
+  for pan in -5..=5 {
+    inspector.set_axes(grid.axes())
+    _ = inspector.handle(:pointer_down(grid.pixel(6, F64(beside))))
+    inspector.set_axes(grid.axes(pan))
+    expect inspector.handle(:pointer_up(grid.pixel(6 - pan, F64(beside)))) == :handled
+    expect inspector.brush_range(id) == grid.range(6, 11)
+  }
+}
+
 type Nudge = Int where -2 <= it <= 2
 
 // A value as another way of computing it might have rounded it.
