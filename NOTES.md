@@ -1,10 +1,6 @@
 # Notes
 
 ## Open questions
-- Should a resized edge that's brought back to where it was grabbed get its old value, as a moved
-  brush does? Today it goes to the pointer, which may have grabbed it from 5 pixels away, and a change
-  is reported: grabbed 2 pixels inside and put back, days 10 to 16 lose day 10. Restoring it would
-  make the edge jump at that one pixel, unless the edge kept its distance from the pointer throughout.
 - Should a crosshair that Escape hid stay hidden until the pointer really moves? Today any move event
   shows it again, even the kind that a browser sends when the page changes under a resting pointer.
 
@@ -18,6 +14,7 @@
    whatever shape the lines have, unless staying would put it across a gap or out of view.
 7. Readout rows never overlap.
 8. If I move a brush so that its edge is on a point, that point is selected.
+9. If I grab an edge and put it back, my brush is exactly as it was, wherever within reach I grabbed it.
 
 ## Other rules
 - A brush is a range of x alone, across all series.
@@ -56,8 +53,14 @@
   Other points in the same pixel that lie beyond it aren't selected. A range that's set from code is
   never adjusted.
 - A moved edge lands on a point that's out of view only within a thousandth of a pixel, plus rounding.
-- A drawn or resized edge may cross the other edge. At or beyond the axis's end it has that end's
-  value, whatever points are near.
+- A resized edge keeps the distance in pixels from the pointer that it had at the press, through a
+  zoom too. It lands on points by its own pixel. The crosshair follows the pointer itself.
+- A drawn or resized edge may cross the other edge. If it or the pointer is at or beyond the axis's
+  end, it has that end's value, whatever points are near. If they're at opposite ends, as they can be
+  on an axis a few pixels wide, the pointer decides.
+- A resized edge that's back where its old value is now drawn, in view, has exactly that value, and
+  letting go reports no change. That outranks nearby points and the axis's end. Back means within a
+  thousandth of a pixel, plus rounding, as it does for a moved brush.
 - A moved brush's edges land separately, so it keeps its width on the screen to within a pixel,
   however long the drag. It may hang off the plot. It can't be moved while its scale has no place
   for one of its ends, as a log scale has none for 0. If a move would take an end beyond its scale,

@@ -59,7 +59,7 @@ longer session with two series, a resize of a brush and a zoom.
 | Input | Effect |
 |-|-|
 | Point | The crosshair goes to a point on the closest line, and keeps that line until another is more than 4 pixels closer. After a change of line, it keeps the new one while the pointer is within 4 pixels of where that happened. |
-| Drag | Draws a brush, moves one by its body, or resizes one by an edge. An edge that comes within half a pixel of a point in view lands on it. |
+| Drag | Draws a brush, moves one by its body, or resizes one by an edge, which keeps its distance from the pointer. An edge that comes within half a pixel of a point in view lands on it. A brush or an edge that's put back is exactly as it was. |
 | Left, Right, Home, End | The neighboring, first or last point of the series. `Key.from_browser` converts a browser's key names. |
 | Up, Down | The previous or next series, at its nearest x. |
 | Escape | Cancels a drag, or else hides the crosshair. |
@@ -106,6 +106,10 @@ milliseconds or less, even in a drag, and a key one or two microseconds (test/la
 - Pointing with no drag under way, the arrow keys, Home and End leave every brush alone.
 - A drag changes only the brush that `grab_at` named, or else a new one, whatever moves, keys, zooms
   and new data come during it. If it's canceled, every brush is as it was before the press.
+- If an edge is grabbed, from anywhere in reach, and the pointer comes back sideways to the x that it
+  pressed and lets go, every brush is exactly as it was, and no change is reported. Any moves, zooms
+  and new data may come between, so long as the x axis is then as it was at the press. Putting an edge
+  back on a changed axis is only tested.
 - A press during a drag does to the brushes just what it would after that drag was canceled.
 - A release straight after a move to the same spot gives the range that was shown. A release returns
   `:brush_changed` exactly if the range isn't what it was before the press. The only other event that
@@ -125,9 +129,9 @@ Generated tests compare each of these with a plain reading of the rules.
 |-|-|
 | Which line and point the pointer picks, and when a new line is let go | tests/pointing.tests |
 | What a press grabs where brushes overlap, and which brush a click makes active | tests/pressing.tests |
-| The range from drawing or resizing, and what counts as a click | tests/stretching.tests |
+| The range from drawing, or from resizing through a zoom, and what counts as a click | tests/stretching.tests |
 | The range from a move, that it keeps its width, and that a point on a moved edge is selected | tests/moving.tests |
-| That landing, snapping and grabbing are the same in any units, including timestamps | tests/rounding.tests |
+| That landing, putting back, snapping and grabbing are the same in any units, including timestamps | tests/rounding.tests |
 | Which point a reading shows, the order of rows and of brushes, and that a shaking hand settles, in sessions with zooms, new data, brushes from code and two y axes | tests/sessions.tests |
 | That rows are moved apart as little as possible | core/spacing.tests |
 

@@ -385,7 +385,7 @@ test "the caller can add, set and remove brushes, and an id isn't reused" {
 test "an edge is resized, and can cross the other one" {
   var inspector = inspect([flat(50.0)])
   inspector.drag(20.0, 60.0)
-  inspector.drag(62.0, 70.0)
+  inspector.drag(62.0, 72.0)
   expect inspector.ranges() == [(20.0, 70.0)]
   inspector.drag(20.0, 90.0)
   expect inspector.ranges() == [(70.0, 90.0)]
@@ -394,7 +394,7 @@ test "an edge is resized, and can cross the other one" {
 test "a press that's exactly within reach of an edge resizes its brush" {
   var inspector = inspect([])
   _ = inspector.add_brush(between(7.0, 60.0))
-  inspector.drag(2.0, 25.0)
+  inspector.drag(2.0, 20.0)
   expect inspector.ranges() == [(25.0, 60.0)]
 }
 
@@ -529,6 +529,24 @@ test "a resized edge keeps its distance in pixels through a zoom, and can be put
   inspector.zoom((0.0, 45.0), (0.0, 900.0))
   (to, high, outcome) = each((338.0, 17.0, Outcome.brush_changed(id)), (318.0, 16.0, :handled))
   expect inspector.release_at(to) == outcome and inspector.ranges() == [(10.0, high)]
+}
+
+test "an edge that's put back has its old value, though the pointer is at the axis's end" {
+  var inspector = inspect_days()
+  _ = inspector.add_brush(between(10.0, 89.8))
+  inspector.press_at(900.0)
+  inspector.move_to(903.0)
+  expect inspector.ranges() == [(10.0, 90.0)]
+  expect inspector.release_at(900.0) == :handled and inspector.ranges() == [(10.0, 89.8)]
+}
+
+test "an edge can't be put back to a value that a zoom has taken out of view" {
+  var inspector = inspect_days()
+  _ = inspector.add_brush(between(10.0, 16.0))
+  inspector.press_at(158.0)
+  inspector.zoom((0.0, 15.0), (0.0, 900.0))
+  _ = inspector.release_at(each(898.0, 958.0))
+  expect inspector.ranges() == [(10.0, 15.0)]
 }
 
 test "a week that's moved by a day is still a week" {

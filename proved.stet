@@ -74,12 +74,14 @@ fn start_drag(edit inspector: Inspector, at: Pixel, interludes: [Interlude]) {
 
   claim succeeds and identical(inspector.brush_set.settled, was.brush_set.settled)
   claim inspector.brush_set.held() is some(held) and is_target(was, at, held)
+  claim keeps_edge(was, at, inspector)
 
   _ = inspector.handle(:pointer_down(at))
   spec target = inspector.brush_set.held()
   for interlude in interludes {
     invariant identical(inspector.brush_set.settled, was.brush_set.settled)
     invariant inspector.brush_set.held() == target
+    invariant keeps_edge(was, at, inspector)
 
     match interlude {
       :move(to) => _ = inspector.handle(:pointer_move(to)) catch _ { continue }
@@ -94,6 +96,13 @@ fn start_drag(edit inspector: Inspector, at: Pixel, interludes: [Interlude]) {
 // A press takes the brush that `grab_at` names, or else begins a new one.
 spec fn is_target(was: Inspector, at: Pixel, id: BrushId) -> Bool {
   if was.grab_at(at) is some(grab) { grab.brush.id == id } else { not was.brush_set.has_used(id) }
+}
+
+// An edge that a press grabs is still held as it was then.
+spec fn keeps_edge(was: Inspector, at: Pixel, now: Inspector) -> Bool {
+  if was.grab_at(at) is some(grab) and grab.part != :body {
+    now.brush_set.holds_edge(grab.brush.range, was.axes().x, at.x)
+  }
 }
 
 // However a drag goes, every brush but its own is shown as it was before the press.
@@ -189,6 +198,9 @@ pub fn put_edge_back(
   start_drag(edit inspector, from, interludes)
   _ = inspector.handle(:pointer_move(away))
   inspector.set_axes(Axes { ..inspector.axes(), x })
+  prove keeps_edge(old inspector, from, inspector)
+  prove identical(inspector.axes().x, (old inspector).axes().x)
+  prove inspector.axes().x.pixels.has(from.x)
   inspector.handle(:pointer_up(Pixel { x: from.x, y: back_y }))
 }
 

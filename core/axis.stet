@@ -54,6 +54,7 @@ pub type Axis {
   start: End,
   end: End,
 }
+  claim -pixel_limit <= @pixels.low and @pixels.high <= pixel_limit
 
 // Puts values.0 at pixels.0, and values.1 at pixels.1. Either pair may run backward, as the pixels
 // of a y axis usually do.

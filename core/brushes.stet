@@ -1,5 +1,6 @@
 // The brushes, and the drag that's under way. Every range here is in data values.
 
+import ./axis { Axis }
 import ./chart { Chart, Distance }
 import ./grabbing { Grab }
 import ./range { Range }
@@ -14,9 +15,13 @@ pub type BrushId = distinct Int
 
 pub data Brush { id: BrushId, range: Range }
 
-// Drawing and resizing both stretch a brush from the edge that stays put. A move carries the
+// Drawing and resizing both stretch a brush from the edge that stays put. A resize keeps the held
+// edge's old value, and how many pixels past the pointer it was at the press. A move carries the
 // original range by the value that was under the pointer, so that rounding doesn't build up.
-type Grip = stretching(anchor: Range) | carrying(range: Range, grabbed: F64)
+type Grip =
+  | drawing(anchor: Range)
+  | resizing(anchor: F64, edge: F64, offset: F64)
+  | carrying(range: Range, grabbed: F64)
 
 // A drag only writes to its draft, so canceling it leaves nothing to undo.
 type Drag {
@@ -40,6 +45,20 @@ pub type Brushes {
 
 // The brush that's being dragged, or the id that one which is being drawn will have.
 pub spec fn Brushes.held(self) -> BrushId? { @drag?.id }
+
+// Whether the drag holds an edge of a range, as a press at x on this axis took it.
+pub spec fn Brushes.holds_edge(self, range: Range, axis: Axis, x: F64) -> Bool {
+  @drag is some(drag)
+    and drag.grip is :resizing(anchor, edge, offset)
+    and ((edge == range.low and anchor == range.high)
+      or (edge == range.high and anchor == range.low))
+    and is_offset(axis, edge, offset, x)
+}
+
+// Whether an edge is in view, and is drawn just this many pixels past x.
+spec fn is_offset(axis: Axis, edge: F64, offset: F64, x: F64) -> Bool {
+  axis.to_pixel(edge) is some(home) and identical(offset, home - x)
+}
 
 // Whether an id has ever been given out.
 pub spec fn Brushes.has_used(self, id: BrushId) -> Bool { Int(id) <= @next_id }
@@ -102,11 +121,15 @@ pub fn Brushes.press(edit self, chart: Chart, x: F64, grab: Grab?) {
   proved require if grab is some(taken) { @settled.has(taken.brush.id) }
 
   id = grab?.brush.id else @new_id()
+  axis = chart.axes.x
   grip: Grip = match grab {
-    none => :stretching(edge_at(chart, x))
-    some(Grab { brush, part: :low_edge }) => :stretching(only(brush.range.high))
-    some(Grab { brush, part: :high_edge }) => :stretching(only(brush.range.low))
-    some(Grab { brush, part: :body }) => :carrying(brush.range, chart.axes.x.to_value(x))
+    none => :drawing(edge_at(chart, x))
+    some(Grab { brush, part: :body }) => :carrying(brush.range, axis.to_value(x))
+    some(Grab { brush, part }) => {
+      Range { low, high } = brush.range
+      (anchor, edge) = if part == :low_edge { (high, low) } else { (low, high) }
+      :resizing(anchor, edge, axis.nearest_pixel(edge) - x)
+    }
   }
 
   @drag = Drag { id, grip, pressed_x: x, last_x: x }
@@ -120,7 +143,8 @@ pub fn Brushes.drag_to(edit self, chart: Chart, x: F64, threshold: Distance) {
   if drag.draft is none and (x - drag.pressed_x).abs() < threshold { return }
 
   drag.draft = match drag.grip {
-    :stretching(anchor) => anchor.covering(edge_at(chart, x))
+    :drawing(anchor) => anchor.covering(edge_at(chart, x))
+    :resizing(anchor, edge, offset) => only(anchor).covering(resized_edge(chart, edge, offset, x))
     :carrying(range, grabbed) => carry(chart, range, grabbed, x) else drag.draft else range
   }
 }
@@ -138,7 +162,7 @@ pub fn Brushes.release(edit self) -> BrushId? {
 pub fn Brushes.cancel(edit self) { @drag = none }
 
 // The values that an edge at a pixel has to cover. Within half a pixel of a point, it lands there,
-// so that rounding can't leave out a point that the pointer was on.
+// so that rounding can't leave out a point that the edge was on.
 fn edge_at(chart: Chart, x: F64) -> Range {
   axis = chart.axes.x
   value = axis.to_value(x)
@@ -150,6 +174,31 @@ fn edge_at(chart: Chart, x: F64) -> Range {
     neighbors.filter(other => axis.values.has(other) and axis.is_within(other, x, half_pixel))
   nearest = in_reach.min_by(other => (other - value).abs()) else return only(value)
   land_on(chart, nearest)
+}
+
+// The values that a resized edge has to cover, when the pointer is at x.
+fn resized_edge(chart: Chart, edge: F64, offset: F64, x: F64) -> Range {
+  claim if chart.axes.x.pixels.has(x) and is_offset(chart.axes.x, edge, offset, x) {
+    identical(result.low, edge) and identical(result.high, edge)
+  }
+
+  axis = chart.axes.x
+  prove if axis.to_pixel(edge) is some(home) and axis.pixels.has(x) { (home - x).abs() <= 1e10 }
+
+  // Back where its old value is drawn, it has that value, whatever points or ends are near.
+  if axis.to_pixel(edge) is some(home) and (home - x - offset).abs() <= same_spot + axis.rounding {
+    return only(edge)
+  }
+
+  // A pointer that's at an end takes the edge there, since it may have no room to go further.
+  Range { low, high } = axis.pixels
+  if x <= low or x >= high { return edge_at(chart, x) }
+
+  // The offset is rounded, which mustn't keep the edge short of an end.
+  pixel = x + offset
+  if pixel <= low + axis.rounding { return edge_at(chart, low) }
+  if pixel >= high - axis.rounding { return edge_at(chart, high) }
+  edge_at(chart, pixel)
 }
 
 // The range of a brush that's carried to a pixel, or none if the scale has no place for an end.

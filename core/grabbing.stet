@@ -27,6 +27,13 @@ pub fn grab_at(brushes: [Brush], axis: Axis, x: F64, edge_reach: Distance) -> Gr
     any brush in brushes { identical(brush, grab.brush) }
   }
 
+  // An edge that's out of view can't be grabbed.
+  claim if result is some(grab) and grab.part != :body {
+    axis.values.has(
+      if grab.part == :low_edge { grab.brush.range.low } else { grab.brush.range.high }
+    )
+  }
+
   var best: Candidate? = none
   for brush in brushes {
     next = candidate(brush, axis, x, edge_reach) else continue
