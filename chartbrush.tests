@@ -476,6 +476,21 @@ fn inspect_days() -> Inspector {
   inspector
 }
 
+test "a crosshair that Escape hid stays hidden under a resting pointer, until it moves or presses" {
+  var inspector = inspect_days()
+  resting = Pixel { x: 300.0, y: 50.0 }
+  _ = inspector.handle(:pointer_move(resting))
+  inspector.press(each([:escape], [:right, :escape]))
+  expect inspector.handle(:pointer_move(resting)) == :ignored and inspector.readout() is none
+
+  inspector.set_series(copy inspector.series())
+  inspector.set_axes(copy inspector.axes())
+  expect inspector.handle(:pointer_move(resting)) == :ignored and inspector.readout() is none
+
+  _ = inspector.handle(each(:pointer_move(Pixel { ..resting, x: 301.0 }), :pointer_down(resting)))
+  expect inspector.shown() == (0, 30)
+}
+
 test "an edge that's grabbed from beside it and put back leaves the week as it was" {
   var inspector = inspect_days()
   id = inspector.add_brush(between(10.0, 16.0))
