@@ -98,7 +98,7 @@ pub type Inspector {
   internal readonly options: Options,
   pub readonly focus: PointId? = none,  // The point that the crosshair is on.
   is_keyboard_focus: Bool = false,
-  pointer: Pixel? = none,  // Where it was last seen.
+  internal readonly pointer: Pixel? = none,  // Where it was last seen.
   // Where pointing took the crosshair to its line from another, while that still holds it there.
   internal readonly switched_at: Pixel? = none,
   internal readonly brush_set: Brushes = Brushes(),

@@ -63,6 +63,32 @@ pub fn stays_settled(edit inspector: Inspector, start: Pixel, spots: [Pixel]) ->
   proof_only(not can_stay or inspector.focus?.series == second.series)
 }
 
+// What can happen while the pointer rests, and no key moves the crosshair.
+pub type Lull = move | release | escape | delete | zoom(Axes) | new_data(List<Series>)
+
+// Once Escape has hidden the crosshair, a move to where the pointer rests is ignored, and it stays
+// hidden, however long the lull.
+pub fn stays_hidden(edit inspector: Inspector, at: Pixel, lulls: [Lull]) -> Outcome {
+  require inspector.focus is not none and not inspector.is_dragging()
+  require inspector.pointer == at and at.x.is_finite() and at.y.is_finite()
+
+  claim succeeds and result == :ignored and inspector.focus is none
+
+  _ = inspector.handle(:key(:escape))
+  for lull in lulls {
+    match lull {
+      :move => _ = inspector.handle(:pointer_move(at))
+      :release => _ = inspector.handle(:pointer_up(at))
+      :escape => _ = inspector.handle(:key(:escape))
+      :delete => _ = inspector.handle(:key(:delete))
+      :zoom(axes) => inspector.set_axes(axes) catch _ {}
+      :new_data(all_series) => inspector.set_series(all_series) catch _ {}
+    }
+  }
+
+  inspector.handle(:pointer_move(at))
+}
+
 // What the person or the chart can do between a press and its release, without ending the drag.
 pub type Interlude = move(Pixel) | leave | key(Key) | zoom(Axes) | new_data(List<Series>)
 
