@@ -1,8 +1,7 @@
 # Notes
 
 ## Open questions
-- Should a crosshair that Escape hid stay hidden until the pointer really moves? Today any move event
-  shows it again, even the kind that a browser sends when the page changes under a resting pointer.
+None.
 
 ## Rules that always hold
 1. The readout only shows points that I supplied, with the values that I supplied.
@@ -15,6 +14,7 @@
 7. Readout rows never overlap.
 8. If I move a brush so that its edge is on a point, that point is selected.
 9. If I grab an edge and put it back, my brush is exactly as it was, wherever within reach I grabbed it.
+10. A crosshair that I hid with Escape stays hidden until I move the pointer, press it, or use a key.
 
 ## Other rules
 - A brush is a range of x alone, across all series.
@@ -42,6 +42,9 @@
   that has one. A crosshair that keys placed stays until Escape, or until the pointer really moves
   over the plot. One that the pointer placed goes when it leaves. An arrow key, Home or End counts as
   placing it even if there's nowhere to go.
+- Once Escape has hidden the crosshair, moves to the spot where the pointer rests are ignored, even
+  after a zoom or new data. That ends when the pointer really moves, leaves or is canceled, at any
+  press, and when a key shows the crosshair. An Escape that hid nothing neither starts nor ends it.
 - A value that's above or below its y axis's view keeps its row, at that edge.
 - Rows are on whole pixels, so an axis's pixels have to be within 2^31 of 0.
 - When rows don't all fit, those next to the crosshair's are kept. Its own is always shown.

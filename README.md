@@ -62,7 +62,7 @@ longer session with two series, a resize of a brush and a zoom.
 | Drag | Draws a brush, moves one by its body, or resizes one by an edge, which keeps its distance from the pointer. An edge that comes within half a pixel of a point in view lands on it. A brush or an edge that's put back is exactly as it was. |
 | Left, Right, Home, End | The neighboring, first or last point of the series. `Key.from_browser` converts a browser's key names. |
 | Up, Down | The previous or next series, at its nearest x. |
-| Escape | Cancels a drag, or else hides the crosshair. |
+| Escape | Cancels a drag, or else hides the crosshair until the pointer really moves or presses, or a key shows it. |
 | Delete | Removes the brush that was last clicked or dragged. |
 
 With five series of a million points each across 1,000 pixels, a pointer move takes two
@@ -90,6 +90,10 @@ milliseconds or less, even in a drag, and a key one or two microseconds (test/la
 - When a line is picked afresh, the crosshair's line is kept unless another is closer by more than
   the margin, and otherwise the closest is chosen. That's proved of the choice alone. Giving it the
   right line and margin, and measuring the distances here and in the rule above, are only tested.
+- Once Escape has hidden it, it stays hidden and moves to the pointer's resting spot are ignored,
+  through any zooms and new data. Nothing else starts that. It ends just when the pointer really moves,
+  presses, leaves or is canceled, or a key shows the crosshair. That the pointer then picks a point
+  again is only tested.
 - From any state, the arrow keys alone reach any point.
 
 **The readout**
@@ -128,6 +132,7 @@ Generated tests compare each of these with a plain reading of the rules.
 | What | Where |
 |-|-|
 | Which line and point the pointer picks, and when a new line is let go | tests/pointing.tests |
+| That the crosshair comes back after Escape, and where | tests/hiding.tests |
 | What a press grabs where brushes overlap, and which brush a click makes active | tests/pressing.tests |
 | The range from drawing, or from resizing through a zoom, and what counts as a click | tests/stretching.tests |
 | The range from a move, that it keeps its width, and that a point on a moved edge is selected | tests/moving.tests |

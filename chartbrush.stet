@@ -98,6 +98,8 @@ pub type Inspector {
   internal readonly options: Options,
   pub readonly focus: PointId? = none,  // The point that the crosshair is on.
   is_keyboard_focus: Bool = false,
+  // Escape hid the crosshair, and the pointer has rested since.
+  internal readonly is_dismissed: Bool = false,
   internal readonly pointer: Pixel? = none,  // Where it was last seen.
   // Where pointing took the crosshair to its line from another, while that still holds it there.
   internal readonly switched_at: Pixel? = none,
@@ -105,8 +107,12 @@ pub type Inspector {
 }
   claim if @focus is some(id) { @chart.has(id) } else { @switched_at is none }
   claim if @is_keyboard_focus { @focus is not none }
+  claim if @is_dismissed { @focus is none and not @brush_set.is_dragging() }
   claim every pub method except [handle] {
     if @is_keyboard_focus { old @is_keyboard_focus }
+  }
+  claim every pub method except [handle] {
+    @is_dismissed == old @is_dismissed and identical(@pointer, old @pointer)
   }
   claim every pub method { identical(@options, old @options) }
   claim every pub method {
@@ -204,8 +210,19 @@ pub fn Inspector.handle(edit self, event: Event) -> Outcome fails BadPointer {
   }
 
   claim if succeeds {
-    is_unseen = event is :key(_) or is_stray_release(was, event)
+    is_unseen = event is :key(_) or is_stray_release(was, event) or is_dismissed_move(was, event)
     identical(@pointer, if is_unseen { was.pointer } else { position_of(event) })
+  }
+
+  // Only an Escape that hides the crosshair dismisses it. That ends when a key shows it, or the
+  // pointer really moves, presses, leaves or is canceled.
+  claim if succeeds {
+    @is_dismissed
+      == if event is :key(key) {
+        @focus is none and (was.is_dismissed or (key == :escape and was.focus is not none))
+      } else {
+        was.is_dismissed and (is_stray_release(was, event) or is_dismissed_move(was, event))
+      }
   }
 
   // There's nothing to redraw after an event that's ignored.
@@ -250,6 +267,9 @@ pub fn Inspector.handle(edit self, event: Event) -> Outcome fails BadPointer {
 }
 
 fn Inspector.move_pointer(edit self, at: Pixel) -> Outcome {
+  // Hiding the readout changes the page, so a browser may report a move where there's been none.
+  if @is_dismissed and @pointer == at { return :ignored }
+
   outcome = @hover(at)
   @brush_set.drag_to(@chart, at.x, @options.drag_threshold)
   if @is_dragging() { :handled } else { outcome }
@@ -282,6 +302,7 @@ fn Inspector.cancel_drag(edit self) -> Outcome {
 }
 
 fn Inspector.hover(edit self, pointer: Pixel?) -> Outcome {
+  @is_dismissed = false
   has_moved = replace(edit @pointer, pointer) != pointer
   over_plot = if pointer is some(at) and @chart.is_in_plot(at) { pointer } else { none }
   if not @is_near_switch(pointer) { @switched_at = none }
@@ -303,7 +324,7 @@ fn Inspector.is_near_switch(self, pointer: Pixel?) -> Bool {
 // One pixel can change which line is closest by any amount, as at a gap or a steep step. So near a
 // change of line, the other lines aren't considered unless the crosshair can't stay on its own.
 fn Inspector.point_at(edit self, at: Pixel) {
-  proved require not @is_keyboard_focus
+  proved require not @is_keyboard_focus and not @is_dismissed
 
   if @switched_at is not none
       and @focus is some(id)
@@ -327,7 +348,7 @@ fn Inspector.press_key(edit self, key: Key) -> Outcome {
     :down => @navigate(:next_series)
     :home => @navigate(:first_point)
     :end => @navigate(:last_point)
-    :escape => if @is_dragging() { @cancel_drag() } else { @clear_focus() }
+    :escape => if @is_dragging() { @cancel_drag() } else { @dismiss() }
     :delete => @remove_active_brush()
   }
 }
@@ -347,9 +368,18 @@ fn Inspector.navigate(edit self, step: Step) -> Outcome {
   is_entering = @focus is none and step is not (:first_point | :last_point)
   to = if is_entering { from } else { take_step(@chart, from, step) }
   if @focus != to { @switched_at = none }
+  @is_dismissed = false
   @focus = to
   @is_keyboard_focus = true
   :handled
+}
+
+fn Inspector.dismiss(edit self) -> Outcome {
+  proved require not @is_dragging()
+
+  outcome = @clear_focus()
+  if outcome == :handled { @is_dismissed = true }
+  outcome
 }
 
 fn Inspector.clear_focus(edit self) -> Outcome {
@@ -463,6 +493,10 @@ spec fn position_of(event: Event) -> Pixel? {
 
 spec fn is_stray_release(was: Inspector, event: Event) -> Bool {
   event is :pointer_up(_) and not was.is_dragging()
+}
+
+spec fn is_dismissed_move(was: Inspector, event: Event) -> Bool {
+  was.is_dismissed and event is :pointer_move(at) and was.pointer == at
 }
 
 // Only a real move over the plot takes the crosshair from the keys.

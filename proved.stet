@@ -76,6 +76,8 @@ pub fn stays_hidden(edit inspector: Inspector, at: Pixel, lulls: [Lull]) -> Outc
 
   _ = inspector.handle(:key(:escape))
   for lull in lulls {
+    invariant inspector.is_dismissed and inspector.pointer == at
+
     match lull {
       :move => _ = inspector.handle(:pointer_move(at))
       :release => _ = inspector.handle(:pointer_up(at))
