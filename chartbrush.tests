@@ -636,6 +636,17 @@ test "an edge on two points whose x differs only by rounding selects both" {
   expect inspector.records(inspector.brushes()[0].id) == [[0], [0]]
 }
 
+test "a brush that's drawn in either direction takes both series' points at an edge" {
+  var inspector = inspect([
+    level_at(List.filled_by(11, i => F64(i) / 10.0)),
+    level_at(List.filled_by(11, i => F64(i) * 0.1)),
+  ])
+  inspector.zoom((0.0, 1.0), (0.0, 1000.0))
+  (from, to) = each((300.0, 100.0), (100.0, 300.0))
+  inspector.drag(from, to)
+  expect inspector.records(inspector.brushes()[0].id) == [[1, 2, 3], [1, 2, 3]]
+}
+
 test "a moved edge lands on the nearest point in view, past nearer ones that are out of it" {
   var inspector = inspect([level_at([-0.3, -0.2, 0.125, 20.125]), level_at([0.25, 19.5])])
   _ = inspector.add_brush(between(40.0, 60.0))

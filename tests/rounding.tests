@@ -143,15 +143,25 @@ test "series that round their readings differently have the same ones selected" 
   var inspector = Inspector([level_at(xs), level_at(others)], grid.axes())
 
   // The edges stay off the axis's ends, where no point is landed on.
-  for start in 2..grid.last - 8 {
-    // This draws a brush, moves it, and resizes each edge.
-    for (from, to, first, last) in [(0, 4, 0, 4), (2, 3, 1, 5), (1, -1, -1, 5), (5, 6, -1, 6)] {
-      _ = inspector.handle(:pointer_down(grid.pixel(start + from)))
-      _ = inspector.handle(:pointer_up(grid.pixel(start + to)))
-      check_selected(inspector, inspector.brushes()[0].id, start + first, start + last)
-    }
+  for middle in 5..=grid.last - 5 {
+    for way in [1, -1] {
+      // This draws a brush, moves it, and resizes each edge. It's then all done in a mirror.
+      for (from, to, a, b) in [(-2, 2, -2, 2), (0, 1, -1, 3), (-1, -3, -3, 3), (3, 4, -3, 4)] {
+        _ = inspector.handle(:pointer_down(grid.pixel(middle + way * from)))
+        _ = inspector.handle(:pointer_up(grid.pixel(middle + way * to)))
+        ends = [middle + way * a, middle + way * b].sorted()
+        check_selected(inspector, inspector.brushes()[0].id, ends[0], ends[1])
+      }
 
-    _ = inspector.handle(:key(:delete))
+      // An edge that has crossed the other takes in its readings too.
+      _ = inspector.handle(:pointer_down(grid.pixel(middle + way * 4)))
+      _ = inspector.handle(:pointer_up(grid.pixel(middle - way * 4)))
+      for points in inspector.selection(inspector.brushes()[0].id) else panic("it's missing") {
+        expect points.any(point => point.record - beyond == middle - way * 4)
+      }
+
+      _ = inspector.handle(:key(:delete))
+    }
   }
 }
 
