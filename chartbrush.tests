@@ -467,6 +467,18 @@ test "a brush that's moved past the end of a reciprocal scale doesn't turn insid
   expect inspector.ranges() == [(2.0, 10.0)]
 }
 
+fn to_ceiling(value: F64) -> F64 { -(100.0 - value).sqrt() }
+fn from_ceiling(position: F64) -> F64 { 100.0 - position * position }
+
+test "a brush that's moved past the high end of its scale doesn't fold back" {
+  var inspector = inspect([level_at(List.filled_by(101, i => F64(i)))])
+  x = Axis((0.0, 100.0), (0.0, 1000.0), :custom(to_ceiling, from_ceiling))
+  inspector.set_axes(Axes { ..plain_axes(), x })
+  _ = inspector.add_brush(between(51.0, 99.0))
+  inspector.press_at(600.0)
+  expect inspector.release_at(750.0) == :handled and inspector.ranges() == [(51.0, 99.0)]
+}
+
 fn level_at(xs: [F64]) -> List<Sample> { xs.map(x => Sample.point(x, 50.0)) }
 
 // A reading for each of days 0 to 90, 10 pixels apart.

@@ -6,7 +6,7 @@ import chartbrush { Axes, Axis, Inspector, Pixel, Sample, Scale, Series }
 pub type Tenths = Int where 1 <= it <= 120
 pub type Width = Int where 20 <= it <= 1000
 pub type Percent = Int where -10 <= it <= 110
-pub type Spread = linear | log | magnitude | root | reciprocal
+pub type Spread = linear | log | magnitude | root | reciprocal | ceiling | headroom
 
 pub data Scene {
   a: List<Tenths>,
@@ -21,10 +21,17 @@ pub data Scene {
 fn to_magnitude(brightness: F64) -> F64 { -2.5 * brightness.log10() }
 fn from_magnitude(magnitude: F64) -> F64 { F64(10).pow(magnitude / -2.5) }
 
-// These two scales come to an end. Their inverses still give a number for a position beyond it.
+// These scales come to an end. Their inverses still give a number for a position beyond it.
 fn root(value: F64) -> F64 { value.sqrt() }
 fn square(position: F64) -> F64 { position * position }
 fn reciprocal(value: F64) -> F64 { 1.0 / value }
+
+// These end just above the highest value. The first rises to its end, and the second falls.
+const top = 12.5
+
+fn to_ceiling(value: F64) -> F64 { -(top - value).sqrt() }
+fn to_headroom(value: F64) -> F64 { (top - value).sqrt() }
+fn from_top(position: F64) -> F64 { top - position * position }
 
 // How many pixels short of its scale's end a pixel is. It's negative beyond that end.
 pub fn Scene.room_at(self, axis: Axis, pixel: F64) -> F64 {
@@ -32,6 +39,7 @@ pub fn Scene.room_at(self, axis: Axis, pixel: F64) -> F64 {
     :linear | :log | :magnitude => return F64.infinity()
     :root => axis.project(0.0)
     :reciprocal => axis.project(F64.infinity())
+    :ceiling | :headroom => axis.project(top)
   }
 
   if end < 0.0 { pixel - end } else { end - pixel }
@@ -50,6 +58,8 @@ pub fn inspect(scene: Scene) -> Inspector? {
     :magnitude => :custom(to_magnitude, from_magnitude)
     :root => :custom(root, square)
     :reciprocal => :custom(reciprocal, reciprocal)
+    :ceiling => :custom(to_ceiling, from_top)
+    :headroom => :custom(to_headroom, from_top)
   }
 
   axis = Axis((value_of(scene.view.0), value_of(scene.view.1)), (0.0, F64(scene.width)), scale)
