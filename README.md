@@ -40,7 +40,7 @@ longer session with two series, a resize of a brush and a zoom.
 | Call | What it's for |
 |-|-|
 | `Series(samples, y_axis: 0)` | Points in order of x, with `:gap` wherever the line breaks. It fails for a value that's out of order or isn't finite. |
-| `Axis(values, pixels, scale)` | The scale is `:linear`, `:log` or `:custom(forward, inverse)`. Either pair may run backward. |
+| `Axis(values, pixels, scale)` | The scale is `:linear`, `:log` or `:custom(forward, inverse)`. Either pair may run backward. A custom `inverse` has to be good to a tenth of a pixel, or a brush that's being moved stays where it was last shown. |
 | `Inspector(series, axes, options)` | `Options` has the row height and the pointer's tolerances, in pixels. |
 | `handle(event)` | Returns `:ignored`, `:handled`, `:brush_changed(id)` or `:brush_removed(id)`. Keep sending moves and the release while a drag is outside the plot. |
 | `set_axes(axes)` | Call it after a resize, a zoom or a pan. |
@@ -135,7 +135,7 @@ Generated tests compare each of these with a plain reading of the rules.
 | That the crosshair comes back after Escape, and where | tests/hiding.tests |
 | What a press grabs where brushes overlap, and which brush a click makes active | tests/pressing.tests |
 | The range from drawing, or from resizing through a zoom, and what counts as a click | tests/stretching.tests |
-| The range from a move, that it keeps its width, and that a point on a moved edge is selected | tests/moving.tests |
+| The range from a move, that it keeps its width and stays within its scale, how good an inverse has to be, and that a point on a moved edge is selected | tests/moving.tests |
 | That landing, putting back, snapping and grabbing are the same in any units, including timestamps | tests/rounding.tests |
 | Which point a reading shows, the order of rows and of brushes, and that a shaking hand settles, in sessions with zooms, new data, brushes from code and two y axes | tests/sessions.tests |
 | That rows are moved apart as little as possible | core/spacing.tests |

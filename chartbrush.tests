@@ -584,6 +584,18 @@ test "a week that's moved by a day is still a week" {
   expect inspector.ranges() == [(11.0, 17.0)]
 }
 
+fn same(value: F64) -> F64 { value }
+fn plus(position: F64, error: F64) -> F64 { position + error }
+
+test "a brush can be moved on a scale whose inverse is a little out" {
+  var inspector = inspect_days()
+  x = Axis((0.0, 90.0), (0.0, 900.0), :custom(same, plus(_, 0.005)))
+  inspector.set_axes(Axes { ..plain_axes(), x })
+  _ = inspector.add_brush(between(10.0, 16.0))
+  inspector.drag(130.0, 140.0)
+  expect inspector.ranges() == [(11.0, 17.0)]
+}
+
 test "a moved edge that's near no point stays where it's put" {
   var inspector = inspect_days()
   inspector.drag(100.0, 160.0)

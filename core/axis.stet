@@ -3,7 +3,7 @@
 import ./range { Range }
 
 // How values are spread along an axis. In a custom scale, `forward` has to be strictly increasing
-// or decreasing, and `inverse` has to undo it.
+// or decreasing, and `inverse` has to undo it, to a tenth of a pixel.
 pub type Scale = linear | log | custom(forward: fn(F64) -> F64, inverse: fn(F64) -> F64)
 
 fn Scale.forward(self, value: F64) -> F64 {

@@ -1,6 +1,6 @@
 // Moves brushes about on generated charts, and compares their edges with the points' pixels.
 
-import chartbrush { BrushId, Inspector, Range }
+import chartbrush { Axes, Axis, BrushId, Inspector, Range, Sample, Scale, Series }
 import ./scenes { Percent, Scene, inspect, spot, value_of }
 
 // A brush that's being moved, with its range from before and the pixel where it was grabbed.
@@ -99,5 +99,39 @@ test "a moved brush keeps its width on the screen, wherever it's taken" (scene: 
     _ = move.inspector.handle(:pointer_move(spot(F64(x))))
     shown = move.inspector.brush_range(move.id) else panic("the brush is missing")
     expect (axis.project(shown.high) - axis.project(shown.low) - width).abs() <= 1.0 + brink
+  }
+}
+
+// A straight scale whose inverse is out by `error`, for the values that are in `flawed`.
+fn stretch(value: F64, slope: F64) -> F64 { value * slope }
+
+fn unstretch(position: F64, slope: F64, error: F64, flawed: Range) -> F64 {
+  value = position / slope
+  if flawed.has(value) { value + error } else { value }
+}
+
+fn between(a: F64, b: F64) -> Range { Range.of(a, b) else panic("both are finite") }
+
+type Spacing = Int where 4 <= it <= 200
+
+test "a brush moves just if its scale's inverse is good to a tenth of a pixel, at both its ends" (
+  spacing: Spacing,
+  is_reversed: Bool,
+) {
+  per_day = F64(spacing) * if is_reversed { -1.0 } else { 1.0 }
+  days = Series(List.filled_by(31, day => Sample.point(F64(day), 0.5)))
+  for slope in [1.0, -0.001, 1000.0] {
+    for flawed in [between(0.0, 30.0), between(0.0, 12.0), between(15.0, 30.0)] {
+      for pixels in [-0.4, -0.101, -0.099, -0.001, 0.05, 0.099, 0.101, 0.4] {
+        scale = Scale.custom(stretch(_, slope), unstretch(_, slope, pixels / per_day, flawed))
+        x = Axis((0.0, 30.0), (0.0, 30.0 * per_day), scale)
+        var inspector = Inspector([days], Axes { x, y: [Axis((0.0, 1.0), (0.0, 1.0))] })
+        id = inspector.add_brush(between(10.0, 16.0))
+        _ = inspector.handle(:pointer_down(spot(13.0 * per_day)))
+        _ = inspector.handle(:pointer_up(spot(14.0 * per_day)))
+        expect inspector.brush_range(id)
+          == if pixels.abs() <= 0.1 { between(11.0, 17.0) } else { between(10.0, 16.0) }
+      }
+    }
   }
 }
