@@ -587,9 +587,9 @@ test "a week that's moved by a day is still a week" {
 fn same(value: F64) -> F64 { value }
 fn plus(position: F64, error: F64) -> F64 { position + error }
 
-test "a brush can be moved on a scale whose inverse is a little out" {
+test "a brush can be moved on a scale whose inverse is a twentieth or a tenth of a pixel out" {
   var inspector = inspect_days()
-  x = Axis((0.0, 90.0), (0.0, 900.0), :custom(same, plus(_, 0.005)))
+  x = Axis((0.0, 90.0), (0.0, 900.0), :custom(same, plus(_, each(0.005, 0.01))))
   inspector.set_axes(Axes { ..plain_axes(), x })
   _ = inspector.add_brush(between(10.0, 16.0))
   inspector.drag(130.0, 140.0)
