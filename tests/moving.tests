@@ -122,7 +122,7 @@ test "a brush moves just if its scale's inverse is good to a tenth of a pixel, a
   days = Series(List.filled_by(31, day => Sample.point(F64(day), 0.5)))
   for slope in [1.0, -0.001, 1000.0] {
     for flawed in [between(0.0, 30.0), between(0.0, 12.0), between(15.0, 30.0)] {
-      for pixels in [-0.4, -0.101, -0.099, -0.001, 0.05, 0.099, 0.101, 0.4] {
+      for pixels in [-0.4, -0.101, -0.1, -0.099, -0.001, 0.05, 0.099, 0.1, 0.101, 0.4] {
         scale = Scale.custom(stretch(_, slope), unstretch(_, slope, pixels / per_day, flawed))
         x = Axis((0.0, 30.0), (0.0, 30.0 * per_day), scale)
         var inspector = Inspector([days], Axes { x, y: [Axis((0.0, 1.0), (0.0, 1.0))] })
