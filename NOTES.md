@@ -77,7 +77,8 @@ None.
 - After new data, the crosshair stays only if its series still has a point with the same x and y.
 - A press during a drag cancels that drag. It isn't ignored, even if it's outside the plot.
 - A release with no drag under way is ignored, and doesn't move the crosshair.
-- Snapping, grabbing and landing allow for rounding: a few floats at the size of the axis's values,
-  and a tenth of a pixel at most. So an edge may miss its point in a view of only some 30 floats a
-  pixel. For timestamps since 1970 that's under 10 microseconds a pixel, and subtracting a start
-  avoids it. Rounding may decide between lines that are equally close, or exactly the margin apart.
+- Snapping, grabbing, landing and the limit on a custom inverse allow for rounding: a few floats at
+  the size of the axis's values, and a tenth of a pixel at most. So an edge may miss its point in a
+  view of only some 30 floats a pixel. For timestamps since 1970 that's under 10 microseconds a pixel,
+  and subtracting a start avoids it.
+  Rounding may decide between lines that are equally close, or exactly the margin apart.

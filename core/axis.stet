@@ -161,7 +161,7 @@ pub fn Axis.slide(self, range: Range, from: F64, to: F64) -> Range? {
 // Whether a value is drawn at a position, to a tenth of a pixel, since an inverse may be inexact.
 fn Axis.is_at(self, value: F64, position: F64) -> Bool {
   per_pixel = (@end.position - @start.position) / (@end.pixel - @start.pixel)
-  (@scale.forward(value) - position).abs() <= 0.1 * per_pixel.abs()
+  (@scale.forward(value) - position).abs() <= (0.1 + @rounding) * per_pixel.abs()
 }
 
 // Whether values fall as pixels rise.
