@@ -637,6 +637,15 @@ test "a moved edge lands on a point that's exactly half a pixel away, and no fur
   }
 }
 
+test "a moved edge lands on a point out of view within a thousandth of a pixel, and no further" {
+  var inspector = inspect([level_at([-5.0, 105.0])])
+  _ = inspector.add_brush(between(40.0, 60.0))
+  (offset, lands) = each((0.001, true), (-0.001, true), (0.0011, false), (-0.0011, false))
+  inspector.drag(50.0, each(5.0, 95.0) + offset)
+  (low, high) = inspector.ranges()[0]
+  expect (low == -5.0 or high == 105.0) == lands
+}
+
 test "on an axis of timestamps, a moved brush keeps the records on its edges" {
   // A reading each millisecond. The first case hangs off the plot, and the second is half a pixel
   // out.
