@@ -48,4 +48,10 @@ fn main() {
   if inspector.brush_range(id) != Range.of(940_000.0, 960_000.0) {
     panic("an edge missed its point")
   }
+
+  // This grabs the high edge from 2 pixels inside, and takes it across the plot and back.
+  _ = inspector.handle(:pointer_cancel)
+  grab_edge = Event.pointer_down(Pixel { x: 23.0, y: 200.0 })
+  time("resizing", edit inspector, [grab_edge] + sweep + [sweep[22]])
+  if inspector.brush_range(id) != Range.of(5000.0, 25_000.0) { panic("the edge wasn't put back") }
 }
