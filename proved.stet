@@ -213,6 +213,7 @@ pub fn put_edge_back(
   interludes: [Interlude],
   away: Pixel,
   back_y: F64,
+  moves_first: Bool,
 ) -> Outcome {
   require not inspector.is_dragging()
   require inspector.grab_at(from) is some(grab) and grab.part != :body
@@ -229,7 +230,13 @@ pub fn put_edge_back(
   prove keeps_edge(old inspector, from, inspector)
   prove identical(inspector.axes().x, (old inspector).axes().x)
   prove inspector.axes().x.pixels.has(from.x)
-  inspector.handle(:pointer_up(Pixel { x: from.x, y: back_y }))
+
+  back = Pixel { x: from.x, y: back_y }
+  if not moves_first { return inspector.handle(:pointer_up(back)) }
+  _ = inspector.handle(:pointer_move(back))
+  prove inspector.brush_set.held() is some(held)
+    and inspector.brush_range(held) == (old inspector).brush_range(held)
+  inspector.handle(:pointer_up(back))
 }
 
 // What's shown partway through a drag is what letting go there gives.

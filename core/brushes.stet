@@ -183,6 +183,8 @@ fn resized_edge(chart: Chart, edge: F64, offset: F64, x: F64) -> Range {
   }
 
   axis = chart.axes.x
+
+  // The offset is finite, so taking it from itself leaves 0.
   prove if axis.to_pixel(edge) is some(home) and axis.pixels.has(x) { (home - x).abs() <= 1e10 }
 
   // Back where its old value is drawn, it has that value, whatever points or ends are near.
