@@ -1,7 +1,10 @@
 # Notes
 
 ## Open questions
-None.
+- When a resized edge crosses the other one, should that other edge take in points whose x differs
+  only by rounding? Today the edge that stays put is never adjusted. So with one series at 0.3 and
+  another at 3 * 0.1, a brush from 0.3 to 0.5 has both, and after its high edge is dragged to 0.1, it
+  has only the first. Taking both would change the value of an edge that wasn't dragged.
 
 ## Rules that always hold
 1. The readout only shows points that I supplied, with the values that I supplied.
@@ -80,5 +83,5 @@ None.
 - Snapping, grabbing, landing and the limit on a custom inverse allow for rounding: a few floats at
   the size of the axis's values, and a tenth of a pixel at most. So an edge may miss its point in a
   view of only some 30 floats a pixel. For timestamps since 1970 that's under 10 microseconds a pixel,
-  and subtracting a start avoids it.
-  Rounding may decide between lines that are equally close, or exactly the margin apart.
+  and subtracting a start avoids it. Rounding may decide between lines that are equally close, or
+  exactly the margin apart.
