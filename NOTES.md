@@ -1,10 +1,7 @@
 # Notes
 
 ## Open questions
-- When a resized edge crosses the other one, should that other edge take in points whose x differs
-  only by rounding? Today the edge that stays put is never adjusted. So with one series at 0.3 and
-  another at 3 * 0.1, a brush from 0.3 to 0.5 has both, and after its high edge is dragged to 0.1, it
-  has only the first. Taking both would change the value of an edge that wasn't dragged.
+None.
 
 ## Rules that always hold
 1. The readout only shows points that I supplied, with the values that I supplied.
@@ -18,6 +15,10 @@
 8. If I move a brush so that its edge is on a point, that point is selected.
 9. If I grab an edge and put it back, my brush is exactly as it was, wherever within reach I grabbed it.
 10. A crosshair that I hid with Escape stays hidden until I move the pointer, press it, or use a key.
+11. With keys alone I can brush from any point to any other, even out of view or within one pixel. I
+    get both, and no x beyond them, rounding aside.
+12. If I cancel a key drag, or bring the crosshair back to where it took hold, every brush that I had
+    is exactly as it was.
 
 ## Other rules
 - A brush is a range of x alone, across all series.
@@ -41,10 +42,12 @@
   key moves it. A zoom, new data that keeps its point, or a key that moves nothing doesn't end it.
 - Up and Down go in the order that the series were given, skip empty ones, and don't wrap around.
 - Left and Right follow the screen, so they swap on a reversed axis.
-- The first arrow key shows the first point in the x axis's view, whatever its y, of the first series
-  that has one. A crosshair that keys placed stays until Escape, or until the pointer really moves
-  over the plot. One that the pointer placed goes when it leaves. An arrow key, Home or End counts as
-  placing it even if there's nowhere to go.
+- Page Down goes toward the series' last point and Page Up toward its first, even on a reversed axis.
+  The step is a tenth of that series' points in the x axis's view, rounded down, and at least one.
+- The first arrow or page key shows the first point in the x axis's view, whatever its y, of the first
+  series that has one. A crosshair that keys placed stays until Escape, or until the pointer really
+  moves over the plot. One that the pointer placed goes when it leaves. An arrow key, a page key, Home
+  or End counts as placing it even if there's nowhere to go, and so does beginning a key drag.
 - Once Escape has hidden the crosshair, moves to the spot where the pointer rests are ignored, even
   after a zoom or new data. That ends when the pointer really moves, leaves or is canceled, at any
   press, and when a key shows the crosshair. An Escape that hid nothing neither starts nor ends it.
@@ -63,7 +66,8 @@
   zoom too. It lands on points by its own pixel. The crosshair follows the pointer itself.
 - A drawn or resized edge may cross the other edge. If it or the pointer is at or beyond the axis's
   end, it has that end's value, whatever points are near. If they're at opposite ends, as they can be
-  on an axis a few pixels wide, the pointer decides.
+  on an axis a few pixels wide, the pointer decides. None of that about ends applies to the keys.
+- In a resize, by pointer or keys, the edge that stays put is never adjusted, even when it's crossed.
 - A resized edge that's back where its old value is now drawn, in view, has exactly that value, and
   letting go reports no change. That outranks nearby points and the axis's end. Back means within a
   thousandth of a pixel, plus rounding, as it does for a moved brush.
@@ -79,9 +83,36 @@
 - A zoom during a drag leaves the brush alone until the pointer moves sideways again.
 - After new data, the crosshair stays only if its series still has a point with the same x and y.
 - A press during a drag cancels that drag. It isn't ignored, even if it's outside the plot.
-- A release with no drag under way is ignored, and doesn't move the crosshair.
+- A release with no pointer's drag under way is ignored, and doesn't move the crosshair.
+- During any drag, B, `[`, `]`, M and Delete are ignored. So is Enter during a pointer's drag.
 - Snapping, grabbing, landing and the limit on a custom inverse allow for rounding: a few floats at
   the size of the axis's values, and a tenth of a pixel at most. So an edge may miss its point in a
   view of only some 30 floats a pixel. For timestamps since 1970 that's under 10 microseconds a pixel,
   and subtracting a start avoids it. Rounding may decide between lines that are equally close, or
   exactly the margin apart.
+
+### Brushing with the keys
+- B makes the next brush active, in the order of `brushes()`, wrapping around. With none active, it
+  takes the oldest. It changes nothing else, and is ignored if there's no brush.
+- Enter begins a new brush, shown at once, at the crosshair's x. It's ignored with no crosshair.
+- `[` and `]` take the active brush's left and right edge on the screen, and M takes all of it. The
+  range doesn't change yet. They're ignored if no brush is active, or it selects nothing.
+- The crosshair then goes to the outermost selected point at that edge, or for M to the first, which
+  has the lowest x even on a reversed axis. It keeps its series if that has a selected point, and
+  otherwise takes the first series that has.
+- The brush follows whenever the crosshair's x changes, in view or not, and only then. A zoom or new
+  data leaves its range alone.
+- A drawn or resized edge has the crosshair's x, and takes in points that differ from it only by
+  rounding. It lands on no others, however near.
+- A whole brush goes as far along the screen as the crosshair has gone since M, however little. A
+  pointer move's rules for width, landing and the scale's limits apply.
+- With the crosshair back at exactly the x where `[`, `]` or M put it, in any series, the brush has
+  exactly its old range.
+- Enter lets go, makes the brush active, and reports a change if its range is new. Escape cancels.
+  Either way the crosshair stays.
+- A press cancels a key drag, and then acts as usual. New data that hides the crosshair cancels it,
+  and so does setting or removing that brush from code.
+- The pointer's moves, leaving, releases and cancels are ignored during a key drag. Where it moved to
+  is remembered, so a later move to that same spot doesn't take the crosshair from the keys.
+- The caller is told the edge that the keys hold now, so the high edge becomes the low one once the
+  crosshair is past the edge that stays put.
