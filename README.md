@@ -61,6 +61,7 @@ longer session with two series, a resize of a brush and a zoom.
 | Point | The crosshair goes to a point on the closest line, and keeps that line until another is more than 4 pixels closer. After a change of line, it keeps the new one while the pointer is within 4 pixels of where that happened. |
 | Drag | Draws a brush, moves one by its body, or resizes one by an edge, which keeps its distance from the pointer. An edge that comes within half a pixel of a point in view lands on it. A brush or an edge that's put back is exactly as it was. |
 | Left, Right, Home, End | The neighboring, first or last point of the series. `Key.from_browser` converts a browser's key names. |
+| Page Up, Page Down | Toward the series' first or last point, by a tenth of its points in view. |
 | Up, Down | The previous or next series, at its nearest x. |
 | Escape | Cancels a drag, or else hides the crosshair until the pointer really moves or presses, or a key shows it. |
 | Delete | Removes the brush that was last clicked or dragged. |

@@ -66,7 +66,7 @@ pub type Event =
   | pointer_cancel
   | key(Key)
 
-pub type Key = left | right | up | down | home | end | escape | delete
+pub type Key = left | right | up | down | home | end | page_up | page_down | escape | delete
 
 // Converts the `key` of a browser's keyboard event.
 pub fn Key.from_browser(name: Str) -> Key? {
@@ -77,6 +77,8 @@ pub fn Key.from_browser(name: Str) -> Key? {
     "ArrowDown" => :down
     "Home" => :home
     "End" => :end
+    "PageUp" => :page_up
+    "PageDown" => :page_down
     "Escape" => :escape
     "Delete" | "Backspace" => :delete
     else => none
@@ -348,6 +350,8 @@ fn Inspector.press_key(edit self, key: Key) -> Outcome {
     :down => @navigate(:next_series)
     :home => @navigate(:first_point)
     :end => @navigate(:last_point)
+    :page_up => @navigate(:previous_page)
+    :page_down => @navigate(:next_page)
     :escape => if @is_dragging() { @cancel_drag() } else { @dismiss() }
     :delete => @remove_active_brush()
   }
@@ -508,7 +512,8 @@ spec fn leaves_crosshair_alone(was: Inspector, event: Event) -> Bool {
 // Pointing with no drag under way, and the keys that move the crosshair.
 spec fn only_inspects(was: Inspector, event: Event) -> Bool {
   match event {
-    :pointer_leave | :key(:left | :right | :up | :down | :home | :end) => true
+    :pointer_leave | :key(:left | :right | :up | :down | :home | :end | :page_up | :page_down) =>
+      true
     :pointer_move(_) | :pointer_up(_) | :pointer_cancel | :key(:escape) => not was.is_dragging()
     :pointer_down(_) | :key(:delete) => false
   }

@@ -798,3 +798,43 @@ test "new data doesn't send the keys back to the first of several equal points" 
   inspector.set_series([Series(twins + twins)])
   expect inspector.shown() == (0, 1)
 }
+
+test "the page keys' browser names are understood" {
+  expect Key.from_browser("PageUp") == :page_up and Key.from_browser("PageDown") == :page_down
+}
+
+test "a page is a tenth of the points in view, and at least one, whichever way the axis runs" {
+  var inspector = inspect_days()
+  pixels = each((0.0, 900.0), (900.0, 0.0))
+  inspector.press([:end])
+  for (last_day, record) in [(90.0, 81), (45.0, 77), (5.0, 76), (18.0, 75), (19.0, 73)] {
+    inspector.zoom((0.0, last_day), pixels)
+    inspector.press([:page_up])
+    expect inspector.shown() == (0, record)
+  }
+
+  inspector.press([:page_down])
+  expect inspector.shown() == (0, 75)
+}
+
+test "a page counts the points of the crosshair's own series, and not its gaps" {
+  broken = List.filled_by(60, i => if i % 2 == 0 { Sample.point(F64(i), 999.0) } else { :gap })
+  var inspector = inspect([flat(50.0), broken])
+  inspector.press([:home, :down, :page_down])
+  expect inspector.shown() == (1, 6)
+}
+
+test "paging stops at the ends" {
+  var inspector = inspect_days()
+  inspector.press([:home, :right, :page_up])
+  expect inspector.shown() == (0, 0)
+  inspector.press([:end, :left, :page_down])
+  expect inspector.shown() == (0, 90)
+}
+
+test "the first page key only brings the crosshair in, and it then outlasts the pointer" {
+  var inspector = inspect_days()
+  inspector.zoom((30.0, 90.0))
+  inspector.press([each(Key.page_up, Key.page_down)])
+  expect inspector.handle(:pointer_leave) == :ignored and inspector.shown() == (0, 30)
+}

@@ -6,6 +6,8 @@ import ./chart { Chart, PointId }
 pub type Step =
   | previous_point
   | next_point
+  | previous_page
+  | next_page
   | first_point
   | last_point
   | previous_series
@@ -47,6 +49,8 @@ pub fn take_step(chart: Chart, from: PointId, step: Step) -> PointId {
   match step {
     :previous_point => PointId { ..from, index: max(from.index - 1, 0) }
     :next_point => PointId { ..from, index: min(from.index + 1, last) }
+    :previous_page => PointId { ..from, index: max(from.index - page_size(chart, from.series), 0) }
+    :next_page => PointId { ..from, index: min(from.index + page_size(chart, from.series), last) }
     :first_point => PointId { ..from, index: 0 }
     :last_point => PointId { ..from, index: last }
     :previous_series => {
@@ -64,6 +68,13 @@ pub fn take_step(chart: Chart, from: PointId, step: Step) -> PointId {
       from
     }
   }
+}
+
+// A tenth of a series' points in the x axis's view, and at least one.
+fn page_size(chart: Chart, series: Size) -> Size {
+  require series < chart.series.size
+
+  max(chart.series[series].points_in(chart.axes.x.values).size / 10, 1)
 }
 
 // The point of another series that's nearest in x, or none if that series is empty.
