@@ -64,7 +64,8 @@ longer session with two series, a resize of a brush and a zoom.
 | Page Up, Page Down | Toward the series' first or last point, by a tenth of its points in view. |
 | Up, Down | The previous or next series, at its nearest x. |
 | Escape | Cancels a drag, or else hides the crosshair until the pointer really moves or presses, or a key shows it. |
-| Delete | Removes the brush that was last clicked or dragged. |
+| B | Makes the next brush active, oldest first. A brush that's clicked or dragged becomes active too. |
+| Delete | Removes the active brush. |
 
 With five series of a million points each across 1,000 pixels, a pointer move takes two
 milliseconds or less, even in a drag, and a key one or two microseconds (test/large.stet).

@@ -66,7 +66,7 @@ pub type Event =
   | pointer_cancel
   | key(Key)
 
-pub type Key = left | right | up | down | home | end | page_up | page_down | escape | delete
+pub type Key = left | right | up | down | home | end | page_up | page_down | escape | delete | b
 
 // Converts the `key` of a browser's keyboard event.
 pub fn Key.from_browser(name: Str) -> Key? {
@@ -81,6 +81,7 @@ pub fn Key.from_browser(name: Str) -> Key? {
     "PageDown" => :page_down
     "Escape" => :escape
     "Delete" | "Backspace" => :delete
+    "b" | "B" => :b
     else => none
   }
 }
@@ -207,7 +208,7 @@ pub fn Inspector.handle(edit self, event: Event) -> Outcome fails BadPointer {
   // That exception depends on who placed the crosshair and where the pointer was, so both are
   // exact.
   claim if succeeds and event is :key(key) {
-    is_by_key = was.is_keyboard_focus or key is not (:escape | :delete)
+    is_by_key = was.is_keyboard_focus or key is not (:escape | :delete | :b)
     @is_keyboard_focus == (@focus is not none and is_by_key)
   }
 
@@ -354,6 +355,7 @@ fn Inspector.press_key(edit self, key: Key) -> Outcome {
     :page_down => @navigate(:next_page)
     :escape => if @is_dragging() { @cancel_drag() } else { @dismiss() }
     :delete => @remove_active_brush()
+    :b => if not @is_dragging() and @brush_set.activate_next() { :handled } else { :ignored }
   }
 }
 
@@ -434,7 +436,7 @@ pub fn Inspector.selection(self, id: BrushId) -> List<[Point]>? {
   selected
 }
 
-// The brush that was last clicked or dragged, which the delete key removes.
+// The brush that was last clicked, dragged or chosen with B, which the delete key removes.
 pub fn Inspector.active_brush(self) -> BrushId? { @brush_set.active }
 
 // What a press would take hold of, for choosing a cursor. During a drag it goes by the brushes as
@@ -515,6 +517,6 @@ spec fn only_inspects(was: Inspector, event: Event) -> Bool {
     :pointer_leave | :key(:left | :right | :up | :down | :home | :end | :page_up | :page_down) =>
       true
     :pointer_move(_) | :pointer_up(_) | :pointer_cancel | :key(:escape) => not was.is_dragging()
-    :pointer_down(_) | :key(:delete) => false
+    :pointer_down(_) | :key(:delete | :b) => false
   }
 }

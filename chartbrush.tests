@@ -838,3 +838,42 @@ test "the first page key only brings the crosshair in, and it then outlasts the 
   inspector.press([each(Key.page_up, Key.page_down)])
   expect inspector.handle(:pointer_leave) == :ignored and inspector.shown() == (0, 30)
 }
+
+expect Key.from_browser(each("b", "B")) == :b
+
+test "B makes each brush active in turn, oldest first" {
+  var inspector = inspect_days()
+  expect inspector.handle(:key(:b)) == :ignored
+  first = inspector.add_brush(between(10.5, 16.8))
+  second = inspector.add_brush(between(40.0, 50.0))
+  for id in [first, second, first] {
+    expect inspector.handle(:key(:b)) == :handled and inspector.active_brush() == id
+  }
+
+  third = inspector.add_brush(between(1.0, 2.0))
+  expect inspector.remove_brush(first)
+  for id in [second, third, second] {
+    expect inspector.handle(:key(:b)) == :handled and inspector.active_brush() == id
+  }
+}
+
+test "B leaves the crosshair to the pointer, or hidden" {
+  var inspector = inspect_days()
+  _ = inspector.add_brush(between(10.0, 16.0))
+  inspector.move_to(300.0)
+  inspector.press([:b])
+  expect inspector.shown() == (0, 30)
+  expect inspector.handle(:pointer_leave) == :handled and inspector.shown() is none
+
+  inspector.move_to(300.0)
+  inspector.press([:escape, :b])
+  inspector.move_to(300.0)
+  expect inspector.shown() is none
+}
+
+test "B is ignored during a pointer's drag" {
+  var inspector = inspect_days()
+  _ = inspector.add_brush(between(10.0, 16.0))
+  inspector.press_at(600.0)
+  expect inspector.handle(:key(:b)) == :ignored and inspector.active_brush() is none
+}

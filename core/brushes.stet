@@ -111,6 +111,15 @@ pub fn Brushes.remove(edit self, id: BrushId) -> Bool {
   true
 }
 
+// Makes the next brush active, oldest first and wrapping around. Returns false if there's none.
+pub fn Brushes.activate_next(edit self) -> Bool {
+  ids = @settled.keys()
+  if ids.is_empty() { return false }
+  next = if @active is some(id) and ids.find(id) is some(at) { at + 1 } else { 0 }
+  @active = ids[next % ids.size]
+  true
+}
+
 fn Brushes.new_id(edit self) -> BrushId {
   @next_id += 1
   BrushId(@next_id)

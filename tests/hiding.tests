@@ -42,7 +42,7 @@ fn Model.handle(edit self, event: Event) {
       @is_dismissed = false
     }
     :key(:escape) => if not was_hidden and not was_dragging { @is_dismissed = true }
-    :key(:delete) => {}
+    :key(:delete | :b) => {}
     :key(_) => if not @inspector.series()[0].points.is_empty() {
       expect @inspector.readout() is not none
       @is_dismissed = false
