@@ -66,7 +66,19 @@ pub type Event =
   | pointer_cancel
   | key(Key)
 
-pub type Key = left | right | up | down | home | end | page_up | page_down | escape | delete | b
+pub type Key =
+  | left
+  | right
+  | up
+  | down
+  | home
+  | end
+  | page_up
+  | page_down
+  | escape
+  | delete
+  | enter
+  | b
 
 // Converts the `key` of a browser's keyboard event.
 pub fn Key.from_browser(name: Str) -> Key? {
@@ -81,6 +93,7 @@ pub fn Key.from_browser(name: Str) -> Key? {
     "PageDown" => :page_down
     "Escape" => :escape
     "Delete" | "Backspace" => :delete
+    "Enter" => :enter
     "b" | "B" => :b
     else => none
   }
@@ -110,6 +123,7 @@ pub type Inspector {
 }
   claim if @focus is some(id) { @chart.has(id) } else { @switched_at is none }
   claim if @is_keyboard_focus { @focus is not none }
+  claim if @brush_set.is_key_drag() { @is_keyboard_focus }
   claim if @is_dismissed { @focus is none and not @brush_set.is_dragging() }
   claim every pub method except [handle] {
     if @is_keyboard_focus { old @is_keyboard_focus }
@@ -159,7 +173,8 @@ pub fn Inspector.set_axes(edit self, take axes: Axes) fails MissingAxis {
 }
 
 // Swaps in new data, such as a longer series. Brushes keep their ranges, and the crosshair stays if
-// the series at the same position still has a point with the same values.
+// the series at the same position still has a point with the same values. If it doesn't stay, a key
+// drag is canceled.
 pub fn Inspector.set_series(edit self, take all_series: List<Series>) fails MissingAxis {
   claim succeeds == has_y_axes(@axes(), old all_series)
   claim identical(@brushes(), (old self).brushes()) and identical(@axes(), (old self).axes())
@@ -183,6 +198,7 @@ pub fn Inspector.set_series(edit self, take all_series: List<Series>) fails Miss
   if @focus is none {
     @is_keyboard_focus = false
     @switched_at = none
+    if @brush_set.is_key_drag() { @brush_set.cancel() }
   }
 }
 
@@ -263,7 +279,7 @@ pub fn Inspector.handle(edit self, event: Event) -> Outcome fails BadPointer {
     :pointer_leave => @hover(none)
     :pointer_cancel => {
       outcome = @hover(none)
-      if @is_dragging() { @cancel_drag() } else { outcome }
+      if @is_pointer_drag() { @cancel_drag() } else { outcome }
     }
     :key(key) => @press_key(key)
   }
@@ -275,11 +291,11 @@ fn Inspector.move_pointer(edit self, at: Pixel) -> Outcome {
 
   outcome = @hover(at)
   @brush_set.drag_to(@chart, at.x, @options.drag_threshold)
-  if @is_dragging() { :handled } else { outcome }
+  if @is_pointer_drag() { :handled } else { outcome }
 }
 
 fn Inspector.press_pointer(edit self, at: Pixel) -> Outcome {
-  // A drag that's still under way has lost its release.
+  // A pointer's drag that's still under way has lost its release, and a key drag gives way.
   was_dragging = @is_dragging()
   @brush_set.cancel()
 
@@ -294,8 +310,14 @@ fn Inspector.press_pointer(edit self, at: Pixel) -> Outcome {
 }
 
 fn Inspector.release_pointer(edit self, at: Pixel) -> Outcome {
-  if not @is_dragging() { return :ignored }
+  if not @is_pointer_drag() { return :ignored }
   _ = @move_pointer(at)
+  @let_go()
+}
+
+fn Inspector.is_pointer_drag(self) -> Bool { @is_dragging() and not @brush_set.is_key_drag() }
+
+fn Inspector.let_go(edit self) -> Outcome {
   if @brush_set.release() is some(id) { :brush_changed(id) } else { :handled }
 }
 
@@ -309,6 +331,7 @@ fn Inspector.hover(edit self, pointer: Pixel?) -> Outcome {
   has_moved = replace(edit @pointer, pointer) != pointer
   over_plot = if pointer is some(at) and @chart.is_in_plot(at) { pointer } else { none }
   if not @is_near_switch(pointer) { @switched_at = none }
+  if @brush_set.is_key_drag() { return :ignored }
 
   // A browser reports a move when the page changes under a resting pointer, which mustn't undo what
   // the keys did.
@@ -355,8 +378,17 @@ fn Inspector.press_key(edit self, key: Key) -> Outcome {
     :page_down => @navigate(:next_page)
     :escape => if @is_dragging() { @cancel_drag() } else { @dismiss() }
     :delete => @remove_active_brush()
+    :enter => if @brush_set.is_key_drag() { @let_go() } else { @begin_brush() }
     :b => if not @is_dragging() and @brush_set.activate_next() { :handled } else { :ignored }
   }
+}
+
+fn Inspector.begin_brush(edit self) -> Outcome {
+  if @is_dragging() { return :ignored }
+  id = @focus else return :ignored
+  @place_crosshair(id)
+  @brush_set.begin_at(@chart, @chart.point(id).x)
+  :handled
 }
 
 fn Inspector.remove_active_brush(edit self) -> Outcome {
@@ -373,11 +405,18 @@ fn Inspector.navigate(edit self, step: Step) -> Outcome {
   // The first arrow key only brings the crosshair in, so that the entry point isn't skipped.
   is_entering = @focus is none and step is not (:first_point | :last_point)
   to = if is_entering { from } else { take_step(@chart, from, step) }
+  @place_crosshair(to)
+  @brush_set.follow(@chart, @chart.point(to).x)
+  :handled
+}
+
+fn Inspector.place_crosshair(edit self, to: PointId) {
+  proved require @chart.has(to)
+
   if @focus != to { @switched_at = none }
   @is_dismissed = false
   @focus = to
   @is_keyboard_focus = true
-  :handled
 }
 
 fn Inspector.dismiss(edit self) -> Outcome {
@@ -448,7 +487,7 @@ pub fn Inspector.grab_at(self, at: Pixel) -> Grab? {
   grab_at(@brushes(), @chart.axes.x, at.x, @options.edge_reach)
 }
 
-// True from a press in the plot until it's let go or canceled.
+// True from a press in the plot, or a key that takes hold, until it's let go or canceled.
 pub fn Inspector.is_dragging(self) -> Bool { @brush_set.is_dragging() }
 
 pub fn Inspector.add_brush(edit self, range: Range) -> BrushId {
@@ -517,6 +556,6 @@ spec fn only_inspects(was: Inspector, event: Event) -> Bool {
     :pointer_leave | :key(:left | :right | :up | :down | :home | :end | :page_up | :page_down) =>
       true
     :pointer_move(_) | :pointer_up(_) | :pointer_cancel | :key(:escape) => not was.is_dragging()
-    :pointer_down(_) | :key(:delete | :b) => false
+    :pointer_down(_) | :key(:delete | :enter | :b) => false
   }
 }

@@ -877,3 +877,122 @@ test "B is ignored during a pointer's drag" {
   inspector.press_at(600.0)
   expect inspector.handle(:key(:b)) == :ignored and inspector.active_brush() is none
 }
+
+expect Key.from_browser("Enter") == :enter
+
+test "Enter draws a brush as the crosshair moves, and reports it once it's let go" {
+  var inspector = inspect_days()
+  inspector.press([:home, :page_down, :enter])
+  expect inspector.ranges() == [(9.0, 9.0)] and inspector.is_dragging()
+  for key in [Key.page_down, Key.right] { expect inspector.handle(:key(key)) == :handled }
+  expect inspector.ranges() == [(9.0, 19.0)] and inspector.active_brush() is none
+
+  :brush_changed(id) = inspector.handle(:key(:enter)) else panic("a brush was drawn")
+  expect inspector.active_brush() == id and not inspector.is_dragging()
+  expect inspector.records(id) == [List.filled_by(11, i => 9 + i)] and inspector.shown() == (0, 19)
+}
+
+test "Escape cancels a key drag, and leaves the crosshair" {
+  var inspector = inspect_days()
+  inspector.press([:home, :page_down, :enter, :page_down, :right, :escape])
+  expect inspector.ranges() == [] and inspector.shown() == (0, 19)
+}
+
+test "a brush that's begun at the pointer's crosshair takes it from the pointer" {
+  var inspector = inspect_days()
+  inspector.move_to(300.0)
+  inspector.press([:enter, :enter])
+  expect inspector.handle(:pointer_leave) == :ignored and inspector.shown() == (0, 30)
+  expect inspector.ranges() == [(30.0, 30.0)]
+}
+
+const crowded = [0.0, 0.00001, 0.00002, 0.00003, 90.0]
+
+test "the keys put an edge between points that share a pixel, in view or not" {
+  var inspector = inspect([level_at(crowded)])
+  inspector.zoom((each(0.0, 50.0), 90.0), (0.0, 900.0))
+  inspector.press([:home, :right, :enter, :right, :enter])
+  expect inspector.records(inspector.brushes()[0].id) == [[1, 2]]
+}
+
+// Two series of tenths, which are rounded differently at 0.3, 0.6 and 0.7.
+fn inspect_tenths() -> Inspector {
+  var inspector = inspect([
+    level_at(List.filled_by(11, i => F64(i) / 10.0)),
+    level_at(List.filled_by(11, i => F64(i) * 0.1)),
+  ])
+  inspector.zoom((0.0, 1.0), (0.0, 900.0))
+  inspector
+}
+
+test "both edges that the keys draw take in points whose x differs only by rounding" {
+  var inspector = inspect_tenths()
+  inspector.press(
+    each(
+      [:home, :right, :enter, :right, :right, :enter],
+      [:home, :right, :right, :right, :enter, :left, :left, :enter],
+    )
+  )
+  expect inspector.records(inspector.brushes()[0].id) == [[1, 2, 3], [1, 2, 3]]
+}
+
+test "the pointer is ignored during a key drag, and has to really move after it" {
+  var inspector = inspect_days()
+  inspector.press([:home, :enter, :right])
+  at = Pixel { x: 700.0, y: 50.0 }
+  for event in [Event.pointer_leave, :pointer_cancel, :pointer_move(at), :pointer_up(at)] {
+    expect inspector.handle(event) == :ignored
+    expect inspector.ranges() == [(0.0, 1.0)] and inspector.shown() == (0, 1)
+  }
+
+  expect inspector.handle(:key(:enter)) is :brush_changed(_)
+  expect inspector.handle(:pointer_move(at)) == :ignored and inspector.shown() == (0, 1)
+  inspector.move_to(701.0)
+  expect inspector.shown() == (0, 70)
+}
+
+test "a press cancels a key drag, and Enter and B are then ignored until the release" {
+  var inspector = inspect_days()
+  inspector.press([:home, :enter, :right])
+  inspector.press_at(600.0)
+  expect inspector.ranges() == [] and inspector.shown() == (0, 60)
+  for key in [Key.enter, Key.b] { expect inspector.handle(:key(key)) == :ignored }
+  expect inspector.release_at(600.0) == :handled and inspector.handle(:key(:enter)) == :handled
+}
+
+test "new data cancels a key drag only if it hides the crosshair" {
+  var inspector = inspect_days()
+  inspector.press([:home, :enter, :right])
+  inspector.set_series([Series(level_at(List.filled_by(92, day => F64(day))))])
+  expect inspector.is_dragging() and inspector.ranges() == [(0.0, 1.0)]
+
+  inspector.set_series([Series(List.filled_by(91, day => Sample.point(F64(day), 60.0)))])
+  expect inspector.shown() is none and inspector.ranges() == [] and not inspector.is_dragging()
+  expect inspector.handle(:key(:enter)) == :ignored
+}
+
+test "after new data, a key drag's range stays until the crosshair's x changes" {
+  var inspector = inspect([level_at([0.1, 0.3])])
+  inspector.press([:home, :enter, :right])
+  inspector.set_series([Series(level_at([0.1, 0.3])), Series(level_at([3.0 * 0.1]))])
+  inspector.press([:end])
+  expect inspector.ranges() == [(0.1, 0.3)]
+  inspector.press([:left, :right])
+  expect inspector.ranges() == [(0.1, 3.0 * 0.1)]
+}
+
+test "setting or removing the brush that the keys hold cancels their drag" {
+  var inspector = inspect_days()
+  inspector.press([:home, :enter, :right])
+  id = inspector.brushes()[0].id
+  is_set = each(true, false)
+  expect if is_set {
+    inspector.set_brush(id, between(5.0, 6.0))
+  } else {
+    inspector.remove_brush(id)
+  }
+
+  inspector.press([:right])
+  expect not inspector.is_dragging()
+    and inspector.ranges() == if is_set { [(5.0, 6.0)] } else { [] }
+}

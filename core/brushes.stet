@@ -23,12 +23,18 @@ type Grip =
   | resizing(anchor: F64, edge: F64, offset: F64)
   | carrying(range: Range, grabbed: F64)
 
+type PointerHold { grip: Grip, pressed_x: F64, last_x: F64 }
+
+// The keys follow the crosshair's x, which is a value and not a pixel. The range is the one that
+// the brush had when they took hold.
+type KeyHold { range: Range, last_x: F64 }
+
+type Hold = pointer(PointerHold) | keys(KeyHold)
+
 // A drag only writes to its draft, so canceling it leaves nothing to undo.
 type Drag {
   id: BrushId,
-  grip: Grip,
-  pressed_x: F64,
-  last_x: F64,
+  hold: Hold,
   draft: Range? = none,  // None while the press could still be a click.
 }
 
@@ -49,7 +55,8 @@ pub spec fn Brushes.held(self) -> BrushId? { @drag?.id }
 // Whether the drag holds an edge of a range, as a press at x on this axis took it.
 pub spec fn Brushes.holds_edge(self, range: Range, axis: Axis, x: F64) -> Bool {
   @drag is some(drag)
-    and drag.grip is :resizing(anchor, edge, offset)
+    and drag.hold is :pointer(hold)
+    and hold.grip is :resizing(anchor, edge, offset)
     and ((edge == range.low and anchor == range.high)
       or (edge == range.high and anchor == range.low))
     and is_offset(axis, edge, offset, x)
@@ -88,6 +95,8 @@ pub fn Brushes.all(self) -> List<Brush> {
 }
 
 pub fn Brushes.is_dragging(self) -> Bool { @drag is not none }
+
+pub fn Brushes.is_key_drag(self) -> Bool { @drag is some(drag) and drag.hold is :keys(_) }
 
 pub fn Brushes.add(edit self, range: Range) -> BrushId {
   id = @new_id()
@@ -141,21 +150,40 @@ pub fn Brushes.press(edit self, chart: Chart, x: F64, grab: Grab?) {
     }
   }
 
-  @drag = Drag { id, grip, pressed_x: x, last_x: x }
+  @drag = Drag { id, hold: :pointer(PointerHold { grip, pressed_x: x, last_x: x }) }
 }
 
 pub fn Brushes.drag_to(edit self, chart: Chart, x: F64, threshold: Distance) {
   edit drag = @drag else return
+  :pointer(hold) = edit drag.hold else return
 
   // After a zoom, a pointer that hasn't moved is over another value, and the brush mustn't follow.
-  if replace(edit drag.last_x, x) == x { return }
-  if drag.draft is none and (x - drag.pressed_x).abs() < threshold { return }
+  if replace(edit hold.last_x, x) == x { return }
+  if drag.draft is none and (x - hold.pressed_x).abs() < threshold { return }
 
-  drag.draft = match drag.grip {
+  drag.draft = match hold.grip {
     :drawing(anchor) => anchor.covering(edge_at(chart, x))
     :resizing(anchor, edge, offset) => only(anchor).covering(resized_edge(chart, edge, offset, x))
     :carrying(range, grabbed) => carry(chart, range, grabbed, x) else drag.draft else range
   }
+}
+
+// Begins a new brush with the keys, at the crosshair's x.
+pub fn Brushes.begin_at(edit self, chart: Chart, x: F64) {
+  range = land_on(chart, x)
+  id = @new_id()
+  @drag = Drag { id, hold: :keys(KeyHold { range, last_x: x }), draft: range }
+}
+
+// Has a brush that the keys hold follow the crosshair to an x.
+pub fn Brushes.follow(edit self, chart: Chart, x: F64) {
+  edit drag = @drag else return
+  :keys(hold) = edit drag.hold else return
+
+  // After a zoom or new data, the same x could give another range.
+  if replace(edit hold.last_x, x) == x { return }
+
+  drag.draft = hold.range.covering(land_on(chart, x))
 }
 
 // Ends the drag, and returns the brush that it drew or changed, if any.

@@ -20,14 +20,19 @@ fn level(size: Int, y: F64) -> List<Series> {
 }
 
 // An Inspector, where its pointer rests, and whether Escape is keeping its crosshair hidden.
-data Model { inspector: Inspector, pointer: Pixel? = none, is_dismissed: Bool = false }
+data Model {
+  inspector: Inspector,
+  pointer: Pixel? = none,
+  is_dismissed: Bool = false,
+  is_key_drag: Bool = false,
+}
 
 fn Model.handle(edit self, event: Event) {
   (was_hidden, was_dragging) = (@inspector.readout() is none, @inspector.is_dragging())
   outcome = @inspector.handle(event)
   match event {
     :pointer_move(at) if @is_dismissed and at == @pointer => expect outcome == :ignored
-    :pointer_up(_) if not was_dragging => {}
+    :pointer_up(_) if not was_dragging or @is_key_drag => {}
     :pointer_move(at) | :pointer_down(at) | :pointer_up(at) => {
       @pointer = at
       @is_dismissed = false
@@ -43,11 +48,17 @@ fn Model.handle(edit self, event: Event) {
     }
     :key(:escape) => if not was_hidden and not was_dragging { @is_dismissed = true }
     :key(:delete | :b) => {}
+    :key(:enter) => {
+      expect (@inspector.readout() is none) == was_hidden
+      if not was_dragging { @is_key_drag = true }
+    }
     :key(_) => if not @inspector.series()[0].points.is_empty() {
       expect @inspector.readout() is not none
       @is_dismissed = false
     }
   }
+
+  if event is :pointer_down(_) or not @inspector.is_dragging() { @is_key_drag = false }
 }
 
 test "Escape hides the crosshair until the pointer moves or presses, or a key shows it" (
