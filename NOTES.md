@@ -103,7 +103,9 @@ None.
 - The brush follows whenever the crosshair's x changes, in view or not, and only then. A zoom or new
   data leaves its range alone.
 - A drawn or resized edge has the crosshair's x, and takes in points that differ from it only by
-  rounding. It lands on no others, however near.
+  rounding. It lands on no others, however near. Rounding is a few floats at the size of that x, if
+  that's within a tenth of a pixel. It's also the axis's own allowance (above, and a billionth of a
+  pixel at least), both on the screen and as a share of the values in view.
 - A whole brush goes as far along the screen as the crosshair has gone since M, however little. A
   pointer move's rules for width, landing and the scale's limits apply.
 - With the crosshair back at exactly the x where `[`, `]` or M put it, in any series, the brush has

@@ -996,3 +996,27 @@ test "setting or removing the brush that the keys hold cancels their drag" {
   expect not inspector.is_dragging()
     and inspector.ranges() == if is_set { [(5.0, 6.0)] } else { [] }
 }
+
+test "far from the view, a key edge still takes in a point that differs only by rounding" {
+  var inspector = inspect([level_at([-0.3, 0.3]), level_at([-3.0 * 0.1, 3.0 * 0.1])])
+  x = each(Axis((0.0, 1e-6), (0.0, 900.0)), Axis((1.0, 10.0), (0.0, 900.0), :log))
+  inspector.set_axes(Axes { ..plain_axes(), x })
+  inspector.press([:home, :enter, :end, :enter])
+  expect inspector.records(inspector.brushes()[0].id) == [[0, 1], [0, 1]]
+}
+
+test "a key edge doesn't take in far values that a scale squeezes onto one spot" {
+  var inspector = inspect([level_at([2.0, 1e13, 2e13, 3e13])])
+  x = Axis((1.0, 10.0), (0.0, 900.0), :custom(reciprocal, reciprocal))
+  inspector.set_axes(Axes { ..plain_axes(), x })
+  inspector.press([:home, :enter, :right, :right, :enter])
+  expect inspector.ranges() == [(2.0, 2e13)]
+}
+
+test "a key edge tells apart timestamps that are drawn apart, though they differ by a float" {
+  times = List.filled_by(20, i => 1.8e18 + 256.0 * F64(i))
+  var inspector = inspect([level_at(times)])
+  inspector.zoom((times[each(0, 10)], times[19]))
+  inspector.press([:home, :right, :enter, :right, :enter])
+  expect inspector.ranges() == [(times[1], times[2])]
+}

@@ -115,6 +115,19 @@ internal fn Axis.is_within(self, value: F64, pixel: F64, reach: F64) -> Bool {
   (@project(value) - pixel).abs() <= reach + @rounding
 }
 
+// Whether one value differs from another only by rounding, however far from the view they are.
+// Pixels alone can't say, since a scale may squeeze far values together, or have no place for them.
+internal fn Axis.is_rounding_of(self, other: F64, value: F64) -> Bool {
+  gap = (other - value).abs()
+  pixels = (@project(other) - @project(value)).abs()
+
+  // This is written so that values with no place, whose pixels are NaN, aren't drawn apart.
+  if gap <= 4.0 * F64.epsilon() * value.abs() { return not (pixels > most_rounding) }
+
+  per_pixel = (@values.high - @values.low) / (@pixels.high - @pixels.low)
+  pixels <= @rounding and gap <= @rounding * per_pixel
+}
+
 // A pixel at or beyond an end gets exactly that end's value, with no rounding.
 pub fn Axis.to_value(self, pixel: F64) -> F64 {
   claim @values.has(result)

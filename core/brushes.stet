@@ -170,7 +170,7 @@ pub fn Brushes.drag_to(edit self, chart: Chart, x: F64, threshold: Distance) {
 
 // Begins a new brush with the keys, at the crosshair's x.
 pub fn Brushes.begin_at(edit self, chart: Chart, x: F64) {
-  range = land_on(chart, x)
+  range = key_edge(chart, x)
   id = @new_id()
   @drag = Drag { id, hold: :keys(KeyHold { range, last_x: x }), draft: range }
 }
@@ -183,7 +183,7 @@ pub fn Brushes.follow(edit self, chart: Chart, x: F64) {
   // After a zoom or new data, the same x could give another range.
   if replace(edit hold.last_x, x) == x { return }
 
-  drag.draft = hold.range.covering(land_on(chart, x))
+  drag.draft = hold.range.covering(key_edge(chart, x))
 }
 
 // Ends the drag, and returns the brush that it drew or changed, if any.
@@ -274,11 +274,21 @@ fn land_edge(chart: Chart, edge: F64) -> Range {
 fn land_on(chart: Chart, x: F64) -> Range {
   axis = chart.axes.x
   pixel = axis.project(x)
+  take_in(chart, x, other => axis.is_within(other, pixel, 0.0))
+}
+
+// The values that an edge at the crosshair's x has to cover. Unlike a pointer, it can be anywhere.
+fn key_edge(chart: Chart, x: F64) -> Range {
+  take_in(chart, x, other => chart.axes.x.is_rounding_of(other, x))
+}
+
+// The range of x and the points around it that count as the same.
+fn take_in(chart: Chart, x: F64, is_same: pure fn(F64) -> Bool) -> Range {
   var landed = only(x)
   for line in chart.series {
     points = line.points
-    start = points.partition_point(point => point.x < x and not axis.is_within(point.x, pixel, 0.0))
-    end = points.partition_point(point => point.x <= x or axis.is_within(point.x, pixel, 0.0))
+    start = points.partition_point(point => point.x < x and not is_same(point.x))
+    end = points.partition_point(point => point.x <= x or is_same(point.x))
     if start < end {
       landed = landed.covering(only(points[start].x)).covering(only(points[end - 1].x))
     }
