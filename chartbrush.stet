@@ -8,10 +8,10 @@ pub module
 must only panic explicitly
 
 import ./core/axis
-import ./core/brushes { Brushes }
+import ./core/brushes { Brushes, KeyAction }
 import ./core/chart { Chart, has_y_axes }
 import ./core/grabbing { grab_at }
-import ./core/navigation { Step, entry_point, take_step }
+import ./core/navigation { Step, entry_point, outermost_point, take_step }
 import ./core/picking { is_fair, pick, pick_on_line }
 import ./core/range
 import ./core/readout { fits_plot, is_complete, is_faithful, is_spaced, readout_at }
@@ -79,6 +79,8 @@ pub type Key =
   | delete
   | enter
   | b
+  | left_bracket
+  | right_bracket
 
 // Converts the `key` of a browser's keyboard event.
 pub fn Key.from_browser(name: Str) -> Key? {
@@ -95,6 +97,8 @@ pub fn Key.from_browser(name: Str) -> Key? {
     "Delete" | "Backspace" => :delete
     "Enter" => :enter
     "b" | "B" => :b
+    "[" => :left_bracket
+    "]" => :right_bracket
     else => none
   }
 }
@@ -380,6 +384,8 @@ fn Inspector.press_key(edit self, key: Key) -> Outcome {
     :delete => @remove_active_brush()
     :enter => if @brush_set.is_key_drag() { @let_go() } else { @begin_brush() }
     :b => if not @is_dragging() and @brush_set.activate_next() { :handled } else { :ignored }
+    :left_bracket => @take_hold(:resizing(if is_reversed { :high } else { :low }))
+    :right_bracket => @take_hold(:resizing(if is_reversed { :low } else { :high }))
   }
 }
 
@@ -388,6 +394,17 @@ fn Inspector.begin_brush(edit self) -> Outcome {
   id = @focus else return :ignored
   @place_crosshair(id)
   @brush_set.begin_at(@chart, @chart.point(id).x)
+  :handled
+}
+
+fn Inspector.take_hold(edit self, action: KeyAction) -> Outcome {
+  if @is_dragging() { return :ignored }
+  id = @active_brush() else return :ignored
+  range = @brush_range(id) else panic("the active brush exists")
+  edge = if action is :resizing(held) { held } else { :low }
+  to = outermost_point(@chart, range, edge, @focus?.series) else return :ignored
+  @place_crosshair(to)
+  @brush_set.take_hold(Brush { id, range }, action, @chart.point(to).x)
   :handled
 }
 
@@ -556,6 +573,6 @@ spec fn only_inspects(was: Inspector, event: Event) -> Bool {
     :pointer_leave | :key(:left | :right | :up | :down | :home | :end | :page_up | :page_down) =>
       true
     :pointer_move(_) | :pointer_up(_) | :pointer_cancel | :key(:escape) => not was.is_dragging()
-    :pointer_down(_) | :key(:delete | :enter | :b) => false
+    :pointer_down(_) | :key(:delete | :enter | :b | :left_bracket | :right_bracket) => false
   }
 }

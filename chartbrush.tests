@@ -1020,3 +1020,86 @@ test "a key edge tells apart timestamps that are drawn apart, though they differ
   inspector.press([:home, :right, :enter, :right, :enter])
   expect inspector.ranges() == [(times[1], times[2])]
 }
+
+expect Key.from_browser("[") == :left_bracket and Key.from_browser("]") == :right_bracket
+
+test "a bracket takes an edge, which follows the crosshair, can be put back and can cross" {
+  var inspector = inspect_days()
+  id = inspector.add_brush(between(10.5, 16.8))
+  _ = inspector.add_brush(between(40.0, 50.0))
+  inspector.press([:b, :b, :b, :right_bracket])
+  expect inspector.shown() == (0, 16) and inspector.ranges() == [(10.5, 16.8), (40.0, 50.0)]
+  inspector.press([:right])
+  expect inspector.ranges()[0] == (10.5, 17.0)
+  inspector.press([:left])
+  expect inspector.ranges()[0] == (10.5, 16.8) and inspector.handle(:key(:enter)) == :handled
+
+  inspector.press([:right_bracket, :home])
+  expect inspector.handle(:key(:enter)) == :brush_changed(id)
+  expect inspector.ranges() == [(0.0, 10.5), (40.0, 50.0)]
+}
+
+test "the brackets follow the screen" {
+  var inspector = inspect_days()
+  inspector.zoom((0.0, 90.0), (900.0, 0.0))
+  _ = inspector.add_brush(between(10.5, 16.8))
+  (key, record, range) =
+    each((Key.right_bracket, 11, (10.0, 16.8)), (Key.left_bracket, 16, (10.5, 15.0)))
+  inspector.press([:b, key])
+  expect inspector.shown() == (0, record)
+  inspector.press([:right])
+  expect inspector.ranges() == [range]
+}
+
+test "a bracket is ignored unless the active brush selects a point" {
+  var inspector = inspect_days()
+  _ = inspector.add_brush(between(10.2, 10.8))
+  inspector.press([:b])
+  expect inspector.handle(:key(:left_bracket)) == :ignored and inspector.shown() is none
+  inspector.set_series(inspector.series() + [Series(level_at([10.5]))])
+  expect inspector.handle(:key(:left_bracket)) == :handled and inspector.shown() == (1, 0)
+
+  inspector.drag(600.0, 600.0)
+  expect inspector.handle(:key(:left_bracket)) == :ignored
+}
+
+test "a bracket keeps the crosshair's series if it can, and takes the outermost of equal points" {
+  var inspector = inspect([level_at([5.0]), level_at([12.0, 18.0]), level_at([14.0, 14.0, 14.0])])
+  _ = inspector.add_brush(between(10.0, 20.0))
+  inspector.press([:b, :home, :right_bracket])
+  expect inspector.shown() == (1, 1)
+  inspector.press([:escape, :down, :right_bracket])
+  expect inspector.shown() == (2, 2)
+  inspector.press([:escape, :left_bracket])
+  expect inspector.shown() == (2, 0)
+  inspector.press([:right])
+  expect inspector.ranges() == [(10.0, 20.0)]
+}
+
+test "the edge that stays put isn't adjusted when the other crosses it, by pointer or keys" {
+  var inspector = inspect_tenths()
+  id = inspector.add_brush(between(0.3, 0.5))
+  if each(true, false) {
+    inspector.drag(450.0, 90.0)
+  } else {
+    inspector.press([:b, :right_bracket, :home, :right, :enter])
+  }
+
+  expect inspector.ranges() == [(0.1, 0.3)] and inspector.records(id) == [[1, 2, 3], [1, 2]]
+}
+
+test "during any drag, the keys that choose, take or remove a brush are ignored" {
+  var inspector = inspect_days()
+  id = inspector.add_brush(between(10.0, 16.0))
+  _ = inspector.add_brush(between(40.0, 50.0))
+  inspector.press([:b, :home])
+  _ = inspector.handle(
+    each(:key(:enter), :key(:right_bracket), :pointer_down(Pixel { x: 600.0, y: 50.0 }))
+  )
+  before = (inspector.ranges(), inspector.shown())
+  for key in [Key.b, Key.left_bracket, Key.right_bracket, Key.delete] {
+    expect inspector.handle(:key(key)) == :ignored
+  }
+
+  expect (inspector.ranges(), inspector.shown()) == before and inspector.active_brush() == id
+}

@@ -3,7 +3,7 @@
 import ./axis { Axis }
 import ./chart { Chart, Distance }
 import ./grabbing { Grab }
-import ./range { Range }
+import ./range { Edge, Range }
 
 // Pixels that are this close are taken to be the same.
 const same_spot = 0.001
@@ -25,9 +25,11 @@ type Grip =
 
 type PointerHold { grip: Grip, pressed_x: F64, last_x: F64 }
 
-// The keys follow the crosshair's x, which is a value and not a pixel. The range is the one that
-// the brush had when they took hold.
-type KeyHold { range: Range, last_x: F64 }
+pub type KeyAction = drawing | resizing(Edge)
+
+// The keys follow the crosshair's x, which is a value and not a pixel. The range and the first x
+// are from when they took hold.
+type KeyHold { action: KeyAction, range: Range, first_x: F64, last_x: F64 }
 
 type Hold = pointer(PointerHold) | keys(KeyHold)
 
@@ -35,7 +37,7 @@ type Hold = pointer(PointerHold) | keys(KeyHold)
 type Drag {
   id: BrushId,
   hold: Hold,
-  draft: Range? = none,  // None while the press could still be a click.
+  draft: Range? = none,  // None while a press could still be a click, or until the keys move it.
 }
 
 pub type Brushes {
@@ -172,7 +174,16 @@ pub fn Brushes.drag_to(edit self, chart: Chart, x: F64, threshold: Distance) {
 pub fn Brushes.begin_at(edit self, chart: Chart, x: F64) {
   range = key_edge(chart, x)
   id = @new_id()
-  @drag = Drag { id, hold: :keys(KeyHold { range, last_x: x }), draft: range }
+  hold = KeyHold { action: :drawing, range, first_x: x, last_x: x }
+  @drag = Drag { id, hold: :keys(hold), draft: range }
+}
+
+// Takes hold of a brush with the keys, which have put the crosshair at x.
+pub fn Brushes.take_hold(edit self, brush: Brush, action: KeyAction, x: F64) {
+  proved require @settled.has(brush.id)
+
+  hold = KeyHold { action, range: brush.range, first_x: x, last_x: x }
+  @drag = Drag { id: brush.id, hold: :keys(hold) }
 }
 
 // Has a brush that the keys hold follow the crosshair to an x.
@@ -183,7 +194,13 @@ pub fn Brushes.follow(edit self, chart: Chart, x: F64) {
   // After a zoom or new data, the same x could give another range.
   if replace(edit hold.last_x, x) == x { return }
 
-  drag.draft = hold.range.covering(key_edge(chart, x))
+  range = hold.range
+  drag.draft = match hold.action {
+    :drawing => range.covering(key_edge(chart, x))
+    _ if x == hold.first_x => range
+    :resizing(:low) => only(range.high).covering(key_edge(chart, x))
+    :resizing(:high) => only(range.low).covering(key_edge(chart, x))
+  }
 }
 
 // Ends the drag, and returns the brush that it drew or changed, if any.

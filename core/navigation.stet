@@ -2,6 +2,7 @@
 // points which are drawn on top of each other are all reached.
 
 import ./chart { Chart, PointId }
+import ./range { Edge, Range }
 
 pub type Step =
   | previous_point
@@ -25,6 +26,30 @@ pub fn entry_point(chart: Chart) -> PointId? {
   }
 
   PointId { series: try chart.series.find_where(line => not line.points.is_empty()), index: 0 }
+}
+
+// The outermost point in a range at one of its edges, or none if it has no points. It's in the
+// preferred series if that has one there, and otherwise in the first that has.
+pub fn outermost_point(chart: Chart, range: Range, edge: Edge, preferred: Size?) -> PointId? {
+  require if preferred is some(series) { series < chart.series.size }
+
+  if preferred is some(series) and outermost_in(chart, series, range, edge) is some(id) {
+    return id
+  }
+
+  for series in 0..chart.series.size {
+    if outermost_in(chart, series, range, edge) is some(id) { return id }
+  }
+
+  none
+}
+
+fn outermost_in(chart: Chart, series: Size, range: Range, edge: Edge) -> PointId? {
+  require series < chart.series.size
+
+  (start, end) = chart.series[series].indexes_in(range)
+  if start == end { return none }
+  PointId { series, index: if edge == :low { start } else { end - 1 } }
 }
 
 // A step that has nowhere to go stays where it is.

@@ -2,6 +2,9 @@
 pub type Range { pub readonly low: F64, pub readonly high: F64 }
   where low.is_finite() and high.is_finite() and low <= high
 
+// The low edge is the one with the lower value, whichever side of the screen it's on.
+pub type Edge = low | high
+
 // The ends may come in either order. Returns none if one of them isn't finite.
 pub fn Range.of(a: F64, b: F64) -> Range? {
   claim (result is not none) == (a.is_finite() and b.is_finite())

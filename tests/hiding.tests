@@ -52,6 +52,11 @@ fn Model.handle(edit self, event: Event) {
       expect (@inspector.readout() is none) == was_hidden
       if not was_dragging { @is_key_drag = true }
     }
+    :key(:left_bracket | :right_bracket) => if outcome == :handled {
+      expect @inspector.readout() is not none
+      @is_dismissed = false
+      @is_key_drag = true
+    }
     :key(_) => if not @inspector.series()[0].points.is_empty() {
       expect @inspector.readout() is not none
       @is_dismissed = false
