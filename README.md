@@ -65,6 +65,7 @@ longer session with two series, a resize of a brush and a zoom.
 | Up, Down | The previous or next series, at its nearest x. |
 | Enter | Begins a brush at the crosshair, which then follows the keys that move it. That's a *key drag*. Enter again lets go. The pointer is ignored meanwhile, but a press cancels it. |
 | `[`, `]` | Begins a key drag of the active brush's left or right edge, from its outermost selected point. |
+| M | Begins a key drag of all of the active brush, from its first selected point. It goes as far along the screen as the crosshair does. |
 | Escape | Cancels a drag, or else hides the crosshair until the pointer really moves or presses, or a key shows it. |
 | B | Makes the next brush active, oldest first. A brush that's clicked or dragged becomes active too. |
 | Delete | Removes the active brush. |

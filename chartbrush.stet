@@ -81,6 +81,7 @@ pub type Key =
   | b
   | left_bracket
   | right_bracket
+  | m
 
 // Converts the `key` of a browser's keyboard event.
 pub fn Key.from_browser(name: Str) -> Key? {
@@ -99,6 +100,7 @@ pub fn Key.from_browser(name: Str) -> Key? {
     "b" | "B" => :b
     "[" => :left_bracket
     "]" => :right_bracket
+    "m" | "M" => :m
     else => none
   }
 }
@@ -386,6 +388,7 @@ fn Inspector.press_key(edit self, key: Key) -> Outcome {
     :b => if not @is_dragging() and @brush_set.activate_next() { :handled } else { :ignored }
     :left_bracket => @take_hold(:resizing(if is_reversed { :high } else { :low }))
     :right_bracket => @take_hold(:resizing(if is_reversed { :low } else { :high }))
+    :m => @take_hold(:moving)
   }
 }
 
@@ -573,6 +576,6 @@ spec fn only_inspects(was: Inspector, event: Event) -> Bool {
     :pointer_leave | :key(:left | :right | :up | :down | :home | :end | :page_up | :page_down) =>
       true
     :pointer_move(_) | :pointer_up(_) | :pointer_cancel | :key(:escape) => not was.is_dragging()
-    :pointer_down(_) | :key(:delete | :enter | :b | :left_bracket | :right_bracket) => false
+    :pointer_down(_) | :key(:delete | :enter | :b | :left_bracket | :right_bracket | :m) => false
   }
 }

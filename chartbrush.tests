@@ -1097,9 +1097,67 @@ test "during any drag, the keys that choose, take or remove a brush are ignored"
     each(:key(:enter), :key(:right_bracket), :pointer_down(Pixel { x: 600.0, y: 50.0 }))
   )
   before = (inspector.ranges(), inspector.shown())
-  for key in [Key.b, Key.left_bracket, Key.right_bracket, Key.delete] {
+  for key in [Key.b, Key.left_bracket, Key.right_bracket, Key.m, Key.delete] {
     expect inspector.handle(:key(key)) == :ignored
   }
 
   expect (inspector.ranges(), inspector.shown()) == before and inspector.active_brush() == id
+}
+
+expect Key.from_browser(each("m", "M")) == :m
+
+test "M moves a brush as far as the crosshair goes from its first point" {
+  var inspector = inspect_days()
+  inspector.zoom((0.0, 90.0), each((0.0, 900.0), (900.0, 0.0)))
+  id = inspector.add_brush(between(10.0, 16.0))
+  inspector.press([:b, :m])
+  expect inspector.shown() == (0, 10)
+  inspector.press([:page_down])
+  expect inspector.handle(:key(:enter)) == :brush_changed(id)
+  expect inspector.ranges() == [(19.0, 25.0)]
+}
+
+test "on a log axis, a brush that M moves keeps its width on the screen" {
+  var inspector = inspect([level_at([1.0, 10.0, 100.0, 1e3, 1e4])])
+  inspector.set_axes(Axes { ..plain_axes(), x: Axis((1.0, 1e4), (0.0, 900.0), :log) })
+  _ = inspector.add_brush(between(10.0, 100.0))
+  inspector.press([:b, :m, :right, :enter])
+  expect inspector.ranges() == [(100.0, 1e3)]
+}
+
+test "M moves a brush by a tiny part of a pixel, in view or not" {
+  var inspector = inspect([level_at(crowded)])
+  inspector.zoom((each(0.0, 50.0), 90.0), (0.0, 900.0))
+  inspector.press([:home, :right, :enter, :right, :enter, :m, :right, :enter])
+  expect inspector.records(inspector.brushes()[0].id) == [[2, 3]]
+}
+
+test "a brush that M brings back has its old range, though its edges are near points" {
+  var inspector = inspect_days()
+  _ = inspector.add_brush(between(10.02, 16.02))
+  inspector.press([:b, :m, :right])
+  expect inspector.ranges() == [(11.0, 17.0)]
+  inspector.zoom((0.0, 5.0))
+  expect inspector.ranges() == [(11.0, 17.0)]
+  inspector.press([:left])
+  expect inspector.handle(:key(:enter)) == :handled and inspector.ranges() == [(10.02, 16.02)]
+}
+
+test "a brush stays where it was last shown when M would take it beyond its scale" {
+  var inspector = inspect([level_at([-1.0, 0.0, 1.0, 10.0, 100.0])])
+  inspector.set_axes(Axes { ..plain_axes(), x: Axis((1.0, 1e4), (0.0, 900.0), :log) })
+  _ = inspector.add_brush(between(10.0, 100.0))
+  inspector.press([:b, :m])
+  for record in [2, 1, 0] {
+    inspector.press([:left])
+    expect inspector.shown() == (0, record) and inspector.ranges() == [(1.0, 10.0)]
+  }
+}
+
+test "M can't move a brush with an end that has no place, even by a step too small for the scale" {
+  var inspector = inspect([level_at([100.0, 1e3]), level_at([100.00000000000001])])
+  inspector.set_axes(Axes { ..plain_axes(), x: Axis((1.0, 1e4), (0.0, 900.0), :log) })
+  _ = inspector.add_brush(between(0.0, 1001.0))
+  inspector.press([:b, :m, each(Key.right, Key.down)])
+  expect inspector.ranges() == [(0.0, 1001.0)]
 }

@@ -159,12 +159,12 @@ pub fn Axis.pixels_of(self, range: Range) -> Range? {
 // screen. Returns none if the scale has no place for an end.
 pub fn Axis.slide(self, range: Range, from: F64, to: F64) -> Range? {
   shift = @scale.forward(to) - @scale.forward(from)
-
-  // Going through the scale and back could round an end past a point that's on it.
-  if shift == 0.0 { return range }
-
   low = @scale.forward(range.low) + shift
   high = @scale.forward(range.high) + shift
+
+  // Going through the scale and back could round an end past a point that's on it.
+  if shift == 0.0 and low.is_finite() and high.is_finite() { return range }
+
   slid = try Range.of(@scale.inverse(low), @scale.inverse(high))
 
   // Beyond the end of a scale, such as a square root's, its inverse gives a value from elsewhere.

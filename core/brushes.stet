@@ -25,7 +25,7 @@ type Grip =
 
 type PointerHold { grip: Grip, pressed_x: F64, last_x: F64 }
 
-pub type KeyAction = drawing | resizing(Edge)
+pub type KeyAction = drawing | moving | resizing(Edge)
 
 // The keys follow the crosshair's x, which is a value and not a pixel. The range and the first x
 // are from when they took hold.
@@ -198,6 +198,7 @@ pub fn Brushes.follow(edit self, chart: Chart, x: F64) {
   drag.draft = match hold.action {
     :drawing => range.covering(key_edge(chart, x))
     _ if x == hold.first_x => range
+    :moving => slide(chart, range, hold.first_x, x) else drag.draft else range
     :resizing(:low) => only(range.high).covering(key_edge(chart, x))
     :resizing(:high) => only(range.low).covering(key_edge(chart, x))
   }
@@ -264,7 +265,12 @@ fn carry(chart: Chart, range: Range, grabbed: F64, x: F64) -> Range? {
 
   // Back where it was grabbed, a brush has its old range, whatever points are near its edges.
   if axis.is_within(to, axis.project(grabbed), same_spot) { return range }
-  slid = try axis.slide(range, grabbed, to)
+  slide(chart, range, grabbed, to)
+}
+
+// Slides a range as far as it is from one value to another, and lands its edges.
+fn slide(chart: Chart, range: Range, from: F64, to: F64) -> Range? {
+  slid = try chart.axes.x.slide(range, from, to)
   land_edge(chart, slid.low).covering(land_edge(chart, slid.high))
 }
 

@@ -52,7 +52,7 @@ fn Model.handle(edit self, event: Event) {
       expect (@inspector.readout() is none) == was_hidden
       if not was_dragging { @is_key_drag = true }
     }
-    :key(:left_bracket | :right_bracket) => if outcome == :handled {
+    :key(:left_bracket | :right_bracket | :m) => if outcome == :handled {
       expect @inspector.readout() is not none
       @is_dismissed = false
       @is_key_drag = true
