@@ -34,7 +34,7 @@ fn main() {
 ```
 
 A point's `record` is its position in the list that you gave, counting gaps. demo/main.stet is a
-longer session with two series, a resize of a brush and a zoom.
+longer session with two series, a resize of a brush, a zoom and a key drag.
 
 ## What you supply
 | Call | What it's for |
@@ -54,6 +54,7 @@ longer session with two series, a resize of a brush and a zoom.
 | `brushes()` | Each brush's id and range. `axes().x.pixels_of(range)` says where it goes. |
 | `selection(id)` | The points in a brush, ends included, as a slice for each series. |
 | `active_brush()`, `grab_at(pixel)` | The brush to highlight, and what a press would grab, for the cursor. During a drag, `grab_at` goes by the brushes as they're shown. |
+| `key_drag()` | The brush that the keys hold, if any, and whether they're `:drawing`, `:moving` or `:resizing` its `:low` or `:high` edge. An edge that has crossed the other is named for its new side. |
 
 ## What the person does
 | Input | Effect |

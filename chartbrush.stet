@@ -8,7 +8,7 @@ pub module
 must only panic explicitly
 
 import ./core/axis
-import ./core/brushes { Brushes, KeyAction }
+import ./core/brushes { Brushes }
 import ./core/chart { Chart, has_y_axes }
 import ./core/grabbing { grab_at }
 import ./core/navigation { Step, entry_point, outermost_point, take_step }
@@ -23,6 +23,7 @@ pub type Point = series.Point
 pub type Series = series.Series
 pub type SeriesError = series.SeriesError
 pub type Range = range.Range
+pub type Edge = range.Edge
 
 pub type Scale = axis.Scale
 pub type Axis = axis.Axis
@@ -43,6 +44,8 @@ pub type Brush = brushes.Brush
 pub type BrushId = brushes.BrushId
 pub type BrushPart = grabbing.BrushPart
 pub type Grab = grabbing.Grab
+pub type KeyAction = brushes.KeyAction
+pub type KeyDrag = brushes.KeyDrag
 
 // These are all in pixels.
 pub data Options {
@@ -509,6 +512,10 @@ pub fn Inspector.grab_at(self, at: Pixel) -> Grab? {
 
 // True from a press in the plot, or a key that takes hold, until it's let go or canceled.
 pub fn Inspector.is_dragging(self) -> Bool { @brush_set.is_dragging() }
+
+// The brush that the keys hold and what they're doing to it, for showing or announcing that. Once
+// a resized edge has crossed the other, it's named for the side that it's now on.
+pub fn Inspector.key_drag(self) -> KeyDrag? { @brush_set.key_drag() }
 
 pub fn Inspector.add_brush(edit self, range: Range) -> BrushId {
   claim not (old @brush_set).has_used(result) and identical(@brush_range(result), range)

@@ -1161,3 +1161,28 @@ test "M can't move a brush with an end that has no place, even by a step too sma
   inspector.press([:b, :m, each(Key.right, Key.down)])
   expect inspector.ranges() == [(0.0, 1001.0)]
 }
+
+test "the caller can ask what the keys hold" {
+  var inspector = inspect_days()
+  id = inspector.add_brush(between(10.0, 16.0))
+  inspector.press([:b, :m])
+  expect inspector.key_drag() == KeyDrag { id, action: :moving }
+  inspector.press([:escape, :enter])
+  expect inspector.key_drag() == KeyDrag { id: inspector.brushes()[1].id, action: :drawing }
+  inspector.press_at(130.0)
+  expect inspector.is_dragging() and inspector.key_drag() is none
+}
+
+test "an edge that the keys take across the other is named for its new side" {
+  var inspector = inspect_days()
+  id = inspector.add_brush(between(10.0, 11.0))
+  (key, inward, edge, other) = each(
+    (Key.left_bracket, Key.right, Edge.low, Edge.high),
+    (Key.right_bracket, Key.left, Edge.high, Edge.low),
+  )
+  inspector.press([:b, key])
+  for held in [edge, edge, other] {
+    expect inspector.key_drag() == KeyDrag { id, action: :resizing(held) }
+    inspector.press([inward])
+  }
+}

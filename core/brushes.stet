@@ -27,6 +27,8 @@ type PointerHold { grip: Grip, pressed_x: F64, last_x: F64 }
 
 pub type KeyAction = drawing | moving | resizing(Edge)
 
+pub data KeyDrag { id: BrushId, action: KeyAction }
+
 // The keys follow the crosshair's x, which is a value and not a pixel. The range and the first x
 // are from when they took hold.
 type KeyHold { action: KeyAction, range: Range, first_x: F64, last_x: F64 }
@@ -99,6 +101,20 @@ pub fn Brushes.all(self) -> List<Brush> {
 pub fn Brushes.is_dragging(self) -> Bool { @drag is not none }
 
 pub fn Brushes.is_key_drag(self) -> Bool { @drag is some(drag) and drag.hold is :keys(_) }
+
+pub fn Brushes.key_drag(self) -> KeyDrag? {
+  drag = try @drag
+  :keys(hold) = drag.hold else return none
+
+  // An edge that has crossed the other has changed sides.
+  action: KeyAction = match hold.action {
+    :resizing(:low) if hold.last_x > hold.range.high => :resizing(:high)
+    :resizing(:high) if hold.last_x < hold.range.low => :resizing(:low)
+    else => hold.action
+  }
+
+  KeyDrag { id: drag.id, action }
+}
 
 pub fn Brushes.add(edit self, range: Range) -> BrushId {
   id = @new_id()

@@ -1,7 +1,7 @@
 // A day of temperatures from two sensors, one of which lost power in the morning. This plays the
 // events that a window would send, and prints what a chart would draw.
 
-import chartbrush { Axes, Axis, Inspector, Pixel, Sample, Series }
+import chartbrush { Axes, Axis, Inspector, Key, Pixel, Sample, Series }
 
 const names = ["greenhouse", "garden"]
 
@@ -51,6 +51,24 @@ fn drag(edit inspector: Inspector, from: F64, to: F64) {
   _ = inspector.handle(:pointer_up(Pixel { x: to, y: 150.0 }))
 }
 
+// Presses some keys, and says what they then hold, as a screen reader might.
+fn press(edit inspector: Inspector, keys: [Key]) {
+  for key in keys {
+    if inspector.handle(:key(key)) is :brush_changed(_) { Console.print("  the brush has changed") }
+  }
+
+  held = inspector.key_drag() else return
+  range = inspector.brush_range(held.id) else panic("a held brush exists")
+  doing = match held.action {
+    :drawing => "drawing a brush"
+    :moving => "moving the brush"
+    :resizing(:low) => "moving the brush's start"
+    :resizing(:high) => "moving the brush's end"
+  }
+
+  Console.print("  {doing}: {range.low}:00 to {range.high}:00")
+}
+
 fn main() {
   greenhouse = series_of([12.0, 11.0, 11.5, 18.0, 26.0, 28.0, 22.0, 16.0, 13.0])
   garden = series_of([11.0, 10.0, 11.0, none, 19.0, 21.0, 17.0, 13.0, 11.5])
@@ -70,4 +88,15 @@ fn main() {
 
   inspector.set_axes(axes_for((10.0, 16.0)))
   print_brushes("Zoom in on 10:00 to 16:00", inspector)
+
+  inspector.set_axes(axes_for((0.0, 24.0)))
+  Console.print("Zoom out, and with the keys alone draw a brush from 18:00 to midnight")
+  press(edit inspector, [:end, :enter])
+  press(edit inspector, [:left, :left])
+  press(edit inspector, [:enter])
+
+  Console.print("Take its right edge with ], and bring it in")
+  press(edit inspector, [:right_bracket, :left])
+  press(edit inspector, [:enter])
+  print_brushes("Both brushes", inspector)
 }
