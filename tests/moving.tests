@@ -1,7 +1,7 @@
 // Moves brushes about on generated charts, and compares their edges with the points' pixels.
 
 import chartbrush { Axes, Axis, BrushId, Inspector, Range, Sample, Scale, Series }
-import ./scenes { Percent, Scene, inspect, spot, value_of }
+import ./scenes { Percent, Scene, brink, check_edge, inspect, spot, value_of }
 
 // A brush that's being moved, with its range from before and the pixel where it was grabbed.
 data Move { inspector: Inspector, id: BrushId, original: Range, grabbed: F64 }
@@ -31,9 +31,6 @@ fn Move.room(self, scene: Scene, x: F64) -> F64 {
   )
 }
 
-// This close to the end of a scale, a brush may either move or stay.
-const brink = 0.1
-
 test "a point that a moved edge is put on is selected" (scene: Scene) {
   move = start_move(scene) else return
   axis = move.inspector.axes().x
@@ -49,19 +46,6 @@ test "a point that a moved edge is put on is selected" (scene: Scene) {
       }
     }
   }
-}
-
-// Checks the value of an edge that was carried to a pixel.
-fn check_edge(inspector: Inspector, edge: F64, pixel: F64) {
-  axis = inspector.axes().x
-  xs = inspector.series().flat_map(line => line.points.map(point => point.x))
-  in_reach = xs.filter(
-    x => (axis.project(x) - pixel).abs() <= if axis.values.has(x) { 0.5 + 1e-9 } else { 1e-3 }
-  )
-  expect in_reach.is_empty() or in_reach.has(edge)
-
-  nearest = in_reach.map(x => (axis.project(x) - pixel).abs()).min() else 0.0
-  expect (axis.project(edge) - pixel).abs() <= nearest + 1e-6
 }
 
 test "each edge follows the pointer or lands on the nearest point, all through a move" (

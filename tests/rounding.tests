@@ -1,7 +1,7 @@
 // Evenly spaced readings look the same in any units, so they have to behave the same, however those
 // units are rounded. The answers here come from whole numbers of pixels, and not from the axis.
 
-import chartbrush { Axes, Axis, BrushId, Inspector, Options, Pixel, Range, Sample, Series }
+import chartbrush { Axes, Axis, BrushId, Inspector, Key, Options, Pixel, Range, Sample, Series }
 
 table Units    | first: F64 | step: F64 {
   days         | 0.0        | 1.0
@@ -162,6 +162,31 @@ test "series that round their readings differently have the same ones selected" 
 
       _ = inspector.handle(:key(:delete))
     }
+  }
+}
+
+test "the keys draw, move and resize by whole readings, in view or not, however they're rounded" (
+  grid: Grid,
+  nudges: [Nudge; 5],
+) {
+  xs = grid.values()
+  others = List.filled_by(xs.size, i => nudged(xs[i], nudges[i % 5]))
+  (ahead, back) = if grid.is_reversed { (Key.left, Key.right) } else { (Key.right, Key.left) }
+  take_high: Key = if grid.is_reversed { :left_bracket } else { :right_bracket }
+  var inspector = Inspector([level_at(xs), level_at(others)], grid.axes())
+  _ = inspector.handle(:key(:home))
+  for first in -beyond..=grid.last + beyond - 4 {
+    for (keys, low, high) in [
+      ([Key.enter, ahead, ahead], 0, 2),
+      ([Key.m, ahead, :down], 1, 3),
+      ([take_high, ahead, :up], 1, 4),
+    ] {
+      for key in keys { _ = inspector.handle(:key(key)) }
+      :brush_changed(id) = inspector.handle(:key(:enter)) else panic("nothing changed")
+      check_selected(inspector, id, first + low, first + high)
+    }
+
+    for key in [:delete, back, back, back] { _ = inspector.handle(:key(key)) }
   }
 }
 

@@ -66,3 +66,19 @@ pub fn inspect(scene: Scene) -> Inspector? {
   lines = [scene.a, scene.b].map(xs => Series(xs.sorted().map(x => Sample.point(value_of(x), 9.0))))
   Inspector(lines, Axes { x: axis, y: [Axis((0.0, 1.0), (0.0, 1.0))] })
 }
+
+// This close to the end of a scale, a brush may either move or stay.
+pub const brink = 0.1
+
+// Checks the value of an edge that was carried to a pixel.
+pub fn check_edge(inspector: Inspector, edge: F64, pixel: F64) {
+  axis = inspector.axes().x
+  xs = inspector.series().flat_map(line => line.points.map(point => point.x))
+  in_reach = xs.filter(
+    x => (axis.project(x) - pixel).abs() <= if axis.values.has(x) { 0.5 + 1e-9 } else { 1e-3 }
+  )
+  expect in_reach.is_empty() or in_reach.has(edge)
+
+  nearest = in_reach.map(x => (axis.project(x) - pixel).abs()).min() else 0.0
+  expect (axis.project(edge) - pixel).abs() <= nearest + 1e-6
+}

@@ -298,6 +298,23 @@ test "a session shows what the samples say, whatever happens during its drags" (
   }
 }
 
+test "a session shows what the samples say, whatever happens during its key drags" (
+  a: Line,
+  b: Line,
+  view: View,
+  drags: List<(Advance, Key, Action)>,
+) {
+  var session = Session([a, b], view)
+  for (which, step, interruption) in drags {
+    take_hold = [Key.enter, Key.left_bracket, Key.right_bracket, Key.m][which]
+    keys = [Key.right, Key.b, take_hold, Key.right, step].map(key => Action.key(key))
+    for action in keys + [interruption, :key(:enter)] {
+      session.perform(action)
+      session.check()
+    }
+  }
+}
+
 test "pointing straight at a point in view puts the crosshair on a line there" (
   a: Line,
   b: Line,
