@@ -54,4 +54,21 @@ fn main() {
   grab_edge = Event.pointer_down(Pixel { x: 23.0, y: 200.0 })
   time("resizing", edit inspector, [grab_edge] + sweep + [sweep[22]])
   if inspector.brush_range(id) != Range.of(5000.0, 25_000.0) { panic("the edge wasn't put back") }
+
+  _ = inspector.handle(:pointer_cancel)
+  pages = List.filled(11, Event.key(:page_down))
+  time("drawing by pages", edit inspector, [Event.key(:home), Event.key(:enter)] + pages)
+  if inspector.brushes()[1].range != Range.of(0.0, F64(size - 2)) {
+    panic("the pages missed the end")
+  }
+
+  // These take the first brush 50,000 points along, and then its high edge as far again.
+  _ = inspector.handle(:key(:escape))
+  _ = inspector.handle(:key(:b))
+  steps = List.filled(50_000, Event.key(:right)) + [Event.key(:enter)]
+  time("moving by keys", edit inspector, [Event.key(:m)] + steps)
+  time("resizing by keys", edit inspector, [Event.key(:right_bracket)] + steps)
+
+  // The edge has stepped over one gap.
+  if inspector.brush_range(id) != Range.of(55_000.0, 125_001.0) { panic("the keys lost count") }
 }
