@@ -133,6 +133,7 @@ pub type Inspector {
   claim if @focus is some(id) { @chart.has(id) } else { @switched_at is none }
   claim if @is_keyboard_focus { @focus is not none }
   claim if @brush_set.is_key_drag() { @is_keyboard_focus }
+  claim if @focus is some(id) { @brush_set.has_followed(@chart.point(id).x) }
   claim if @is_dismissed { @focus is none and not @brush_set.is_dragging() }
   claim every pub method except [handle] {
     if @is_keyboard_focus { old @is_keyboard_focus }
@@ -186,7 +187,13 @@ pub fn Inspector.set_axes(edit self, take axes: Axes) fails MissingAxis {
 // drag is canceled.
 pub fn Inspector.set_series(edit self, take all_series: List<Series>) fails MissingAxis {
   claim succeeds == has_y_axes(@axes(), old all_series)
-  claim identical(@brushes(), (old self).brushes()) and identical(@axes(), (old self).axes())
+  claim identical(@axes(), (old self).axes())
+  claim if (old @brush_set).is_key_drag() and @focus is none {
+    not @is_dragging() and identical(@brush_set.settled, (old @brush_set).settled)
+  } else {
+    identical(@brushes(), (old self).brushes()) and identical(@brush_set, old @brush_set)
+  }
+
   claim if succeeds { identical(@series(), old all_series) } else { identical(self, old self) }
 
   // The crosshair stays exactly if its series still has a point with the same values.
@@ -233,7 +240,7 @@ pub fn Inspector.handle(edit self, event: Event) -> Outcome fails BadPointer {
   // That exception depends on who placed the crosshair and where the pointer was, so both are
   // exact.
   claim if succeeds and event is :key(key) {
-    is_by_key = was.is_keyboard_focus or key is not (:escape | :delete | :b)
+    is_by_key = was.is_keyboard_focus or is_step(key) or (takes_hold(key) and result != :ignored)
     @is_keyboard_focus == (@focus is not none and is_by_key)
   }
 
@@ -260,12 +267,27 @@ pub fn Inspector.handle(edit self, event: Event) -> Outcome fails BadPointer {
 
   claim if only_inspects(was, event) { identical(@brush_set, was.brush_set) }
 
+  // A key drag ignores the pointer unless it presses, and no drag can begin or choose another.
+  claim if succeeds and is_shut_out(was, event) { result == :ignored }
+
+  // A key drag begins exactly when a key that takes hold has something to take.
+  claim if event is :key(key) and takes_hold(key) and not was.is_dragging() {
+    can_begin = if key == :enter { was.focus is not none } else { selects_a_point(was) }
+    succeeds and @brush_set.is_key_drag() == can_begin and (result == :ignored) != can_begin
+  }
+
+  // B changes only which brush is active.
+  claim if event is :key(:b) {
+    identical(self, Inspector { ..was, brush_set: @brush_set })
+      and identical(@brushes(), was.brushes())
+  }
+
   // An event makes a lasting change to a brush exactly when it says so.
   claim if succeeds {
     every id: BrushId {
       (before, after) = (was.brush_set.settled.get(id), @brush_set.settled.get(id))
       if result == :brush_changed(id) {
-        event is :pointer_up(_)
+        (if was.brush_set.is_key_drag() { event is :key(:enter) } else { event is :pointer_up(_) })
           and was.brush_set.held() == id
           and after is not none
           and after != before
@@ -429,7 +451,6 @@ fn Inspector.navigate(edit self, step: Step) -> Outcome {
   is_entering = @focus is none and step is not (:first_point | :last_point)
   to = if is_entering { from } else { take_step(@chart, from, step) }
   @place_crosshair(to)
-  @brush_set.follow(@chart, @chart.point(to).x)
   :handled
 }
 
@@ -440,6 +461,7 @@ fn Inspector.place_crosshair(edit self, to: PointId) {
   @is_dismissed = false
   @focus = to
   @is_keyboard_focus = true
+  @brush_set.follow(@chart, @chart.point(to).x)
 }
 
 fn Inspector.dismiss(edit self) -> Outcome {
@@ -451,6 +473,8 @@ fn Inspector.dismiss(edit self) -> Outcome {
 }
 
 fn Inspector.clear_focus(edit self) -> Outcome {
+  proved require not @brush_set.is_key_drag()
+
   @is_keyboard_focus = false
   @switched_at = none
   if @focus.take() is none { :ignored } else { :handled }
@@ -564,25 +588,52 @@ spec fn position_of(event: Event) -> Pixel? {
 }
 
 spec fn is_stray_release(was: Inspector, event: Event) -> Bool {
-  event is :pointer_up(_) and not was.is_dragging()
+  event is :pointer_up(_) and not was.is_pointer_drag()
 }
 
 spec fn is_dismissed_move(was: Inspector, event: Event) -> Bool {
   was.is_dismissed and event is :pointer_move(at) and was.pointer == at
 }
 
-// Only a real move over the plot takes the crosshair from the keys.
-spec fn leaves_crosshair_alone(was: Inspector, event: Event) -> Bool {
-  is_real_move = position_of(event) is some(at) and was.chart.is_in_plot(at) and was.pointer != at
-  is_stray_release(was, event) or (was.is_keyboard_focus and not is_real_move)
+spec fn is_step(key: Key) -> Bool {
+  key is :left | :right | :up | :down | :home | :end | :page_up | :page_down
 }
 
-// Pointing with no drag under way, and the keys that move the crosshair.
+spec fn takes_hold(key: Key) -> Bool { key is :enter | :left_bracket | :right_bracket | :m }
+
+spec fn selects_a_point(was: Inspector) -> Bool {
+  was.active_brush() is some(id)
+    and was.brush_range(id) is some(range)
+    and any line in was.series() {
+      any point in line.points { range.low <= point.x <= range.high }
+    }
+}
+
+// The events that a drag under way ignores.
+spec fn is_shut_out(was: Inspector, event: Event) -> Bool {
+  match event {
+    :pointer_move(_) | :pointer_up(_) | :pointer_leave | :pointer_cancel =>
+      was.brush_set.is_key_drag()
+    :key(:b | :left_bracket | :right_bracket | :m | :delete) => was.is_dragging()
+    :key(:enter) => was.is_pointer_drag()
+    :pointer_down(_) | :key(_) => false
+  }
+}
+
+// Only a real move over the plot takes the crosshair from the keys, and in a key drag only a press.
+spec fn leaves_crosshair_alone(was: Inspector, event: Event) -> Bool {
+  is_real_move = position_of(event) is some(at) and was.chart.is_in_plot(at) and was.pointer != at
+  is_stray_release(was, event)
+    or is_shut_out(was, event)
+    or (was.is_keyboard_focus and not is_real_move)
+}
+
+// Pointing with no drag under way, and the keys that move the crosshair with no key drag.
 spec fn only_inspects(was: Inspector, event: Event) -> Bool {
   match event {
-    :pointer_leave | :key(:left | :right | :up | :down | :home | :end | :page_up | :page_down) =>
-      true
+    :pointer_leave => true
     :pointer_move(_) | :pointer_up(_) | :pointer_cancel | :key(:escape) => not was.is_dragging()
-    :pointer_down(_) | :key(:delete | :enter | :b | :left_bracket | :right_bracket | :m) => false
+    :pointer_down(_) => false
+    :key(key) => is_step(key) and not was.brush_set.is_key_drag()
   }
 }

@@ -102,13 +102,13 @@ fn start_drag(edit inspector: Inspector, at: Pixel, interludes: [Interlude]) {
 
   claim succeeds and identical(inspector.brush_set.settled, was.brush_set.settled)
   claim inspector.brush_set.held() is some(held) and is_target(was, at, held)
-  claim keeps_edge(was, at, inspector)
+  claim keeps_edge(was, at, inspector) and not inspector.brush_set.is_key_drag()
 
   _ = inspector.handle(:pointer_down(at))
   spec target = inspector.brush_set.held()
   for interlude in interludes {
     invariant identical(inspector.brush_set.settled, was.brush_set.settled)
-    invariant inspector.brush_set.held() == target
+    invariant inspector.brush_set.held() == target and not inspector.brush_set.is_key_drag()
     invariant keeps_edge(was, at, inspector)
 
     match interlude {

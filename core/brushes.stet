@@ -51,6 +51,12 @@ pub type Brushes {
   claim every id, _ in @settled { Int(id) <= @next_id }
   claim if @drag is some(drag) { Int(drag.id) <= @next_id }
   claim if @active is some(id) { @settled.has(id) }
+  claim if @drag is some(drag) and drag.hold is :keys(hold) and hold.action != :drawing {
+    identical(@settled.get(drag.id), hold.range)
+      and if hold.last_x == hold.first_x and drag.draft is some(draft) {
+        identical(draft, hold.range)
+      }
+  }
   claim every method { @next_id >= old @next_id }
 
 // The brush that's being dragged, or the id that one which is being drawn will have.
@@ -69,6 +75,20 @@ pub spec fn Brushes.holds_edge(self, range: Range, axis: Axis, x: F64) -> Bool {
 // Whether an edge is in view, and is drawn just this many pixels past x.
 spec fn is_offset(axis: Axis, edge: F64, offset: F64, x: F64) -> Bool {
   axis.to_pixel(edge) is some(home) and identical(offset, home - x)
+}
+
+// What the keys hold, apart from where the crosshair has gone since.
+pub spec fn Brushes.key_grip(self) -> (BrushId, KeyAction, F64)? {
+  if @drag is some(drag) and drag.hold is :keys(hold) {
+    (drag.id, hold.action, hold.first_x)
+  } else {
+    none
+  }
+}
+
+// Whether a key drag, if there is one, has followed the crosshair to x.
+pub spec fn Brushes.has_followed(self, x: F64) -> Bool {
+  if @drag is some(drag) and drag.hold is :keys(hold) { hold.last_x == x }
 }
 
 // Whether an id has ever been given out.
@@ -196,7 +216,7 @@ pub fn Brushes.begin_at(edit self, chart: Chart, x: F64) {
 
 // Takes hold of a brush with the keys, which have put the crosshair at x.
 pub fn Brushes.take_hold(edit self, brush: Brush, action: KeyAction, x: F64) {
-  proved require @settled.has(brush.id)
+  proved require identical(@settled.get(brush.id), brush.range)
 
   hold = KeyHold { action, range: brush.range, first_x: x, last_x: x }
   @drag = Drag { id: brush.id, hold: :keys(hold) }

@@ -33,6 +33,12 @@ pub fn entry_point(chart: Chart) -> PointId? {
 pub fn outermost_point(chart: Chart, range: Range, edge: Edge, preferred: Size?) -> PointId? {
   require if preferred is some(series) { series < chart.series.size }
 
+  claim (result is none) == every line in chart.series {
+    every point in line.points { not range.has(point.x) }
+  }
+
+  claim if result is some(id) { chart.has(id) and range.has(chart.point(id).x) }
+
   if preferred is some(series) and outermost_in(chart, series, range, edge) is some(id) {
     return id
   }
