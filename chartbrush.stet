@@ -426,6 +426,8 @@ fn Inspector.begin_brush(edit self) -> Outcome {
 }
 
 fn Inspector.take_hold(edit self, action: KeyAction) -> Outcome {
+  proved require action != :drawing
+
   if @is_dragging() { return :ignored }
   id = @active_brush() else return :ignored
   range = @brush_range(id) else panic("the active brush exists")

@@ -250,3 +250,109 @@ pub fn release_keeps_draft(edit inspector: Inspector, at: Pixel, id: BrushId) ->
   _ = inspector.handle(:pointer_up(at))
   inspector.brush_range(id) == shown
 }
+
+// Takes hold with a key, and then goes through the interludes until one of them ends the key drag.
+// Returns the x where that key put the crosshair, or none if it was ignored.
+fn start_key_drag(edit inspector: Inspector, key: Key, interludes: [Interlude]) -> F64? {
+  proved require not inspector.is_dragging()
+  proved require key is :enter | :left_bracket | :right_bracket | :m
+
+  spec was = old inspector
+
+  claim succeeds and identical(inspector.brush_set.settled, was.brush_set.settled)
+  claim if succeeds and inspector.is_dragging() {
+    result is some(x) and holds_since(was, key, x, inspector)
+  }
+
+  if inspector.handle(:key(key)) == :ignored { return none }
+  x = inspector.chart.point(try inspector.focus).x
+  for interlude in interludes {
+    invariant identical(inspector.brush_set.settled, was.brush_set.settled)
+    invariant holds_since(was, key, x, inspector)
+
+    match interlude {
+      :move(to) => _ = inspector.handle(:pointer_move(to)) catch _ { continue }
+      :leave => _ = inspector.handle(:pointer_leave)
+      :key(next) => if next is not (:escape | :enter) { _ = inspector.handle(:key(next)) }
+      :zoom(axes) => inspector.set_axes(axes) catch _ {}
+      :new_data(all_series) => inspector.set_series(all_series) catch _ {}
+    }
+
+    if not inspector.is_dragging() { break }
+  }
+
+  x
+}
+
+// The keys still hold what they took at x: a new brush for Enter, and otherwise the active one.
+spec fn holds_since(was: Inspector, key: Key, x: F64, now: Inspector) -> Bool {
+  now.brush_set.key_grip() is some((id, action, first_x))
+    and identical(first_x, x)
+    and (action == :drawing) == (key == :enter)
+    and if key == :enter { not was.brush_set.has_used(id) } else { was.active_brush() == id }
+}
+
+// A key drag that's canceled, by Escape, a press or new data, leaves every brush as it was.
+pub fn cancel_undoes_key_drag(
+  edit inspector: Inspector,
+  key: Key,
+  interludes: [Interlude],
+  last: Event,
+) {
+  require not inspector.is_dragging() and key is :enter | :left_bracket | :right_bracket | :m
+  require last is :key(:escape)
+    or (last is :pointer_down(at) and at.x.is_finite() and at.y.is_finite())
+
+  claim succeeds and identical(inspector.brushes(), (old inspector).brushes())
+  claim inspector.key_drag() is none
+
+  _ = start_key_drag(edit inspector, key, interludes)
+  if inspector.is_dragging() { _ = inspector.handle(last) }
+}
+
+// However a key drag goes, each brush that I had is shown as it was unless the keys took it. Once
+// the crosshair is back at the x where they did, that one is too, and Enter reports no change to
+// it.
+pub fn keys_put_back(
+  edit inspector: Inspector,
+  key: Key,
+  interludes: [Interlude],
+  id: BrushId,
+) -> Bool {
+  require not inspector.is_dragging() and key is :enter | :left_bracket | :right_bracket | :m
+  require inspector.brush_range(id) is not none
+
+  claim succeeds and result
+
+  before = inspector.brush_range(id)
+  is_taken = key != :enter and inspector.active_brush() == id
+  home = start_key_drag(edit inspector, key, interludes)
+  if not inspector.is_dragging() { return inspector.brush_range(id) == before }
+  if is_taken and inspector.focus is some(at) and inspector.chart.point(at).x != home {
+    return true
+  }
+
+  shown = inspector.brush_range(id)
+  outcome = inspector.handle(:key(:enter))
+  shown == before and inspector.brush_range(id) == before and outcome != :brush_changed(id)
+}
+
+// Enter lets go of a key drag with the range that was shown, makes its brush active, and reports it
+// exactly if that range is new. The crosshair stays.
+pub fn enter_lets_go(edit inspector: Inspector, id: BrushId) -> Outcome {
+  require inspector.key_drag()?.id == id
+
+  spec was = old inspector
+
+  claim succeeds and not inspector.is_dragging() and inspector.focus == was.focus
+  claim inspector.active_brush() == id and inspector.brush_range(id) == was.brush_range(id)
+  claim succeeds
+    and result
+      == if was.brush_range(id) == was.brush_set.settled.get(id) {
+        Outcome.handled
+      } else {
+        :brush_changed(id)
+      }
+
+  inspector.handle(:key(:enter))
+}

@@ -51,11 +51,15 @@ pub type Brushes {
   claim every id, _ in @settled { Int(id) <= @next_id }
   claim if @drag is some(drag) { Int(drag.id) <= @next_id }
   claim if @active is some(id) { @settled.has(id) }
-  claim if @drag is some(drag) and drag.hold is :keys(hold) and hold.action != :drawing {
-    identical(@settled.get(drag.id), hold.range)
-      and if hold.last_x == hold.first_x and drag.draft is some(draft) {
-        identical(draft, hold.range)
-      }
+  claim if @drag is some(drag) and drag.hold is :keys(hold) {
+    if hold.action == :drawing {
+      drag.draft is not none
+    } else {
+      identical(@settled.get(drag.id), hold.range)
+        and if hold.last_x == hold.first_x and drag.draft is some(draft) {
+          identical(draft, hold.range)
+        }
+    }
   }
   claim every method { @next_id >= old @next_id }
 
@@ -216,7 +220,7 @@ pub fn Brushes.begin_at(edit self, chart: Chart, x: F64) {
 
 // Takes hold of a brush with the keys, which have put the crosshair at x.
 pub fn Brushes.take_hold(edit self, brush: Brush, action: KeyAction, x: F64) {
-  proved require identical(@settled.get(brush.id), brush.range)
+  proved require action != :drawing and identical(@settled.get(brush.id), brush.range)
 
   hold = KeyHold { action, range: brush.range, first_x: x, last_x: x }
   @drag = Drag { id: brush.id, hold: :keys(hold) }
