@@ -1,6 +1,7 @@
 // Laws about several calls, each written as a function that makes them. Users can't import this.
 
 import ./chartbrush { Axes, BrushId, Event, Inspector, Key, Outcome, Pixel, PointId, Series }
+import ./core/brushes { drawn_to, spans }
 import ./core/picking { is_fair }
 
 // From any state, and on any axes, the arrow keys alone get to any point.
@@ -9,20 +10,21 @@ pub fn walk_to(edit inspector: Inspector, target: PointId) {
   require target.index < inspector.series()[target.series].points.size
 
   claim succeeds and inspector.focus == target
+  claim keeps_walking(old inspector, inspector)
   claim terminates
 
-  spec all_series = inspector.series()
+  spec was = inspector
   _ = inspector.handle(:key(:right))
 
   while inspector.focus is some(at) and at.series != target.series {
-    invariant inspector.focus is not none and identical(inspector.series(), all_series)
+    invariant inspector.focus is not none and keeps_walking(was, inspector)
     decreases ((inspector.focus?.series else 0) - target.series).abs()
 
     _ = inspector.handle(:key(if at.series < target.series { :down } else { :up }))
   }
 
   while inspector.focus is some(at) and at.index != target.index {
-    invariant inspector.focus?.series == target.series and identical(inspector.series(), all_series)
+    invariant inspector.focus?.series == target.series and keeps_walking(was, inspector)
     decreases ((inspector.focus?.index else 0) - target.index).abs()
 
     key: Key = if (at.index < target.index) != inspector.axes().x.is_reversed() {
@@ -33,6 +35,46 @@ pub fn walk_to(edit inspector: Inspector, target: PointId) {
 
     _ = inspector.handle(:key(key))
   }
+}
+
+// A walk leaves the chart alone, starts no drag, and takes along a brush that the keys are drawing.
+spec fn keeps_walking(was: Inspector, now: Inspector) -> Bool {
+  identical(now.chart, was.chart)
+    and now.brush_set.held() == was.brush_set.held()
+    and identical(now.brush_set.settled, was.brush_set.settled)
+    and identical(now.brush_set.key_grip(), was.brush_set.key_grip())
+    and if was.brush_set.is_drawing(was.chart.axes.x) { now.brush_set.is_drawing(was.chart.axes.x) }
+}
+
+// On any axes, the keys alone make a new brush from any point to any other. It has both, and goes
+// beyond them by no more than rounding.
+pub fn brush_between(edit inspector: Inspector, from: PointId, to: PointId) -> Outcome {
+  require not inspector.is_dragging() and inspector.chart.has(from) and inspector.chart.has(to)
+
+  spec chart = old inspector.chart
+
+  claim succeeds
+    and result is :brush_changed(id)
+    and (old inspector).brush_range(id) is none
+    and inspector.brush_range(id) is some(range)
+    and spans(chart.axes.x, range, chart.point(from).x, chart.point(to).x)
+
+  walk_to(edit inspector, from)
+  _ = inspector.handle(:key(:enter))
+  prove inspector.brush_set.is_drawing(chart.axes.x)
+  prove inspector.brush_set.key_grip() is some((_, _, x)) and identical(x, chart.point(from).x)
+  walk_to(edit inspector, to)
+  proof drawn_to(inspector.brush_set, chart.axes.x, chart.point(to).x)
+  prove inspector.brush_set.held() is some(id)
+    and inspector.brush_range(id) is some(range)
+    and spans(chart.axes.x, range, chart.point(from).x, chart.point(to).x)
+  spec was = inspector
+  prove was.brush_set.held() is some(id) and not was.brush_set.settled.has(id)
+  outcome = inspector.handle(:key(:enter))
+  prove was.brush_set.held() is some(id)
+    and outcome == :brush_changed(id)
+    and identical(inspector.brush_range(id), was.brush_range(id))
+  outcome
 }
 
 // Once a move has changed the crosshair's line, no number of moves within the margin of it takes

@@ -95,6 +95,48 @@ pub spec fn Brushes.has_followed(self, x: F64) -> Bool {
   if @drag is some(drag) and drag.hold is :keys(hold) { hold.last_x == x }
 }
 
+// Whether the keys are drawing a brush, which runs from where they began to where they last were.
+pub spec fn Brushes.is_drawing(self, axis: Axis) -> Bool {
+  @drag is some(drag)
+    and drag.hold is :keys(hold)
+    and hold.action == :drawing
+    and spans(axis, hold.range, hold.first_x, hold.first_x)
+    and drag.draft is some(draft)
+    and spans(axis, draft, hold.first_x, hold.last_x)
+}
+
+// Whether a range has both values, and goes beyond them by no more than rounding.
+pub spec fn spans(axis: Axis, range: Range, a: F64, b: F64) -> Bool {
+  opaque
+
+  range.has(a)
+    and range.has(b)
+    and (is_close(axis, range.low, a) or is_close(axis, range.low, b))
+    and (is_close(axis, range.high, a) or is_close(axis, range.high, b))
+}
+
+// Four floats at the size of x, or the axis's allowance for rounding as a share of its view.
+spec fn is_close(axis: Axis, end: F64, x: F64) -> Bool {
+  per_pixel = (axis.values.high - axis.values.low) / (axis.pixels.high - axis.pixels.low)
+  end == x
+    or (end - x).abs() <= 4.0 * F64.epsilon() * x.abs()
+    or (end - x).abs() <= axis.rounding * per_pixel
+}
+
+// The crosshair's x may be a zero of the other sign from the one that the brush last followed.
+pub proof fn drawn_to(brushes: Brushes, axis: Axis, x: F64) {
+  require brushes.is_drawing(axis) and brushes.has_followed(x)
+
+  claim brushes.key_grip() is some((id, _, first_x))
+    and brushes.range(id) is some(range)
+    and spans(axis, range, first_x, x)
+
+  if brushes.drag is some(drag) and drag.hold is :keys(hold) {
+    prove identical(hold.last_x, x) or (hold.last_x == 0.0 and x == 0.0)
+    prove every end: F64 { is_close(axis, end, hold.last_x) == is_close(axis, end, x) }
+  }
+}
+
 // Whether an id has ever been given out.
 pub spec fn Brushes.has_used(self, id: BrushId) -> Bool { Int(id) <= @next_id }
 
@@ -228,12 +270,15 @@ pub fn Brushes.take_hold(edit self, brush: Brush, action: KeyAction, x: F64) {
 
 // Has a brush that the keys hold follow the crosshair to an x.
 pub fn Brushes.follow(edit self, chart: Chart, x: F64) {
+  claim if (old self).is_drawing(chart.axes.x) { @is_drawing(chart.axes.x) }
+
   edit drag = @drag else return
   :keys(hold) = edit drag.hold else return
 
   // After a zoom or new data, the same x could give another range.
-  if replace(edit hold.last_x, x) == x { return }
+  if x == hold.last_x { return }
 
+  hold.last_x = x
   range = hold.range
   drag.draft = match hold.action {
     :drawing => range.covering(key_edge(chart, x))
@@ -342,18 +387,30 @@ fn land_on(chart: Chart, x: F64) -> Range {
 
 // The values that an edge at the crosshair's x has to cover. Unlike a pointer, it can be anywhere.
 fn key_edge(chart: Chart, x: F64) -> Range {
+  claim spans(chart.axes.x, result, x, x)
+
   take_in(chart, x, other => chart.axes.x.is_rounding_of(other, x))
 }
 
 // The range of x and the points around it that count as the same.
 fn take_in(chart: Chart, x: F64, is_same: pure fn(F64) -> Bool) -> Range {
+  claim result.has(x)
+  claim (result.low == x or is_same(result.low)) and (result.high == x or is_same(result.high))
+
   var landed = only(x)
   for line in chart.series {
+    invariant landed.has(x)
+    invariant landed.low == x or is_same(landed.low)
+    invariant landed.high == x or is_same(landed.high)
+
     points = line.points
     start = points.partition_point(point => point.x < x and not is_same(point.x))
     end = points.partition_point(point => point.x <= x or is_same(point.x))
     if start < end {
-      landed = landed.covering(only(points[start].x)).covering(only(points[end - 1].x))
+      prove points[start].x >= x or is_same(points[start].x)
+      prove points[end - 1].x <= x or is_same(points[end - 1].x)
+      (low, high) = (min(landed.low, points[start].x), max(landed.high, points[end - 1].x))
+      landed = Range.of(low, high) else panic("every point is finite")
     }
   }
 
