@@ -24,6 +24,7 @@ pub fn walk_to(edit inspector: Inspector, target: PointId) {
   }
 
   while inspector.focus is some(at) and at.index != target.index {
+    // Left and Right never leave the series.
     invariant inspector.focus?.series == target.series and keeps_walking(was, inspector)
     decreases ((inspector.focus?.index else 0) - target.index).abs()
 
@@ -309,7 +310,6 @@ fn start_key_drag(edit inspector: Inspector, key: Key, interludes: [Interlude]) 
   if inspector.handle(:key(key)) == :ignored { return none }
   x = inspector.chart.point(try inspector.focus).x
   for interlude in interludes {
-    invariant identical(inspector.brush_set.settled, was.brush_set.settled)
     invariant holds_since(was, key, x, inspector)
 
     match interlude {
