@@ -72,7 +72,8 @@ longer session with two series, a resize of a brush, a zoom and a key drag.
 | Delete | Removes the active brush. |
 
 With five series of a million points each across 1,000 pixels, a pointer move takes two
-milliseconds or less, even in a drag, and a key one or two microseconds (test/large.stet).
+milliseconds or less, even in a drag, and a key a few microseconds, or about ten when it moves a
+brush (test/large.stet).
 
 ## What's proved
 **Your data**
@@ -82,15 +83,16 @@ milliseconds or less, even in a drag, and a key one or two microseconds (test/la
 - An axis has the view and the pixels that you gave. Which axes `Axis` accepts is only tested.
 - A new `Inspector` has your series, axes and options, and no brush. No call changes the options.
 - `set_axes` changes no brush, no selection, and not the crosshair's point.
-- `set_series` changes no brush or axis, and keeps the crosshair exactly if its series still has a
-  point with the same values.
+- `set_series` changes no axis, and keeps the crosshair exactly if its series still has a point with
+  the same values. It changes no brush, except that hiding the crosshair cancels a key drag.
 
 **The crosshair**
 - After a pointer event it's hidden, or it's on a point that's in view and isn't on the far side of a
-  gap from the pointer's x value. There are two exceptions, which leave it as it was: a release with
-  no drag under way, and any event but a real move over the plot while the keys have placed it. That
-  a point is picked at all, which one, and turning the pixel into a value are only tested. A pointer
-  that's within rounding of a point's pixel, which is a tenth of a pixel at most, may count as at its x.
+  gap from the pointer's x value. There are three exceptions, which leave it as it was: a release
+  with no drag under way, any event but a real move over the plot while the keys have placed it, and
+  any but a press during a key drag. That a point is picked at all, which one, and turning the pixel
+  into a value are only tested. A pointer that's within rounding of a point's pixel, which is a tenth
+  of a pixel at most, may count as at its x.
 - Once a move has changed the crosshair's line, no run of moves over the plot, within the margin of
   that spot, takes it off that line, unless its point would be across a gap or out of view.
 - When a line is picked afresh, the crosshair's line is kept unless another is closer by more than
@@ -113,20 +115,40 @@ milliseconds or less, even in a drag, and a key one or two microseconds (test/la
 **Brushes**
 - A selection has every point in the brush's range, once and in order, and no other. `brushes()`
   lists each brush once, with that range.
-- Pointing with no drag under way, the arrow keys, Home and End leave every brush alone.
-- A drag changes only the brush that `grab_at` named, or else a new one, whatever moves, keys, zooms
-  and new data come during it. If it's canceled, every brush is as it was before the press.
+- Pointing with no drag under way leaves every brush alone. So do the arrow keys, the page keys, Home
+  and End, outside a key drag.
+- A pointer's drag changes only the brush that `grab_at` named, or else a new one, whatever moves,
+  keys, zooms and new data come during it. If it's canceled, every brush is as it was before the press.
 - If an edge is grabbed, from anywhere in reach, and the pointer comes back sideways to the x that it
   pressed and lets go, every brush is exactly as it was, and no change is reported. Any moves, zooms
   and new data may come between, so long as the x axis is then as it was at the press. Putting an edge
   back on a changed axis is only tested.
 - A press during a drag does to the brushes just what it would after that drag was canceled.
 - A release straight after a move to the same spot gives the range that was shown. A release returns
-  `:brush_changed` exactly if the range isn't what it was before the press. The only other event that
-  makes a lasting change is Delete, which can only remove the active brush, and reports that.
+  `:brush_changed` exactly if the range isn't what it was before the press. The only other events that
+  make a lasting change are Enter in a key drag, and Delete, which can only remove the active brush.
+  Both report it.
 - An event that's `:ignored` changes neither a brush nor the crosshair.
 - Adding, setting or removing a brush from code does just that, and cancels a drag of that brush
   alone. A new brush never gets an id that's been used.
+
+**Brushing with the keys**
+- On any axes, Enter and the arrow keys make a new brush from any point to any other. It has both, and
+  goes beyond them by no more than rounding: four times a float's precision at the size of that x, or
+  the axis's allowance, of a tenth of a pixel at most, as a share of the values in view. How small
+  that allowance is, and that points within rounding are taken in, are only tested.
+- With no drag under way, Enter begins a key drag exactly if there's a crosshair, and `[`, `]` and M
+  exactly if the active brush selects a point. Which point the crosshair goes to is only tested.
+- A key drag that's canceled, by Escape, a press or new data, leaves every brush as it was, whatever
+  keys, moves, zooms and new data came during it.
+- It changes no brush that you had but the one that it took. With the crosshair back at the x where it
+  took hold, that one has its old range too, and Enter reports no change to it. The range elsewhere in
+  a move or a resize is only tested.
+- Enter lets go with the range that was shown, makes the brush active, leaves the crosshair, and
+  reports a change exactly if the range is new.
+- A key drag ignores every pointer event but a press. Any drag ignores B, `[`, `]`, M and Delete, and a
+  pointer's drag ignores Enter.
+- B changes no brush, and leaves the crosshair alone. Which brush it makes active is only tested.
 
 The laws about several calls are in proved.stet, and those about a whole drag start with no other
 under way. The proofs trust the standard library's sort, and don't cover the functions of a custom
@@ -142,12 +164,13 @@ Generated tests compare each of these with a plain reading of the rules.
 | What a press grabs where brushes overlap, and which brush a click makes active | tests/pressing.tests |
 | The range from drawing, or from resizing through a zoom, and what counts as a click | tests/stretching.tests |
 | The range from a move, that it keeps its width and stays within its scale, how good an inverse has to be, and that a point on a moved edge is selected | tests/moving.tests |
-| That landing, putting back, snapping and grabbing are the same in any units, including timestamps | tests/rounding.tests |
+| Where the page keys, `[`, `]` and M take the crosshair, which brush B chooses, and the range all through a key drag | tests/keys.tests |
+| That landing, putting back, snapping, grabbing and key drags are the same in any units, including timestamps | tests/rounding.tests |
 | Which point a reading shows, the order of rows and of brushes, and that a shaking hand settles, in sessions with zooms, new data, brushes from code and two y axes | tests/sessions.tests |
 | That rows are moved apart as little as possible | core/spacing.tests |
 
-Examples test the conversion between values and pixels, where each key takes the crosshair, and which
-rows are kept when they don't all fit.
+Examples test the conversion between values and pixels, where each key takes the crosshair, what
+`key_drag()` says the keys are doing, and which rows are kept when they don't all fit.
 
 A few internal assumptions are checked at run time, and would panic. The proofs cover the calls that
 get past those.
