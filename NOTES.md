@@ -107,7 +107,8 @@ None.
   that's within a tenth of a pixel. It's also the axis's own allowance (above, and a billionth of a
   pixel at least), both on the screen and as a share of the values in view.
 - A whole brush goes as far along the screen as the crosshair has gone since M, however little. A
-  pointer move's rules for width, landing and the scale's limits apply.
+  pointer move's rules for width, landing and the scale's limits apply. So an edge that's just out of
+  view may land on a point in view, even past the other edge.
 - With the crosshair back at exactly the x where `[`, `]` or M put it, in any series, the brush has
   exactly its old range.
 - Enter lets go, makes the brush active, and reports a change if its range is new. Escape cancels.

@@ -1143,6 +1143,15 @@ test "a brush that M brings back has its old range, though its edges are near po
   expect inspector.handle(:key(:enter)) == :handled and inspector.ranges() == [(10.02, 16.02)]
 }
 
+test "the edges of a tiny brush that M takes just out of view land separately, and may swap" {
+  var inspector = inspect([level_at([-0.125, 0.0, 50.0])])
+  _ = inspector.add_brush(between(49.875, 50.0))
+  inspector.press([:b, :m, :home])
+
+  // The low edge is in reach of the point in view, and the high one is exactly on the other.
+  expect inspector.ranges() == [(-0.125, 0.0)]
+}
+
 test "a brush stays where it was last shown when M would take it beyond its scale" {
   var inspector = inspect([level_at([-1.0, 0.0, 1.0, 10.0, 100.0])])
   inspector.set_axes(Axes { ..plain_axes(), x: Axis((1.0, 1e4), (0.0, 900.0), :log) })

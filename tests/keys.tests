@@ -3,7 +3,7 @@
 
 import chartbrush { Brush, BrushId, Event, Inspector, Key, Outcome, PointId, Range }
 import random
-import ./scenes { Scene, brink, check_edge, inspect, spot, value_of }
+import ./scenes { Scene, brink, has_landed, inspect, spot, value_of }
 
 fn between(a: F64, b: F64) -> Range { Range.of(a, b) else panic("both are finite") }
 
@@ -127,8 +127,10 @@ fn Model.check_move(self, held: Held, x: F64) -> Range {
   high = axis.project(held.brush.range.high) + shift
   room = min(@view.room_at(axis, low), @view.room_at(axis, high))
   if room > brink {
-    check_edge(@inspector, shown.low, low)
-    check_edge(@inspector, shown.high, high)
+    // The edges land separately, so those of a brush that's under a pixel wide may change places.
+    expect [(low, high), (high, low)].any(
+      ((a, b)) => has_landed(@inspector, shown.low, a) and has_landed(@inspector, shown.high, b)
+    )
   } else if not (room >= -brink) {
     // A brush that was already beyond the end of its scale has no pixels, and so NaN for room.
     expect shown == held.shown

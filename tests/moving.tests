@@ -1,7 +1,7 @@
 // Moves brushes about on generated charts, and compares their edges with the points' pixels.
 
 import chartbrush { Axes, Axis, BrushId, Inspector, Range, Sample, Scale, Series }
-import ./scenes { Percent, Scene, brink, check_edge, inspect, spot, value_of }
+import ./scenes { Percent, Scene, brink, has_landed, inspect, spot, value_of }
 
 // A brush that's being moved, with its range from before and the pixel where it was grabbed.
 data Move { inspector: Inspector, id: BrushId, original: Range, grabbed: F64 }
@@ -64,8 +64,8 @@ test "each edge follows the pointer or lands on the nearest point, all through a
     } else if move.room(scene, x) < -brink {
       expect shown == before
     } else if move.room(scene, x) > brink {
-      check_edge(move.inspector, shown.low, axis.project(move.original.low) + shift)
-      check_edge(move.inspector, shown.high, axis.project(move.original.high) + shift)
+      expect has_landed(move.inspector, shown.low, axis.project(move.original.low) + shift)
+      expect has_landed(move.inspector, shown.high, axis.project(move.original.high) + shift)
     }
 
     var released = copy move.inspector

@@ -70,15 +70,15 @@ pub fn inspect(scene: Scene) -> Inspector? {
 // This close to the end of a scale, a brush may either move or stay.
 pub const brink = 0.1
 
-// Checks the value of an edge that was carried to a pixel.
-pub fn check_edge(inspector: Inspector, edge: F64, pixel: F64) {
+// Whether an edge that was carried to a pixel has the right value.
+pub fn has_landed(inspector: Inspector, edge: F64, pixel: F64) -> Bool {
   axis = inspector.axes().x
   xs = inspector.series().flat_map(line => line.points.map(point => point.x))
   in_reach = xs.filter(
     x => (axis.project(x) - pixel).abs() <= if axis.values.has(x) { 0.5 + 1e-9 } else { 1e-3 }
   )
-  expect in_reach.is_empty() or in_reach.has(edge)
+  if not in_reach.is_empty() and not in_reach.has(edge) { return false }
 
   nearest = in_reach.map(x => (axis.project(x) - pixel).abs()).min() else 0.0
-  expect (axis.project(edge) - pixel).abs() <= nearest + 1e-6
+  (axis.project(edge) - pixel).abs() <= nearest + 1e-6
 }
