@@ -125,15 +125,26 @@ fn Model.check_move(self, held: Held, x: F64) -> Range {
   shift = axis.project(x) - axis.project(held.home)
   low = axis.project(held.brush.range.low) + shift
   high = axis.project(held.brush.range.high) + shift
-  room = min(@view.room_at(axis, low), @view.room_at(axis, high))
-  if room > brink {
+
+  // A reciprocal scale places an end that's below 0 too, on the other side of its limit.
+  side = if @view.spread == :reciprocal and held.brush.range.low < 0.0 { -1.0 } else { 1.0 }
+  room = min(side * @view.room_at(axis, low), @view.room_at(axis, high))
+
+  // After a change of scale, an end may have no place at all, as one below 0 has none on a log
+  // scale.
+  if not low.is_finite() or not high.is_finite() or room < -brink {
+    expect shown == held.shown
+  } else if room > brink {
+    // So far out that floats are a tenth of a pixel apart, an inverse may not be good enough to
+    // move.
+    if 8.0 * F64.epsilon() * max(low.abs(), high.abs()) > 0.1 and shown == held.shown {
+      return shown
+    }
+
     // The edges land separately, so those of a brush that's under a pixel wide may change places.
     expect [(low, high), (high, low)].any(
       ((a, b)) => has_landed(@inspector, shown.low, a) and has_landed(@inspector, shown.high, b)
     )
-  } else if not (room >= -brink) {
-    // A brush that was already beyond the end of its scale has no pixels, and so NaN for room.
-    expect shown == held.shown
   }
 
   shown

@@ -80,5 +80,7 @@ pub fn has_landed(inspector: Inspector, edge: F64, pixel: F64) -> Bool {
   if not in_reach.is_empty() and not in_reach.has(edge) { return false }
 
   nearest = in_reach.map(x => (axis.project(x) - pixel).abs()).min() else 0.0
-  (axis.project(edge) - pixel).abs() <= nearest + 1e-6
+
+  // Billions of pixels from the plot, floats are more than a millionth of a pixel apart.
+  (axis.project(edge) - pixel).abs() <= nearest + max(1e-6, 8.0 * F64.epsilon() * pixel.abs())
 }
