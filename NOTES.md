@@ -1,7 +1,10 @@
 # Notes
 
 ## Open questions
-None.
+- How should the keys get to a line that no readout leads to, such as one that begins after all the
+  others have ended? Going by rows alone, Up and Down never would, which breaks rule 5. For now such
+  a line comes beyond the top or bottom row, as "Up and Down" below says. A line that's only missing
+  from this readout is passed over, even if a single point far away is the only way to it.
 
 ## Rules that always hold
 1. The readout only shows points that I supplied, with the values that I supplied.
@@ -19,6 +22,9 @@ None.
     get both, and no x beyond them, rounding aside.
 12. If I cancel a key drag, or bring the crosshair back to where it took hold, every brush that I had
     is exactly as it was.
+13. Between the lines in a readout, Up and Down go in the order that I see.
+14. If Down takes me to another line, Up straight afterward puts me back on the very point that I
+    left, and the other way round.
 
 ## Other rules
 - A brush is a range of x alone, across all series.
@@ -40,7 +46,6 @@ None.
   of view or across a gap, it's picked afresh, and a line that takes over is kept in turn.
 - The keeping ends when the pointer goes beyond the margin or leaves, the crosshair is hidden, or a
   key moves it. A zoom, new data that keeps its point, or a key that moves nothing doesn't end it.
-- Up and Down go in the order that the series were given, skip empty ones, and don't wrap around.
 - Left and Right follow the screen, so they swap on a reversed axis.
 - Page Down goes toward the series' last point and Page Up toward its first, even on a reversed axis.
   The step is a tenth of that series' points in the x axis's view, rounded down, and at least one.
@@ -90,6 +95,23 @@ None.
   view of only some 30 floats a pixel. For timestamps since 1970 that's under 10 microseconds a pixel,
   and subtracting a start avoids it. Rounding may decide between lines that are equally close, or
   exactly the margin apart.
+
+### Up and Down
+- They go to the line whose row is next above or below, as if there were room for every row, and take
+  the point that it shows. They don't wrap around.
+- Rows that want the same height, as those beyond one edge of the view do, are in the order that
+  their series were given.
+- Presses one after another are a *run*, and all go by the readout of the point where it began, on the
+  axes as they are now. That's the readout in rule 13, even where the one that's shown partway through
+  has other lines or another order. The press that first shows the crosshair isn't part of a run.
+- A run ends when the pointer or another key places the crosshair, even on the same point, when it's
+  hidden, and when new data is accepted. So beginning a key drag ends one. Letting go of a drag or
+  canceling it doesn't, nor do B, Delete, a zoom, or a pointer event that leaves the crosshair alone.
+- A line with no row is passed over, unless it's *cut off*: it has points, and the arrow keys couldn't
+  get to it by rows from any point of the run's first line, even by way of other lines.
+- A line that's cut off is entered at its point nearest in x to where the run began. It comes above
+  the top row if that point is drawn higher than the top row's, and otherwise below the bottom row.
+  Several on one side go by height.
 
 ### Brushing with the keys
 - B makes the next brush active, in the order of `brushes()`, wrapping around. With none active, it
