@@ -107,8 +107,39 @@ pub fn Series.reading_at(self, x: F64) -> Size? {
   claim if result is some(index) { index < @points.size and is_unbroken(@points, index, x) }
 
   after = @points.partition_point(point => point.x < x)
-  next = try @points.get(after)
-  if next.x == x or (after > 0 and @points[after - 1].run == next.run) { @nearest(x) } else { none }
+  if @is_line_at(x, after) { @nearest(x) } else { none }
+}
+
+// Whether the line is drawn at x, given the index of the first point at or after x.
+fn Series.is_line_at(self, x: F64, after: Size) -> Bool {
+  next = @points.get(after) else return false
+  next.x == x or (after > 0 and @points[after - 1].run == next.run)
+}
+
+// Returns the index of the first point at whose x another series is drawn.
+internal fn Series.first_meeting(self, other: Series) -> Size? {
+  var index: Size = 0, after: Size = 0
+  while index < @points.size {
+    x = @points[index].x
+    after = other.skip_to(x, after)
+    if other.is_line_at(x, after) { return index }
+
+    resumed = try other.points.get(after)
+    index = @skip_to(resumed.x, index + 1)
+  }
+
+  none
+}
+
+// Returns the first index from start on whose point is at or after x. The search widens from start,
+// so that passing many gaps in turn costs no more than reading the points.
+fn Series.skip_to(self, x: F64, start: Size) -> Size {
+  require start <= @points.size
+
+  rest = @points[start..]
+  var width = 1
+  while width < rest.size and rest[width - 1].x < x { width *= 2 }
+  start + rest.first_items(width).partition_point(point => point.x < x)
 }
 
 // Returns the start and end of the points that can be reached from x without crossing a gap. From
