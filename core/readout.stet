@@ -24,8 +24,8 @@ pub fn readout_at(chart: Chart, focus: PointId, row_height: RowHeight) -> Readou
   claim is_spaced(result.rows, row_height)
   claim fits_plot(result, chart.vertical_pixels(), row_height)
 
-  var readings = readings_at(chart, focus)
-  readings.sort_by(reading => level(chart, reading))
+  points = row_points(chart, focus)
+  readings = points.map(id => reading_of(chart, id))
 
   pixels = chart.vertical_pixels()
   top = to_i32(pixels.low.ceil())
@@ -40,7 +40,7 @@ pub fn readout_at(chart: Chart, focus: PointId, row_height: RowHeight) -> Readou
   first = (own - count / 2).clamp(0, readings.size - count)
   shown = readings[first..first + count]
 
-  wanted_tops = shown.map(reading => level(chart, reading) - F64(row_height) / 2.0)
+  wanted_tops = points[first..first + count].map(id => level(chart, id) - F64(row_height) / 2.0)
   tops = spread(wanted_tops, row_height, top, top + room)
   rows = List.filled_by(count, i => Row { reading: shown[i], top: tops[i] })
   prove identical(rows.map(row => row.reading), shown)
@@ -57,41 +57,52 @@ pub fn readout_at(chart: Chart, focus: PointId, row_height: RowHeight) -> Readou
   }
 }
 
-// One reading for each series that's drawn at the focused point's x.
-fn readings_at(chart: Chart, focus: PointId) -> List<Reading> {
+// The point of each series that's drawn at the focused point's x, in the order of their rows.
+pub fn row_points(chart: Chart, focus: PointId) -> List<PointId> {
   require chart.has(focus)
 
-  claim every reading in result { is_true(reading, chart, focus) }
+  claim every id in result {
+    chart.has(id) and is_true(reading_of(chart, id), chart, focus)
+  }
+
   claim every series, line in chart.series {
-    count_for(result, series) == readings_due(line, chart.point(focus).x)
+    result.count(id => id.series == series) == readings_due(line, chart.point(focus).x)
   }
 
   x = chart.point(focus).x
-  var readings = List<Reading>()
+  var points = List<PointId>()
   for series, line in chart.series {
     invariant every other, other_line in chart.series {
-      count_for(readings, other) == if other < series { readings_due(other_line, x) } else { 0 }
+      points.count(id => id.series == other)
+        == if other < series { readings_due(other_line, x) } else { 0 }
     }
 
     // Of several points that share an x, the focused series has to show the one that's focused.
     index = if series == focus.series { focus.index } else { line.reading_at(x) else continue }
-    point = line.points[index]
-    readings.push(Reading {
-      series,
-      point,
-      pixel_x: chart.axes.x.to_pixel(point.x),
-      pixel_y: chart.y_axis(series).to_pixel(point.y),
-    })
+    points.push(PointId { series, index })
   }
 
-  readings
+  points.sort_by(id => level(chart, id))
+  points
 }
 
-// The height that a reading's row would like to be centered on.
-fn level(chart: Chart, reading: Reading) -> F64 {
-  require reading.series < chart.series.size
+fn reading_of(chart: Chart, id: PointId) -> Reading {
+  require chart.has(id)
 
-  chart.y_axis(reading.series).nearest_pixel(reading.point.y)
+  point = chart.point(id)
+  Reading {
+    series: id.series,
+    point,
+    pixel_x: chart.axes.x.to_pixel(point.x),
+    pixel_y: chart.y_axis(id.series).to_pixel(point.y),
+  }
+}
+
+// The height that a point's row would like to be centered on.
+pub fn level(chart: Chart, id: PointId) -> F64 {
+  require chart.has(id)
+
+  chart.y_axis(id.series).nearest_pixel(chart.point(id).y)
 }
 
 fn to_i32(pixel: F64) -> i32 {
