@@ -128,10 +128,13 @@ pub type Inspector {
   internal readonly pointer: Pixel? = none,  // Where it was last seen.
   // Where pointing took the crosshair to its line from another, while that still holds it there.
   internal readonly switched_at: Pixel? = none,
+  // Where a run of Up and Down began, while nothing else has placed the crosshair since.
+  internal readonly run_start: PointId? = none,
   internal readonly brush_set: Brushes = Brushes(),
 }
   claim if @focus is some(id) { @chart.has(id) } else { @switched_at is none }
   claim if @is_keyboard_focus { @focus is not none }
+  claim if @run_start is some(start) { @is_keyboard_focus and @chart.has(start) }
   claim if @brush_set.is_key_drag() { @is_keyboard_focus }
   claim if @focus is some(id) { @brush_set.has_followed(@chart.point(id).x) }
   claim if @is_dismissed { @focus is none and not @brush_set.is_dragging() }
@@ -210,6 +213,7 @@ pub fn Inspector.set_series(edit self, take all_series: List<Series>) fails Miss
 
   focused = @focus.map(id => (id.series, @chart.point(id)))
   @chart.set_series(all_series)
+  @run_start = none
   @focus = if focused is some((position, point)) { @chart.find(position, point) } else { none }
   if @focus is none {
     @is_keyboard_focus = false
@@ -368,6 +372,7 @@ fn Inspector.hover(edit self, pointer: Pixel?) -> Outcome {
   // the keys did.
   if @is_keyboard_focus and (over_plot is none or not has_moved) { return :ignored }
   @is_keyboard_focus = false
+  @run_start = none
 
   at = over_plot else return @clear_focus()
   @point_at(at)
@@ -401,8 +406,8 @@ fn Inspector.press_key(edit self, key: Key) -> Outcome {
   match key {
     :left => @navigate(if is_reversed { :next_point } else { :previous_point })
     :right => @navigate(if is_reversed { :previous_point } else { :next_point })
-    :up => @navigate(:previous_series)
-    :down => @navigate(:next_series)
+    :up => @navigate(:line_above)
+    :down => @navigate(:line_below)
     :home => @navigate(:first_point)
     :end => @navigate(:last_point)
     :page_up => @navigate(:previous_page)
@@ -451,8 +456,10 @@ fn Inspector.navigate(edit self, step: Step) -> Outcome {
 
   // The first arrow key only brings the crosshair in, so that the entry point isn't skipped.
   is_entering = @focus is none and step is not (:first_point | :last_point)
-  to = if is_entering { from } else { take_step(@chart, from, step) }
+  start = @run_start else from
+  to = if is_entering { from } else { take_step(@chart, from, step, start) }
   @place_crosshair(to)
+  if step is :line_above | :line_below and not is_entering { @run_start = start }
   :handled
 }
 
@@ -462,6 +469,7 @@ fn Inspector.place_crosshair(edit self, to: PointId) {
   if @focus != to { @switched_at = none }
   @is_dismissed = false
   @focus = to
+  @run_start = none
   @is_keyboard_focus = true
   @brush_set.follow(@chart, @chart.point(to).x)
 }
@@ -479,6 +487,7 @@ fn Inspector.clear_focus(edit self) -> Outcome {
 
   @is_keyboard_focus = false
   @switched_at = none
+  @run_start = none
   if @focus.take() is none { :ignored } else { :handled }
 }
 

@@ -235,13 +235,13 @@ test "arrow keys visit points that share a pixel or an x, and step over gaps" {
   }
 }
 
-test "up and down skip empty series, and land on the nearest x" {
+test "up and down skip empty series, and enter one that's cut off at its nearest x" {
   var inspector = inspect([[], flat(50.0), [], [:point(3.0, 0.0), :gap, :point(42.0, 0.0)], []])
   inspector.move_to(30.0)
-  inspector.press([:down, :down])
-  expect inspector.shown() == (3, 2)
   inspector.press([:up, :up])
-  expect inspector.shown() == (1, 4)
+  expect inspector.shown() == (3, 2)
+  inspector.press([:down, :down])
+  expect inspector.shown() == (1, 3)
 }
 
 test "keys come in at the first point in view, and left and right follow the screen" {
@@ -1068,7 +1068,7 @@ test "a bracket keeps the crosshair's series if it can, and takes the outermost 
   _ = inspector.add_brush(between(10.0, 20.0))
   inspector.press([:b, :home, :right_bracket])
   expect inspector.shown() == (1, 1)
-  inspector.press([:escape, :down, :right_bracket])
+  inspector.press([:escape, :down, :down, :right_bracket])
   expect inspector.shown() == (2, 2)
   inspector.press([:escape, :left_bracket])
   expect inspector.shown() == (2, 0)

@@ -1,8 +1,10 @@
-// Moves the focus by keyboard. Steps count points and series, and never pixels or heights, so that
-// points which are drawn on top of each other are all reached.
+// Moves the focus by keyboard. Steps count points and rows, and never pixels, so that points which
+// are drawn on top of each other are all reached.
 
 import ./chart { Chart, PointId }
+import ./links { links_from }
 import ./range { Edge, Range }
+import ./readout { level, row_points }
 
 pub type Step =
   | previous_point
@@ -11,8 +13,8 @@ pub type Step =
   | next_page
   | first_point
   | last_point
-  | previous_series
-  | next_series
+  | line_above
+  | line_below
 
 // Where the keyboard comes in: the first point in the x axis's view, of the first series that has
 // one. Failing that, it's the first point there is.
@@ -58,23 +60,12 @@ fn outermost_in(chart: Chart, series: Size, range: Range, edge: Edge) -> PointId
   PointId { series, index: if edge == :low { start } else { end - 1 } }
 }
 
-// A step that has nowhere to go stays where it is.
-pub fn take_step(chart: Chart, from: PointId, step: Step) -> PointId {
-  require chart.has(from)
+// A step that has nowhere to go stays where it is. One between lines goes by the point where its
+// run of such steps began.
+pub fn take_step(chart: Chart, from: PointId, step: Step, run_start: PointId) -> PointId {
+  require chart.has(from) and chart.has(run_start)
 
   claim chart.has(result)
-
-  // No series that has points is passed over.
-  claim every series, line in chart.series {
-    if not line.points.is_empty() {
-      (if step == :previous_series and series < from.series {
-        series <= result.series < from.series
-      })
-        and (if step == :next_series and series > from.series {
-          from.series < result.series <= series
-        })
-    }
-  }
 
   last = chart.series[from.series].points.size - 1
   match step {
@@ -84,21 +75,25 @@ pub fn take_step(chart: Chart, from: PointId, step: Step) -> PointId {
     :next_page => PointId { ..from, index: min(from.index + page_size(chart, from.series), last) }
     :first_point => PointId { ..from, index: 0 }
     :last_point => PointId { ..from, index: last }
-    :previous_series => {
-      for series in reverse 0..from.series {
-        if counterpart(chart, from, series) is some(id) { return id }
-      }
-
-      from
-    }
-    :next_series => {
-      for series in from.series + 1..chart.series.size {
-        if counterpart(chart, from, series) is some(id) { return id }
-      }
-
-      from
+    :line_above | :line_below => {
+      stops = stops_from(chart, run_start)
+      own = stops.find(from) else panic("a run stays on its own stops")
+      stops.get(if step == :line_above { own - 1 } else { own + 1 }) else from
     }
   }
+}
+
+// The points that Up and Down go through, from top to bottom. Those are a point's readout rows, and
+// beyond them any lines that are cut off, which the arrow keys would otherwise never reach.
+pub fn stops_from(chart: Chart, start: PointId) -> List<PointId> {
+  require chart.has(start)
+
+  rows = row_points(chart, start)
+  var strays =
+    links_from(chart, start.series).cut_off.map(series => counterpart(chart, start, series))
+  strays.sort_by(id => level(chart, id))
+  above = strays.partition_point(id => level(chart, id) < level(chart, rows[0]))
+  strays[..above] + rows + strays[above..]
 }
 
 // A tenth of a series' points in the x axis's view, and at least one.
@@ -108,9 +103,10 @@ fn page_size(chart: Chart, series: Size) -> Size {
   max(chart.series[series].points_in(chart.axes.x.values).size / 10, 1)
 }
 
-// The point of another series that's nearest in x, or none if that series is empty.
-fn counterpart(chart: Chart, from: PointId, series: Size) -> PointId? {
+// The point of another series that's nearest in x.
+fn counterpart(chart: Chart, from: PointId, series: Size) -> PointId {
   require chart.has(from) and series < chart.series.size
 
-  PointId { series, index: try chart.series[series].nearest(chart.point(from).x) }
+  index = chart.series[series].nearest(chart.point(from).x) else panic("the series has points")
+  PointId { series, index }
 }

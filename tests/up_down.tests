@@ -1,0 +1,110 @@
+// Examples of Up and Down. x runs from 0 to 100 over pixels 0 to 1,000, and y from 0 to 100 over
+// pixels 400 to 0.
+
+import chartbrush { Axes, Axis, Inspector, Key, Pixel, Sample, Series }
+
+fn axes_of(x: (F64, F64) = (0.0, 100.0), y_pixels: (F64, F64) = (400.0, 0.0)) -> Axes {
+  Axes { x: Axis(x, (0.0, 1000.0)), y: [Axis((0.0, 100.0), y_pixels)] }
+}
+
+fn inspect(lines: [List<Sample>]) -> Inspector {
+  Inspector(lines.map(samples => Series(samples)), axes_of())
+}
+
+// A level line with a point at each whole x.
+fn level(y: F64, from: Int = 0, to: Int = 100) -> List<Sample> {
+  List.filled_by(to - from + 1, i => Sample.point(F64(from + i), y))
+}
+
+fn point_at(edit inspector: Inspector, x: F64, y: F64) {
+  _ = inspector.handle(:pointer_move(Pixel { x, y }))
+}
+
+// The series and the record that the crosshair is on.
+fn shown(inspector: Inspector) -> (Int, Int) {
+  crosshair = inspector.readout()?.crosshair else panic("there's no crosshair")
+  (crosshair.series, crosshair.point.record)
+}
+
+// Returns what's shown after each key.
+fn press(edit inspector: Inspector, keys: [Key]) -> List<(Int, Int)> {
+  keys.map(key => {
+    _ = inspector.handle(:key(key))
+    shown(inspector)
+  })
+}
+
+test "up and down follow the screen and don't wrap, even with room for only one row" {
+  var inspector = inspect([level(10.0), level(90.0), level(50.0)])
+  inspector.set_axes(axes_of(y_pixels: each((400.0, 0.0), (20.0, 0.0))))
+  expect press(edit inspector, [:home, :up, :up, :up]) == [(0, 0), (2, 0), (1, 0), (1, 0)]
+  expect press(edit inspector, [:down, :down, :down]) == [(2, 0), (0, 0), (0, 0)]
+}
+
+test "up and down follow the screen when y grows downward" {
+  var inspector = inspect([level(10.0), level(90.0), level(50.0)])
+  inspector.set_axes(axes_of(y_pixels: (0.0, 400.0)))
+  expect press(edit inspector, [:home, :down]) == [(0, 0), (2, 0)]
+}
+
+test "lines that cross change places" {
+  rising = List.filled_by(101, x => Sample.point(F64(x), F64(x)))
+  falling = List.filled_by(101, x => Sample.point(F64(x), F64(100 - x)))
+  var inspector = inspect([rising, falling])
+  point_at(edit inspector, 200.0, 320.0)
+  expect shown(inspector) == (0, 20) and press(edit inspector, [:up]) == [(1, 20)]
+  point_at(edit inspector, 800.0, 80.0)
+  expect shown(inspector) == (0, 80) and press(edit inspector, [:up, :down]) == [(0, 80), (1, 80)]
+}
+
+test "each line is placed by its own y axis, as that is now" {
+  main_axis = Axis((0.0, 100.0), (400.0, 0.0))
+  axes = Axes { ..axes_of(), y: [main_axis, Axis((0.0, 10.0), (400.0, 0.0))] }
+  var inspector = Inspector([Series(level(20.0)), Series(level(5.0), y_axis: 1)], axes)
+  expect press(edit inspector, [:home, :up]) == [(0, 0), (1, 0)]
+  inspector.set_axes(Axes { ..axes, y: [main_axis, main_axis] })
+  expect press(edit inspector, [:down, :up]) == [(1, 0), (0, 0)]
+}
+
+test "lines at one height, or beyond one edge, go in the order of their rows" {
+  var inspector = inspect(each([50.0, 50.0, 50.0], [200.0, 900.0, 100.0]).map(y => level(y)))
+  expect press(edit inspector, [:home, :down, :down, :up]) == [(0, 0), (1, 0), (2, 0), (1, 0)]
+  expect inspector.readout()?.rows.map(row => row.reading.series) == [0, 1, 2]
+}
+
+test "a line with no row is passed over, if it can be reached from elsewhere" {
+  elsewhere = [level(99.0, 40, 60), level(50.0, 40, 60), level(1.0, 60, 90)]
+  var inspector = inspect([level(90.0, 0, 40), level(10.0, 0, 40)] + elsewhere)
+  expect press(edit inspector, [:home, :up, :down, :down]) == [(0, 0), (0, 0), (1, 0), (1, 0)]
+}
+
+test "a line that no readout leads to is beyond the rows, on its own side" {
+  var inspector = inspect([level(10.0, 0, 40), level(90.0, 60, 100)])
+  expect press(edit inspector, [:home, :down, :up, :up]) == [(0, 0), (0, 0), (1, 0), (1, 0)]
+  expect press(edit inspector, [:end, :down]) == [(1, 40), (0, 40)]
+}
+
+const sparse: List<Sample> = [:point(0.0, 50.0), :point(100.0, 50.0)]
+
+// The middle line has a point only at each end.
+fn inspect_sparse() -> Inspector { inspect([level(90.0), sparse, level(10.0)]) }
+
+test "a run keeps its place past a line with few points" {
+  var inspector = inspect_sparse()
+  point_at(edit inspector, 700.0, 40.0)
+  expect press(edit inspector, [:down]) == [(1, 1)]
+  expect inspector.readout()?.rows.map(row => row.reading.point.x) == [100.0, 100.0, 100.0]
+  expect press(edit inspector, [:down, :up, :up]) == [(2, 70), (1, 1), (0, 70)]
+}
+
+test "a run comes back to the very point that it left, of several at one x" {
+  stepped: List<Sample> = [
+    :point(0.0, 80.0),
+    :point(50.0, 80.0),
+    :point(50.0, 60.0),
+    :point(100.0, 60.0),
+  ]
+  var inspector = inspect([stepped, level(10.0)])
+  expect press(edit inspector, [:home, :right, :right]).last() == (0, 2)
+  expect press(edit inspector, [:down, :up]) == [(1, 50), (0, 2)]
+}
