@@ -1,7 +1,7 @@
 // Examples of Up and Down. x runs from 0 to 100 over pixels 0 to 1,000, and y from 0 to 100 over
 // pixels 400 to 0.
 
-import chartbrush { Axes, Axis, Inspector, Key, Pixel, Sample, Series }
+import chartbrush { Axes, Axis, Event, Inspector, Key, MissingAxis, Pixel, Range, Sample, Series }
 
 fn axes_of(x: (F64, F64) = (0.0, 100.0), y_pixels: (F64, F64) = (400.0, 0.0)) -> Axes {
   Axes { x: Axis(x, (0.0, 1000.0)), y: [Axis((0.0, 100.0), y_pixels)] }
@@ -107,4 +107,89 @@ test "a run comes back to the very point that it left, of several at one x" {
   var inspector = inspect([stepped, level(10.0)])
   expect press(edit inspector, [:home, :right, :right]).last() == (0, 2)
   expect press(edit inspector, [:down, :up]) == [(1, 50), (0, 2)]
+}
+
+// A run that began at x = 70 on the top line, and has got to x = 100 on the sparse one.
+fn partway_down() -> Inspector {
+  var inspector = inspect_sparse()
+  point_at(edit inspector, 700.0, 40.0)
+  _ = press(edit inspector, [:down])
+  inspector
+}
+
+test "another key ends a run by placing the crosshair, even on the same point" {
+  var inspector = partway_down()
+  expect press(edit inspector, [each(:end, :right, :page_down, :enter), :down])
+    == [(1, 1), (2, 100)]
+}
+
+test "taking hold of a brush ends a run" {
+  var inspector = partway_down()
+  _ = inspector.add_brush(Range.of(95.0, 100.0) else panic("both are finite"))
+  take_hold: Key = each(:left_bracket, :right_bracket, :m)
+  expect press(edit inspector, [:b, take_hold, :down]) == [(1, 1), (1, 1), (2, 100)]
+}
+
+test "the pointer ends a run by placing the crosshair, even on the same point" {
+  var inspector = partway_down()
+  point_at(edit inspector, 1000.0, 200.0)
+  expect shown(inspector) == (1, 1) and press(edit inspector, [:down]) == [(2, 100)]
+}
+
+test "new data ends a run, even if it's the same" {
+  var inspector = partway_down()
+  inspector.set_series(copy inspector.series())
+  expect press(edit inspector, [:down]) == [(2, 100)]
+}
+
+test "hiding the crosshair ends a run, and the press that shows it isn't part of one" {
+  var inspector = partway_down()
+  inspector.set_axes(axes_of(x: (30.0, 100.0)))
+  _ = inspector.handle(:key(:escape))
+  expect press(edit inspector, [each(:up, :down)]) == [(0, 30)]
+  expect press(edit inspector, [:down, :down]) == [(1, 0), (2, 30)]
+}
+
+test "a zoom doesn't end a run, and gives it a new order" {
+  var inspector = partway_down()
+  inspector.set_axes(axes_of(x: (50.0, 100.0)))
+  expect press(edit inspector, [:down]) == [(2, 70)]
+  inspector.set_axes(axes_of(y_pixels: (0.0, 400.0)))
+  expect press(edit inspector, [:up, :down, :down]) == [(2, 70), (1, 1), (0, 70)]
+}
+
+test "a run outlasts whatever leaves the crosshair alone" {
+  var inspector = partway_down()
+  resting = Pixel { x: 700.0, y: 40.0 }
+  _ = inspector.add_brush(Range.of(10.0, 20.0) else panic("both are finite"))
+  events: List<Event> = each(
+    [:pointer_move(resting)],
+    [:pointer_move(Pixel { x: 700.0, y: -1.0 }), :pointer_leave, :pointer_cancel],
+    [:pointer_up(Pixel { x: 0.0, y: 0.0 })],
+    [:pointer_down(resting), :key(:enter), :key(:escape)],
+    [:key(:m), :key(:b), :key(:delete)],
+  )
+
+  for event in events { _ = inspector.handle(event) }
+  expect inspector.set_series([Series(sparse, y_axis: 1)]) fails MissingAxis { y_axis: 1 }
+  expect press(edit inspector, [:down]) == [(2, 70)]
+}
+
+test "a brush that the keys hold follows a run" {
+  var inspector = inspect_sparse()
+  point_at(edit inspector, 600.0, 40.0)
+  _ = press(edit inspector, [:enter])
+  id = inspector.key_drag()?.id else panic("a brush was begun")
+  for (key, high) in [(Key.page_down, 70.0), (Key.down, 100.0), (Key.down, 70.0)] {
+    _ = press(edit inspector, [key])
+    expect inspector.brush_range(id) == Range.of(60.0, high)
+  }
+
+  expect inspector.handle(:key(:enter)) == :brush_changed(id)
+}
+
+test "letting go of a key drag, or canceling it, doesn't end a run" {
+  var inspector = inspect_sparse()
+  point_at(edit inspector, 700.0, 40.0)
+  expect press(edit inspector, [:enter, :down, each(:enter, :escape), :down]).last() == (2, 70)
 }
