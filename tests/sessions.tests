@@ -107,6 +107,8 @@ data Session {
   axes: Axes,
   brushes: List<Brush> = [],
   seen_ids: List<BrushId> = [],
+  pointer: Pixel? = none,
+  run_start: Reading? = none,  // The crosshair before the first of a run of Up and Down.
 }
 
 fn Session.new(lines: [Line], view: View) -> Session {
@@ -155,11 +157,37 @@ fn Session.remember(edit self, id: BrushId, range: Range) {
 }
 
 fn Session.handle(edit self, event: Event) {
-  match @inspector.handle(event) {
+  before = @inspector.readout()?.crosshair
+  was_dragging = @inspector.is_dragging()
+  was_key_drag = @inspector.key_drag() is not none
+  outcome = @inspector.handle(event)
+
+  is_placed = match event {
+    :key(:up | :down) => false
+    :key(:left | :right | :home | :end | :page_up | :page_down) => true
+    :key(_) => not was_key_drag and @inspector.key_drag() is not none
+    :pointer_down(at) => @sees_move(at)
+    :pointer_move(at) => @sees_move(at) and not was_key_drag
+    :pointer_up(at) => was_dragging and not was_key_drag and @sees_move(at)
+    :pointer_leave | :pointer_cancel => @sees_move(none)
+  }
+
+  if is_placed or @inspector.focus is none { @run_start = none }
+  if event is :key(key) and key is :up | :down and before is some(from) { @check_run(key, from) }
+
+  match outcome {
     :brush_changed(id) => @remember(id, @inspector.brush_range(id) else panic("it's missing"))
     :brush_removed(id) => @brushes.retain(brush => brush.id != id)
     :ignored | :handled => {}
   }
+}
+
+// Notes where the pointer is, and returns whether it has really moved over the plot.
+fn Session.sees_move(edit self, pointer: Pixel?) -> Bool {
+  replace(edit @pointer, pointer) != pointer
+    and pointer is some(at)
+    and @axes.x.pixels.has(at.x)
+    and 0.0 <= at.y <= 40.0
 }
 
 fn Session.set_axes(edit self, axes: Axes) {
@@ -181,6 +209,7 @@ fn Session.set_sources(edit self, sources: List<Source>) {
   before = @inspector.readout()?.crosshair
   @inspector.set_series(series_of(sources))
   @sources = sources
+  @run_start = none
   after = @inspector.readout()?.crosshair
   expect after.map(reading => (Int(reading.series), Int(reading.point.record)))
     == successor(before, sources)
@@ -218,6 +247,71 @@ fn records_in(samples: [Sample], range: Range) -> List<Int> {
   }
 
   records
+}
+
+// The x of each point, with its record.
+fn places_of(samples: [Sample]) -> List<(F64, Int)> {
+  List
+    .filled_by(samples.size, record => record)
+    .filter_map(record => if samples[record] is :point(x, _) { (x, record) } else { none })
+}
+
+// The series that rows lead to from one, by way of any points on any lines.
+fn Session.reached_from(self, first: Int) -> Set<Int> {
+  var reached = Set.of([first])
+  for _ in @sources {
+    xs = reached.keys()
+      .flat_map(series => places_of(@sources[series].samples).map(place => place.0))
+    for series, source in @sources {
+      if xs.any(x => not records_at(source.samples, x).is_empty()) { reached.add(series) }
+    }
+  }
+
+  reached
+}
+
+// A line that a run can get to, the record that it takes there, and the pixel of that one's height.
+data Stop { series: Int, record: Int, level: F64 }
+
+fn Session.stop(self, series: Int, record: Int) -> Stop {
+  source = @sources[series]
+  :point(_, y) = source.samples[record] else panic("it's a gap")
+  Stop { series, record, level: @axes.y[source.y_axis].nearest_pixel(y) }
+}
+
+// From top to bottom.
+fn Session.stops(self, start: Reading) -> List<Stop> {
+  x = start.point.x
+  reached = @reached_from(start.series)
+  var rows = [@stop(start.series, start.point.record)].list(), cut_off = List<Stop>()
+  for series, source in @sources {
+    if series == start.series { continue }
+    if records_at(source.samples, x).first() is some(record) {
+      rows.push(@stop(series, record))
+    } else if not reached.has(series) {
+      // Of points that share an x, it's the one that the line gets to first, going away from x.
+      (_, record) = places_of(source.samples)
+          .min_by(((at, record)) => ((at - x).abs(), at, if at < x { -record } else { record }))
+        else continue
+      cut_off.push(@stop(series, record))
+    }
+  }
+
+  rows.sort_by(stop => (stop.level, stop.series))
+  cut_off.sort_by(stop => (stop.level, stop.series))
+  top = rows[0].level
+  cut_off.filter(stop => stop.level < top) + rows + cut_off.filter(stop => stop.level >= top)
+}
+
+// Checks where Up or Down has just taken the crosshair.
+fn Session.check_run(edit self, key: Key, from: Reading) {
+  start = @run_start else from
+  @run_start = start
+  stops = @stops(start)
+  own = stops.find_where(stop => stop.series == from.series) else panic("it's off its run")
+  expected = stops.get(if key == :up { own - 1 } else { own + 1 }) else stops[own]
+  to = @inspector.readout()?.crosshair else panic("the crosshair is missing")
+  expect @stop(to.series, to.point.record) == expected
 }
 
 fn Session.check_readout(self, shown: Readout) {
@@ -312,6 +406,22 @@ test "a session shows what the samples say, whatever happens during its key drag
       session.perform(action)
       session.check()
     }
+  }
+}
+
+test "up and down go by the readout where their run began, whatever comes between them" (
+  lines: [Line; 5],
+  view: View,
+  rounds: List<(Action, [Bool; 4])>,
+) {
+  var session = Session(lines, view)
+  for (interruption, ways) in rounds {
+    session.perform(interruption)
+    for is_up in ways {
+      session.perform(:key(if is_up { :up } else { :down }))
+    }
+
+    session.check()
   }
 }
 
