@@ -75,12 +75,23 @@ pub fn take_step(chart: Chart, from: PointId, step: Step, run_start: PointId) ->
     :next_page => PointId { ..from, index: min(from.index + page_size(chart, from.series), last) }
     :first_point => PointId { ..from, index: 0 }
     :last_point => PointId { ..from, index: last }
-    :line_above | :line_below => {
-      stops = stops_from(chart, run_start)
-      own = stops.find(from) else panic("a run stays on its own stops")
-      stops.get(if step == :line_above { own - 1 } else { own + 1 }) else from
-    }
+    :line_above => next_stop(chart, run_start, from, -1)
+    :line_below => next_stop(chart, run_start, from, 1)
   }
+}
+
+type Way = Int where -1 <= it <= 1
+
+fn next_stop(chart: Chart, start: PointId, from: PointId, way: Way) -> PointId {
+  require chart.has(start)
+
+  // Showing that a line is cut off can take every point, so that waits until the rows run out.
+  rows = row_points(chart, start)
+  if rows.find(from) is some(row) and rows.get(row + way) is some(next) { return next }
+
+  stops = stops_from(chart, start)
+  own = stops.find(from) else panic("a run stays on its own stops")
+  stops.get(own + way) else from
 }
 
 // The points that Up and Down go through, from top to bottom. Those are a point's readout rows, and

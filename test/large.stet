@@ -14,6 +14,17 @@ fn wave(phase: Int) -> Series {
   }))
 }
 
+// Lone points with a gap after each. No two of these series share an x.
+fn dots(phase: Int) -> Series {
+  Series(List.filled_by(2 * size, i => {
+    if i % 2 == 0 {
+      Sample.point(F64(i / 2) + F64(phase) / 8.0, F64(phase) / 8.0)
+    } else {
+      :gap
+    }
+  }))
+}
+
 // Handles the events, and asks after each for all that a chart would draw.
 fn time(label: Str, edit inspector: Inspector, events: [Event]) {
   start = Clock.monotonic()
@@ -71,4 +82,18 @@ fn main() {
 
   // The edge has stepped over one gap.
   if inspector.brush_range(id) != Range.of(55_000.0, 125_001.0) { panic("the keys lost count") }
+
+  start_of_run = inspector.focus
+  down_and_up = List.filled(4, Event.key(:down)) + List.filled(4, Event.key(:up))
+  time("up and down", edit inspector, down_and_up.repeat(1000))
+  if inspector.readout()?.rows[0].reading != inspector.readout()?.crosshair {
+    panic("the keys missed the top row")
+  }
+
+  if inspector.focus?.index != start_of_run?.index { panic("the run lost its place") }
+
+  // This is the slowest case, since it takes every point to show that these lines are cut off.
+  inspector.set_series(List.filled_by(5, phase => dots(phase)))
+  time("up and down among dots", edit inspector, [Event.key(:home)] + down_and_up)
+  if inspector.focus?.series != 4 { panic("the keys missed the highest dots") }
 }
