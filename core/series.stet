@@ -112,14 +112,30 @@ pub fn Series.reading_at(self, x: F64) -> Size? {
 
 // Whether the line is drawn at x, given the index of the first point at or after x.
 fn Series.is_line_at(self, x: F64, after: Size) -> Bool {
+  proved require x.is_finite() and after <= @points.size
+  proved require every i, point in @points { (i < after) == (point.x < x) }
+
+  claim result == is_drawn_at(@points, x)
+
   next = @points.get(after) else return false
   next.x == x or (after > 0 and @points[after - 1].run == next.run)
 }
 
 // Returns the index of the first point at whose x another series is drawn.
 internal fn Series.first_meeting(self, other: Series) -> Size? {
+  claim if result is some(index) {
+    index < @points.size and is_drawn_at(other.points, @points[index].x)
+  } else {
+    every point in @points { not is_drawn_at(other.points, point.x) }
+  }
+
   var index: Size = 0, after: Size = 0
   while index < @points.size {
+    invariant index <= @points.size and after <= other.points.size
+    invariant every i in 0..index { not is_drawn_at(other.points, @points[i].x) }
+    invariant index == @points.size or every i in 0..after { other.points[i].x < @points[index].x }
+    decreases @points.size - index
+
     x = @points[index].x
     after = other.skip_to(x, after)
     if other.is_line_at(x, after) { return index }
@@ -136,9 +152,18 @@ internal fn Series.first_meeting(self, other: Series) -> Size? {
 fn Series.skip_to(self, x: F64, start: Size) -> Size {
   require start <= @points.size
 
+  claim start <= result <= @points.size
+  claim every i in start..@points.size { (i < result) == (@points[i].x < x) }
+
   rest = @points[start..]
   var width = 1
-  while width < rest.size and rest[width - 1].x < x { width *= 2 }
+  while width < rest.size and rest[width - 1].x < x {
+    invariant width >= 1
+    decreases rest.size - width
+
+    width *= 2
+  }
+
   start + rest.first_items(width).partition_point(point => point.x < x)
 }
 
