@@ -11,7 +11,7 @@ import ./core/axis
 import ./core/brushes { Brushes }
 import ./core/chart { Chart, has_y_axes }
 import ./core/grabbing { grab_at }
-import ./core/navigation { Step, entry_point, outermost_point, take_step }
+import ./core/navigation { Step, entry_point, next_stop, outermost_point, take_step }
 import ./core/picking { is_fair, pick, pick_on_line }
 import ./core/range
 import ./core/readout { fits_plot, is_complete, is_faithful, is_spaced, readout_at }
@@ -144,6 +144,7 @@ pub type Inspector {
   claim every pub method except [handle] {
     @is_dismissed == old @is_dismissed and identical(@pointer, old @pointer)
   }
+  claim every pub method except [handle, set_series] { @run_start == old @run_start }
   claim every pub method { identical(@options, old @options) }
   claim every pub method {
     every used: BrushId {
@@ -198,6 +199,7 @@ pub fn Inspector.set_series(edit self, take all_series: List<Series>) fails Miss
   }
 
   claim if succeeds { identical(@series(), old all_series) } else { identical(self, old self) }
+  claim if succeeds { @run_start is none }
 
   // The crosshair stays exactly if its series still has a point with the same values.
   claim if old @focus is some(from) {
@@ -262,6 +264,23 @@ pub fn Inspector.handle(edit self, event: Event) -> Outcome fails BadPointer {
       } else {
         was.is_dismissed and (is_stray_release(was, event) or is_dismissed_move(was, event))
       }
+  }
+
+  // Up and Down go by the point where their run began. Whatever else places the crosshair, or hides
+  // it, ends the run.
+  claim if event is :key(:up | :down) and was.focus is some(from) {
+    start = was.run_start else from
+    succeeds
+      and @run_start == start
+      and @focus == next_stop(was.chart, start, from, if event == :key(:up) { -1 } else { 1 })
+  } else if succeeds {
+    is_placed = if event is :key(key) {
+      is_step(key) or (takes_hold(key) and not was.is_dragging() and result != :ignored)
+    } else {
+      not leaves_crosshair_alone(was, event)
+    }
+
+    @run_start == if is_placed or @focus is none { none } else { was.run_start }
   }
 
   // There's nothing to redraw after an event that's ignored.

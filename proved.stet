@@ -2,7 +2,10 @@
 
 import ./chartbrush { Axes, BrushId, Event, Inspector, Key, Outcome, Pixel, PointId, Series }
 import ./core/brushes { drawn_to, spans }
+import ./core/links { is_chain, leads_to, link, links_from }
+import ./core/navigation { Way, next_stop, stops_from }
 import ./core/picking { is_fair }
+import ./core/series { is_drawn_at }
 
 // From any state, and on any axes, the arrow keys alone get to any point.
 pub fn walk_to(edit inspector: Inspector, target: PointId) {
@@ -13,19 +16,93 @@ pub fn walk_to(edit inspector: Inspector, target: PointId) {
   claim keeps_walking(old inspector, inspector)
   claim terminates
 
-  spec was = inspector
   _ = inspector.handle(:key(:right))
-
-  while inspector.focus is some(at) and at.series != target.series {
-    invariant inspector.focus is not none and keeps_walking(was, inspector)
-    decreases ((inspector.focus?.series else 0) - target.series).abs()
-
-    _ = inspector.handle(:key(if at.series < target.series { :down } else { :up }))
+  first = inspector.focus else return
+  reached = links_from(inspector.chart, first.series).reached
+  if reached.find(target.series) is some(last) {
+    follow_chain(edit inspector, reached, last)
+  } else {
+    cross_to(edit inspector, target.series)
   }
 
+  walk_along(edit inspector, target)
+}
+
+// Goes from the first line of a chain to a later one, by way of an earlier one that leads to it.
+fn follow_chain(edit inspector: Inspector, lines: [Size], last: Size) {
+  proved require inspector.focus is some(at) and is_chain(inspector.chart, at.series, lines)
+  proved require last < lines.size
+
+  claim succeeds and inspector.focus?.series == lines[last]
+  claim keeps_walking(old inspector, inspector)
+  decreases last
+
+  if last == 0 { return }
+  for earlier in 0..last {
+    invariant identical(inspector, old inspector)
+    invariant every i in 0..earlier { not leads_to(inspector.chart, lines[i], lines[last]) }
+
+    crossing = link(inspector.chart, lines[earlier], lines[last]) else continue
+
+    // allow(deep-input): It's no deeper than the chain is long, and only proofs and tests call it.
+    follow_chain(edit inspector, lines, earlier)
+    walk_along(edit inspector, crossing)
+    cross_to(edit inspector, lines[last])
+    return
+  }
+}
+
+// One run of Up or Down gets to any line that has a row, or is cut off.
+fn cross_to(edit inspector: Inspector, series: Size) {
+  proved require inspector.run_start is none and series < inspector.series().size
+  proved require inspector.focus is some(at)
+    and (is_drawn_at(inspector.series()[series].points, inspector.chart.point(at).x)
+      or links_from(inspector.chart, at.series).cut_off.has(series))
+
+  claim succeeds and inspector.focus?.series == series
+  claim keeps_walking(old inspector, inspector)
+
+  start = inspector.focus else return
+  stops = stops_from(inspector.chart, start)
+  goal = stops.find_where(id => id.series == series) else return
+  var at = stops.find(start) else return
+  while at != goal {
+    invariant 0 <= at < stops.size and inspector.focus == stops[at]
+    invariant (inspector.run_start else stops[at]) == start
+    invariant keeps_walking(old inspector, inspector)
+    decreases (at - goal).abs()
+
+    way: Way = if at < goal { 1 } else { -1 }
+    press_up_or_down(edit inspector, way)
+    at += way
+  }
+}
+
+fn press_up_or_down(edit inspector: Inspector, way: Way) {
+  proved require inspector.focus is not none and way != 0
+
+  spec was = old inspector
+
+  claim succeeds and keeps_walking(was, inspector)
+  claim was.focus is some(from)
+    and inspector.run_start == (was.run_start else from)
+    and inspector.focus == next_stop(was.chart, was.run_start else from, from, way)
+
+  _ = inspector.handle(:key(if way < 0 { :up } else { :down }))
+}
+
+// Left and Right get to any point of the crosshair's line, and end any run.
+fn walk_along(edit inspector: Inspector, target: PointId) {
+  proved require inspector.chart.has(target) and inspector.focus?.series == target.series
+
+  claim succeeds and inspector.focus == target and inspector.run_start is none
+  claim keeps_walking(old inspector, inspector)
+
+  _ = inspector.handle(:key(:right))
   while inspector.focus is some(at) and at.index != target.index {
     // Left and Right never leave the series.
-    invariant inspector.focus?.series == target.series and keeps_walking(was, inspector)
+    invariant inspector.focus?.series == target.series and inspector.run_start is none
+    invariant keeps_walking(old inspector, inspector)
     decreases ((inspector.focus?.index else 0) - target.index).abs()
 
     key: Key = if (at.index < target.index) != inspector.axes().x.is_reversed() {

@@ -1,7 +1,7 @@
 // Which lines can be reached through readouts. One line leads to another if it has a point whose
 // readout has a row for that other.
 
-import ./chart { Chart }
+import ./chart { Chart, PointId }
 import ./series { is_drawn_at }
 
 // Each series that has points is in one of these lists.
@@ -63,11 +63,22 @@ fn split_by_meeting(chart: Chart, from: Size, lines: [Size]) -> (List<Size>, Lis
     invariant every other in missed { lines[..at].has(other) and not leads_to(chart, from, other) }
     invariant every other in lines[..at] { met.has(other) or missed.has(other) }
 
-    meeting = chart.series[from].first_meeting(chart.series[to])
-    if meeting is none { missed.push(to) } else { met.push(to) }
+    if link(chart, from, to) is none { missed.push(to) } else { met.push(to) }
   }
 
   (met, missed)
+}
+
+// The first point of one line whose readout has a row for another.
+pub fn link(chart: Chart, from: Size, to: Size) -> PointId? {
+  require from < chart.series.size and to < chart.series.size
+
+  claim (result is not none) == leads_to(chart, from, to)
+  claim if result is some(id) {
+    id.series == from and chart.has(id) and is_drawn_at(chart.series[to].points, chart.point(id).x)
+  }
+
+  PointId { series: from, index: try chart.series[from].first_meeting(chart.series[to]) }
 }
 
 pub spec fn leads_to(chart: Chart, from: Int, to: Int) -> Bool {

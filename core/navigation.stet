@@ -2,7 +2,7 @@
 // are drawn on top of each other are all reached.
 
 import ./chart { Chart, PointId }
-import ./links { links_from }
+import ./links { leads_to, links_from }
 import ./range { Edge, Range }
 import ./readout { level, row_points }
 
@@ -80,10 +80,16 @@ pub fn take_step(chart: Chart, from: PointId, step: Step, run_start: PointId) ->
   }
 }
 
-type Way = Int where -1 <= it <= 1
+pub type Way = Int where -1 <= it <= 1
 
-fn next_stop(chart: Chart, start: PointId, from: PointId, way: Way) -> PointId {
+pub fn next_stop(chart: Chart, start: PointId, from: PointId, way: Way) -> PointId {
   require chart.has(start)
+
+  claim chart.has(result)
+  claim if beside(row_points(chart, start), from, way) is some(next) { result == next }
+  claim if stops_from(chart, start) returns all {
+    all.has(from) and result == (beside(all, from, way) else from)
+  }
 
   // Showing that a line is cut off can take every point, so that waits until the rows run out.
   rows = row_points(chart, start)
@@ -94,17 +100,50 @@ fn next_stop(chart: Chart, start: PointId, from: PointId, way: Way) -> PointId {
   stops.get(own + way) else from
 }
 
+pub spec fn beside(points: [PointId], id: PointId, way: Int) -> PointId? {
+  points.get((try points.find(id)) + way)
+}
+
+// A step to another stop is undone by a step the other way.
+pub proof fn step_back(chart: Chart, start: PointId, from: PointId, way: Way) {
+  require chart.has(start)
+
+  claim if next_stop(chart, start, from, way) returns to {
+    to == from or next_stop(chart, start, to, -way) == from
+  }
+}
+
 // The points that Up and Down go through, from top to bottom. Those are a point's readout rows, and
 // beyond them any lines that are cut off, which the arrow keys would otherwise never reach.
 pub fn stops_from(chart: Chart, start: PointId) -> List<PointId> {
   require chart.has(start)
 
+  spec points = row_points(chart, start)
+  spec cut_off = links_from(chart, start.series).cut_off
+
+  claim result.all_distinct(id => id.series) and every id in result { chart.has(id) }
+  claim any top in 0..result.size { has_rows_at(result, points, top) }
+  claim every series in cut_off {
+    any id in result { id.series == series }
+  }
+
+  claim every id in result { points.has(id) or cut_off.has(id.series) }
+
   rows = row_points(chart, start)
   var strays =
     links_from(chart, start.series).cut_off.map(series => counterpart(chart, start, series))
+  prove strays.all_distinct(id => id.series) and every id in strays { cut_off.has(id.series) }
   strays.sort_by(id => level(chart, id))
+  prove strays.all_distinct(id => id.series) and every id in strays { cut_off.has(id.series) }
+  prove every id in rows { leads_to(chart, start.series, id.series) }
+  prove every id in rows { not cut_off.has(id.series) }
   above = strays.partition_point(id => level(chart, id) < level(chart, rows[0]))
+  prove has_rows_at(strays[..above] + rows + strays[above..], rows, above)
   strays[..above] + rows + strays[above..]
+}
+
+spec fn has_rows_at(stops: [PointId], rows: [PointId], top: Int) -> Bool {
+  every i, id in rows { stops.get(top + i) == id }
 }
 
 // A tenth of a series' points in the x axis's view, and at least one.

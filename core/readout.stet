@@ -23,9 +23,13 @@ pub fn readout_at(chart: Chart, focus: PointId, row_height: RowHeight) -> Readou
   claim is_complete(result, chart)
   claim is_spaced(result.rows, row_height)
   claim fits_plot(result, chart.vertical_pixels(), row_height)
+  claim follows(result.rows, chart, row_points(chart, focus))
 
   points = row_points(chart, focus)
   readings = points.map(id => reading_of(chart, id))
+  prove every series in 0..chart.series.size {
+    count_for(readings, series) == points.count(id => id.series == series)
+  }
 
   pixels = chart.vertical_pixels()
   top = to_i32(pixels.low.ceil())
@@ -44,6 +48,7 @@ pub fn readout_at(chart: Chart, focus: PointId, row_height: RowHeight) -> Readou
   tops = spread(wanted_tops, row_height, top, top + room)
   rows = List.filled_by(count, i => Row { reading: shown[i], top: tops[i] })
   prove identical(rows.map(row => row.reading), shown)
+  prove are_rows_from(rows, chart, points, first)
 
   prove every series in 0..chart.series.size {
     count_for(shown, series) + count_for(readings[..first] + readings[first + count..], series)
@@ -69,9 +74,22 @@ pub fn row_points(chart: Chart, focus: PointId) -> List<PointId> {
     result.count(id => id.series == series) == readings_due(line, chart.point(focus).x)
   }
 
+  claim result.has(focus) and result.all_distinct(id => id.series)
+  claim every series, line in chart.series {
+    (any id in result { id.series == series }) == is_drawn_at(line.points, chart.point(focus).x)
+  }
+
+  claim every i in 1..result.size { level(chart, result[i - 1]) <= level(chart, result[i]) }
+
   x = chart.point(focus).x
   var points = List<PointId>()
   for series, line in chart.series {
+    invariant points.all_distinct(id => id.series) and every id in points { id.series < series }
+    invariant series <= focus.series or points.has(focus)
+    invariant every id in points {
+      chart.has(id) and is_true(reading_of(chart, id), chart, focus)
+    }
+
     invariant every other, other_line in chart.series {
       points.count(id => id.series == other)
         == if other < series { readings_due(other_line, x) } else { 0 }
@@ -162,4 +180,19 @@ pub spec fn fits_plot(readout: Readout, plot: Range, row_height: Int) -> Bool {
 
 pub spec fn is_spaced(rows: [Row], row_height: Int) -> Bool {
   rows.size > 0 and every i in 1..rows.size { rows[i - 1].top + row_height <= rows[i].top }
+}
+
+// The rows show some of the points, one after another with none left out.
+pub spec fn follows(rows: [Row], chart: Chart, points: [PointId]) -> Bool {
+  any first in 0..points.size { are_rows_from(rows, chart, points, first) }
+}
+
+spec fn are_rows_from(rows: [Row], chart: Chart, points: [PointId], first: Int) -> Bool {
+  every i, row in rows { points.get(first + i) is some(id) and shows(row, chart, id) }
+}
+
+pub spec fn shows(row: Row, chart: Chart, id: PointId) -> Bool {
+  chart.has(id)
+    and row.reading.series == id.series
+    and identical(row.reading.point, chart.point(id))
 }
