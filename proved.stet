@@ -3,8 +3,9 @@
 import ./chartbrush { Axes, BrushId, Event, Inspector, Key, Outcome, Pixel, PointId, Series }
 import ./core/brushes { drawn_to, spans }
 import ./core/links { is_chain, leads_to, link, links_from }
-import ./core/navigation { Way, next_stop, stops_from }
+import ./core/navigation { Way, next_stop, step_back, stops_from }
 import ./core/picking { is_fair }
+import ./core/readout { shows }
 import ./core/series { is_drawn_at }
 
 // From any state, and on any axes, the arrow keys alone get to any point.
@@ -122,6 +123,62 @@ spec fn keeps_walking(was: Inspector, now: Inspector) -> Bool {
     and identical(now.brush_set.settled, was.brush_set.settled)
     and identical(now.brush_set.key_grip(), was.brush_set.key_grip())
     and if was.brush_set.is_drawing(was.chart.axes.x) { now.brush_set.is_drawing(was.chart.axes.x) }
+}
+
+// From any state, if Down moves the crosshair, Up straight afterward puts it back on the very point
+// that it left, and the other way round.
+pub fn comes_back(edit inspector: Inspector, is_up_first: Bool) -> Bool {
+  claim succeeds and result
+
+  from = inspector.focus else return true
+  way: Way = if is_up_first { -1 } else { 1 }
+  proof step_back(inspector.chart, inspector.run_start else from, from, way)
+  press_up_or_down(edit inspector, way)
+  if inspector.focus == from { return true }
+  press_up_or_down(edit inspector, -way)
+  inspector.focus == from
+}
+
+// What a run of Up and Down can have in it.
+pub type RunStep = up | down | zoom(Axes)
+
+// However a run has gone, Up and Down take the crosshair from a row's point to that of the row
+// above or below, in the readout that would be shown if it had stayed where the run began.
+pub fn goes_by_rows(
+  edit inspector: Inspector,
+  run: [RunStep],
+  row: Size,
+  is_up: Bool,
+) -> ProofOnly<Bool> {
+  require inspector.focus is not none and inspector.run_start is none
+
+  claim succeeds and result
+
+  var stayed = copy inspector
+  for step in run {
+    invariant identical(inspector.chart, stayed.chart)
+    invariant inspector.focus is some(at) and stayed.focus == (inspector.run_start else at)
+
+    match step {
+      :up => press_up_or_down(edit inspector, -1)
+      :down => press_up_or_down(edit inspector, 1)
+      :zoom(axes) => {
+        inspector.set_axes(axes) catch _ { continue }
+        stayed.set_axes(axes)
+      }
+    }
+  }
+
+  rows = (stayed.readout() else return proof_only(false)).rows
+  from = inspector.focus else return proof_only(false)
+  way: Way = if is_up { -1 } else { 1 }
+  own = rows.get(row) else return proof_only(true)
+  next = rows.get(row + way) else return proof_only(true)
+  press_up_or_down(edit inspector, way)
+  proof_only(
+    not shows(own, stayed.chart, from)
+      or inspector.focus is some(to) and shows(next, stayed.chart, to)
+  )
 }
 
 // On any axes, the keys alone make a new brush from any point to any other. It has both, and goes
