@@ -63,7 +63,7 @@ longer session with two series, a resize of a brush, a zoom and a key drag.
 | Drag | Draws a brush, moves one by its body, or resizes one by an edge, which keeps its distance from the pointer. An edge that comes within half a pixel of a point in view lands on it. A brush or an edge that's put back is exactly as it was. |
 | Left, Right, Home, End | The neighboring, first or last point of the series. `Key.from_browser` converts a browser's key names. |
 | Page Up, Page Down | Toward the series' first or last point, by a tenth of its points in view. |
-| Up, Down | The previous or next series, at its nearest x. |
+| Up, Down | The point in the readout's row above or below. Presses one after another are a *run*, and all go by the readout where it began, so they keep their place. A line that no readout leads to comes beyond the top or bottom row. |
 | Enter | Begins a brush at the crosshair, which then follows the keys that move it. That's a *key drag*. Enter again lets go. The pointer is ignored meanwhile, but a press cancels it. |
 | `[`, `]` | Begins a key drag of the active brush's left or right edge, from its outermost selected point. |
 | M | Begins a key drag of all of the active brush, from its first selected point. It goes as far along the screen as the crosshair does. |
@@ -73,7 +73,9 @@ longer session with two series, a resize of a brush, a zoom and a key drag.
 
 With five series of a million points each across 1,000 pixels, a pointer move takes two
 milliseconds or less, even in a drag, and a key a few microseconds, or about ten when it moves a
-brush (test/large.stet).
+brush (test/large.stet). Going up or down past the last row has to look for lines that no readout
+leads to. That takes 80 milliseconds if every point has a gap after it and no two share an x, and 7
+for a thousand short lines that each overlap just their neighbors.
 
 ## What's proved
 **Your data**
@@ -103,6 +105,16 @@ brush (test/large.stet).
   presses, leaves or is canceled, or a key shows the crosshair. That the pointer then picks a point
   again is only tested.
 - From any state, the arrow keys alone reach any point.
+
+**Up and Down**
+- From a row's point, they go to the point of the row above or below, in the readout of the point
+  where the run began, whatever presses and zooms the run has had. The order among readings that are
+  crowded out, and that the keys don't wrap around, are only tested.
+- If one moves the crosshair from a point, the other straight afterward puts it back on that point.
+- A run ends exactly when the pointer or another key places the crosshair, it's hidden, or new data
+  is accepted. The press that shows the crosshair doesn't begin one.
+- They go to a line that has no row in that readout only if no chain of readouts leads to it from the
+  run's first line. Where such a line comes in the order, and which point it gives, are only tested.
 
 **The readout**
 - It has one reading for each series that's drawn at the crosshair's x, and no others. Each is a real
@@ -167,6 +179,7 @@ Generated tests compare each of these with a plain reading of the rules.
 | Where the page keys, `[`, `]` and M take the crosshair, which brush B chooses, and the range all through a key drag | tests/keys.tests |
 | That landing, putting back, snapping, grabbing and key drags are the same in any units, including timestamps | tests/rounding.tests |
 | Which point a reading shows, the order of rows and of brushes, and that a shaking hand settles, in sessions with zooms, new data, brushes from code and two y axes | tests/sessions.tests |
+| Where Up and Down go all through a run, with crowded rows, ties and lines that have no row | tests/sessions.tests |
 | That rows are moved apart as little as possible | core/spacing.tests |
 
 Examples test the conversion between values and pixels, where each key takes the crosshair, what
