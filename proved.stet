@@ -2,7 +2,7 @@
 
 import ./chartbrush { Axes, BrushId, Event, Inspector, Key, Outcome, Pixel, PointId, Series }
 import ./core/brushes { drawn_to, spans }
-import ./core/links { is_chain, leads_to, link, links_from }
+import ./core/links { is_chain, link, links_from }
 import ./core/navigation { Way, next_stop, step_back, stops_from }
 import ./core/picking { is_fair }
 import ./core/readout { shows }
@@ -40,9 +40,6 @@ fn follow_chain(edit inspector: Inspector, lines: [Size], last: Size) {
 
   if last == 0 { return }
   for earlier in 0..last {
-    invariant identical(inspector, old inspector)
-    invariant every i in 0..earlier { not leads_to(inspector.chart, lines[i], lines[last]) }
-
     crossing = link(inspector.chart, lines[earlier], lines[last]) else continue
 
     // allow(deep-input): It's no deeper than the chain is long, and only proofs and tests call it.

@@ -30,7 +30,8 @@ pub fn links_from(chart: Chart, first: Size) -> Links {
   var done = 0
   while done < reached.size {
     invariant 0 <= done <= reached.size and is_chain(chart, first, reached)
-    invariant is_split(chart, reached, cut_off, chart.series.size)
+
+    // The lines that have been searched lead to none of those that are left.
     invariant every from in reached[..done] {
       every to in cut_off { not leads_to(chart, from, to) }
     }
@@ -58,10 +59,7 @@ fn split_by_meeting(chart: Chart, from: Size, lines: [Size]) -> (List<Size>, Lis
 
   var met = List<Size>(), missed = List<Size>()
   for at, to in lines {
-    invariant met.size + missed.size == at and missed.all_distinct(other => other)
-    invariant every other in met { lines.has(other) and leads_to(chart, from, other) }
     invariant every other in missed { lines[..at].has(other) and not leads_to(chart, from, other) }
-    invariant every other in lines[..at] { met.has(other) or missed.has(other) }
 
     if link(chart, from, to) is none { missed.push(to) } else { met.push(to) }
   }

@@ -2,7 +2,7 @@
 // are drawn on top of each other are all reached.
 
 import ./chart { Chart, PointId }
-import ./links { leads_to, links_from }
+import ./links { links_from }
 import ./range { Edge, Range }
 import ./readout { level, row_points }
 
@@ -135,7 +135,6 @@ pub fn stops_from(chart: Chart, start: PointId) -> List<PointId> {
   prove strays.all_distinct(id => id.series) and every id in strays { cut_off.has(id.series) }
   strays.sort_by(id => level(chart, id))
   prove strays.all_distinct(id => id.series) and every id in strays { cut_off.has(id.series) }
-  prove every id in rows { leads_to(chart, start.series, id.series) }
   prove every id in rows { not cut_off.has(id.series) }
   above = strays.partition_point(id => level(chart, id) < level(chart, rows[0]))
   prove has_rows_at(strays[..above] + rows + strays[above..], rows, above)

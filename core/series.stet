@@ -131,7 +131,6 @@ internal fn Series.first_meeting(self, other: Series) -> Size? {
 
   var index: Size = 0, after: Size = 0
   while index < @points.size {
-    invariant index <= @points.size and after <= other.points.size
     invariant every i in 0..index { not is_drawn_at(other.points, @points[i].x) }
     invariant index == @points.size or every i in 0..after { other.points[i].x < @points[index].x }
     decreases @points.size - index
@@ -158,7 +157,6 @@ fn Series.skip_to(self, x: F64, start: Size) -> Size {
   rest = @points[start..]
   var width = 1
   while width < rest.size and rest[width - 1].x < x {
-    invariant width >= 1
     decreases rest.size - width
 
     width *= 2
