@@ -75,7 +75,8 @@ With five series of a million points each across 1,000 pixels, a pointer move ta
 milliseconds or less, even in a drag, and a key a few microseconds, or about ten when it moves a
 brush (test/large.stet). Going up or down past the last row has to look for lines that no readout
 leads to. That takes 80 milliseconds if every point has a gap after it and no two share an x, and 7
-for a thousand short lines that each overlap just their neighbors.
+for a thousand short lines that each overlap just their neighbors. It can take seconds if a hundred
+lines or more have many gaps (REVIEWS.md, bug 2).
 
 ## What's proved
 **Your data**
@@ -89,14 +90,15 @@ for a thousand short lines that each overlap just their neighbors.
   the same values. It changes no brush, except that hiding the crosshair cancels a key drag.
 
 **The crosshair**
-- After a pointer event it's hidden, or it's on a point that's in view and isn't on the far side of a
-  gap from the pointer's x value. There are three exceptions, which leave it as it was: a release
-  with no drag under way, any event but a real move over the plot while the keys have placed it, and
-  any but a press during a key drag. That a point is picked at all, which one, and turning the pixel
-  into a value are only tested. A pointer that's within rounding of a point's pixel, which is a tenth
-  of a pixel at most, may count as at its x.
-- Once a move has changed the crosshair's line, no run of moves over the plot, within the margin of
-  that spot, takes it off that line, unless its point would be across a gap or out of view.
+- The pointer never puts it on a point that's out of view, or on the far side of a gap from the
+  pointer's x. A pointer within a tenth of a pixel of a point may count as at that point's x. That a
+  point is picked at all, which one, and turning the pixel into a value are only tested.
+- Every pointer event places or hides it, except for these, which leave it alone: a release with no
+  drag under way, anything but a real move over the plot once the keys have placed it, and anything
+  but a press during a key drag.
+- Once a move has changed the crosshair's line, more moves over the plot within the margin
+  (`stickiness`) of that spot don't change it again, unless its point would be across a gap or out of
+  view.
 - When a line is picked afresh, the crosshair's line is kept unless another is closer by more than
   the margin, and otherwise the closest is chosen. That's proved of the choice alone. Giving it the
   right line and margin, and measuring the distances here and in the rule above, are only tested.
@@ -104,17 +106,28 @@ for a thousand short lines that each overlap just their neighbors.
   through any zooms and new data. Nothing else starts that. It ends just when the pointer really moves,
   presses, leaves or is canceled, or a key shows the crosshair. That the pointer then picks a point
   again is only tested.
+
+**The arrow keys**
 - From any state, the arrow keys alone reach any point.
+- If Up or Down moves the crosshair from a point, the other straight afterward puts it back there.
+- Enter and the arrow keys make a new brush from any point to any other. It has both, and goes beyond
+  them only by an allowance for rounding. That's at most the values in a tenth of an average pixel, or
+  a few floats at the size of that x. That it's usually far smaller, and that points within it are
+  taken in, are only tested.
+
+Those three are proved on any axes, but only if the axes stay the same between presses. If you scroll
+a y axis to follow the crosshair, all three can fail (REVIEWS.md, bug 1).
 
 **Up and Down**
-- From a row's point, they go to the point of the row above or below, in the readout of the point
-  where the run began, whatever presses and zooms the run has had. The order among readings that are
-  crowded out, and that the keys don't wrap around, are only tested.
-- If one moves the crosshair from a point, the other straight afterward puts it back on that point.
+- They go to the point in the next row up or down, in the readout of the point where the run began,
+  even after a zoom. The readout that's shown by then may have another order. That rows are in the
+  order of their points on the screen, the order among those that are crowded out, and that the keys
+  don't wrap around are only tested.
 - A run ends exactly when the pointer or another key places the crosshair, it's hidden, or new data
   is accepted. The press that shows the crosshair doesn't begin one.
-- They go to a line that has no row in that readout only if no chain of readouts leads to it from the
-  run's first line. Where such a line comes in the order, and which point it gives, are only tested.
+- They go to a line that has no row in that readout only if rows alone could never get there from the
+  run's first line, even by way of other lines. Where such a line comes in the order, and which point
+  it gives, are only tested.
 
 **The readout**
 - It has one reading for each series that's drawn at the crosshair's x, and no others. Each is a real
@@ -133,8 +146,8 @@ for a thousand short lines that each overlap just their neighbors.
   keys, zooms and new data come during it. If it's canceled, every brush is as it was before the press.
 - If an edge is grabbed, from anywhere in reach, and the pointer comes back sideways to the x that it
   pressed and lets go, every brush is exactly as it was, and no change is reported. Any moves, zooms
-  and new data may come between, so long as the x axis is then as it was at the press. Putting an edge
-  back on a changed axis is only tested.
+  and new data may come between, so long as the x axis is as it was at the press by the time that the
+  pointer comes back. Putting an edge back on a changed axis is only tested.
 - A press during a drag does to the brushes just what it would after that drag was canceled.
 - A release straight after a move to the same spot gives the range that was shown. A release returns
   `:brush_changed` exactly if the range isn't what it was before the press. The only other events that
@@ -145,17 +158,13 @@ for a thousand short lines that each overlap just their neighbors.
   alone. A new brush never gets an id that's been used.
 
 **Brushing with the keys**
-- On any axes, Enter and the arrow keys make a new brush from any point to any other. It has both, and
-  goes beyond them by no more than rounding: four times a float's precision at the size of that x, or
-  the axis's allowance, of a tenth of a pixel at most, as a share of the values in view. How small
-  that allowance is, and that points within rounding are taken in, are only tested.
 - With no drag under way, Enter begins a key drag exactly if there's a crosshair, and `[`, `]` and M
   exactly if the active brush selects a point. Which point the crosshair goes to is only tested.
 - A key drag that's canceled, by Escape, a press or new data, leaves every brush as it was, whatever
   keys, moves, zooms and new data came during it.
-- It changes no brush that you had but the one that it took. With the crosshair back at the x where it
-  took hold, that one has its old range too, and Enter reports no change to it. The range elsewhere in
-  a move or a resize is only tested.
+- A key drag changes only the brush that it holds. If the crosshair comes back to the x where it took
+  hold of an existing brush, that brush has its old range, and Enter reports no change. The range
+  elsewhere in a move or a resize is only tested.
 - Enter lets go with the range that was shown, makes the brush active, leaves the crosshair, and
   reports a change exactly if the range is new.
 - A key drag ignores every pointer event but a press. Any drag ignores B, `[`, `]`, M and Delete, and a
