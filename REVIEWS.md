@@ -68,3 +68,68 @@ These follow the ticket or NOTES.md, but could hurt a user. I saw each one.
   of one second. A brush that the keys draw from record 3 to record 4 selects records 2 to 5.
 - **M takes hold of a brush that can't move.** On a log axis, with a brush from 0 to 10, M begins a
   key drag, and the arrow keys then leave the brush where it is, with no sign of why.
+
+## 2027-01-08, second review, at c8db3cf
+
+The code hasn't changed since the review above, so its two bugs stand. I looked at the pointer and the
+brushes instead, from a program that added the package with `stet add`:
+- README.md's example, which prints what it says.
+- Narrow and neighboring brushes, a zoom into a brush, moves to the end of a reciprocal scale, and key
+  drags on sparse lines and through new data.
+- Pointing at clipped lines, at spikes among gaps, and in stacked panes.
+- 100,000 random sessions of 200 events, each played on a chart and on its twin, which was shifted,
+  mirrored or in other units, such as timestamps. They never differed in an outcome, the crosshair's
+  point, the active brush or a selected record.
+- Times, with up to 10,000 lines, rows or brushes, and five million points. The slowest was 0.3 s for a
+  pointer move, with all five million points within 5 pixels.
+
+The defaults for the cases are those above. The bugs are numbered on from there.
+
+### Bugs
+**3. A press in the middle of a narrow brush takes its neighbor, so a drag or Delete changes the wrong
+brush.** The two don't have to overlap or touch, and zooming out is enough to bring it about.
+- Input: one line, with a point at each whole x from 0 to 1,000. Drag from pixel 100 to 400, and from
+  410 to 470, which makes brushes of 10 to 40 and 41 to 47. Zoom out to x from 0 to 1,000. Click at
+  pixel 44, the very middle of the second brush, and press Delete.
+- Right answer: the brush of 41 to 47 is removed. NOTES.md says that "a brush keeps its middle half to
+  be moved by", and README.md that a brush that's clicked becomes active. The rule for overlaps doesn't
+  excuse it, since these don't overlap, and the nearest edge is the second brush's own.
+- What it did: it removed the brush of 10 to 40, and left the one that was clicked.
+- A drag from pixel 44 to 144 should move the second brush to 141 to 147. It stretched the first, to
+  10 to 140.
+- `grab_at` gives the first brush's high edge at pixels 43, 44 and 45, and the second's body at no whole
+  pixel, so the pointer can't move that brush. With no neighbor, those three pixels give its body.
+
+**4. Near the end of a segment that's wholly out of view, the pointer picks a point half the plot
+away.** This one is minor, since the point is real and in view.
+- Input: one line, with the points (0, 50), (50, 150), (60, 150) and (100, 50). Point at (503, 10), and
+  at (597, 10). Both are under the segment from pixel 500 to 600, whose ends are above the view.
+- Right answer: no crosshair. NOTES.md says that with no point to pick within 4 pixels, it's the nearer
+  end of the segment that the pointer is above or below, and that "a segment with both ends out of view
+  offers none". It does give none at pixels 505, 550 and 595.
+- What it did: the crosshair went to record 0, at pixel 0, and then to record 3, at pixel 1,000.
+  Neither is an end of that segment. The model in tests/pointing.tests picks in the same way, so the
+  owner may prefer to change the rule.
+
+### For the owner to decide
+These follow NOTES.md or README.md, but could hurt a user. I saw each one.
+- **After zooming into a brush, a drag moves it unseen, and no new one can be drawn by pointer.** Draw
+  20 to 60, zoom to x from 30 to 50, and drag from pixel 100 to 400. The brush becomes 26 to 66. It fills
+  the view before and after, so it looks the same, but it selects other records.
+- **A live update to the crosshair's point throws away a key drag.** Press Home, Enter and End, and
+  then give the same data with the last y changed from 50 to 51, as a running total would. The brush
+  that was being drawn is gone, and Left starts again at record 0. Putting a new series in front of the
+  crosshair's also loses both.
+- **The pointer can't catch a spike between two gaps in one pixel.** Record i of 100,000 is at
+  (i / 1000, 10), but record 50,050 has y = 90, and every 20th record is a gap. No whole pixel of x picks
+  the spike, even at its own height, half a pixel away. The crosshair goes 320 pixels lower. With no
+  gaps, eight pixels pick it. Rule 2 outranks "thin spikes can be caught".
+- **`[` and Left can take the left edge far to the right.** Series 0 has points at x = 0, 70, 80 and 100,
+  above an ordinary line, and the brush is 10 to 90. B, `[`, Down and Left make it 69 to 90. Right then
+  gives 10 to 90, and Right again 71 to 90, so in that drag the edge can't be put at 70.
+- **One step of M can change how many evenly spaced records a brush has, depending on the zoom.** With
+  a brush of 10.4 to 20.6, B, M and Right keep 10 records. At one pixel for each record, they give 11 to
+  22, which is 12 records.
+- **The pointer can pick a line in another pane.** The panes are at pixels 200 to 0 and 400 to 220, each
+  with a line at y = 10. Point at (500, 270), which is 50 pixels inside the lower pane. The crosshair goes
+  to the upper pane's line.
