@@ -1,10 +1,7 @@
 # Notes
 
 ## Open questions
-- How should the keys get to a line that no readout leads to, such as one that begins after all the
-  others have ended? Going by rows alone, Up and Down never would, which breaks rule 5. For now such
-  a line comes beyond the top or bottom row, as "Up and Down" below says. A line that's only missing
-  from this readout is passed over, even if a single point far away is the only way to it.
+None.
 
 ## Rules that always hold
 1. The readout only shows points that I supplied, with the values that I supplied.
@@ -107,11 +104,9 @@
 - A run ends when the pointer or another key places the crosshair, even on the same point, when it's
   hidden, and when new data is accepted. So beginning a key drag ends one. Letting go of a drag or
   canceling it doesn't, nor do B, Delete, a zoom, or a pointer event that leaves the crosshair alone.
-- A line with no row is passed over, unless it's *cut off*: it has points, and the arrow keys couldn't
-  get to it by rows from any point of the run's first line, even by way of other lines.
-- A line that's cut off is entered at its point nearest in x to where the run began. It comes above
-  the top row if that point is drawn higher than the top row's, and otherwise below the bottom row.
-  Several on one side go by height.
+- Every line that has points but no row is entered at its point nearest in x to where the run began.
+  It comes above the top row if that point is drawn higher than the top row's, and otherwise below
+  the bottom row. Several on one side go by height.
 
 ### Brushing with the keys
 - B makes the next brush active, in the order of `brushes()`, wrapping around. With none active, it

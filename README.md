@@ -63,7 +63,7 @@ longer session with two series, a resize of a brush, a zoom and a key drag.
 | Drag | Draws a brush, moves one by its body, or resizes one by an edge, which keeps its distance from the pointer. An edge that comes within half a pixel of a point in view lands on it. A brush or an edge that's put back is exactly as it was. |
 | Left, Right, Home, End | The neighboring, first or last point of the series. `Key.from_browser` converts a browser's key names. |
 | Page Up, Page Down | Toward the series' first or last point, by a tenth of its points in view. |
-| Up, Down | The point in the readout's row above or below. Presses one after another are a *run*, and all go by the readout where it began, so they keep their place. A line that no readout leads to comes beyond the top or bottom row. |
+| Up, Down | The point in the readout's row above or below. Presses one after another are a *run*, and all go by the readout where it began, so they keep their place. A line that has points but no row comes beyond the top or bottom row, at its nearest point. |
 | Enter | Begins a brush at the crosshair, which then follows the keys that move it. That's a *key drag*. Enter again lets go. The pointer is ignored meanwhile, but a press cancels it. |
 | `[`, `]` | Begins a key drag of the active brush's left or right edge, from its outermost selected point. |
 | M | Begins a key drag of all of the active brush, from its first selected point. It goes as far along the screen as the crosshair does. |
@@ -73,10 +73,8 @@ longer session with two series, a resize of a brush, a zoom and a key drag.
 
 With five series of a million points each across 1,000 pixels, a pointer move takes two
 milliseconds or less, even in a drag, and a key a few microseconds, or about ten when it moves a
-brush (test/large.stet). Going up or down past the last row has to look for lines that no readout
-leads to. That takes 80 milliseconds if every point has a gap after it and no two share an x, and 7
-for a thousand short lines that each overlap just their neighbors. It can take seconds if a hundred
-lines or more have many gaps (REVIEWS.md, bug 2).
+brush (test/large.stet). Up or Down takes under a millisecond on a thousand lines with five million
+points in all, however many gaps they have (test/many_lines.stet).
 
 ## What's proved
 **Your data**
@@ -125,9 +123,8 @@ a y axis to follow the crosshair, all three can fail (REVIEWS.md, bug 1).
   don't wrap around are only tested.
 - A run ends exactly when the pointer or another key places the crosshair, it's hidden, or new data
   is accepted. The press that shows the crosshair doesn't begin one.
-- They go to a line that has no row in that readout only if rows alone could never get there from the
-  run's first line, even by way of other lines. Where such a line comes in the order, and which point
-  it gives, are only tested.
+- One run goes through every line that has points, whether or not it has a row. Where a line with no
+  row comes in the order, and which point it gives, are only tested.
 
 **The readout**
 - It has one reading for each series that's drawn at the crosshair's x, and no others. Each is a real

@@ -235,7 +235,7 @@ test "arrow keys visit points that share a pixel or an x, and step over gaps" {
   }
 }
 
-test "up and down skip empty series, and enter one that's cut off at its nearest x" {
+test "up and down skip empty series, and enter one that has no row at its nearest x" {
   var inspector = inspect([[], flat(50.0), [], [:point(3.0, 0.0), :gap, :point(42.0, 0.0)], []])
   inspector.move_to(30.0)
   inspector.press([:up, :up])

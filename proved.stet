@@ -2,11 +2,9 @@
 
 import ./chartbrush { Axes, BrushId, Event, Inspector, Key, Outcome, Pixel, PointId, Series }
 import ./core/brushes { drawn_to, spans }
-import ./core/links { is_chain, link, links_from }
 import ./core/navigation { Way, next_stop, step_back, stops_from }
 import ./core/picking { is_fair }
 import ./core/readout { shows }
-import ./core/series { is_drawn_at }
 
 // From any state, and on any axes, the arrow keys alone get to any point.
 pub fn walk_to(edit inspector: Inspector, target: PointId) {
@@ -18,44 +16,14 @@ pub fn walk_to(edit inspector: Inspector, target: PointId) {
   claim terminates
 
   _ = inspector.handle(:key(:right))
-  first = inspector.focus else return
-  reached = links_from(inspector.chart, first.series).reached
-  if reached.find(target.series) is some(last) {
-    follow_chain(edit inspector, reached, last)
-  } else {
-    cross_to(edit inspector, target.series)
-  }
-
+  cross_to(edit inspector, target.series)
   walk_along(edit inspector, target)
 }
 
-// Goes from the first line of a chain to a later one, by way of an earlier one that leads to it.
-fn follow_chain(edit inspector: Inspector, lines: [Size], last: Size) {
-  proved require inspector.focus is some(at) and is_chain(inspector.chart, at.series, lines)
-  proved require last < lines.size
-
-  claim succeeds and inspector.focus?.series == lines[last]
-  claim keeps_walking(old inspector, inspector)
-  decreases last
-
-  if last == 0 { return }
-  for earlier in 0..last {
-    crossing = link(inspector.chart, lines[earlier], lines[last]) else continue
-
-    // allow(deep-input): It's no deeper than the chain is long, and only proofs and tests call it.
-    follow_chain(edit inspector, lines, earlier)
-    walk_along(edit inspector, crossing)
-    cross_to(edit inspector, lines[last])
-    return
-  }
-}
-
-// One run of Up or Down gets to any line that has a row, or is cut off.
+// One run of Up or Down gets to any line that has points.
 fn cross_to(edit inspector: Inspector, series: Size) {
-  proved require inspector.run_start is none and series < inspector.series().size
-  proved require inspector.focus is some(at)
-    and (is_drawn_at(inspector.series()[series].points, inspector.chart.point(at).x)
-      or links_from(inspector.chart, at.series).cut_off.has(series))
+  proved require inspector.focus is not none and inspector.run_start is none
+  proved require inspector.chart.has(PointId { series, index: 0 })
 
   claim succeeds and inspector.focus?.series == series
   claim keeps_walking(old inspector, inspector)

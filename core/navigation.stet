@@ -2,9 +2,9 @@
 // are drawn on top of each other are all reached.
 
 import ./chart { Chart, PointId }
-import ./links { links_from }
 import ./range { Edge, Range }
 import ./readout { level, row_points }
+import ./series { is_drawn_at }
 
 pub type Step =
   | previous_point
@@ -91,7 +91,7 @@ pub fn next_stop(chart: Chart, start: PointId, from: PointId, way: Way) -> Point
     all.has(from) and result == (beside(all, from, way) else from)
   }
 
-  // Showing that a line is cut off can take every point, so that waits until the rows run out.
+  // Most presses stay among the rows, and needn't search the other lines.
   rows = row_points(chart, start)
   if rows.find(from) is some(row) and rows.get(row + way) is some(next) { return next }
 
@@ -114,31 +114,48 @@ pub proof fn step_back(chart: Chart, start: PointId, from: PointId, way: Way) {
 }
 
 // The points that Up and Down go through, from top to bottom. Those are a point's readout rows, and
-// beyond them any lines that are cut off, which the arrow keys would otherwise never reach.
+// beyond them the nearest point of each line that has no row.
 pub fn stops_from(chart: Chart, start: PointId) -> List<PointId> {
   require chart.has(start)
 
   spec points = row_points(chart, start)
-  spec cut_off = links_from(chart, start.series).cut_off
 
   claim result.all_distinct(id => id.series) and every id in result { chart.has(id) }
   claim any top in 0..result.size { has_rows_at(result, points, top) }
-  claim every series in cut_off {
-    any id in result { id.series == series }
+
+  // No line is passed over.
+  claim every series, line in chart.series {
+    line.points.is_empty() or any id in result { id.series == series }
   }
 
-  claim every id in result { points.has(id) or cut_off.has(id.series) }
-
   rows = row_points(chart, start)
-  var strays =
-    links_from(chart, start.series).cut_off.map(series => counterpart(chart, start, series))
-  prove strays.all_distinct(id => id.series) and every id in strays { cut_off.has(id.series) }
-  strays.sort_by(id => level(chart, id))
-  prove strays.all_distinct(id => id.series) and every id in strays { cut_off.has(id.series) }
-  prove every id in rows { not cut_off.has(id.series) }
+  strays = stray_points(chart, chart.point(start).x)
   above = strays.partition_point(id => level(chart, id) < level(chart, rows[0]))
   prove has_rows_at(strays[..above] + rows + strays[above..], rows, above)
   strays[..above] + rows + strays[above..]
+}
+
+// The nearest point of each line that isn't drawn at x, from top to bottom.
+fn stray_points(chart: Chart, x: F64) -> List<PointId> {
+  require x.is_finite()
+
+  claim result.all_distinct(id => id.series) and every id in result { chart.has(id) }
+  claim every series, line in chart.series {
+    (any id in result { id.series == series })
+      == not (line.points.is_empty() or is_drawn_at(line.points, x))
+  }
+
+  var points = List<PointId>()
+  for series, line in chart.series {
+    invariant points.all_distinct(id => id.series) and every id in points { id.series < series }
+
+    if line.reading_at(x) is none and line.nearest(x) is some(index) {
+      points.push(PointId { series, index })
+    }
+  }
+
+  points.sort_by(id => level(chart, id))
+  points
 }
 
 spec fn has_rows_at(stops: [PointId], rows: [PointId], top: Int) -> Bool {
@@ -150,12 +167,4 @@ fn page_size(chart: Chart, series: Size) -> Size {
   require series < chart.series.size
 
   max(chart.series[series].points_in(chart.axes.x.values).size / 10, 1)
-}
-
-// The point of another series that's nearest in x.
-fn counterpart(chart: Chart, from: PointId, series: Size) -> PointId {
-  require chart.has(from) and series < chart.series.size
-
-  index = chart.series[series].nearest(chart.point(from).x) else panic("the series has points")
-  PointId { series, index }
 }

@@ -107,62 +107,8 @@ pub fn Series.reading_at(self, x: F64) -> Size? {
   claim if result is some(index) { index < @points.size and is_unbroken(@points, index, x) }
 
   after = @points.partition_point(point => point.x < x)
-  if @is_line_at(x, after) { @nearest(x) } else { none }
-}
-
-// Whether the line is drawn at x, given the index of the first point at or after x.
-fn Series.is_line_at(self, x: F64, after: Size) -> Bool {
-  proved require x.is_finite() and after <= @points.size
-  proved require every i, point in @points { (i < after) == (point.x < x) }
-
-  claim result == is_drawn_at(@points, x)
-
-  next = @points.get(after) else return false
-  next.x == x or (after > 0 and @points[after - 1].run == next.run)
-}
-
-// Returns the index of the first point at whose x another series is drawn.
-internal fn Series.first_meeting(self, other: Series) -> Size? {
-  claim if result is some(index) {
-    index < @points.size and is_drawn_at(other.points, @points[index].x)
-  } else {
-    every point in @points { not is_drawn_at(other.points, point.x) }
-  }
-
-  var index: Size = 0, after: Size = 0
-  while index < @points.size {
-    invariant every i in 0..index { not is_drawn_at(other.points, @points[i].x) }
-    invariant index == @points.size or every i in 0..after { other.points[i].x < @points[index].x }
-    decreases @points.size - index
-
-    x = @points[index].x
-    after = other.skip_to(x, after)
-    if other.is_line_at(x, after) { return index }
-
-    resumed = try other.points.get(after)
-    index = @skip_to(resumed.x, index + 1)
-  }
-
-  none
-}
-
-// Returns the first index from start on whose point is at or after x. The search widens from start,
-// so that passing many gaps in turn costs no more than reading the points.
-fn Series.skip_to(self, x: F64, start: Size) -> Size {
-  require start <= @points.size
-
-  claim start <= result <= @points.size
-  claim every i in start..@points.size { (i < result) == (@points[i].x < x) }
-
-  rest = @points[start..]
-  var width = 1
-  while width < rest.size and rest[width - 1].x < x {
-    decreases rest.size - width
-
-    width *= 2
-  }
-
-  start + rest.first_items(width).partition_point(point => point.x < x)
+  next = try @points.get(after)
+  if next.x == x or (after > 0 and @points[after - 1].run == next.run) { @nearest(x) } else { none }
 }
 
 // Returns the start and end of the points that can be reached from x without crossing a gap. From

@@ -38,14 +38,3 @@ test "a series is read at its nearest point, but not in a gap or past an end" {
   expect [0.0, 2.0, 2.1, 4.0, 6.0, 9.0].map(x => series.reading_at(x) else -1) == [0, 0, 1, 1, 2, 3]
   expect series.reading_at(each(-0.1, 4.1, 5.9, 6.1, 9.1)) is none
 }
-
-test "a series meets another at its first point where that one is drawn" {
-  broken = Series([:point(0.0, 0.0), :gap, :point(40.0, 0.0), :point(60.0, 0.0)])
-  halves = Series(List.filled_by(100, i => Sample.point(F64(i) + 0.5, 0.0)))
-  expect halves.first_meeting(broken) == 40 and broken.first_meeting(halves) == 1
-
-  // Here it only goes one way, since neither end of the long segment is over the short line.
-  segment = Series([:point(-1.0, 0.0), :point(200.0, 0.0)])
-  expect halves.first_meeting(segment) == 0 and segment.first_meeting(halves) is none
-  expect halves.first_meeting(Series([])) is none and Series([]).first_meeting(halves) is none
-}

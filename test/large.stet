@@ -92,7 +92,7 @@ fn main() {
 
   if inspector.focus?.index != start_of_run?.index { panic("the run lost its place") }
 
-  // This is the slowest case, since it takes every point to show that these lines are cut off.
+  // None of these lines has a row in another's readout.
   inspector.set_series(List.filled_by(5, phase => dots(phase)))
   time("up and down among dots", edit inspector, [Event.key(:home)] + down_and_up)
   if inspector.focus?.series != 4 { panic("the keys missed the highest dots") }

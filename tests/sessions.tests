@@ -256,20 +256,6 @@ fn places_of(samples: [Sample]) -> List<(F64, Int)> {
     .filter_map(record => if samples[record] is :point(x, _) { (x, record) } else { none })
 }
 
-// The series that rows lead to from one, by way of any points on any lines.
-fn Session.reached_from(self, first: Int) -> Set<Int> {
-  var reached = Set.of([first])
-  for _ in @sources {
-    xs = reached.keys()
-      .flat_map(series => places_of(@sources[series].samples).map(place => place.0))
-    for series, source in @sources {
-      if xs.any(x => not records_at(source.samples, x).is_empty()) { reached.add(series) }
-    }
-  }
-
-  reached
-}
-
 // A line that a run can get to, the record that it takes there, and the pixel of that one's height.
 data Stop { series: Int, record: Int, level: F64 }
 
@@ -282,25 +268,24 @@ fn Session.stop(self, series: Int, record: Int) -> Stop {
 // From top to bottom.
 fn Session.stops(self, start: Reading) -> List<Stop> {
   x = start.point.x
-  reached = @reached_from(start.series)
-  var rows = [@stop(start.series, start.point.record)].list(), cut_off = List<Stop>()
+  var rows = [@stop(start.series, start.point.record)].list(), strays = List<Stop>()
   for series, source in @sources {
     if series == start.series { continue }
     if records_at(source.samples, x).first() is some(record) {
       rows.push(@stop(series, record))
-    } else if not reached.has(series) {
+    } else {
       // Of points that share an x, it's the one that the line gets to first, going away from x.
       (_, record) = places_of(source.samples)
           .min_by(((at, record)) => ((at - x).abs(), at, if at < x { -record } else { record }))
         else continue
-      cut_off.push(@stop(series, record))
+      strays.push(@stop(series, record))
     }
   }
 
   rows.sort_by(stop => (stop.level, stop.series))
-  cut_off.sort_by(stop => (stop.level, stop.series))
+  strays.sort_by(stop => (stop.level, stop.series))
   top = rows[0].level
-  cut_off.filter(stop => stop.level < top) + rows + cut_off.filter(stop => stop.level >= top)
+  strays.filter(stop => stop.level < top) + rows + strays.filter(stop => stop.level >= top)
 }
 
 // Checks where Up or Down has just taken the crosshair.

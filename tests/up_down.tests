@@ -72,10 +72,28 @@ test "lines at one height, or beyond one edge, go in the order of their rows" {
   expect inspector.readout()?.rows.map(row => row.reading.series) == [0, 1, 2]
 }
 
-test "a line with no row is passed over, if it can be reached from elsewhere" {
+test "a line with no row isn't passed over, though it can be reached from elsewhere" {
   elsewhere = [level(99.0, 40, 60), level(50.0, 40, 60), level(1.0, 60, 90)]
   var inspector = inspect([level(90.0, 0, 40), level(10.0, 0, 40)] + elsewhere)
-  expect press(edit inspector, [:home, :up, :down, :down]) == [(0, 0), (0, 0), (1, 0), (1, 0)]
+  expect press(edit inspector, [:home, :up, :up, :down]) == [(0, 0), (2, 0), (2, 0), (0, 0)]
+  expect press(edit inspector, [:down, :down, :down, :down]) == [(1, 0), (3, 0), (4, 0), (4, 0)]
+}
+
+test "a forecast can be reached from anywhere in its history" {
+  var inspector = inspect([level(10.0, 0, 50), level(90.0, 50, 100)])
+  record = each(0..=50)
+  _ = press(edit inspector, [Key.home] + List.filled(record, Key.right))
+  expect press(edit inspector, [:up, :down]) == [(1, 0), (0, record)]
+}
+
+test "a line that's in a gap comes below the bottom row, if it's no higher than the top one" {
+  y = each(50.0, 90.0)
+  broken = level(y, 0, 20) + [Sample.gap] + level(y, 70, 100)
+  var inspector = inspect([level(90.0), broken, level(10.0)])
+  point_at(edit inspector, 600.0, 40.0)
+
+  // Record 22 is the one at x = 70.
+  expect press(edit inspector, [:down, :down, :down, :up]) == [(2, 60), (1, 22), (1, 22), (2, 60)]
 }
 
 test "a line that no readout leads to is beyond the rows, on its own side" {
