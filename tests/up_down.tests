@@ -66,10 +66,62 @@ test "each line is placed by its own y axis, as that is now" {
   expect press(edit inspector, [:down, :up]) == [(1, 0), (0, 0)]
 }
 
-test "lines at one height, or beyond one edge, go in the order of their rows" {
-  var inspector = inspect(each([50.0, 50.0, 50.0], [200.0, 900.0, 100.0]).map(y => level(y)))
+// The y of each row, from the top.
+fn row_values(inspector: Inspector) -> List<F64>? {
+  (try inspector.readout()).rows.map(row => row.reading.point.y)
+}
+
+test "lines at one height go in the order that they were given" {
+  heights = each([50.0, 50.0, 50.0], [200.0, 200.0, 200.0], [0.0, -0.0, 0.0])
+  var inspector = inspect(heights.map(y => level(y)))
   expect press(edit inspector, [:home, :down, :down, :up]) == [(0, 0), (1, 0), (2, 0), (1, 0)]
   expect inspector.readout()?.rows.map(row => row.reading.series) == [0, 1, 2]
+}
+
+test "lines beyond one edge go by where they'd be drawn" {
+  var inspector = inspect([level(200.0), level(900.0), level(100.0)])
+  expect press(edit inspector, [:home, :up, :down, :down]) == [(0, 0), (1, 0), (0, 0), (2, 0)]
+  expect row_values(inspector) == [900.0, 200.0, 100.0]
+}
+
+test "a line beyond the top is above one that's on it" {
+  var inspector = inspect([level(100.0), level(150.0)])
+  expect press(edit inspector, [:home]) == [(0, 0)] and row_values(inspector) == [150.0, 100.0]
+  expect press(edit inspector, [:up]) == [(1, 0)]
+}
+
+test "a value that its scale has no place for is farthest out" {
+  var inspector = inspect([level(0.0), level(0.5), level(10.0)])
+  y = Axis((1.0, 100.0), (400.0, 0.0), :log)
+  inspector.set_axes(Axes { ..axes_of(), y: List.filled(each(1, 2), y) })
+  expect press(edit inspector, [:home]) == [(0, 0)] and row_values(inspector) == [10.0, 0.5, 0.0]
+}
+
+fn center_on(edit inspector: Inspector, y: F64) {
+  inspector.set_axes(Axes { ..axes_of(), y: [Axis((y - 50.0, y + 50.0), (400.0, 0.0))] })
+}
+
+// Scrolls to the crosshair after each key, and returns its y.
+fn press_and_follow(edit inspector: Inspector, keys: [Key]) -> List<F64> {
+  keys.map(key => {
+    _ = inspector.handle(:key(key))
+    y = inspector.readout()?.crosshair.point.y else panic("there's no crosshair")
+    center_on(edit inspector, y)
+    y
+  })
+}
+
+test "up and down reach each line of a chart that scrolls to the crosshair, with a row or not" {
+  from = each(0, 60)
+  var inspector = inspect([level(50.0), level(200.0, from), level(350.0, from)])
+  expect press_and_follow(edit inspector, [:home, :up, :up, :down, :down])
+    == [50.0, 200.0, 350.0, 200.0, 50.0]
+}
+
+test "up undoes down on a chart that scrolls to the crosshair" {
+  var inspector = inspect([level(200.0), level(50.0), level(350.0)])
+  center_on(edit inspector, 200.0)
+  expect press_and_follow(edit inspector, [:home, :down, :up]) == [200.0, 50.0, 200.0]
 }
 
 test "a line with no row isn't passed over, though it can be reached from elsewhere" {
