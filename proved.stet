@@ -1,32 +1,42 @@
 // Laws about several calls, each written as a function that makes them. Users can't import this.
 
-import ./chartbrush { Axes, BrushId, Event, Inspector, Key, Outcome, Pixel, PointId, Series }
+import ./chartbrush { Axes, Axis, BrushId, Event, Inspector, Key, Outcome, Pixel, PointId, Series }
 import ./core/brushes { drawn_to, spans }
-import ./core/navigation { Way, next_stop, step_back, stops_from }
+import ./core/chart { is_scroll }
+import ./core/navigation { Way, next_stop, scroll_keeps_stops, step_back, stops_from }
 import ./core/picking { is_fair }
 import ./core/readout { shows }
 
-// From any state, and on any axes, the arrow keys alone get to any point.
-pub fn walk_to(edit inspector: Inspector, target: PointId) {
+// Presses a key, and then goes to the next of the views if that's a scroll or a zoom of a chart
+// with one y axis. Whatever a caller does to follow the crosshair comes to some such list of views.
+fn press(edit inspector: Inspector, key: Key, edit views: List<Axes>) {
+  proved require key is :left | :right | :up | :down
+
+  _ = inspector.handle(:key(key))
+  if views.pop() is some(view) and is_scroll(inspector.axes(), view) { inspector.set_axes(view) }
+}
+
+// From any state, and on any axes, the arrow keys alone get to any point, through any scrolls.
+pub fn walk_to(edit inspector: Inspector, target: PointId, edit views: List<Axes>) {
   require target.series < inspector.series().size
   require target.index < inspector.series()[target.series].points.size
 
   claim succeeds and inspector.focus == target
-  claim keeps_walking(old inspector, inspector)
+  claim keeps_walking(old inspector, inspector, old views, views)
   claim terminates
 
-  _ = inspector.handle(:key(:right))
-  cross_to(edit inspector, target.series)
-  walk_along(edit inspector, target)
+  press(edit inspector, :right, edit views)
+  cross_to(edit inspector, target.series, edit views)
+  walk_along(edit inspector, target, edit views)
 }
 
 // One run of Up or Down gets to any line that has points.
-fn cross_to(edit inspector: Inspector, series: Size) {
+fn cross_to(edit inspector: Inspector, series: Size, edit views: List<Axes>) {
   proved require inspector.focus is not none and inspector.run_start is none
   proved require inspector.chart.has(PointId { series, index: 0 })
 
   claim succeeds and inspector.focus?.series == series
-  claim keeps_walking(old inspector, inspector)
+  claim keeps_walking(old inspector, inspector, old views, views)
 
   start = inspector.focus else return
   stops = stops_from(inspector.chart, start)
@@ -35,40 +45,42 @@ fn cross_to(edit inspector: Inspector, series: Size) {
   while at != goal {
     invariant 0 <= at < stops.size and inspector.focus == stops[at]
     invariant (inspector.run_start else stops[at]) == start
-    invariant keeps_walking(old inspector, inspector)
+    invariant keeps_walking(old inspector, inspector, old views, views)
     decreases (at - goal).abs()
 
     way: Way = if at < goal { 1 } else { -1 }
-    press_up_or_down(edit inspector, way)
+    proof scroll_keeps_stops(old inspector.chart, inspector.chart, start)
+    press_up_or_down(edit inspector, way, edit views)
     at += way
   }
 }
 
-fn press_up_or_down(edit inspector: Inspector, way: Way) {
+fn press_up_or_down(edit inspector: Inspector, way: Way, edit views: List<Axes>) {
   proved require inspector.focus is not none and way != 0
 
   spec was = old inspector
 
-  claim succeeds and keeps_walking(was, inspector)
+  claim succeeds and keeps_walking(was, inspector, old views, views)
+  claim if (old views).is_empty() { views.is_empty() and identical(inspector.chart, was.chart) }
   claim was.focus is some(from)
     and inspector.run_start == (was.run_start else from)
     and inspector.focus == next_stop(was.chart, was.run_start else from, from, way)
 
-  _ = inspector.handle(:key(if way < 0 { :up } else { :down }))
+  press(edit inspector, if way < 0 { :up } else { :down }, edit views)
 }
 
 // Left and Right get to any point of the crosshair's line, and end any run.
-fn walk_along(edit inspector: Inspector, target: PointId) {
+fn walk_along(edit inspector: Inspector, target: PointId, edit views: List<Axes>) {
   proved require inspector.chart.has(target) and inspector.focus?.series == target.series
 
   claim succeeds and inspector.focus == target and inspector.run_start is none
-  claim keeps_walking(old inspector, inspector)
+  claim keeps_walking(old inspector, inspector, old views, views)
 
-  _ = inspector.handle(:key(:right))
+  press(edit inspector, :right, edit views)
   while inspector.focus is some(at) and at.index != target.index {
     // Left and Right never leave the series.
     invariant inspector.focus?.series == target.series and inspector.run_start is none
-    invariant keeps_walking(old inspector, inspector)
+    invariant keeps_walking(old inspector, inspector, old views, views)
     decreases ((inspector.focus?.index else 0) - target.index).abs()
 
     key: Key = if (at.index < target.index) != inspector.axes().x.is_reversed() {
@@ -77,30 +89,43 @@ fn walk_along(edit inspector: Inspector, target: PointId) {
       :left
     }
 
-    _ = inspector.handle(:key(key))
+    press(edit inspector, key, edit views)
   }
 }
 
-// A walk leaves the chart alone, starts no drag, and takes along a brush that the keys are drawing.
-spec fn keeps_walking(was: Inspector, now: Inspector) -> Bool {
-  identical(now.chart, was.chart)
+// A walk only scrolls the chart, and starts no drag. It takes along a brush that the keys are
+// drawing, whose allowance for rounding is that of one x axis.
+spec fn keeps_walking(was: Inspector, now: Inspector, views: [Axes], left: [Axes]) -> Bool {
+  x = was.axes().x
+  identical(now.series(), was.series())
+    and (identical(now.axes(), was.axes()) or is_scroll(was.axes(), now.axes()))
     and now.brush_set.held() == was.brush_set.held()
     and identical(now.brush_set.settled, was.brush_set.settled)
     and identical(now.brush_set.key_grip(), was.brush_set.key_grip())
-    and if was.brush_set.is_drawing(was.chart.axes.x) { now.brush_set.is_drawing(was.chart.axes.x) }
+    and if all_have(views, x) {
+      all_have(left, x)
+        and identical(now.axes().x, x)
+        and if was.brush_set.is_drawing(x) { now.brush_set.is_drawing(x) }
+    }
+}
+
+spec fn all_have(views: [Axes], x: Axis) -> Bool {
+  every view in views { identical(view.x, x) }
 }
 
 // From any state, if Down moves the crosshair, Up straight afterward puts it back on the very point
-// that it left, and the other way round.
-pub fn comes_back(edit inspector: Inspector, is_up_first: Bool) -> Bool {
+// that it left, and the other way round, through any scroll.
+pub fn comes_back(edit inspector: Inspector, is_up_first: Bool, edit views: List<Axes>) -> Bool {
   claim succeeds and result
 
   from = inspector.focus else return true
+  start = inspector.run_start else from
   way: Way = if is_up_first { -1 } else { 1 }
-  proof step_back(inspector.chart, inspector.run_start else from, from, way)
-  press_up_or_down(edit inspector, way)
+  proof step_back(inspector.chart, start, from, way)
+  press_up_or_down(edit inspector, way, edit views)
   if inspector.focus == from { return true }
-  press_up_or_down(edit inspector, -way)
+  proof scroll_keeps_stops(old inspector.chart, inspector.chart, start)
+  press_up_or_down(edit inspector, -way, edit views)
   inspector.focus == from
 }
 
@@ -119,14 +144,14 @@ pub fn goes_by_rows(
 
   claim succeeds and result
 
-  var stayed = copy inspector
+  var stayed = copy inspector, no_views = List<Axes>()
   for step in run {
-    invariant identical(inspector.chart, stayed.chart)
+    invariant identical(inspector.chart, stayed.chart) and no_views.is_empty()
     invariant inspector.focus is some(at) and stayed.focus == (inspector.run_start else at)
 
     match step {
-      :up => press_up_or_down(edit inspector, -1)
-      :down => press_up_or_down(edit inspector, 1)
+      :up => press_up_or_down(edit inspector, -1, edit no_views)
+      :down => press_up_or_down(edit inspector, 1, edit no_views)
       :zoom(axes) => {
         inspector.set_axes(axes) catch _ { continue }
         stayed.set_axes(axes)
@@ -139,7 +164,7 @@ pub fn goes_by_rows(
   way: Way = if is_up { -1 } else { 1 }
   own = rows.get(row) else return proof_only(true)
   next = rows.get(row + way) else return proof_only(true)
-  press_up_or_down(edit inspector, way)
+  press_up_or_down(edit inspector, way, edit no_views)
   proof_only(
     not shows(own, stayed.chart, from)
       or inspector.focus is some(to) and shows(next, stayed.chart, to)
@@ -147,9 +172,15 @@ pub fn goes_by_rows(
 }
 
 // On any axes, the keys alone make a new brush from any point to any other. It has both, and goes
-// beyond them by no more than rounding.
-pub fn brush_between(edit inspector: Inspector, from: PointId, to: PointId) -> Outcome {
+// beyond them by no more than rounding. The y axis may scroll meanwhile.
+pub fn brush_between(
+  edit inspector: Inspector,
+  from: PointId,
+  to: PointId,
+  edit views: List<Axes>,
+) -> Outcome {
   require not inspector.is_dragging() and inspector.chart.has(from) and inspector.chart.has(to)
+  proved require all_have(views, inspector.axes().x)
 
   spec chart = old inspector.chart
 
@@ -159,11 +190,11 @@ pub fn brush_between(edit inspector: Inspector, from: PointId, to: PointId) -> O
     and inspector.brush_range(id) is some(range)
     and spans(chart.axes.x, range, chart.point(from).x, chart.point(to).x)
 
-  walk_to(edit inspector, from)
+  walk_to(edit inspector, from, edit views)
   _ = inspector.handle(:key(:enter))
   prove inspector.brush_set.is_drawing(chart.axes.x)
   prove inspector.brush_set.key_grip() is some((_, _, x)) and identical(x, chart.point(from).x)
-  walk_to(edit inspector, to)
+  walk_to(edit inspector, to, edit views)
   proof drawn_to(inspector.brush_set, chart.axes.x, chart.point(to).x)
   prove inspector.brush_set.held() is some(id)
     and inspector.brush_range(id) is some(range)

@@ -1,4 +1,4 @@
-import ./chartbrush { Axis, Sample }
+import ./chartbrush { Sample }
 
 type Small = Int where 0 <= it <= 30
 
@@ -11,14 +11,24 @@ fn line_of(pieces: [(Small, Bool)]) -> Series {
   }))
 }
 
+// Views from 0.5 to 30.5 high, which have any of the heights in them, or none.
+fn view_of(low: Small, height: Small) -> Axes {
+  bottom = F64(low) / 8.0 - 1.0
+  y = Axis((bottom, bottom + F64(height) + 0.5), (30.0, 0.0))
+  Axes { x: Axis((F64(low), 31.0), (0.0, 30.0)), y: [y] }
+}
+
 // The proof only covers walks that don't panic.
-test "the arrow keys walk to each point in turn" (lines: [List<(Small, Bool)>; 6]) {
-  axis = Axis((0.0, 30.0), (0.0, 30.0))
+test "the arrow keys walk to each point in turn" (
+  lines: [List<(Small, Bool)>; 6],
+  scrolls: List<(Small, Small)>,
+) {
   all_series = lines.map(pieces => line_of(pieces))
-  var inspector = Inspector(all_series, Axes { x: axis, y: [axis] })
+  var inspector = Inspector(all_series, view_of(0, 30))
   for series, line in all_series {
     for index in 0..line.points.size {
-      walk_to(edit inspector, PointId { series, index })
+      var views = scrolls.map(((low, height)) => view_of(low, height))
+      walk_to(edit inspector, PointId { series, index }, edit views)
       expect inspector.focus == PointId { series, index }
     }
   }

@@ -17,6 +17,11 @@ pub fn Pixel.distance_to(self, other: Pixel) -> F64 {
 // Several y axes can share the same pixels, or be stacked as panes.
 pub data Axes { x: Axis, y: List<Axis> }
 
+// Whether there's one y axis, which may have been scrolled, zoomed or resized but not turned over.
+pub fn is_scroll(from: Axes, to: Axes) -> Bool {
+  from.y.size == 1 and to.y.size == 1 and from.y[0].is_reversed() == to.y[0].is_reversed()
+}
+
 // A series, and an index into its points.
 pub data PointId { series: Size, index: Size }
 

@@ -1,7 +1,7 @@
 // Moves the focus by keyboard. Steps count points and rows, and never pixels, so that points which
 // are drawn on top of each other are all reached.
 
-import ./chart { Chart, PointId }
+import ./chart { Chart, PointId, is_scroll }
 import ./range { Edge, Range }
 import ./readout { level, row_points }
 import ./series { is_drawn_at }
@@ -111,6 +111,14 @@ pub proof fn step_back(chart: Chart, start: PointId, from: PointId, way: Way) {
   claim if next_stop(chart, start, from, way) returns to {
     to == from or next_stop(chart, start, to, -way) == from
   }
+}
+
+// With one y axis, no scroll or zoom changes where Up and Down go.
+pub proof fn scroll_keeps_stops(was: Chart, now: Chart, start: PointId) {
+  require was.has(start) and identical(now.series, was.series)
+  require identical(now.axes, was.axes) or is_scroll(was.axes, now.axes)
+
+  claim identical(stops_from(now, start), stops_from(was, start))
 }
 
 // The points that Up and Down go through, from top to bottom. Those are a point's readout rows, and

@@ -256,13 +256,20 @@ fn places_of(samples: [Sample]) -> List<(F64, Int)> {
     .filter_map(record => if samples[record] is :point(x, _) { (x, record) } else { none })
 }
 
-// A line that a run can get to, the record that it takes there, and the pixel of that one's height.
-data Stop { series: Int, record: Int, level: F64 }
+// Where a value comes from top to bottom: by its row's height, and then by where it would be drawn
+// if the plot went on. The only value here that has no place is 0 on a log axis, infinitely far
+// out.
+fn Session.level(self, series: Int, y: F64) -> (F64, F64) {
+  axis = @axes.y[@sources[series].y_axis]
+  (axis.nearest_pixel(y), axis.project(y))
+}
+
+// A line that a run can get to, the record that it takes there, and that one's height.
+data Stop { series: Int, record: Int, level: (F64, F64) }
 
 fn Session.stop(self, series: Int, record: Int) -> Stop {
-  source = @sources[series]
-  :point(_, y) = source.samples[record] else panic("it's a gap")
-  Stop { series, record, level: @axes.y[source.y_axis].nearest_pixel(y) }
+  :point(_, y) = @sources[series].samples[record] else panic("it's a gap")
+  Stop { series, record, level: @level(series, y) }
 }
 
 // From top to bottom.
@@ -319,9 +326,8 @@ fn Session.check_readout(self, shown: Readout) {
   expect shown.rows.all(row => 0 <= row.top and row.top + 15 <= 40)
 
   // The rows are in the order of their lines on the screen, whichever axes those are on.
-  levels = shown.rows.map(
-    row => @axes.y[@sources[row.reading.series].y_axis].nearest_pixel(row.reading.point.y)
-  )
+  levels =
+    shown.rows.map(row => (@level(row.reading.series, row.reading.point.y), row.reading.series))
   expect levels.is_sorted()
 }
 
