@@ -8,7 +8,8 @@ None.
 2. Neither the readout nor the pointer reaches across a gap that I marked.
 3. A brush gives me every record in its range, and no other.
 4. Resizing or zooming never changes what a brush selects, or which point the crosshair is on.
-5. The arrow keys get me to every point, even where many share a pixel.
+5. The arrow keys get me to every point, even where many share a pixel. With one y axis, that holds
+   however I scroll or zoom between presses.
 6. While my hand shakes between two spots a pixel apart, the crosshair changes line once at most,
    whatever shape the lines have, unless staying would put it across a gap or out of view.
 7. Readout rows never overlap.
@@ -21,7 +22,7 @@ None.
     is exactly as it was.
 13. Between the lines in a readout, Up and Down go in the order that I see.
 14. If Down takes me to another line, Up straight afterward puts me back on the very point that I
-    left, and the other way round.
+    left, and the other way round. With one y axis, that holds however I scroll or zoom between them.
 
 ## Other rules
 - A brush is a range of x alone, across all series.
@@ -53,7 +54,12 @@ None.
 - Once Escape has hidden the crosshair, moves to the spot where the pointer rests are ignored, even
   after a zoom or new data. That ends when the pointer really moves, leaves or is canceled, at any
   press, and when a key shows the crosshair. An Escape that hid nothing neither starts nor ends it.
-- A value that's above or below its y axis's view keeps its row, at that edge.
+- A value that's above or below its y axis's view keeps its row, at that edge. Rows at one edge go
+  by where their points would be drawn if the plot went on.
+- A value that its scale has no place for is farthest out, and several such go by value. One that a
+  reciprocal scale would put beyond the opposite edge counts as having no place.
+- Only points at the same height keep the order of their series. With one y axis that means the same
+  value, so values that round to one pixel still go by value.
 - Rows are on whole pixels, so an axis's pixels have to be within 2^31 of 0.
 - When rows don't all fit, those next to the crosshair's are kept. Its own is always shown.
 - A press that moves less than 3 pixels sideways is a click, and changes no range.
@@ -96,17 +102,16 @@ None.
 ### Up and Down
 - They go to the line whose row is next above or below, as if there were room for every row, and take
   the point that it shows. They don't wrap around.
-- Rows that want the same height, as those beyond one edge of the view do, are in the order that
-  their series were given.
 - Presses one after another are a *run*, and all go by the readout of the point where it began, on the
   axes as they are now. That's the readout in rule 13, even where the one that's shown partway through
   has other lines or another order. The press that first shows the crosshair isn't part of a run.
+- Turning a y axis over isn't a scroll or a zoom, and reverses the order of its lines.
 - A run ends when the pointer or another key places the crosshair, even on the same point, when it's
   hidden, and when new data is accepted. So beginning a key drag ends one. Letting go of a drag or
   canceling it doesn't, nor do B, Delete, a zoom, or a pointer event that leaves the crosshair alone.
 - Every line that has points but no row is entered at its point nearest in x to where the run began.
   It comes above the top row if that point is drawn higher than the top row's, and otherwise below
-  the bottom row. Several on one side go by height.
+  the bottom row. Several on one side go in the order that rows would.
 
 ### Brushing with the keys
 - B makes the next brush active, in the order of `brushes()`, wrapping around. With none active, it

@@ -71,6 +71,11 @@ longer session with two series, a resize of a brush, a zoom and a key drag.
 | B | Makes the next brush active, oldest first. A brush that's clicked or dragged becomes active too. |
 | Delete | Removes the active brush. |
 
+Rows go from top to bottom by where their points are drawn, or would be if the plot went on. With one
+y axis, no scroll or zoom changes that order, so you can scroll to follow the crosshair. **With several
+y axes, scrolling may change it.** If you scroll between presses there, Up and Down may miss a line, or
+fail to undo each other.
+
 With five series of a million points each across 1,000 pixels, a pointer move takes two
 milliseconds or less, even in a drag, and a key a few microseconds, or about ten when it moves a
 brush (test/large.stet). Up or Down takes under a millisecond on a thousand lines with five million
@@ -113,8 +118,9 @@ points in all, however many gaps they have (test/many_lines.stet).
   a few floats at the size of that x. That it's usually far smaller, and that points within it are
   taken in, are only tested.
 
-Those three are proved on any axes, but only if the axes stay the same between presses. If you scroll
-a y axis to follow the crosshair, all three can fail (REVIEWS.md, bug 1).
+Those three are proved on any axes that stay the same between presses. With one y axis, they're also
+proved through any scrolls, zooms and resizes that don't turn that axis over. For the third, the x axis
+has to stay the same.
 
 **Up and Down**
 - They go to the point in the next row up or down, in the readout of the point where the run began,
@@ -186,6 +192,7 @@ Generated tests compare each of these with a plain reading of the rules.
 | That landing, putting back, snapping, grabbing and key drags are the same in any units, including timestamps | tests/rounding.tests |
 | Which point a reading shows, the order of rows and of brushes, and that a shaking hand settles, in sessions with zooms, new data, brushes from code and two y axes | tests/sessions.tests |
 | Where Up and Down go all through a run, with crowded rows, ties and lines that have no row | tests/sessions.tests |
+| That the rows, Up and Down go by height through any scroll of one y axis, on extreme values too | tests/scrolling.tests |
 | That rows are moved apart as little as possible | core/spacing.tests |
 
 Examples test the conversion between values and pixels, where each key takes the crosshair, what

@@ -110,6 +110,21 @@ pub fn Axis.project(self, value: F64) -> F64 {
   @start.pixel + fraction * (@end.pixel - @start.pixel)
 }
 
+// Like nearest_pixel, but as if the plot went on. A value that the scale has no place for is
+// infinitely far beyond its end, and so is one that a reciprocal puts beyond the other end.
+internal fn Axis.unclipped_pixel(self, value: F64) -> F64 {
+  claim not result.is_nan()
+
+  pixel = @project(value)
+  if @values.has(value) { return @pixels.nearest(pixel) }
+  middle = (@pixels.low + @pixels.high) / 2.0
+  if (value > @values.high) == @is_reversed() {
+    if pixel < middle { pixel } else { -F64.infinity() }
+  } else {
+    if pixel > middle { pixel } else { F64.infinity() }
+  }
+}
+
 // Whether a value is drawn within reach of a pixel. Exactly that far counts, however it's rounded.
 internal fn Axis.is_within(self, value: F64, pixel: F64, reach: F64) -> Bool {
   (@project(value) - pixel).abs() <= reach + @rounding

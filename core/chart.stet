@@ -1,6 +1,7 @@
 // The series together with the axes that they're drawn on.
 
 import ./axis { Axis }
+import ./order { Order, Rank }
 import ./range { Range }
 import ./series { Point, Series, is_twin }
 
@@ -31,8 +32,9 @@ MissingAxis is Shown {
   fn text(self) -> Text { "the chart needs a y axis at position {@y_axis}" }
 }
 
-pub type Chart { pub readonly series: List<Series>, pub readonly axes: Axes }
+pub type Chart { pub readonly series: List<Series>, pub readonly axes: Axes, order: Order }
   claim has_y_axes(@axes, @series)
+  claim identical(@order, Order.of(@axes.y))
 
 pub fn Chart.new(take series: List<Series>, take axes: Axes) -> Chart fails MissingAxis {
   claim succeeds == has_y_axes(old axes, old series)
@@ -41,11 +43,13 @@ pub fn Chart.new(take series: List<Series>, take axes: Axes) -> Chart fails Miss
   }
 
   check_y_axes(axes, series)
-  Chart { series, axes }
+  order = Order.of(axes.y)
+  Chart { series, axes, order }
 }
 
 pub fn Chart.set_axes(edit self, take axes: Axes) fails MissingAxis {
   check_y_axes(axes, @series)
+  @order = Order.of(axes.y)
   @axes = axes
 }
 
@@ -102,6 +106,15 @@ pub fn Chart.y_axis(self, series: Size) -> read Axis {
   require series < @series.size
 
   @axes.y[@series[series].y_axis]
+}
+
+// Where a point comes from top to bottom.
+pub fn Chart.rank(self, id: PointId) -> Rank {
+  require @has(id)
+
+  claim not (result.0.is_nan() or result.1.is_nan() or result.2.is_nan())
+
+  @order.rank(@series[id.series].y_axis, @point(id).y)
 }
 
 // The pixels from the top of the highest y axis to the bottom of the lowest.

@@ -3,7 +3,7 @@
 
 import ./chart { Chart, PointId, is_scroll }
 import ./range { Edge, Range }
-import ./readout { level, row_points }
+import ./readout { row_points }
 import ./series { is_drawn_at }
 
 pub type Step =
@@ -138,7 +138,7 @@ pub fn stops_from(chart: Chart, start: PointId) -> List<PointId> {
 
   rows = row_points(chart, start)
   strays = stray_points(chart, chart.point(start).x)
-  above = strays.partition_point(id => level(chart, id) < level(chart, rows[0]))
+  above = strays.partition_point(id => chart.rank(id) < chart.rank(rows[0]))
   prove has_rows_at(strays[..above] + rows + strays[above..], rows, above)
   strays[..above] + rows + strays[above..]
 }
@@ -162,7 +162,7 @@ fn stray_points(chart: Chart, x: F64) -> List<PointId> {
     }
   }
 
-  points.sort_by(id => level(chart, id))
+  points.sort_by(id => chart.rank(id))
   points
 }
 

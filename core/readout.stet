@@ -79,7 +79,7 @@ pub fn row_points(chart: Chart, focus: PointId) -> List<PointId> {
     (any id in result { id.series == series }) == is_drawn_at(line.points, chart.point(focus).x)
   }
 
-  claim every i in 1..result.size { level(chart, result[i - 1]) <= level(chart, result[i]) }
+  claim every i in 1..result.size { chart.rank(result[i - 1]) <= chart.rank(result[i]) }
 
   x = chart.point(focus).x
   var points = List<PointId>()
@@ -100,7 +100,7 @@ pub fn row_points(chart: Chart, focus: PointId) -> List<PointId> {
     points.push(PointId { series, index })
   }
 
-  points.sort_by(id => level(chart, id))
+  points.sort_by(id => chart.rank(id))
   points
 }
 
@@ -117,7 +117,7 @@ fn reading_of(chart: Chart, id: PointId) -> Reading {
 }
 
 // The height that a point's row would like to be centered on.
-pub fn level(chart: Chart, id: PointId) -> F64 {
+fn level(chart: Chart, id: PointId) -> F64 {
   require chart.has(id)
 
   chart.y_axis(id.series).nearest_pixel(chart.point(id).y)

@@ -97,6 +97,33 @@ test "a value that its scale has no place for is farthest out" {
   expect press(edit inspector, [:home]) == [(0, 0)] and row_values(inspector) == [10.0, 0.5, 0.0]
 }
 
+fn reciprocal(value: F64) -> F64 { 1.0 / value }
+
+test "values with no place go by value, on one y axis or several" {
+  var inspector = inspect([-5.0, 0.0, 0.5, -1.0, 500.0].map(y => level(y)))
+  (pixels, rows) = each(
+    ((400.0, 0.0), [500.0, 0.5, 0.0, -1.0, -5.0]),
+    ((0.0, 400.0), [-5.0, -1.0, 0.0, 0.5, 500.0]),
+  )
+
+  y = Axis((1.0, 100.0), pixels, each(:log, :custom(reciprocal, reciprocal)))
+  inspector.set_axes(Axes { ..axes_of(), y: List.filled(each(1, 2), y) })
+  _ = press(edit inspector, [:home])
+  expect row_values(inspector) == rows
+}
+
+test "rows at an edge that two y axes share go by pixels, whichever way each axis runs" {
+  y = [Axis((0.0, 100.0), (400.3, 0.1)), Axis((0.0, 10.0), (0.1, 400.3))]
+  all_series = [
+    Series(level(-1.0), y_axis: 1),
+    Series(level(150.0)),
+    Series(level(-9.0), y_axis: 1),
+  ]
+  var inspector = Inspector(all_series, Axes { ..axes_of(), y })
+  _ = press(edit inspector, [:home])
+  expect row_values(inspector) == [-9.0, 150.0, -1.0]
+}
+
 fn center_on(edit inspector: Inspector, y: F64) {
   inspector.set_axes(Axes { ..axes_of(), y: [Axis((y - 50.0, y + 50.0), (400.0, 0.0))] })
 }
