@@ -405,6 +405,49 @@ test "of two overlapping brushes of one width, a press takes the newer" {
   expect inspector.grab_at(Pixel { x: 40.0, y: 50.0 })?.brush.id == newer
 }
 
+// Each value is drawn at the pixel with the same number.
+fn zoomed_out(ranges: [(F64, F64)]) -> Inspector {
+  var inspector = inspect_wide([level_at(List.filled_by(1001, i => F64(i)))])
+  inspector.zoom((0.0, 1000.0), (0.0, 1000.0))
+  for (low, high) in ranges { _ = inspector.add_brush(between(low, high)) }
+  inspector
+}
+
+test "a press in the middle of a narrow brush doesn't take its neighbor" {
+  var inspector = zoomed_out([])
+  inspector.zoom((0.0, 100.0), (0.0, 1000.0))
+  inspector.drag(100.0, 400.0)
+  inspector.drag(410.0, 470.0)
+  inspector.zoom((0.0, 1000.0), (0.0, 1000.0))
+  if each(true, false) {
+    inspector.drag(44.0, 44.0)
+    inspector.press([:delete])
+    expect inspector.ranges() == [(10.0, 40.0)]
+  } else {
+    inspector.drag(44.0, 144.0)
+    expect inspector.ranges() == [(10.0, 40.0), (141.0, 147.0)]
+  }
+}
+
+test "brushes that only touch don't overlap, even if rounding takes one into the other" {
+  edge = each(40.0, 40.00000000000001)
+  var inspector = zoomed_out([(10.0, edge), (40.0, 46.0)])
+  inspector.drag(43.0, 143.0)
+  expect inspector.ranges() == [(10.0, edge), (140.0, 146.0)]
+}
+
+test "an edge can be grabbed from inside a brush that overlaps its own" {
+  var inspector = zoomed_out([(10.0, 40.0), (0.0, 500.0)])
+  inspector.drag(44.0, 144.0)
+  expect inspector.ranges() == [(10.0, 140.0), (0.0, 500.0)]
+}
+
+test "a brush that's around two others doesn't let a press in one take the other" {
+  var inspector = zoomed_out([(10.0, 40.0), (41.0, 47.0), (0.0, 500.0)])
+  inspector.drag(44.0, 144.0)
+  expect inspector.ranges() == [(10.0, 40.0), (141.0, 147.0), (0.0, 500.0)]
+}
+
 test "resizing leaves alone an edge that's out of view" {
   var inspector = inspect([flat(50.0)])
   _ = inspector.add_brush(between(-0.1, 60.0))
