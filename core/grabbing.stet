@@ -3,6 +3,7 @@
 import ./axis { Axis }
 import ./brushes { Brush, BrushId }
 import ./chart { Distance }
+import ./range { Range }
 
 // The low edge is the one with the lower value, whichever side of the screen it's on.
 pub type BrushPart = low_edge | high_edge | body
@@ -32,6 +33,15 @@ pub fn grab_at(brushes: [Brush], axis: Axis, x: F64, edge_reach: Distance) -> Gr
     axis.values.has(
       if grab.part == :low_edge { grab.brush.range.low } else { grab.brush.range.high }
     )
+  }
+
+  // A press that's inside one brush takes another that it's outside only if the two overlap.
+  claim if result is some(Grab { brush: taken, .. }) and not is_pressed_in(taken.range, axis, x) {
+    every brush in brushes {
+      if is_pressed_in(brush.range, axis, x) {
+        taken.range.low < brush.range.high and brush.range.low < taken.range.high
+      }
+    }
   }
 
   var best: Candidate? = none
@@ -68,4 +78,9 @@ fn candidate(brush: Brush, axis: Axis, x: F64, edge_reach: Distance) -> Candidat
 
   if not is_inside { return none }
   Candidate { grab: Grab { brush, part: :body }, distance: F64.infinity(), is_inside, width }
+}
+
+// Whether x is on the part of a range that's in view, rounding aside.
+spec fn is_pressed_in(range: Range, axis: Axis, x: F64) -> Bool {
+  axis.pixels_of(range) is some(pixels) and (pixels.nearest(x) - x).abs() <= axis.rounding
 }

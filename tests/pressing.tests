@@ -2,6 +2,7 @@
 // reading of the rules. A value is drawn at a whole pixel, so that there are many ties.
 
 import chartbrush { Axes, Axis, BrushPart, Inspector, Options, Pixel, Range }
+import ./scenes { Scene, Tenths, inspect, spot, value_of }
 
 const width = 32
 
@@ -18,6 +19,14 @@ fn Layout.pixel_of(self, value: Int) -> F64 {
   F64(if @is_reversed { width - value } else { value })
 }
 
+// Whether a press is inside another brush that doesn't overlap this one.
+fn Layout.is_in_neighbor(self, low: Int, high: Int, x: F64) -> Bool {
+  @brushes.any(((a, b)) => {
+    (from, to) = (@pixel_of(a), @pixel_of(b))
+    min(from, to) <= x <= max(from, to) and (max(a, b) <= low or high <= min(a, b))
+  })
+}
+
 // Edges come before bodies. Then it's the nearest, the one whose brush the pointer is in, the
 // narrowest on the screen, and the newest.
 fn Layout.choices(self, x: F64) -> List<Choice> {
@@ -31,6 +40,8 @@ fn Layout.choices(self, x: F64) -> List<Choice> {
     is_inside = min(from, to) <= x <= max(from, to)
     if is_inside {
       choices.push(Choice { brush, part: :body, rank: (true, 0.0, false, shown, -brush) })
+    } else if @is_in_neighbor(low, high, x) {
+      continue
     }
 
     for (part, value) in [(BrushPart.low_edge, low), (BrushPart.high_edge, high)] {
@@ -79,5 +90,31 @@ test "a press takes the nearest edge, or else the narrowest brush" (layout: Layo
     _ = inspector.handle(:pointer_down(at))
     _ = inspector.handle(:pointer_up(at))
     expect inspector.active_brush() == active and inspector.brushes() == brushes
+  }
+}
+
+test "a press between the edges of a brush that overlaps no other takes that one, on any scale" (
+  scene: Scene,
+  cuts: List<(Tenths, Bool)>,
+) {
+  var inspector = inspect(scene) else return
+  axis = inspector.axes().x
+
+  // The brushes lie end to end, with some left out. Some have no width.
+  sorted = cuts.sorted()
+  for i in 1..sorted.size {
+    range = Range.of(value_of(sorted[i - 1].0), value_of(sorted[i].0)) else panic("both are finite")
+    if not sorted[i].1 { _ = inspector.add_brush(range) }
+  }
+
+  for brush in inspector.brushes() {
+    pixels = axis.pixels_of(brush.range) else continue
+    if pixels.low == pixels.high { continue }
+    for tenth in 1..10 {
+      x = pixels.low + (pixels.high - pixels.low) * F64(tenth) / 10.0
+      _ = inspector.handle(:pointer_down(spot(x)))
+      _ = inspector.handle(:pointer_up(spot(x)))
+      expect inspector.active_brush() == brush.id
+    }
   }
 }
