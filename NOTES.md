@@ -23,6 +23,7 @@ None.
 13. Between the lines in a readout, Up and Down go in the order that I see.
 14. If Down takes me to another line, Up straight afterward puts me back on the very point that I
     left, and the other way round. With one y axis, that holds however I scroll or zoom between them.
+15. If a brush overlaps no other, a press between its edges takes no other brush.
 
 ## Other rules
 - A brush is a range of x alone, across all series.
@@ -87,6 +88,8 @@ None.
   brought back to where it was grabbed has exactly its old range, and reports no change.
 - Where brushes overlap, a press takes the nearest edge, or else the brush that's narrowest on the
   screen. A tie goes to a brush that the pointer is in, then the narrowest, then the newest.
+- A press that's inside one brush never takes another that it's outside, unless those two overlap.
+  Brushes that only touch don't, rounding aside. A press on the edge that they share is inside both.
 - A brush keeps its middle half to be moved by, and an edge that's out of view can't be grabbed.
 - A zoom during a drag leaves the brush alone until the pointer moves sideways again.
 - After new data, the crosshair stays only if its series still has a point with the same x and y.

@@ -145,6 +145,8 @@ has to stay the same.
   lists each brush once, with that range.
 - Pointing with no drag under way leaves every brush alone. So do the arrow keys, the page keys, Home
   and End, outside a key drag.
+- From inside one brush, `grab_at` names another that the press is outside only if the two overlap.
+  That it names a brush at all, which one, and working out a brush's pixels are only tested.
 - A pointer's drag changes only the brush that `grab_at` named, or else a new one, whatever moves,
   keys, zooms and new data come during it. If it's canceled, every brush is as it was before the press.
 - If an edge is grabbed, from anywhere in reach, and the pointer comes back sideways to the x that it
@@ -185,7 +187,7 @@ Generated tests compare each of these with a plain reading of the rules.
 |-|-|
 | Which line and point the pointer picks, and when a new line is let go | tests/pointing.tests |
 | That the crosshair comes back after Escape, and where | tests/hiding.tests |
-| What a press grabs where brushes overlap, and which brush a click makes active | tests/pressing.tests |
+| What a press grabs where brushes overlap or lie side by side, and which brush a click makes active | tests/pressing.tests |
 | The range from drawing, or from resizing through a zoom, and what counts as a click | tests/stretching.tests |
 | The range from a move, that it keeps its width and stays within its scale, how good an inverse has to be, and that a point on a moved edge is selected | tests/moving.tests |
 | Where the page keys, `[`, `]` and M take the crosshair, which brush B chooses, and the range all through a key drag | tests/keys.tests |

@@ -143,6 +143,11 @@ internal fn Axis.is_rounding_of(self, other: F64, value: F64) -> Bool {
   pixels <= @rounding and gap <= @rounding * per_pixel
 }
 
+// Whether one value is less than another by more than rounding.
+internal fn Axis.is_below(self, value: F64, other: F64) -> Bool {
+  value < other and not @is_rounding_of(value, other)
+}
+
 // A pixel at or beyond an end gets exactly that end's value, with no rounding.
 pub fn Axis.to_value(self, pixel: F64) -> F64 {
   claim @values.has(result)

@@ -44,9 +44,25 @@ pub fn grab_at(brushes: [Brush], axis: Axis, x: F64, edge_reach: Distance) -> Gr
     }
   }
 
+  candidates = brushes.filter_map(brush => candidate(brush, axis, x, edge_reach))
+  inner = innermost_edges(candidates)
+  prove every brush in brushes {
+    if is_pressed_in(brush.range, axis, x) {
+      any found in candidates { found.is_inside and identical(found.grab.brush, brush) }
+    }
+  }
+
   var best: Candidate? = none
-  for brush in brushes {
-    next = candidate(brush, axis, x, edge_reach) else continue
+  for next in candidates {
+    invariant if best is some(found) and not found.is_inside and inner is some((low, high)) {
+      low < found.grab.brush.range.high and found.grab.brush.range.low < high
+    }
+
+    range = next.grab.brush.range
+    if not next.is_inside and inner is some((low, high)) {
+      if not (axis.is_below(low, range.high) and axis.is_below(range.low, high)) { continue }
+    }
+
     if best is some(older) and not next.beats(older, axis.rounding) { continue }
     best = next
   }
@@ -54,7 +70,30 @@ pub fn grab_at(brushes: [Brush], axis: Axis, x: F64, edge_reach: Distance) -> Gr
   best?.grab
 }
 
+// The highest low edge and the lowest high edge of the brushes that the press is in. A range that
+// passes both overlaps all of those brushes.
+fn innermost_edges(candidates: [Candidate]) -> (F64, F64)? {
+  claim every found in candidates {
+    if found.is_inside {
+      result is some((low, high))
+        and found.grab.brush.range.low <= low
+        and high <= found.grab.brush.range.high
+    }
+  }
+
+  var inner: (F64, F64)? = none
+  for found in candidates {
+    if not found.is_inside { continue }
+    Range { low, high } = found.grab.brush.range
+    inner = if inner is some(edges) { (max(edges.0, low), min(edges.1, high)) } else { (low, high) }
+  }
+
+  inner
+}
+
 fn candidate(brush: Brush, axis: Axis, x: F64, edge_reach: Distance) -> Candidate? {
+  claim (result?.is_inside == true) == is_pressed_in(brush.range, axis, x)
+
   pixels = try axis.pixels_of(brush.range)
   width = pixels.high - pixels.low
   is_inside = (pixels.nearest(x) - x).abs() <= axis.rounding
