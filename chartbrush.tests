@@ -448,6 +448,50 @@ test "a brush that's around two others doesn't let a press in one take the other
   expect inspector.ranges() == [(10.0, 40.0), (141.0, 147.0), (0.0, 500.0)]
 }
 
+// A brush of 20 to 60, and then a zoom.
+fn zoomed_in(view: (F64, F64)) -> Inspector {
+  var inspector = inspect_wide([level_at(List.filled_by(101, i => F64(i)))])
+  inspector.drag(200.0, 600.0)
+  inspector.zoom(view, (0.0, 1000.0))
+  inspector
+}
+
+test "a drag in a brush that covers the view draws a new one, and a click still makes it active" {
+  (view, drawn) = each(
+    ((30.0, 50.0), (32.0, 38.0)),
+    ((20.0, 60.0), (24.0, 36.0)),
+    ((20.0, 60.00000000000001), (24.0, 36.0)),
+  )
+
+  var inspector = zoomed_in(view)
+  covering = inspector.active_brush()
+  inspector.drag(100.0, 400.0)
+  expect inspector.ranges() == [(20.0, 60.0), drawn] and inspector.active_brush() != covering
+
+  expect inspector.grab_at(Pixel { x: 800.0, y: 50.0 }) is none
+  inspector.press_at(800.0)
+  expect inspector.release_at(802.0) == :handled and inspector.active_brush() == covering
+}
+
+test "a brush that covers the view can still be resized by an edge in view, or moved by the keys" {
+  var inspector = zoomed_in((20.0, 60.0))
+  by_keys = each(false, true)
+  if by_keys { inspector.press([:m, :right, :enter]) } else { inspector.drag(0.0, 250.0) }
+  expect inspector.ranges() == [if by_keys { (21.0, 61.0) } else { (30.0, 60.0) }]
+}
+
+test "a brush that's short of covering the view can be moved" {
+  var inspector = zoomed_in(each((19.999, 50.0), (30.0, 60.001)))
+  expect inspector.grab_at(Pixel { x: 500.0, y: 50.0 })?.part == :body
+}
+
+test "removing a brush that covers the view doesn't cancel a press in it" {
+  var inspector = zoomed_in((30.0, 50.0))
+  inspector.press_at(100.0)
+  expect inspector.remove_brush(inspector.brushes()[0].id) and inspector.is_dragging()
+  expect inspector.release_at(100.0) == :handled and inspector.active_brush() is none
+}
+
 test "resizing leaves alone an edge that's out of view" {
   var inspector = inspect([flat(50.0)])
   _ = inspector.add_brush(between(-0.1, 60.0))
