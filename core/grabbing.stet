@@ -35,6 +35,11 @@ pub fn grab_at(brushes: [Brush], axis: Axis, x: F64, edge_reach: Distance) -> Gr
     )
   }
 
+  // A brush is only moved by its body if an edge is inside the view, to show that it's moving.
+  claim if result is some(Grab { brush: taken, part: :body }) {
+    axis.values.low < taken.range.low or taken.range.high < axis.values.high
+  }
+
   // A press that's inside one brush takes another that it's outside only if the two overlap.
   claim if result is some(Grab { brush: taken, .. }) and not is_pressed_in(taken.range, axis, x) {
     every brush in brushes {

@@ -1,8 +1,8 @@
 // Presses all across charts with overlapping brushes, and compares what's grabbed with a plain
 // reading of the rules. A value is drawn at a whole pixel, so that there are many ties.
 
-import chartbrush { Axes, Axis, BrushPart, Inspector, Options, Pixel, Range }
-import ./scenes { Scene, Tenths, inspect, spot, value_of }
+import chartbrush { Axes, Axis, BrushPart, Event, Inspector, Options, Pixel, Range }
+import ./scenes { Percent, Scene, Tenths, inspect, spot, value_of }
 
 const width = 32
 
@@ -59,6 +59,12 @@ fn Layout.choices(self, x: F64) -> List<Choice> {
   choices
 }
 
+// A brush that covers the view has no body to drag.
+fn Layout.can_drag(self, choice: Choice) -> Bool {
+  (a, b) = @brushes[choice.brush]
+  choice.part != :body or min(a, b) > 0 or max(a, b) < width
+}
+
 // The picture is the same either way, so a press has to take the same part.
 fn Layout.value_of(self, value: Int) -> F64 {
   if @is_rounded { 0.7 + F64(value) * 0.1 } else { F64(value) }
@@ -79,14 +85,16 @@ test "a press takes the nearest edge, or else the narrowest brush" (layout: Layo
   brushes = inspector.brushes()
   for half in -2..=2 * width + 2 {
     at = Pixel { x: F64(half) / 2.0, y: 1.0 }
-    expected = layout.choices(at.x).min_by(choice => choice.rank)
+    choices = layout.choices(at.x)
+    expected = choices.filter(choice => layout.can_drag(choice)).min_by(choice => choice.rank)
     grab = inspector.grab_at(at)
     expect grab?.brush == expected.map(choice => brushes[choice.brush])
     expect grab?.part == expected?.part
     expect inspector.grab_at(Pixel { ..at, y: -1.0 }) is none
 
-    // A click makes that brush the active one, and changes no range.
-    active = if 0 <= half <= 2 * width { grab?.brush.id } else { inspector.active_brush() }
+    // A click makes a brush active even if it can't be dragged, and changes no range.
+    clicked = choices.min_by(choice => choice.rank).map(choice => brushes[choice.brush].id)
+    active = if 0 <= half <= 2 * width { clicked } else { inspector.active_brush() }
     _ = inspector.handle(:pointer_down(at))
     _ = inspector.handle(:pointer_up(at))
     expect inspector.active_brush() == active and inspector.brushes() == brushes
@@ -116,5 +124,34 @@ test "a press between the edges of a brush that overlaps no other takes that one
       _ = inspector.handle(:pointer_up(spot(x)))
       expect inspector.active_brush() == brush.id
     }
+  }
+}
+
+type Margin = Int where 0 <= it <= 2
+
+test "away from its edges, a drag does what it would without a brush that covers the view" (
+  scene: Scene,
+  margins: (Margin, Margin),
+  drags: List<(Percent, Percent)>,
+) {
+  var without = inspect(scene) else return
+  (a, b) = (value_of(scene.brush.0), value_of(scene.brush.1))
+  _ = without.add_brush(Range.of(a, b) else panic("both are finite"))
+
+  var covered = copy without
+  Range { low, high } = covered.axes().x.values
+  cover = Range.of(low - F64(margins.0), high + F64(margins.1)) else panic("both are finite")
+  id = covered.add_brush(cover)
+  for (from, to) in drags {
+    (start, end) = (F64(from * scene.width / 100), F64(to * scene.width / 100))
+    if start <= 5.0 or start >= F64(scene.width - 5) { continue }
+    for event in [Event.pointer_down(spot(start)), :pointer_up(spot(end))] {
+      _ = without.handle(event)
+      _ = covered.handle(event)
+    }
+
+    expect covered.brush_range(id) == cover
+    expect covered.brushes().filter(brush => brush.id != id).map(brush => brush.range)
+      == without.brushes().map(brush => brush.range)
   }
 }
