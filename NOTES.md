@@ -91,6 +91,11 @@ None.
 - A press that's inside one brush never takes another that it's outside, unless those two overlap.
   Brushes that only touch don't, rounding aside. A press on the edge that they share is inside both.
 - A brush keeps its middle half to be moved by, and an edge that's out of view can't be grabbed.
+- A brush that covers all of the x axis's view, even exactly or but for rounding, has no body to drag.
+  A drag there, and `grab_at`, go as they would without it, except that rule 15 still keeps them from
+  a brush that only touches it. Its edges in view and the keys work as on any other brush.
+- A click that grabs nothing makes active the newest brush that covered the view at the press. If
+  that one has been removed since, none is active.
 - A zoom during a drag leaves the brush alone until the pointer moves sideways again.
 - After new data, the crosshair stays only if its series still has a point with the same x and y.
 - A press during a drag cancels that drag. It isn't ignored, even if it's outside the plot.

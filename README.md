@@ -60,7 +60,7 @@ longer session with two series, a resize of a brush, a zoom and a key drag.
 | Input | Effect |
 |-|-|
 | Point | The crosshair goes to a point on the closest line, and keeps that line until another is more than 4 pixels closer. After a change of line, it keeps the new one while the pointer is within 4 pixels of where that happened. |
-| Drag | Draws a brush, moves one by its body, or resizes one by an edge, which keeps its distance from the pointer. An edge that comes within half a pixel of a point in view lands on it. A brush or an edge that's put back is exactly as it was. |
+| Drag | Draws a brush, moves one by its body, or resizes one by an edge, which keeps its distance from the pointer. An edge that comes within half a pixel of a point in view lands on it. A brush or an edge that's put back is exactly as it was. A brush that covers the whole view has no body to drag, so a new one can be drawn there, though a click still makes it active. |
 | Left, Right, Home, End | The neighboring, first or last point of the series. `Key.from_browser` converts a browser's key names. |
 | Page Up, Page Down | Toward the series' first or last point, by a tenth of its points in view. |
 | Up, Down | The point in the readout's row above or below. Presses one after another are a *run*, and all go by the readout where it began, so they keep their place. A line that has points but no row comes beyond the top or bottom row, at its nearest point. |
@@ -147,6 +147,8 @@ has to stay the same.
   and End, outside a key drag.
 - From inside one brush, `grab_at` names another that the press is outside only if the two overlap.
   That it names a brush at all, which one, and working out a brush's pixels are only tested.
+- `grab_at` never names the body of a brush that covers the x axis's view. That a click still makes
+  that brush active is only tested.
 - A pointer's drag changes only the brush that `grab_at` named, or else a new one, whatever moves,
   keys, zooms and new data come during it. If it's canceled, every brush is as it was before the press.
 - If an edge is grabbed, from anywhere in reach, and the pointer comes back sideways to the x that it
@@ -187,7 +189,7 @@ Generated tests compare each of these with a plain reading of the rules.
 |-|-|
 | Which line and point the pointer picks, and when a new line is let go | tests/pointing.tests |
 | That the crosshair comes back after Escape, and where | tests/hiding.tests |
-| What a press grabs where brushes overlap or lie side by side, and which brush a click makes active | tests/pressing.tests |
+| What a press grabs where brushes overlap, lie side by side or cover the view, and which brush a click makes active | tests/pressing.tests |
 | The range from drawing, or from resizing through a zoom, and what counts as a click | tests/stretching.tests |
 | The range from a move, that it keeps its width and stays within its scale, how good an inverse has to be, and that a point on a moved edge is selected | tests/moving.tests |
 | Where the page keys, `[`, `]` and M take the crosshair, which brush B chooses, and the range all through a key drag | tests/keys.tests |

@@ -556,7 +556,8 @@ pub fn Inspector.selection(self, id: BrushId) -> List<[Point]>? {
 pub fn Inspector.active_brush(self) -> BrushId? { @brush_set.active }
 
 // What a press would take hold of, for choosing a cursor. During a drag it goes by the brushes as
-// they're shown, though a press would cancel that drag first.
+// they're shown, though a press would cancel that drag first. A brush that covers the view has no
+// body to take, though a click on it makes it active.
 pub fn Inspector.grab_at(self, at: Pixel) -> Grab? {
   claim if result is some(grab) { identical(@brush_range(grab.brush.id), grab.brush.range) }
 

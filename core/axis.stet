@@ -148,6 +148,11 @@ internal fn Axis.is_below(self, value: F64, other: F64) -> Bool {
   value < other and not @is_rounding_of(value, other)
 }
 
+// Whether a range has all of the view, rounding aside.
+internal fn Axis.is_covered_by(self, range: Range) -> Bool {
+  not @is_below(@values.low, range.low) and not @is_below(range.high, @values.high)
+}
+
 // A pixel at or beyond an end gets exactly that end's value, with no rounding.
 pub fn Axis.to_value(self, pixel: F64) -> F64 {
   claim @values.has(result)

@@ -23,7 +23,12 @@ type Grip =
   | resizing(anchor: F64, edge: F64, offset: F64)
   | carrying(range: Range, grabbed: F64)
 
-type PointerHold { grip: Grip, pressed_x: F64, last_x: F64 }
+type PointerHold {
+  grip: Grip,
+  pressed_x: F64,
+  last_x: F64,
+  clicked: BrushId?,  // The brush that becomes active if the press turns out to be a click.
+}
 
 pub type KeyAction = drawing | moving | resizing(Edge)
 
@@ -234,7 +239,18 @@ pub fn Brushes.press(edit self, chart: Chart, x: F64, grab: Grab?) {
     }
   }
 
-  @drag = Drag { id, hold: :pointer(PointerHold { grip, pressed_x: x, last_x: x }) }
+  clicked = grab?.brush.id else @newest_covering(axis)
+  @drag = Drag { id, hold: :pointer(PointerHold { grip, pressed_x: x, last_x: x, clicked }) }
+}
+
+// A brush that covers the view has no body to grab, but can still be clicked.
+fn Brushes.newest_covering(self, axis: Axis) -> BrushId? {
+  var newest: BrushId? = none
+  for id, range in @settled {
+    if axis.is_covered_by(range) { newest = id }
+  }
+
+  newest
 }
 
 pub fn Brushes.drag_to(edit self, chart: Chart, x: F64, threshold: Distance) {
@@ -292,7 +308,12 @@ pub fn Brushes.follow(edit self, chart: Chart, x: F64) {
 // Ends the drag, and returns the brush that it drew or changed, if any.
 pub fn Brushes.release(edit self) -> BrushId? {
   drag = try @drag.take()
-  @active = if drag.draft is not none or @settled.has(drag.id) { drag.id } else { none }
+  @active = if drag.draft is none and drag.hold is :pointer(hold) {
+    if hold.clicked is some(id) and @settled.has(id) { id } else { none }
+  } else {
+    drag.id
+  }
+
   range = try drag.draft
   if @settled.get(drag.id) == range { return none }
   @settled[drag.id] = range

@@ -64,6 +64,7 @@ pub fn grab_at(brushes: [Brush], axis: Axis, x: F64, edge_reach: Distance) -> Gr
     }
 
     range = next.grab.brush.range
+    if next.grab.part == :body and axis.is_covered_by(range) { continue }
     if not next.is_inside and inner is some((low, high)) {
       if not (axis.is_below(low, range.high) and axis.is_below(range.low, high)) { continue }
     }

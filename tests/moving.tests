@@ -54,7 +54,10 @@ test "each edge follows the pointer or lands on the nearest point, all through a
 ) {
   var move = start_move(scene) else return
   axis = move.inspector.axes().x
-  for x in stops.map(stop => F64(stop * scene.width) / 100.0) + [move.grabbed] {
+
+  // The plot's ends are the likeliest stops to take an edge beyond its scale.
+  for x in stops.map(stop => F64(stop * scene.width) / 100.0)
+      + [0.0, F64(scene.width), move.grabbed] {
     before = move.inspector.brush_range(move.id)
     _ = move.inspector.handle(:pointer_move(spot(x)))
     shown = move.inspector.brush_range(move.id) else panic("the brush is missing")
