@@ -1058,6 +1058,33 @@ test "new data cancels a key drag only if it hides the crosshair" {
   expect inspector.handle(:key(:enter)) == :ignored
 }
 
+test "a key drag carries on when the crosshair's point gets a new y, but not if its x goes" {
+  days = level_at(List.filled_by(100, i => F64(i)))
+  var inspector = inspect_wide([days + [Sample.point(100.0, 50.0)]])
+  inspector.press([:home, :enter, :end])
+  if each(true, false) {
+    inspector.set_series([Series(days + [Sample.point(100.0, 51.0)])])
+    expect inspector.readout()?.crosshair.point.y == 51.0 and inspector.shown() == (0, 100)
+    expect inspector.ranges() == [(0.0, 100.0)]
+    inspector.press([:left])
+    expect inspector.handle(:key(:enter)) is :brush_changed(_)
+    expect inspector.ranges() == [(0.0, 99.0)]
+  } else {
+    inspector.set_series([Series(days)])
+    expect inspector.shown() is none and inspector.ranges() == [] and not inspector.is_dragging()
+  }
+}
+
+test "of several new points at its x, the crosshair takes one with its y, or else the last" {
+  var inspector = inspect_wide([[:point(0.0, 80.0), :point(50.0, 60.0)]])
+  inspector.press([:end])
+  (y, record) = each((60.0, 2), (61.0, 3))
+  inspector.set_series([
+    Series([:point(0.0, 80.0), :point(50.0, 70.0), :point(50.0, y), :point(50.0, 40.0)]),
+  ])
+  expect inspector.shown() == (0, record)
+}
+
 test "after new data, a key drag's range stays until the crosshair's x changes" {
   var inspector = inspect([level_at([0.1, 0.3])])
   inspector.press([:home, :enter, :right])
