@@ -15,7 +15,7 @@ import ./core/navigation { Step, entry_point, next_stop, outermost_point, take_s
 import ./core/picking { is_fair, pick, pick_on_line }
 import ./core/range
 import ./core/readout { fits_plot, is_complete, is_faithful, is_spaced, readout_at }
-import ./core/series { is_twin }
+import ./core/series
 import ./core/spacing
 
 pub type Sample = series.Sample
@@ -201,13 +201,14 @@ pub fn Inspector.set_series(edit self, take all_series: List<Series>) fails Miss
   claim if succeeds { identical(@series(), old all_series) } else { identical(self, old self) }
   claim if succeeds { @run_start is none }
 
-  // The crosshair stays exactly if its series still has a point with the same values.
+  // The crosshair stays exactly if its series still has a point at its x. It keeps its y if it can,
+  // and otherwise takes the last point there.
   claim if old @focus is some(from) {
     point = (old self).chart.point(from)
     if @focus is some(to) {
-      to.series == from.series and is_twin(@chart.point(to), point)
+      to.series == from.series and @chart.stands_for(to, point)
     } else {
-      not @chart.has_twin(from.series, point)
+      not @chart.has_point_at(from.series, point.x)
     }
   } else {
     @focus is none

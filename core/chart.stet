@@ -98,6 +98,19 @@ pub fn Chart.find(self, series: Size, wanted: Point) -> PointId? {
   if twins[closest].y == wanted.y { PointId { series, index: start + closest } } else { none }
 }
 
+pub spec fn Chart.has_point_at(self, series: Int, x: F64) -> Bool {
+  @series.get(series) is some(line) and any point in line.points { point.x == x }
+}
+
+// Whether a point has an earlier one's x and y, or is the last at that x when none has both.
+pub spec fn Chart.stands_for(self, id: PointId, wanted: Point) -> Bool {
+  @has(id) and @point(id).x == wanted.x and if @has_twin(id.series, wanted) {
+    @point(id).y == wanted.y
+  } else {
+    every i, point in @series[id.series].points { i <= id.index or point.x != wanted.x }
+  }
+}
+
 pub spec fn Chart.has_twin(self, series: Int, wanted: Point) -> Bool {
   @series.get(series) is some(line) and any point in line.points { is_twin(point, wanted) }
 }

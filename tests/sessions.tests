@@ -207,22 +207,24 @@ fn Session.set_sources(edit self, sources: List<Source>) {
   }
 
   before = @inspector.readout()?.crosshair
+  key_drag = @inspector.key_drag()
   @inspector.set_series(series_of(sources))
   @sources = sources
   @run_start = none
   after = @inspector.readout()?.crosshair
   expect after.map(reading => (Int(reading.series), Int(reading.point.record)))
     == successor(before, sources)
+  expect @inspector.key_drag() == if after is none { none } else { key_drag }
 }
 
-// The series and record that a crosshair goes to in new data: the closest with the same values.
+// The series and record that a crosshair goes to in new data: the closest with the same values, or
+// else the last at its x.
 fn successor(crosshair: Reading?, sources: [Source]) -> (Int, Int)? {
   Reading { series, point, .. } = try crosshair
   samples = (try sources.get(series)).samples
-  twins = List
-    .filled_by(samples.size, record => record)
-    .filter(record => samples[record] == :point(point.x, point.y))
-  (series, try twins.min_by(record => (record - point.record).abs()))
+  at_x = places_of(samples).filter(place => place.0 == point.x).map(place => place.1)
+  twins = at_x.filter(record => samples[record] == :point(point.x, point.y))
+  (series, twins.min_by(record => (record - point.record).abs()) else try at_x.last())
 }
 
 // The records that could stand for a series at x: those at x, or else the nearer end of the
