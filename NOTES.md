@@ -24,6 +24,7 @@ None.
 14. If Down takes me to another line, Up straight afterward puts me back on the very point that I
     left, and the other way round. With one y axis, that holds however I scroll or zoom between them.
 15. If a brush overlaps no other, a press between its edges takes no other brush.
+16. New data never costs me the crosshair or a key drag while its series still has a point at that x.
 
 ## Other rules
 - A brush is a range of x alone, across all series.
@@ -44,7 +45,7 @@ None.
 - Where that line has no point to offer, the crosshair stays on the one that it has. If that's out
   of view or across a gap, it's picked afresh, and a line that takes over is kept in turn.
 - The keeping ends when the pointer goes beyond the margin or leaves, the crosshair is hidden, or a
-  key moves it. A zoom, new data that keeps its point, or a key that moves nothing doesn't end it.
+  key moves it. A zoom, new data that keeps the crosshair, or a key that moves nothing doesn't end it.
 - Left and Right follow the screen, so they swap on a reversed axis.
 - Page Down goes toward the series' last point and Page Up toward its first, even on a reversed axis.
   The step is a tenth of that series' points in the x axis's view, rounded down, and at least one.
@@ -97,7 +98,9 @@ None.
 - A click that grabs nothing makes active the newest brush that covered the view at the press. If
   that one has been removed since, none is active.
 - A zoom during a drag leaves the brush alone until the pointer moves sideways again.
-- After new data, the crosshair stays only if its series still has a point with the same x and y.
+- After new data, the crosshair stays just if its series, known by its place in the list, still has a
+  point at exactly its x. Of several, it takes the one with the same y whose record is closest, or else
+  the last.
 - A press during a drag cancels that drag. It isn't ignored, even if it's outside the plot.
 - A release with no pointer's drag under way is ignored, and doesn't move the crosshair.
 - During any drag, B, `[`, `]`, M and Delete are ignored. So is Enter during a pointer's drag.

@@ -44,7 +44,7 @@ longer session with two series, a resize of a brush, a zoom and a key drag.
 | `Inspector(series, axes, options)` | `Options` has the row height and the pointer's tolerances, in pixels. |
 | `handle(event)` | Returns `:ignored`, `:handled`, `:brush_changed(id)` or `:brush_removed(id)`. Keep sending moves and the release while a drag is outside the plot. |
 | `set_axes(axes)` | Call it after a resize, a zoom or a pan. |
-| `set_series(series)` | Swaps in new data, and keeps the brushes. |
+| `set_series(series)` | Swaps in new data, and keeps the brushes. The crosshair and a key drag stay if the series at the same place in the list still has a point at the crosshair's x. |
 | `add_brush`, `set_brush`, `remove_brush` | Change brushes from code, with a range from `Range.of(a, b)`. |
 
 ## What you draw
@@ -89,8 +89,9 @@ points in all, however many gaps they have (test/many_lines.stet).
 - An axis has the view and the pixels that you gave. Which axes `Axis` accepts is only tested.
 - A new `Inspector` has your series, axes and options, and no brush. No call changes the options.
 - `set_axes` changes no brush, no selection, and not the crosshair's point.
-- `set_series` changes no axis, and keeps the crosshair exactly if its series still has a point with
-  the same values. It changes no brush, except that hiding the crosshair cancels a key drag.
+- `set_series` changes no axis, and keeps the crosshair exactly if its series still has a point at
+  that x. It takes one with the same y, or else the last. Which of several with that y is only tested.
+  It changes no brush and ends no drag, except that hiding the crosshair cancels a key drag.
 
 **The crosshair**
 - The pointer never puts it on a point that's out of view, or on the far side of a gap from the

@@ -187,7 +187,7 @@ pub fn Inspector.set_axes(edit self, take axes: Axes) fails MissingAxis {
 }
 
 // Swaps in new data, such as a longer series. Brushes keep their ranges, and the crosshair stays if
-// the series at the same position still has a point with the same values. If it doesn't stay, a key
+// the series at the same position still has a point at the same x. If it doesn't stay, a key
 // drag is canceled.
 pub fn Inspector.set_series(edit self, take all_series: List<Series>) fails MissingAxis {
   claim succeeds == has_y_axes(@axes(), old all_series)

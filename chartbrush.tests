@@ -183,10 +183,15 @@ test "a key that moves nothing doesn't let go of the new line, though leaving th
   expect inspector.shown() == (if has_left { 0 } else { 1 }, 1)
 }
 
+fn without_x(samples: [Sample], x: F64) -> List<Sample> {
+  samples.filter(sample => not (sample is :point(here, _) and here == x))
+}
+
 test "new data lets go of the new line only if it hides the crosshair" {
   var inspector = switched_to(just_below)
-  (y, expected) = each((47.5, (1, 5)), (47.0, (0, 1)))
-  inspector.set_series([Series(with_outage), Series(flat(y))])
+  (line, expected) =
+    each((flat(47.5), (1, 5)), (flat(47.0), (1, 5)), (without_x(flat(47.0), 50.0), (0, 1)))
+  inspector.set_series([Series(with_outage), Series(line)])
   inspector.move_to(504.0, 200.0)
   expect inspector.shown() == expected
 }
@@ -874,7 +879,7 @@ test "new data keeps the brushes, and the crosshair if its point is still there"
   expect inspector.shown() == (0, 1) and inspector.records(id) == [[7, 8, 9]]
   expect inspector.set_series([Series([], y_axis: 1)]) fails MissingAxis { y_axis: 1 }
 
-  inspector.set_series(each([Series(flat(51.0))], [Series([])], []))
+  inspector.set_series(each([Series(without_x(flat(50.0), 30.0))], [Series([])], []))
   expect inspector.shown() is none and inspector.ranges() == [(90.0, 200.0)]
 }
 
@@ -1053,7 +1058,7 @@ test "new data cancels a key drag only if it hides the crosshair" {
   inspector.set_series([Series(level_at(List.filled_by(92, day => F64(day))))])
   expect inspector.is_dragging() and inspector.ranges() == [(0.0, 1.0)]
 
-  inspector.set_series([Series(List.filled_by(91, day => Sample.point(F64(day), 60.0)))])
+  inspector.set_series([Series(without_x(level_at(List.filled_by(91, day => F64(day))), 1.0))])
   expect inspector.shown() is none and inspector.ranges() == [] and not inspector.is_dragging()
   expect inspector.handle(:key(:enter)) == :ignored
 }

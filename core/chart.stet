@@ -81,21 +81,21 @@ pub fn Chart.point(self, id: PointId) -> Point {
   @series[id.series].points[id.index]
 }
 
-// Finds a point with the same values as one from an earlier version of a series. Of several, it's
-// the one whose record is closest.
+// Finds the point that stands for one from an earlier version of a series. Of those with its x and
+// y, it's the one whose record is closest, and with none, it's the last at that x.
 pub fn Chart.find(self, series: Size, wanted: Point) -> PointId? {
   claim if result is some(id) {
-    @has(id) and id.series == series and is_twin(@point(id), wanted)
+    id.series == series and @stands_for(id, wanted)
   } else {
-    not @has_twin(series, wanted)
+    not @has_point_at(series, wanted.x)
   }
 
   line = try @series.get(series)
   (start, end) = line.indexes_in(try Range.of(wanted.x, wanted.x))
-  twins = line.points[start..end]
+  at_x = line.points[start..end]
   closest =
-    try twins.find_min_by(point => (point.y != wanted.y, (point.record - wanted.record).abs()))
-  if twins[closest].y == wanted.y { PointId { series, index: start + closest } } else { none }
+    try at_x.find_min_by(point => (point.y != wanted.y, (point.record - wanted.record).abs()))
+  PointId { series, index: if at_x[closest].y == wanted.y { start + closest } else { end - 1 } }
 }
 
 pub spec fn Chart.has_point_at(self, series: Int, x: F64) -> Bool {
@@ -104,14 +104,16 @@ pub spec fn Chart.has_point_at(self, series: Int, x: F64) -> Bool {
 
 // Whether a point has an earlier one's x and y, or is the last at that x when none has both.
 pub spec fn Chart.stands_for(self, id: PointId, wanted: Point) -> Bool {
-  @has(id) and @point(id).x == wanted.x and if @has_twin(id.series, wanted) {
-    @point(id).y == wanted.y
-  } else {
-    every i, point in @series[id.series].points { i <= id.index or point.x != wanted.x }
-  }
+  @has(id)
+    and @point(id).x == wanted.x
+    and if @has_twin(id.series, wanted) {
+      @point(id).y == wanted.y
+    } else {
+      every i, point in @series[id.series].points { i <= id.index or point.x != wanted.x }
+    }
 }
 
-pub spec fn Chart.has_twin(self, series: Int, wanted: Point) -> Bool {
+spec fn Chart.has_twin(self, series: Int, wanted: Point) -> Bool {
   @series.get(series) is some(line) and any point in line.points { is_twin(point, wanted) }
 }
 
