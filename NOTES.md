@@ -34,7 +34,8 @@ None.
 - Among points within 4 pixels of the pointer's x, the closest is picked, so thin spikes can be
   caught. With none that near, it's the nearer end of the segment that the pointer is above or below.
 - In a gap or past a line's end, the pointer picks from that line only within those 4 pixels.
-- The pointer picks only points in view, so a segment with both ends out of view offers none.
+- The pointer picks only points in view, so a segment with both ends out of view offers none. But
+  within 4 pixels of such a segment's end, the pointer may pick the far end of the next segment.
 - Lines are taken to be straight between their points when distances are measured. Only the part
   that's in its own axes' view counts. A line with no such part near the pointer's x is as far away
   as the point that it offers.

@@ -1,5 +1,9 @@
 # Reviews
 
+These describe the code as it was then. Bugs 1, 2 and 3 have since been fixed. So have a line with just
+one way in, a drag that moves a brush unseen, and a live update that throws away a key drag. The owner
+has decided that all the rest stays as built, including bug 4.
+
 ## 2027-01-08, at c78dfba
 
 Tried from a program that imports the package: Up and Down with ties, crossing lines, lines out of

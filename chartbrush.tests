@@ -203,6 +203,18 @@ test "a point that's exactly as far as the pointer snaps is picked, wherever it 
   expect inspector.shown() == (0, 0)
 }
 
+test "only near the end of a segment that's out of view is the next one's far end picked" {
+  var inspector = inspect_wide([
+    [:point(0.0, 50.0), :point(50.0, 150.0), :point(60.0, 150.0), :point(100.0, 50.0)],
+  ])
+  records = [503.0, 505.0, 595.0, 597.0].map(x => {
+    inspector.move_to(x, 10.0)
+    inspector.shown()?.1
+  })
+
+  expect records == [0, none, none, 3]
+}
+
 test "pointing straight at one side of a jump doesn't pick the other" {
   var inspector = inspect([[:point(7.0, 10.0), :gap, :point(7.0, 90.0)]])
   inspector.move_to(7.0, 10.0)
