@@ -124,6 +124,8 @@ pub fn comes_back(edit inspector: Inspector, is_up_first: Bool, edit views: List
   proof step_back(inspector.chart, start, from, way)
   press_up_or_down(edit inspector, way, edit views)
   if inspector.focus == from { return true }
+
+  // The second press has the same stops as the first.
   proof scroll_keeps_stops(old inspector.chart, inspector.chart, start)
   press_up_or_down(edit inspector, -way, edit views)
   inspector.focus == from

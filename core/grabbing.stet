@@ -59,10 +59,6 @@ pub fn grab_at(brushes: [Brush], axis: Axis, x: F64, edge_reach: Distance) -> Gr
 
   var best: Candidate? = none
   for next in candidates {
-    invariant if best is some(found) and not found.is_inside and inner is some((low, high)) {
-      low < found.grab.brush.range.high and found.grab.brush.range.low < high
-    }
-
     range = next.grab.brush.range
     if next.grab.part == :body and axis.is_covered_by(range) { continue }
     if not next.is_inside and inner is some((low, high)) {

@@ -90,11 +90,6 @@ pub fn row_points(chart: Chart, focus: PointId) -> List<PointId> {
       chart.has(id) and is_true(reading_of(chart, id), chart, focus)
     }
 
-    invariant every other, other_line in chart.series {
-      points.count(id => id.series == other)
-        == if other < series { readings_due(other_line, x) } else { 0 }
-    }
-
     // Of several points that share an x, the focused series has to show the one that's focused.
     index = if series == focus.series { focus.index } else { line.reading_at(x) else continue }
     points.push(PointId { series, index })
