@@ -44,7 +44,8 @@ pub fn readout_at(chart: Chart, focus: PointId, row_height: RowHeight) -> Readou
   first = (own - count / 2).clamp(0, readings.size - count)
   shown = readings[first..first + count]
 
-  wanted_tops = points[first..first + count].map(id => level(chart, id) - F64(row_height) / 2.0)
+  wanted_tops =
+    points[first..first + count].map(id => wanted_center(chart, id) - F64(row_height) / 2.0)
   tops = spread(wanted_tops, row_height, top, top + room)
   rows = List.filled_by(count, i => Row { reading: shown[i], top: tops[i] })
   prove identical(rows.map(row => row.reading), shown)
@@ -67,7 +68,7 @@ pub fn row_points(chart: Chart, focus: PointId) -> List<PointId> {
   require chart.has(focus)
 
   claim every id in result {
-    chart.has(id) and is_true(reading_of(chart, id), chart, focus)
+    chart.has(id) and is_faithful_reading(reading_of(chart, id), chart, focus)
   }
 
   claim every series, line in chart.series {
@@ -87,7 +88,7 @@ pub fn row_points(chart: Chart, focus: PointId) -> List<PointId> {
     invariant points.all_distinct(id => id.series) and every id in points { id.series < series }
     invariant series <= focus.series or points.has(focus)
     invariant every id in points {
-      chart.has(id) and is_true(reading_of(chart, id), chart, focus)
+      chart.has(id) and is_faithful_reading(reading_of(chart, id), chart, focus)
     }
 
     // Of several points that share an x, the focused series has to show the one that's focused.
@@ -112,7 +113,7 @@ fn reading_of(chart: Chart, id: PointId) -> Reading {
 }
 
 // The height that a point's row would like to be centered on.
-fn level(chart: Chart, id: PointId) -> F64 {
+fn wanted_center(chart: Chart, id: PointId) -> F64 {
   require chart.has(id)
 
   chart.y_axis(id.series).nearest_pixel(chart.point(id).y)
@@ -126,14 +127,14 @@ pub spec fn is_faithful(readout: Readout, chart: Chart, focus: PointId) -> Bool 
   chart.has(focus)
     and readout.crosshair.series == focus.series
     and identical(readout.crosshair.point, chart.point(focus))
-    and is_true(readout.crosshair, chart, focus)
-    and (every row in readout.rows { is_true(row.reading, chart, focus) })
-    and every reading in readout.crowded_out { is_true(reading, chart, focus) }
+    and is_faithful_reading(readout.crosshair, chart, focus)
+    and (every row in readout.rows { is_faithful_reading(row.reading, chart, focus) })
+    and every reading in readout.crowded_out { is_faithful_reading(reading, chart, focus) }
 }
 
 // The reading is one of its series' points, at that point's own pixels, with no gap between it and
 // the crosshair.
-spec fn is_true(reading: Reading, chart: Chart, focus: PointId) -> Bool {
+spec fn is_faithful_reading(reading: Reading, chart: Chart, focus: PointId) -> Bool {
   if not chart.has(focus) or reading.series >= chart.series.size { return false }
   points = chart.series[reading.series].points
   y_axis = chart.axes.y.get(chart.series[reading.series].y_axis) else return false
