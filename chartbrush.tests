@@ -1,4 +1,6 @@
-import ./core/fixtures { flat, plain_axes }
+import ./core/fixtures {
+  between, from_top, level, plain_axes, reciprocal, root, square, tens, to_ceiling, wholes,
+}
 
 fn inspect(lines: [List<Sample>]) -> Inspector {
   Inspector(lines.map(samples => Series(samples)), plain_axes())
@@ -29,8 +31,6 @@ fn Inspector.records(self, id: BrushId) -> List<List<Int>>? {
   (try @selection(id)).map(points => points.map(point => Int(point.record)))
 }
 
-fn between(a: F64, b: F64) -> Range { Range.of(a, b) else panic("the ends are finite") }
-
 fn Inspector.zoom(edit self, values: (F64, F64), pixels: (F64, F64) = (0.0, 100.0)) {
   @set_axes(Axes { ..plain_axes(), x: Axis(values, pixels) })
 }
@@ -42,7 +42,7 @@ fn Inspector.shown(self) -> (Int, Int)? {
 }
 
 test "the crosshair shows only while the pointer is in the plot" {
-  var inspector = inspect([flat(50.0)])
+  var inspector = inspect([level(50.0, tens)])
   expect inspector.shown() is none
   inspector.move_to(32.0)
   expect inspector.shown() == (0, 3)
@@ -52,7 +52,7 @@ test "the crosshair shows only while the pointer is in the plot" {
 
 test "a shaking hand doesn't flicker between lines that keep crossing" {
   zigzag = List.filled_by(101, i => Sample.point(F64(i), if i % 2 == 0 { 48.5 } else { 51.5 }))
-  var inspector = inspect([flat(50.0), zigzag])
+  var inspector = inspect([level(50.0, tens), zigzag])
   inspector.move_to(0.0, 48.5)
   for step in 0..=400 {
     inspector.move_to(F64(step) / 4.0, 48.0 + F64(step % 5))
@@ -189,8 +189,11 @@ fn without_x(samples: [Sample], x: F64) -> List<Sample> {
 
 test "new data lets go of the new line only if it hides the crosshair" {
   var inspector = switched_to(just_below)
-  (line, expected) =
-    each((flat(47.5), (1, 5)), (flat(47.0), (1, 5)), (without_x(flat(47.0), 50.0), (0, 1)))
+  (line, expected) = each(
+    (level(47.5, tens), (1, 5)),
+    (level(47.0, tens), (1, 5)),
+    (without_x(level(47.0, tens), 50.0), (0, 1)),
+  )
   inspector.set_series([Series(with_outage), Series(line)])
   inspector.move_to(504.0, 200.0)
   expect inspector.shown() == expected
@@ -222,7 +225,7 @@ test "pointing straight at one side of a jump doesn't pick the other" {
 }
 
 test "the crosshair stays on its point as the axes change" {
-  var inspector = inspect([flat(50.0)])
+  var inspector = inspect([level(50.0, tens)])
   inspector.move_to(30.0)
   inspector.zoom((20.0, 40.0), (0.0, 400.0))
   expect inspector.shown() == (0, 3) and inspector.readout()?.crosshair.pixel_x == 200.0
@@ -231,7 +234,7 @@ test "the crosshair stays on its point as the axes change" {
 }
 
 test "bad input is refused, and changes nothing" {
-  var inspector = inspect([flat(50.0)])
+  var inspector = inspect([level(50.0, tens)])
   inspector.move_to(30.0)
   expect inspector.move_to(each(F64.nan(), F64.infinity())) fails BadPointer {}
   expect inspector.set_axes(Axes { ..plain_axes(), y: [] }) fails MissingAxis { y_axis: 0 }
@@ -253,7 +256,8 @@ test "arrow keys visit points that share a pixel or an x, and step over gaps" {
 }
 
 test "up and down skip empty series, and enter one that has no row at its nearest x" {
-  var inspector = inspect([[], flat(50.0), [], [:point(3.0, 0.0), :gap, :point(42.0, 0.0)], []])
+  var inspector =
+    inspect([[], level(50.0, tens), [], [:point(3.0, 0.0), :gap, :point(42.0, 0.0)], []])
   inspector.move_to(30.0)
   inspector.press([:up, :up])
   expect inspector.shown() == (3, 2)
@@ -262,7 +266,7 @@ test "up and down skip empty series, and enter one that has no row at its neares
 }
 
 test "keys come in at the first point in view, and left and right follow the screen" {
-  var inspector = inspect([flat(50.0)])
+  var inspector = inspect([level(50.0, tens)])
   inspector.zoom((75.0, 25.0))
   inspector.press([:down])
   expect inspector.shown() == (0, 3)
@@ -275,7 +279,7 @@ test "keys come in at the first point in view, and left and right follow the scr
 }
 
 test "only a real move over the plot takes the crosshair from the keys" {
-  var inspector = inspect([flat(50.0)])
+  var inspector = inspect([level(50.0, tens)])
   inspector.move_to(30.0)
   inspector.press([:right])
   inspector.move_to(30.0)
@@ -298,7 +302,7 @@ test "a browser's key names are understood" {
 }
 
 test "a drag draws a brush, which selects each series' records" {
-  var inspector = inspect([flat(50.0), [:point(20.0, 999.0), :gap, :point(25.0, 1.0)], []])
+  var inspector = inspect([level(50.0, tens), [:point(20.0, 999.0), :gap, :point(25.0, 1.0)], []])
   inspector.press_at(40.0)
   inspector.move_to(30.0)
   expect inspector.ranges() == [(30.0, 40.0)]
@@ -310,7 +314,7 @@ test "a drag draws a brush, which selects each series' records" {
 }
 
 test "a click, or a press outside the plot, draws nothing" {
-  var inspector = inspect([flat(50.0)])
+  var inspector = inspect([level(50.0, tens)])
   inspector.drag(40.0, 42.0)
   inspector.drag(-1.0, 42.0)
   expect inspector.ranges() == [] and not inspector.is_dragging()
@@ -325,13 +329,13 @@ test "the caller says how far a click may go" {
 }
 
 test "a drag from end to end takes the whole view, though there are points just inside it" {
-  var inspector = inspect([level_at([0.25, 99.75])])
+  var inspector = inspect([level(50.0, [0.25, 99.75])])
   inspector.drag(0.0, 100.0)
   expect inspector.ranges() == [(0.0, 100.0)]
 }
 
 test "keys move the crosshair during a drag, and Escape then cancels only the drag" {
-  var inspector = inspect([flat(50.0)])
+  var inspector = inspect([level(50.0, tens)])
   inspector.press_at(20.0)
   inspector.move_to(50.0)
   inspector.press([:end, :left])
@@ -341,7 +345,7 @@ test "keys move the crosshair during a drag, and Escape then cancels only the dr
 }
 
 test "a drag carries on outside the plot, and stops at the axis's end" {
-  var inspector = inspect([flat(50.0)])
+  var inspector = inspect([level(50.0, tens)])
   inspector.press_at(50.0)
   _ = inspector.handle(:pointer_leave)
   inspector.move_to(500.0, -500.0)
@@ -349,7 +353,7 @@ test "a drag carries on outside the plot, and stops at the axis's end" {
 }
 
 test "a drag from one point's pixel to another's includes both" {
-  var inspector = inspect([flat(50.0)])
+  var inspector = inspect([level(50.0, tens)])
   inspector.zoom((7.0, 130.0), (0.0, 333.0))
   from = each(1..5)
   pixels = [from, from + 5].map(i => inspector.axes().x.nearest_pixel(F64(i) * 10.0).round())
@@ -358,7 +362,7 @@ test "a drag from one point's pixel to another's includes both" {
 }
 
 test "a zoom during a drag moves neither edge" {
-  var inspector = inspect([flat(50.0)])
+  var inspector = inspect([level(50.0, tens)])
   inspector.press_at(20.0)
   inspector.move_to(50.0)
   inspector.zoom((0.0, 10.0))
@@ -367,7 +371,7 @@ test "a zoom during a drag moves neither edge" {
 }
 
 test "a drag is dropped by Escape, a cancel, or another press" {
-  var inspector = inspect([flat(50.0)])
+  var inspector = inspect([level(50.0, tens)])
   inspector.press_at(20.0)
   inspector.move_to(50.0)
   _ = inspector.handle(each(:key(:escape), :pointer_cancel, :pointer_down(Pixel {
@@ -389,7 +393,7 @@ test "a press outside the plot isn't ignored if it drops a drag" {
 }
 
 test "the caller can add, set and remove brushes, and an id isn't reused" {
-  var inspector = inspect([flat(50.0)])
+  var inspector = inspect([level(50.0, tens)])
   first = inspector.add_brush(between(0.0, 10.0))
   second = inspector.add_brush(between(20.0, 30.0))
   expect inspector.set_brush(first, between(1.0, 2.0))
@@ -400,7 +404,7 @@ test "the caller can add, set and remove brushes, and an id isn't reused" {
 }
 
 test "an edge is resized, and can cross the other one" {
-  var inspector = inspect([flat(50.0)])
+  var inspector = inspect([level(50.0, tens)])
   inspector.drag(20.0, 60.0)
   inspector.drag(62.0, 72.0)
   expect inspector.ranges() == [(20.0, 70.0)]
@@ -424,7 +428,7 @@ test "of two overlapping brushes of one width, a press takes the newer" {
 
 // Each value is drawn at the pixel with the same number.
 fn zoomed_out(ranges: [(F64, F64)]) -> Inspector {
-  var inspector = inspect_wide([level_at(List.filled_by(1001, i => F64(i)))])
+  var inspector = inspect_wide([level(50.0, wholes(0, 1000))])
   inspector.zoom((0.0, 1000.0), (0.0, 1000.0))
   for (low, high) in ranges { _ = inspector.add_brush(between(low, high)) }
   inspector
@@ -467,7 +471,7 @@ test "a brush that's around two others doesn't let a press in one take the other
 
 // A brush of 20 to 60, and then a zoom.
 fn zoomed_in(view: (F64, F64)) -> Inspector {
-  var inspector = inspect_wide([level_at(List.filled_by(101, i => F64(i)))])
+  var inspector = inspect_wide([level(50.0)])
   inspector.drag(200.0, 600.0)
   inspector.zoom(view, (0.0, 1000.0))
   inspector
@@ -510,14 +514,14 @@ test "removing a brush that covers the view doesn't cancel a press in it" {
 }
 
 test "resizing leaves alone an edge that's out of view" {
-  var inspector = inspect([flat(50.0)])
+  var inspector = inspect([level(50.0, tens)])
   _ = inspector.add_brush(between(-0.1, 60.0))
   inspector.drag(60.0, 30.0)
   expect inspector.ranges() == [(-0.1, 30.0)]
 }
 
 test "a moved brush keeps its width, and can't be lost off the plot" {
-  var inspector = inspect([flat(50.0)])
+  var inspector = inspect([level(50.0, tens)])
   inspector.drag(10.0, 40.0)
   inspector.drag(25.0, 50.0)
   expect inspector.ranges() == [(35.0, 65.0)]
@@ -526,7 +530,7 @@ test "a moved brush keeps its width, and can't be lost off the plot" {
 }
 
 test "on a log axis, a moved brush keeps its width on the screen" {
-  var inspector = inspect([flat(50.0)])
+  var inspector = inspect([level(50.0, tens)])
   inspector.set_axes(Axes { ..plain_axes(), x: Axis((1.0, 1e4), (0.0, 100.0), :log) })
   id = inspector.add_brush(between(10.0, 100.0))
 
@@ -545,10 +549,6 @@ test "on a log axis, a moved brush keeps its width on the screen" {
   inspector.press_at(25.0)
   expect inspector.release_at(60.0) == :handled
 }
-
-fn root(value: F64) -> F64 { value.sqrt() }
-fn square(position: F64) -> F64 { position * position }
-fn reciprocal(value: F64) -> F64 { 1.0 / value }
 
 test "a brush that's moved past the end of a square root scale doesn't fold back" {
   var inspector = inspect([])
@@ -571,23 +571,18 @@ test "a brush that's moved past the end of a reciprocal scale doesn't turn insid
   expect inspector.ranges() == [(2.0, 10.0)]
 }
 
-fn to_ceiling(value: F64) -> F64 { -(100.0 - value).sqrt() }
-fn from_ceiling(position: F64) -> F64 { 100.0 - position * position }
-
 test "a brush that's moved past the high end of its scale doesn't fold back" {
-  var inspector = inspect([level_at(List.filled_by(101, i => F64(i)))])
-  x = Axis((0.0, 100.0), (0.0, 1000.0), :custom(to_ceiling, from_ceiling))
+  var inspector = inspect([level(50.0)])
+  x = Axis((0.0, 100.0), (0.0, 1000.0), :custom(to_ceiling(_, 100.0), from_top(_, 100.0)))
   inspector.set_axes(Axes { ..plain_axes(), x })
   _ = inspector.add_brush(between(51.0, 99.0))
   inspector.press_at(600.0)
   expect inspector.release_at(750.0) == :handled and inspector.ranges() == [(51.0, 99.0)]
 }
 
-fn level_at(xs: [F64]) -> List<Sample> { xs.map(x => Sample.point(x, 50.0)) }
-
 // A reading for each of days 0 to 90, 10 pixels apart.
 fn inspect_days() -> Inspector {
-  var inspector = inspect([level_at(List.filled_by(91, day => F64(day)))])
+  var inspector = inspect([level(50.0, wholes(0, 90))])
   inspector.zoom((0.0, 90.0), (0.0, 900.0))
   inspector
 }
@@ -710,7 +705,7 @@ test "a moved edge that's near no point stays where it's put" {
 }
 
 test "on a log axis, a moved brush keeps the records on its edges" {
-  var inspector = inspect([level_at([1.0, 10.0, 100.0, 1e3, 1e4])])
+  var inspector = inspect([level(50.0, [1.0, 10.0, 100.0, 1e3, 1e4])])
   inspector.set_axes(Axes { ..plain_axes(), x: Axis((1.0, 1e4), (0.0, 400.0), :log) })
   inspector.drag(100.0, 200.0)
   (to, range, first) = each((250.0, (100.0, 1e3), 2), (350.0, (1e3, 1e4), 3))
@@ -721,7 +716,7 @@ test "on a log axis, a moved brush keeps the records on its edges" {
 
 test "a week that's moved by any number of days has its days, even those out of view" {
   var inspector = inspect_days()
-  inspector.set_series([Series(level_at(List.filled_by(121, i => F64(i - 10))))])
+  inspector.set_series([Series(level(50.0, wholes(-10, 110)))])
   for day in 0..=90 {
     id = inspector.add_brush(between(10.0, 16.0))
     inspector.drag(130.0, F64(day * 10))
@@ -742,7 +737,7 @@ test "a moved edge lands on a point that's exactly half a pixel away, and no fur
 }
 
 test "a moved edge lands on a point out of view within a thousandth of a pixel, and no further" {
-  var inspector = inspect([level_at([-5.0, 105.0])])
+  var inspector = inspect([level(50.0, [-5.0, 105.0])])
   _ = inspector.add_brush(between(40.0, 60.0))
   (offset, lands) = each((0.001, true), (-0.001, true), (0.0011, false), (-0.0011, false))
   inspector.drag(50.0, each(5.0, 95.0) + offset)
@@ -755,7 +750,7 @@ test "on an axis of timestamps, a moved brush keeps the records on its edges" {
   // out.
   (start, step, to, first) = each((1.8e9, 0.001, 0.0, 2), (1.8e12, 1.0, 200.5, 22))
   times = List.filled_by(121, i => start + F64(i - 10) * step)
-  var inspector = inspect([level_at(times)])
+  var inspector = inspect([level(50.0, times)])
   inspector.zoom((times[10], times[100]), (0.0, 900.0))
   id = inspector.add_brush(between(times[20], times[36]))
   inspector.press_at(180.0)
@@ -766,7 +761,7 @@ test "on an axis of timestamps, a moved brush keeps the records on its edges" {
 }
 
 test "an edge on two points whose x differs only by rounding selects both" {
-  var inspector = inspect([level_at([0.3]), level_at([0.30000000000000004])])
+  var inspector = inspect([level(50.0, [0.3]), level(50.0, [0.30000000000000004])])
   inspector.zoom((0.0, 1.0))
   for (from, to) in each([(0.0, 30.0)], [(20.0, 60.0), (30.0, 40.0)]) { inspector.drag(from, to) }
 
@@ -775,8 +770,8 @@ test "an edge on two points whose x differs only by rounding selects both" {
 
 test "a brush that's drawn in either direction takes both series' points at an edge" {
   var inspector = inspect([
-    level_at(List.filled_by(11, i => F64(i) / 10.0)),
-    level_at(List.filled_by(11, i => F64(i) * 0.1)),
+    level(50.0, List.filled_by(11, i => F64(i) / 10.0)),
+    level(50.0, List.filled_by(11, i => F64(i) * 0.1)),
   ])
   inspector.zoom((0.0, 1.0), (0.0, 1000.0))
   (from, to) = each((300.0, 100.0), (100.0, 300.0))
@@ -785,7 +780,7 @@ test "a brush that's drawn in either direction takes both series' points at an e
 }
 
 test "a moved edge lands on the nearest point in view, past nearer ones that are out of it" {
-  var inspector = inspect([level_at([-0.3, -0.2, 0.125, 20.125]), level_at([0.25, 19.5])])
+  var inspector = inspect([level(50.0, [-0.3, -0.2, 0.125, 20.125]), level(50.0, [0.25, 19.5])])
   _ = inspector.add_brush(between(40.0, 60.0))
   inspector.drag(50.0, 9.75)
   expect inspector.ranges() == [(0.125, 19.5)]
@@ -802,14 +797,14 @@ test "a drawn edge lands on a point that's exactly half a pixel away, and no fur
 }
 
 test "a drawn edge lands on a point in view, past a nearer one that's out of it" {
-  var inspector = inspect([level_at([-0.125, 0.5])])
+  var inspector = inspect([level(50.0, [-0.125, 0.5])])
   inspector.drag(50.0, 0.125)
   expect inspector.ranges() == [(0.5, 50.0)]
 }
 
 test "on a log axis, a drawn edge lands on a point in reach, past a nearer value that isn't" {
   // These are 0.505 and 0.492 pixels from 100, which is at pixel 20.
-  var inspector = inspect([level_at([89.02, 112.0])])
+  var inspector = inspect([level(50.0, [89.02, 112.0])])
   inspector.set_axes(Axes { ..plain_axes(), x: Axis((1.0, 1e10), (0.0, 100.0), :log) })
   inspector.drag(0.0, 20.0)
   expect inspector.ranges() == [(1.0, 112.0)]
@@ -836,7 +831,7 @@ test "a brush can be brought back to the value that it was grabbed by, after a p
 }
 
 test "a click on a brush, or a canceled drag, leaves it as it was" {
-  var inspector = inspect([flat(50.0)])
+  var inspector = inspect([level(50.0, tens)])
   inspector.drag(20.0, 60.0)
   x = each(22.0, 40.0, 63.0)
   inspector.drag(x, x + 1.0)
@@ -847,7 +842,7 @@ test "a click on a brush, or a canceled drag, leaves it as it was" {
 }
 
 test "a brush that's removed during its drag doesn't come back" {
-  var inspector = inspect([flat(50.0)])
+  var inspector = inspect([level(50.0, tens)])
   id = inspector.add_brush(between(20.0, 60.0))
   inspector.press_at(40.0)
   inspector.move_to(50.0)
@@ -856,7 +851,7 @@ test "a brush that's removed during its drag doesn't come back" {
 }
 
 test "a range that's set during its brush's drag isn't overwritten" {
-  var inspector = inspect([flat(50.0)])
+  var inspector = inspect([level(50.0, tens)])
   id = inspector.add_brush(between(20.0, 60.0))
   inspector.press_at(40.0)
   inspector.move_to(50.0)
@@ -865,7 +860,7 @@ test "a range that's set during its brush's drag isn't overwritten" {
 }
 
 test "Delete removes the brush that was last clicked or dragged" {
-  var inspector = inspect([flat(50.0)])
+  var inspector = inspect([level(50.0, tens)])
   inspector.drag(10.0, 30.0)
   inspector.drag(60.0, 80.0)
   [first, second] = inspector.brushes().map(brush => brush.id) else panic("two were drawn")
@@ -883,15 +878,15 @@ test "Delete removes the brush that was last clicked or dragged" {
 }
 
 test "new data keeps the brushes, and the crosshair if its point is still there" {
-  var inspector = inspect([flat(50.0)])
+  var inspector = inspect([level(50.0, tens)])
   id = inspector.add_brush(between(90.0, 200.0))
   inspector.move_to(30.0)
 
-  inspector.set_series([Series(flat(50.0)[2..] + [Sample.point(110.0, 1.0)])])
+  inspector.set_series([Series(level(50.0, tens)[2..] + [Sample.point(110.0, 1.0)])])
   expect inspector.shown() == (0, 1) and inspector.records(id) == [[7, 8, 9]]
   expect inspector.set_series([Series([], y_axis: 1)]) fails MissingAxis { y_axis: 1 }
 
-  inspector.set_series(each([Series(without_x(flat(50.0), 30.0))], [Series([])], []))
+  inspector.set_series(each([Series(without_x(level(50.0, tens), 30.0))], [Series([])], []))
   expect inspector.shown() is none and inspector.ranges() == [(90.0, 200.0)]
 }
 
@@ -923,7 +918,7 @@ test "a page is a tenth of the points in view, and at least one, whichever way t
 
 test "a page counts the points of the crosshair's own series, and not its gaps" {
   broken = List.filled_by(60, i => if i % 2 == 0 { Sample.point(F64(i), 999.0) } else { :gap })
-  var inspector = inspect([flat(50.0), broken])
+  var inspector = inspect([level(50.0, tens), broken])
   inspector.press([:home, :down, :page_down])
   expect inspector.shown() == (1, 6)
 }
@@ -1013,7 +1008,7 @@ test "a brush that's begun at the pointer's crosshair takes it from the pointer"
 const crowded = [0.0, 0.00001, 0.00002, 0.00003, 90.0]
 
 test "the keys put an edge between points that share a pixel, in view or not" {
-  var inspector = inspect([level_at(crowded)])
+  var inspector = inspect([level(50.0, crowded)])
   inspector.zoom((each(0.0, 50.0), 90.0), (0.0, 900.0))
   inspector.press([:home, :right, :enter, :right, :enter])
   expect inspector.records(inspector.brushes()[0].id) == [[1, 2]]
@@ -1022,8 +1017,8 @@ test "the keys put an edge between points that share a pixel, in view or not" {
 // Two series of tenths, which are rounded differently at 0.3, 0.6 and 0.7.
 fn inspect_tenths() -> Inspector {
   var inspector = inspect([
-    level_at(List.filled_by(11, i => F64(i) / 10.0)),
-    level_at(List.filled_by(11, i => F64(i) * 0.1)),
+    level(50.0, List.filled_by(11, i => F64(i) / 10.0)),
+    level(50.0, List.filled_by(11, i => F64(i) * 0.1)),
   ])
   inspector.zoom((0.0, 1.0), (0.0, 900.0))
   inspector
@@ -1067,16 +1062,16 @@ test "a press cancels a key drag, and Enter and B are then ignored until the rel
 test "new data cancels a key drag only if it hides the crosshair" {
   var inspector = inspect_days()
   inspector.press([:home, :enter, :right])
-  inspector.set_series([Series(level_at(List.filled_by(92, day => F64(day))))])
+  inspector.set_series([Series(level(50.0, wholes(0, 91)))])
   expect inspector.is_dragging() and inspector.ranges() == [(0.0, 1.0)]
 
-  inspector.set_series([Series(without_x(level_at(List.filled_by(91, day => F64(day))), 1.0))])
+  inspector.set_series([Series(without_x(level(50.0, wholes(0, 90)), 1.0))])
   expect inspector.shown() is none and inspector.ranges() == [] and not inspector.is_dragging()
   expect inspector.handle(:key(:enter)) == :ignored
 }
 
 test "a key drag carries on when the crosshair's point gets a new y, but not if its x goes" {
-  days = level_at(List.filled_by(100, i => F64(i)))
+  days = level(50.0, wholes(0, 99))
   var inspector = inspect_wide([days + [Sample.point(100.0, 50.0)]])
   inspector.press([:home, :enter, :end])
   if each(true, false) {
@@ -1103,9 +1098,9 @@ test "of several new points at its x, the crosshair takes one with its y, or els
 }
 
 test "after new data, a key drag's range stays until the crosshair's x changes" {
-  var inspector = inspect([level_at([0.1, 0.3])])
+  var inspector = inspect([level(50.0, [0.1, 0.3])])
   inspector.press([:home, :enter, :right])
-  inspector.set_series([Series(level_at([0.1, 0.3])), Series(level_at([3.0 * 0.1]))])
+  inspector.set_series([Series(level(50.0, [0.1, 0.3])), Series(level(50.0, [3.0 * 0.1]))])
   inspector.press([:end])
   expect inspector.ranges() == [(0.1, 0.3)]
   inspector.press([:left, :right])
@@ -1129,7 +1124,7 @@ test "setting or removing the brush that the keys hold cancels their drag" {
 }
 
 test "far from the view, a key edge still takes in a point that differs only by rounding" {
-  var inspector = inspect([level_at([-0.3, 0.3]), level_at([-3.0 * 0.1, 3.0 * 0.1])])
+  var inspector = inspect([level(50.0, [-0.3, 0.3]), level(50.0, [-3.0 * 0.1, 3.0 * 0.1])])
   x = each(Axis((0.0, 1e-6), (0.0, 900.0)), Axis((1.0, 10.0), (0.0, 900.0), :log))
   inspector.set_axes(Axes { ..plain_axes(), x })
   inspector.press([:home, :enter, :end, :enter])
@@ -1137,7 +1132,7 @@ test "far from the view, a key edge still takes in a point that differs only by 
 }
 
 test "a key edge doesn't take in far values that a scale squeezes onto one spot" {
-  var inspector = inspect([level_at([2.0, 1e13, 2e13, 3e13])])
+  var inspector = inspect([level(50.0, [2.0, 1e13, 2e13, 3e13])])
   x = Axis((1.0, 10.0), (0.0, 900.0), :custom(reciprocal, reciprocal))
   inspector.set_axes(Axes { ..plain_axes(), x })
   inspector.press([:home, :enter, :right, :right, :enter])
@@ -1146,7 +1141,7 @@ test "a key edge doesn't take in far values that a scale squeezes onto one spot"
 
 test "a key edge tells apart timestamps that are drawn apart, though they differ by a float" {
   times = List.filled_by(20, i => 1.8e18 + 256.0 * F64(i))
-  var inspector = inspect([level_at(times)])
+  var inspector = inspect([level(50.0, times)])
   inspector.zoom((times[each(0, 10)], times[19]))
   inspector.press([:home, :right, :enter, :right, :enter])
   expect inspector.ranges() == [(times[1], times[2])]
@@ -1187,7 +1182,7 @@ test "a bracket is ignored unless the active brush selects a point" {
   _ = inspector.add_brush(between(10.2, 10.8))
   inspector.press([:b])
   expect inspector.handle(:key(:left_bracket)) == :ignored and inspector.shown() is none
-  inspector.set_series(inspector.series() + [Series(level_at([10.5]))])
+  inspector.set_series(inspector.series() + [Series(level(50.0, [10.5]))])
   expect inspector.handle(:key(:left_bracket)) == :handled and inspector.shown() == (1, 0)
 
   inspector.drag(600.0, 600.0)
@@ -1195,7 +1190,8 @@ test "a bracket is ignored unless the active brush selects a point" {
 }
 
 test "a bracket keeps the crosshair's series if it can, and takes the outermost of equal points" {
-  var inspector = inspect([level_at([5.0]), level_at([12.0, 18.0]), level_at([14.0, 14.0, 14.0])])
+  var inspector =
+    inspect([level(50.0, [5.0]), level(50.0, [12.0, 18.0]), level(50.0, [14.0, 14.0, 14.0])])
   _ = inspector.add_brush(between(10.0, 20.0))
   inspector.press([:b, :home, :right_bracket])
   expect inspector.shown() == (1, 1)
@@ -1249,7 +1245,7 @@ test "M moves a brush as far as the crosshair goes from its first point" {
 }
 
 test "on a log axis, a brush that M moves keeps its width on the screen" {
-  var inspector = inspect([level_at([1.0, 10.0, 100.0, 1e3, 1e4])])
+  var inspector = inspect([level(50.0, [1.0, 10.0, 100.0, 1e3, 1e4])])
   inspector.set_axes(Axes { ..plain_axes(), x: Axis((1.0, 1e4), (0.0, 900.0), :log) })
   _ = inspector.add_brush(between(10.0, 100.0))
   inspector.press([:b, :m, :right, :enter])
@@ -1257,7 +1253,7 @@ test "on a log axis, a brush that M moves keeps its width on the screen" {
 }
 
 test "M moves a brush by a tiny part of a pixel, in view or not" {
-  var inspector = inspect([level_at(crowded)])
+  var inspector = inspect([level(50.0, crowded)])
   inspector.zoom((each(0.0, 50.0), 90.0), (0.0, 900.0))
   inspector.press([:home, :right, :enter, :right, :enter, :m, :right, :enter])
   expect inspector.records(inspector.brushes()[0].id) == [[2, 3]]
@@ -1275,7 +1271,7 @@ test "a brush that M brings back has its old range, though its edges are near po
 }
 
 test "the edges of a tiny brush that M takes just out of view land separately, and may swap" {
-  var inspector = inspect([level_at([-0.125, 0.0, 50.0])])
+  var inspector = inspect([level(50.0, [-0.125, 0.0, 50.0])])
   _ = inspector.add_brush(between(49.875, 50.0))
   inspector.press([:b, :m, :home])
 
@@ -1284,7 +1280,7 @@ test "the edges of a tiny brush that M takes just out of view land separately, a
 }
 
 test "a brush stays where it was last shown when M would take it beyond its scale" {
-  var inspector = inspect([level_at([-1.0, 0.0, 1.0, 10.0, 100.0])])
+  var inspector = inspect([level(50.0, [-1.0, 0.0, 1.0, 10.0, 100.0])])
   inspector.set_axes(Axes { ..plain_axes(), x: Axis((1.0, 1e4), (0.0, 900.0), :log) })
   _ = inspector.add_brush(between(10.0, 100.0))
   inspector.press([:b, :m])
@@ -1295,7 +1291,7 @@ test "a brush stays where it was last shown when M would take it beyond its scal
 }
 
 test "M can't move a brush with an end that has no place, even by a step too small for the scale" {
-  var inspector = inspect([level_at([100.0, 1e3]), level_at([100.00000000000001])])
+  var inspector = inspect([level(50.0, [100.0, 1e3]), level(50.0, [100.00000000000001])])
   inspector.set_axes(Axes { ..plain_axes(), x: Axis((1.0, 1e4), (0.0, 900.0), :log) })
   _ = inspector.add_brush(between(0.0, 1001.0))
   inspector.press([:b, :m, each(Key.right, Key.down)])

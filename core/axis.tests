@@ -1,3 +1,4 @@
+import ./fixtures { root, square }
 import ./range { Range }
 
 fn is_at(pixel: F64?, expected: F64) -> Bool {
@@ -22,9 +23,6 @@ test "a log axis spreads powers evenly, and its ends are exact" {
   expect axis.to_value(300.0) == 1000.0 and axis.to_value(-5.0) == 1.0
   expect axis.to_pixel(0.0) is none and axis.nearest_pixel(-1.0) == 0.0
 }
-
-fn root(value: F64) -> F64 { value.sqrt() }
-fn square(position: F64) -> F64 { position * position }
 
 test "a custom scale uses the caller's functions" {
   axis = Axis((0.0, 100.0), (0.0, 200.0), :custom(root, square))

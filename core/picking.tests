@@ -1,6 +1,6 @@
 import ./axis { Axis }
 import ./chart { Axes }
-import ./fixtures { flat, plain_axes, plain_chart }
+import ./fixtures { level, plain_axes, plain_chart, tens }
 import ./series { Sample, Series }
 
 // Returns the series and the record.
@@ -15,12 +15,12 @@ test "the crosshair follows the pointer's x, however far the line is" {
 }
 
 test "a sparse line under the pointer beats a closer point on another line" {
-  chart = plain_chart([flat(50.0), [:point(0.0, 40.0), :point(100.0, 40.0)]])
+  chart = plain_chart([level(50.0, tens), [:point(0.0, 40.0), :point(100.0, 40.0)]])
   expect picked(chart, 60.0, 41.0) == (1, 1)
 }
 
 test "where lines coincide, the nearer point wins" {
-  chart = plain_chart([[:point(0.0, 50.0), :point(100.0, 50.0)], flat(50.0)])
+  chart = plain_chart([[:point(0.0, 50.0), :point(100.0, 50.0)], level(50.0, tens)])
   expect picked(chart, 30.0, 50.0) == (1, 3)
 }
 
@@ -43,8 +43,10 @@ test "a closer point on the far side of a narrow gap isn't picked" {
 }
 
 test "a lone point counts as its line, though a segment of that line is near in x" {
-  chart =
-    plain_chart([[:point(10.0, 5.0), :point(20.0, 5.0), :gap, :point(22.0, 90.0)], flat(80.0)])
+  chart = plain_chart([
+    [:point(10.0, 5.0), :point(20.0, 5.0), :gap, :point(22.0, 90.0)],
+    level(80.0, tens),
+  ])
   expect picked(chart, 21.0, 90.0) == (0, 3)
 }
 
@@ -57,24 +59,24 @@ test "both sides of a jump can be picked, though the pixel doesn't convert back 
 
 test "a point that's out of view isn't picked" {
   expect picked(plain_chart([[:point(-1.0, 5.0), :point(90.0, 5.0)]]), 1.0, 5.0) == (0, 1)
-  expect picked(plain_chart([flat(101.0), flat(0.0)]), 50.0, 100.0) == (1, 5)
+  expect picked(plain_chart([level(101.0, tens), level(0.0, tens)]), 50.0, 100.0) == (1, 5)
 }
 
 test "a line that's clipped to its pane doesn't take the pointer in another" {
   panes = [Axis((90.0, 110.0), (40.0, 0.0)), Axis((0.0, 10.0), (100.0, 50.0))]
   price = Series([:point(0.0, 100.0), :point(50.0, 50.0), :point(100.0, 100.0)])
-  volume = Series(flat(2.0), y_axis: 1)
+  volume = Series(level(2.0, tens), y_axis: 1)
   expect picked(Chart([price, volume], Axes { ..plain_axes(), y: panes }), 30.0, 80.0) == (1, 3)
 }
 
 test "a line that has left the plot isn't as close as one that's drawn there" {
-  chart = plain_chart([[:point(0.0, 1.0), :point(100.0, -5.0)], flat(20.0)])
+  chart = plain_chart([[:point(0.0, 1.0), :point(100.0, -5.0)], level(20.0, tens)])
   expect picked(chart, 50.0, 5.0) == (1, 5)
 }
 
 test "a line to a huge value is measured where it's drawn" {
   spike: List<Sample> = [:point(40.0, 50.0), :point(50.0, each(1e20, 1e300)), :point(60.0, 50.0)]
-  chart = plain_chart([spike, flat(10.0), flat(90.0)])
+  chart = plain_chart([spike, level(10.0, tens), level(90.0, tens)])
   x = each(40.0, 60.0)
   expect picked(chart, x, 1.0)?.0 == 1 and picked(chart, x, 80.0)?.0 == 0
 }
@@ -82,18 +84,18 @@ test "a line to a huge value is measured where it's drawn" {
 test "a value that a log axis can't place doesn't hide its neighbors" {
   axes = Axes { ..plain_axes(), y: [Axis((1.0, 100.0), (0.0, 100.0), :log)] }
   line = Series([:point(10.0, 10.0), :point(20.0, each(0.0, -1.0)), :point(30.0, 10.0)])
-  expect picked(Chart([Series(flat(100.0)), line], axes), 19.0, 50.0) == (1, 0)
+  expect picked(Chart([Series(level(100.0, tens)), line], axes), 19.0, 50.0) == (1, 0)
 }
 
 test "the held line is kept until another is clearly closer" {
-  chart = plain_chart([flat(40.0), flat(50.0)])
+  chart = plain_chart([level(40.0, tens), level(50.0, tens)])
   expect picked(chart, 50.0, 46.0) == (1, 5)
   expect picked(chart, 50.0, 47.0, held: 0) == (0, 5)
     and picked(chart, 50.0, 47.5, held: 0) == (1, 5)
 }
 
 test "the held line is let go where it has a gap" {
-  chart = plain_chart([[:point(0.0, 40.0), :gap, :point(100.0, 40.0)], flat(90.0)])
+  chart = plain_chart([[:point(0.0, 40.0), :gap, :point(100.0, 40.0)], level(90.0, tens)])
   expect picked(chart, 50.0, 40.0, held: 0) == (1, 5)
 }
 

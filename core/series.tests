@@ -1,7 +1,8 @@
+import ./fixtures { between, level }
 import ./range { Range }
 
 fn records_in(series: Series, a: F64, b: F64) -> List<Int> {
-  series.points_in(Range.of(a, b) else panic("the ends are finite")).map(point => Int(point.record))
+  series.points_in(between(a, b)).map(point => Int(point.record))
 }
 
 test "a point keeps its position among the samples, and its run changes at a gap" {
@@ -18,7 +19,7 @@ test "a bad sample is named" {
 }
 
 test "a range includes both ends, and every point that shares them" {
-  series = Series([1.0, 2.0, 2.0, 3.0, 3.0, 4.0].map(x => Sample.point(x, 0.0)))
+  series = Series(level(0.0, [1.0, 2.0, 2.0, 3.0, 3.0, 4.0]))
   expect records_in(series, 3.0, 2.0) == [1, 2, 3, 4]
   expect records_in(series, 2.0, 2.0) == [1, 2]
   expect records_in(series, 2.1, 2.9) == []

@@ -2,6 +2,7 @@
 
 import chartbrush { Axes, Axis, Event, Inspector, Key, Pixel, Sample, Series }
 import random
+import /core/fixtures { level, wholes }
 
 // The last is outside the plot until that's widened.
 const spots = [
@@ -13,10 +14,6 @@ const spots = [
 
 fn axes_of(width: F64) -> Axes {
   Axes { x: Axis((0.0, 10.0), (0.0, width)), y: [Axis((0.0, 100.0), (0.0, 100.0))] }
-}
-
-fn level(size: Int, y: F64) -> List<Series> {
-  [Series(List.filled_by(size, i => Sample.point(F64(i), y)))]
 }
 
 // An Inspector, where its pointer rests, and whether Escape is keeping its crosshair hidden.
@@ -70,7 +67,7 @@ test "Escape hides the crosshair until the pointer moves or presses, or a key sh
   seed: u64,
 ) {
   var rng = random.new(seed)
-  var model = Model { inspector: Inspector(level(11, 50.0), axes_of(100.0)) }
+  var model = Model { inspector: Inspector([Series(level(50.0, wholes(0, 10)))], axes_of(100.0)) }
   var at = spots[0]
   for _ in 0..500 {
     // The pointer mostly rests.
@@ -84,7 +81,10 @@ test "Escape hides the crosshair until the pointer moves or presses, or a key sh
       11 => model.handle(:pointer_leave)
       12 => model.handle(:pointer_cancel)
       13 => model.inspector.set_axes(axes_of(F64(100 + 20 * rng.below(2))))
-      else => model.inspector.set_series(level([0, 11, 11][rng.below(3)], F64(50 + rng.below(2))))
+      else => {
+        xs = if rng.below(3) == 0 { List<F64>() } else { wholes(0, 10) }
+        model.inspector.set_series([Series(level(F64(50 + rng.below(2)), xs))])
+      }
     }
 
     if model.is_dismissed { expect model.inspector.readout() is none }

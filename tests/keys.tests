@@ -3,9 +3,8 @@
 
 import chartbrush { Brush, BrushId, Event, Inspector, Key, Outcome, PointId, Range }
 import random
+import /core/fixtures { between }
 import ./scenes { Scene, brink, has_landed, inspect, spot, value_of }
-
-fn between(a: F64, b: F64) -> Range { Range.of(a, b) else panic("both are finite") }
 
 // A key drag: the key that began it, its brush and the crosshair's x then, and the range shown now.
 data Held { key: Key, brush: Brush, home: F64, is_low: Bool, shown: Range }

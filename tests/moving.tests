@@ -1,6 +1,7 @@
 // Moves brushes about on generated charts, and compares their edges with the points' pixels.
 
 import chartbrush { Axes, Axis, BrushId, Inspector, Range, Sample, Scale, Series }
+import /core/fixtures { between, level, wholes }
 import ./scenes { Percent, Scene, brink, has_landed, inspect, spot, value_of }
 
 // A brush that's being moved, with its range from before and the pixel where it was grabbed.
@@ -97,8 +98,6 @@ fn unstretch(position: F64, slope: F64, error: F64, flawed: Range) -> F64 {
   if flawed.has(value) { value + error } else { value }
 }
 
-fn between(a: F64, b: F64) -> Range { Range.of(a, b) else panic("both are finite") }
-
 type Spacing = Int where 4 <= it <= 200
 
 test "a brush moves just if its scale's inverse is good to a tenth of a pixel, at both its ends" (
@@ -106,7 +105,7 @@ test "a brush moves just if its scale's inverse is good to a tenth of a pixel, a
   is_reversed: Bool,
 ) {
   per_day = F64(spacing) * if is_reversed { -1.0 } else { 1.0 }
-  days = Series(List.filled_by(31, day => Sample.point(F64(day), 0.5)))
+  days = Series(level(0.5, wholes(0, 30)))
   for slope in [1.0, -0.001, 1000.0] {
     for flawed in [between(0.0, 30.0), between(0.0, 12.0), between(15.0, 30.0)] {
       for pixels in [-0.4, -0.101, -0.1, -0.099, -0.001, 0.05, 0.099, 0.1, 0.101, 0.4] {

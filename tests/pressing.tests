@@ -2,6 +2,7 @@
 // reading of the rules. A value is drawn at a whole pixel, so that there are many ties.
 
 import chartbrush { Axes, Axis, BrushPart, Event, Inspector, Options, Pixel, Range }
+import /core/fixtures { between }
 import ./scenes { Percent, Scene, Tenths, inspect, spot, value_of }
 
 const width = 32
@@ -73,9 +74,7 @@ fn Layout.value_of(self, value: Int) -> F64 {
 fn Layout.inspect(self) -> Inspector {
   x = Axis((@value_of(0), @value_of(width)), (@pixel_of(0), @pixel_of(width)))
   var inspector = Inspector([], Axes { x, y: [x] }, Options { edge_reach: F64(@reach) })
-  for (a, b) in @brushes {
-    _ = inspector.add_brush(Range.of(@value_of(a), @value_of(b)) else panic("both are finite"))
-  }
+  for (a, b) in @brushes { _ = inspector.add_brush(between(@value_of(a), @value_of(b))) }
 
   inspector
 }
@@ -111,7 +110,7 @@ test "a press between the edges of a brush that overlaps no other takes that one
   // The brushes lie end to end, with some left out. Some have no width.
   sorted = cuts.sorted()
   for i in 1..sorted.size {
-    range = Range.of(value_of(sorted[i - 1].0), value_of(sorted[i].0)) else panic("both are finite")
+    range = between(value_of(sorted[i - 1].0), value_of(sorted[i].0))
     if not sorted[i].1 { _ = inspector.add_brush(range) }
   }
 
@@ -136,11 +135,11 @@ test "away from its edges, a drag does what it would without a brush that covers
 ) {
   var without = inspect(scene) else return
   (a, b) = (value_of(scene.brush.0), value_of(scene.brush.1))
-  _ = without.add_brush(Range.of(a, b) else panic("both are finite"))
+  _ = without.add_brush(between(a, b))
 
   var covered = copy without
   Range { low, high } = covered.axes().x.values
-  cover = Range.of(low - F64(margins.0), high + F64(margins.1)) else panic("both are finite")
+  cover = between(low - F64(margins.0), high + F64(margins.1))
   id = covered.add_brush(cover)
   for (from, to) in drags {
     (start, end) = (F64(from * scene.width / 100), F64(to * scene.width / 100))

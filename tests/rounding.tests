@@ -2,6 +2,7 @@
 // units are rounded. The answers here come from whole numbers of pixels, and not from the axis.
 
 import chartbrush { Axes, Axis, BrushId, Inspector, Key, Options, Pixel, Range, Sample, Series }
+import /core/fixtures { between, level }
 
 table Units    | first: F64 | step: F64 {
   days         | 0.0        | 1.0
@@ -43,11 +44,7 @@ fn Grid.values(self) -> List<F64> {
   List.filled_by(@last + 1 + 2 * beyond, i => @value(i - beyond))
 }
 
-fn Grid.range(self, first: Int, last: Int) -> Range {
-  Range.of(@value(first), @value(last)) else panic("both are finite")
-}
-
-fn level_at(xs: [F64]) -> Series { Series(xs.map(x => Sample.point(x, 50.0))) }
+fn Grid.range(self, first: Int, last: Int) -> Range { between(@value(first), @value(last)) }
 
 // Expects a brush to have just these readings, in every series.
 fn check_selected(inspector: Inspector, id: BrushId, first: Int, last: Int) {
@@ -58,7 +55,7 @@ fn check_selected(inspector: Inspector, id: BrushId, first: Int, last: Int) {
 }
 
 test "a week that's moved by whole readings, to within half a pixel, is still a week" (grid: Grid) {
-  var inspector = Inspector([level_at(grid.values())], grid.axes())
+  var inspector = Inspector([Series(level(50.0, grid.values()))], grid.axes())
   id = inspector.add_brush(grid.range(3, 9))
   _ = inspector.handle(:pointer_down(grid.pixel(6)))
   for middle in 0..=grid.last {
@@ -100,7 +97,7 @@ test "an edge that's grabbed from beside it lands on each reading, and on the ax
 ) {
   // The readings at the ends are left out, so that no point pulls the edge there.
   xs = grid.values().filter(x => x != grid.value(0) and x != grid.value(grid.last))
-  var inspector = Inspector([level_at(xs)], grid.axes())
+  var inspector = Inspector([Series(level(50.0, xs))], grid.axes())
   id = inspector.add_brush(grid.range(3, 9))
   for (edge, anchor) in [(3, 9), (9, 3)] {
     _ = inspector.handle(:pointer_down(grid.pixel(edge, F64(beside))))
@@ -140,7 +137,7 @@ test "series that round their readings differently have the same ones selected" 
 ) {
   xs = grid.values()
   others = List.filled_by(xs.size, i => nudged(xs[i], nudges[i % 5]))
-  var inspector = Inspector([level_at(xs), level_at(others)], grid.axes())
+  var inspector = Inspector([Series(level(50.0, xs)), Series(level(50.0, others))], grid.axes())
 
   // The edges stay off the axis's ends, where no point is landed on.
   for middle in 5..=grid.last - 5 {
@@ -173,7 +170,7 @@ test "the keys draw, move and resize by whole readings, in view or not, however 
   others = List.filled_by(xs.size, i => nudged(xs[i], nudges[i % 5]))
   (ahead, back) = if grid.is_reversed { (Key.left, Key.right) } else { (Key.right, Key.left) }
   take_high: Key = if grid.is_reversed { :left_bracket } else { :right_bracket }
-  var inspector = Inspector([level_at(xs), level_at(others)], grid.axes())
+  var inspector = Inspector([Series(level(50.0, xs)), Series(level(50.0, others))], grid.axes())
   _ = inspector.handle(:key(:home))
   for first in -beyond..=grid.last + beyond - 4 {
     for (keys, low, high) in [

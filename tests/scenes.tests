@@ -1,6 +1,7 @@
 // Generated charts for the tests of brushes, on every kind of scale and in either direction.
 
 import chartbrush { Axes, Axis, Inspector, Pixel, Sample, Scale, Series }
+import /core/fixtures { from_top, level, reciprocal, root, square, to_ceiling, to_headroom }
 
 // Values are in tenths, since most of those are rounded.
 pub type Tenths = Int where 1 <= it <= 120
@@ -21,17 +22,8 @@ pub data Scene {
 fn to_magnitude(brightness: F64) -> F64 { -2.5 * brightness.log10() }
 fn from_magnitude(magnitude: F64) -> F64 { F64(10).pow(magnitude / -2.5) }
 
-// These scales come to an end. Their inverses still give a number for a position beyond it.
-fn root(value: F64) -> F64 { value.sqrt() }
-fn square(position: F64) -> F64 { position * position }
-fn reciprocal(value: F64) -> F64 { 1.0 / value }
-
-// These end just above the highest value. The first rises to its end, and the second falls.
+// The ceiling and headroom scales end here, just above the highest value.
 const top = 12.5
-
-fn to_ceiling(value: F64) -> F64 { -(top - value).sqrt() }
-fn to_headroom(value: F64) -> F64 { (top - value).sqrt() }
-fn from_top(position: F64) -> F64 { top - position * position }
 
 // How many pixels short of its scale's end a pixel is. It's negative beyond that end.
 pub fn Scene.room_at(self, axis: Axis, pixel: F64) -> F64 {
@@ -58,12 +50,12 @@ pub fn inspect(scene: Scene) -> Inspector? {
     :magnitude => :custom(to_magnitude, from_magnitude)
     :root => :custom(root, square)
     :reciprocal => :custom(reciprocal, reciprocal)
-    :ceiling => :custom(to_ceiling, from_top)
-    :headroom => :custom(to_headroom, from_top)
+    :ceiling => :custom(to_ceiling(_, top), from_top(_, top))
+    :headroom => :custom(to_headroom(_, top), from_top(_, top))
   }
 
   axis = Axis((value_of(scene.view.0), value_of(scene.view.1)), (0.0, F64(scene.width)), scale)
-  lines = [scene.a, scene.b].map(xs => Series(xs.sorted().map(x => Sample.point(value_of(x), 9.0))))
+  lines = [scene.a, scene.b].map(xs => Series(level(9.0, xs.sorted().map(x => value_of(x)))))
   Inspector(lines, Axes { x: axis, y: [Axis((0.0, 1.0), (0.0, 1.0))] })
 }
 

@@ -2,6 +2,7 @@
 // right order comes from the values alone.
 
 import chartbrush { Axes, Axis, Inspector, Key, Sample, Scale, Series }
+import /core/fixtures { reciprocal }
 
 // Some are a float apart, some too far out for a pixel, and some have no place on a scale.
 const values = [
@@ -15,8 +16,6 @@ type Spread = linear | log | reciprocal
 data Line { value: Pick, has_row: Bool }
 data View { ends: (Pick, Pick), height: u8 }
 data Layout { spread: Spread, is_flipped: Bool }
-
-fn reciprocal(value: F64) -> F64 { 1.0 / value }
 
 // Leaves the axes alone if the scale can't show that view.
 fn scroll(edit inspector: Inspector, layout: Layout, view: View) {

@@ -6,6 +6,7 @@ import chartbrush {
   Reading, Readout, Sample, Scale, Series,
 }
 import random
+import /core/fixtures { between }
 
 // Values are few, so that points often share an x, a height or a pixel.
 type Advance = Int where 0 <= it <= 3
@@ -98,8 +99,6 @@ fn streamed(source: Source, dropped: Advance, y: Small) -> Source {
   Source { ..source, samples: kept + [Sample.point(x, F64(y))] }
 }
 
-fn between(a: Small, b: Small) -> Range { Range.of(F64(a), F64(b)) else panic("both are finite") }
-
 // An Inspector, and what its caller knows from its own calls and from the outcomes of events.
 data Session {
   inspector: Inspector,
@@ -132,11 +131,12 @@ fn Session.perform(edit self, action: Action) {
     :zoom(view) => @set_axes(axes_of(view))
     :replace_data(lines) => @set_sources(lines.map(line => source_of(line)))
     :stream(dropped, y) => @set_sources(@sources.map(source => streamed(source, dropped, y)))
-    :add_brush(a, b) => @remember(@inspector.add_brush(between(a, b)), between(a, b))
+    :add_brush(a, b) =>
+      @remember(@inspector.add_brush(between(F64(a), F64(b))), between(F64(a), F64(b)))
     :set_brush(age, a, b) => if @seen_ids.reversed().get(age) is some(id) {
       exists = @inspector.brushes().any(brush => brush.id == id)
-      expect @inspector.set_brush(id, between(a, b)) == exists
-      if exists { @remember(id, between(a, b)) }
+      expect @inspector.set_brush(id, between(F64(a), F64(b))) == exists
+      if exists { @remember(id, between(F64(a), F64(b))) }
     }
     :remove_brush(age) => if @seen_ids.reversed().get(age) is some(id) {
       exists = @inspector.brushes().any(brush => brush.id == id)

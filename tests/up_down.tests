@@ -2,6 +2,7 @@
 // pixels 400 to 0.
 
 import chartbrush { Axes, Axis, Event, Inspector, Key, MissingAxis, Pixel, Range, Sample, Series }
+import /core/fixtures { between, level, reciprocal, wholes }
 
 fn axes_of(x: (F64, F64) = (0.0, 100.0), y_pixels: (F64, F64) = (400.0, 0.0)) -> Axes {
   Axes { x: Axis(x, (0.0, 1000.0)), y: [Axis((0.0, 100.0), y_pixels)] }
@@ -9,11 +10,6 @@ fn axes_of(x: (F64, F64) = (0.0, 100.0), y_pixels: (F64, F64) = (400.0, 0.0)) ->
 
 fn inspect(lines: [List<Sample>]) -> Inspector {
   Inspector(lines.map(samples => Series(samples)), axes_of())
-}
-
-// A level line with a point at each whole x.
-fn level(y: F64, from: Int = 0, to: Int = 100) -> List<Sample> {
-  List.filled_by(to - from + 1, i => Sample.point(F64(from + i), y))
 }
 
 fn point_at(edit inspector: Inspector, x: F64, y: F64) {
@@ -97,8 +93,6 @@ test "a value that its scale has no place for is farthest out" {
   expect press(edit inspector, [:home]) == [(0, 0)] and row_values(inspector) == [10.0, 0.5, 0.0]
 }
 
-fn reciprocal(value: F64) -> F64 { 1.0 / value }
-
 test "values with no place go by value, on one y axis or several" {
   var inspector = inspect([-5.0, 0.0, 0.5, -1.0, 500.0].map(y => level(y)))
   (pixels, rows) = each(
@@ -139,8 +133,8 @@ fn press_and_follow(edit inspector: Inspector, keys: [Key]) -> List<F64> {
 }
 
 test "up and down reach each line of a chart that scrolls to the crosshair, with a row or not" {
-  from = each(0, 60)
-  var inspector = inspect([level(50.0), level(200.0, from), level(350.0, from)])
+  xs = wholes(each(0, 60), 100)
+  var inspector = inspect([level(50.0), level(200.0, xs), level(350.0, xs)])
   expect press_and_follow(edit inspector, [:home, :up, :up, :down, :down])
     == [50.0, 200.0, 350.0, 200.0, 50.0]
 }
@@ -152,14 +146,14 @@ test "up undoes down on a chart that scrolls to the crosshair" {
 }
 
 test "a line with no row isn't passed over, though it can be reached from elsewhere" {
-  elsewhere = [level(99.0, 40, 60), level(50.0, 40, 60), level(1.0, 60, 90)]
-  var inspector = inspect([level(90.0, 0, 40), level(10.0, 0, 40)] + elsewhere)
+  elsewhere = [level(99.0, wholes(40, 60)), level(50.0, wholes(40, 60)), level(1.0, wholes(60, 90))]
+  var inspector = inspect([level(90.0, wholes(0, 40)), level(10.0, wholes(0, 40))] + elsewhere)
   expect press(edit inspector, [:home, :up, :up, :down]) == [(0, 0), (2, 0), (2, 0), (0, 0)]
   expect press(edit inspector, [:down, :down, :down, :down]) == [(1, 0), (3, 0), (4, 0), (4, 0)]
 }
 
 test "a forecast can be reached from anywhere in its history" {
-  var inspector = inspect([level(10.0, 0, 50), level(90.0, 50, 100)])
+  var inspector = inspect([level(10.0, wholes(0, 50)), level(90.0, wholes(50, 100))])
   record = each(0..=50)
   _ = press(edit inspector, [Key.home] + List.filled(record, Key.right))
   expect press(edit inspector, [:up, :down]) == [(1, 0), (0, record)]
@@ -167,7 +161,7 @@ test "a forecast can be reached from anywhere in its history" {
 
 test "a line that's in a gap comes below the bottom row, if it's no higher than the top one" {
   y = each(50.0, 90.0)
-  broken = level(y, 0, 20) + [Sample.gap] + level(y, 70, 100)
+  broken = level(y, wholes(0, 20)) + [Sample.gap] + level(y, wholes(70, 100))
   var inspector = inspect([level(90.0), broken, level(10.0)])
   point_at(edit inspector, 600.0, 40.0)
 
@@ -176,7 +170,7 @@ test "a line that's in a gap comes below the bottom row, if it's no higher than 
 }
 
 test "a line that no readout leads to is beyond the rows, on its own side" {
-  var inspector = inspect([level(10.0, 0, 40), level(90.0, 60, 100)])
+  var inspector = inspect([level(10.0, wholes(0, 40)), level(90.0, wholes(60, 100))])
   expect press(edit inspector, [:home, :down, :up, :up]) == [(0, 0), (0, 0), (1, 0), (1, 0)]
   expect press(edit inspector, [:end, :down]) == [(1, 40), (0, 40)]
 }
@@ -222,7 +216,7 @@ test "another key ends a run by placing the crosshair, even on the same point" {
 
 test "taking hold of a brush ends a run" {
   var inspector = partway_down()
-  _ = inspector.add_brush(Range.of(95.0, 100.0) else panic("both are finite"))
+  _ = inspector.add_brush(between(95.0, 100.0))
   take_hold: Key = each(:left_bracket, :right_bracket, :m)
   expect press(edit inspector, [:b, take_hold, :down]) == [(1, 1), (1, 1), (2, 100)]
 }
@@ -258,7 +252,7 @@ test "a zoom doesn't end a run, and gives it a new order" {
 test "a run outlasts whatever leaves the crosshair alone" {
   var inspector = partway_down()
   resting = Pixel { x: 700.0, y: 40.0 }
-  _ = inspector.add_brush(Range.of(10.0, 20.0) else panic("both are finite"))
+  _ = inspector.add_brush(between(10.0, 20.0))
   events: List<Event> = each(
     [:pointer_move(resting)],
     [:pointer_move(Pixel { x: 700.0, y: -1.0 }), :pointer_leave, :pointer_cancel],
