@@ -41,196 +41,14 @@ fn Inspector.shown(self) -> (Int, Int)? {
   (crosshair.series, crosshair.point.record)
 }
 
-test "the crosshair shows only while the pointer is in the plot" {
-  var inspector = inspect([level(50.0, tens)])
-  expect inspector.shown() is none
-  inspector.move_to(32.0)
-  expect inspector.shown() == (0, 3)
-  _ = inspector.handle(each(:pointer_leave, :pointer_move(Pixel { x: 32.0, y: 101.0 })))
-  expect inspector.shown() is none
-}
-
-test "a shaking hand doesn't flicker between lines that keep crossing" {
-  zigzag = List.filled_by(101, i => Sample.point(F64(i), if i % 2 == 0 { 48.5 } else { 51.5 }))
-  var inspector = inspect([level(50.0, tens), zigzag])
-  inspector.move_to(0.0, 48.5)
-  for step in 0..=400 {
-    inspector.move_to(F64(step) / 4.0, 48.0 + F64(step % 5))
-    expect inspector.focus?.series == 1
-  }
-}
-
 // On this chart a unit of x is 10 pixels, and a unit of y is 4, counting up from pixel 400.
 fn inspect_wide(lines: [List<Sample>], options: Options = Options {}) -> Inspector {
   axes = Axes { x: Axis((0.0, 100.0), (0.0, 1000.0)), y: [Axis((0.0, 100.0), (400.0, 0.0))] }
   Inspector(lines.map(samples => Series(samples)), axes, options)
 }
 
-// Makes six moves, to pixels 504 and 505 in turn, and returns what's shown after each.
-fn Inspector.shake(edit self, y: F64) -> List<(Int, Int)?> {
-  List.filled_by(6, i => {
-    @move_to(F64(504 + i % 2), y)
-    @shown()
-  })
-}
-
-const with_outage: List<Sample> = [
-  :point(0.0, 50.0),
-  :point(50.0, 50.0),
-  :gap,
-  :point(80.0, 50.0),
-  :point(100.0, 50.0),
-]
-
-const just_below: List<Sample> = [:point(0.0, 47.5), :point(50.0, 47.5), :point(100.0, 47.5)]
-
-const resuming: List<Sample> = [
-  :point(0.0, 50.0),
-  :point(20.0, 50.0),
-  :gap,
-  :point(50.9, 50.0),
-  :point(100.0, 50.0),
-]
-
-test "a shake at the start of an outage settles on the other line, as far as the margin" {
-  var inspector = inspect_wide([with_outage, just_below])
-  expect inspector.shake(200.0).map(shown => shown?.0) == [0, 1, 1, 1, 1, 1]
-  inspector.move_to(501.0, 200.0)
-  expect inspector.shown() == (1, 1)
-  inspector.move_to(500.0, 200.0)
-  expect inspector.shown() == (0, 1)
-}
-
-test "a shake between two steep steps settles" {
-  var inspector = inspect_wide([
-    [:point(0.0, 50.0), :point(50.0, 50.0), :point(50.0, 90.0), :point(100.0, 90.0)],
-    [:point(0.0, 50.5), :point(50.9, 50.5), :point(50.9, 90.5), :point(100.0, 90.5)],
-  ])
-  expect inspector.shake(120.0).map(shown => shown?.0) == [0, 1, 1, 1, 1, 1]
-}
-
-test "a shake keeps the crosshair's point where its new line has none to offer" {
-  var inspector = inspect_wide([with_outage, resuming])
-  expect inspector.shake(200.0) == [(0, 1), (1, 3), (1, 3), (1, 3), (1, 3), (1, 3)]
-}
-
-// The crosshair has just gone from the line with the outage to this one, at pixel (505, 200).
-fn switched_to(line: List<Sample>) -> Inspector {
-  var inspector = inspect_wide([with_outage, line])
-  inspector.move_to(504.0, 200.0)
-  inspector.move_to(505.0, 200.0)
-  inspector
-}
-
-test "the margin around a change of line is round, and is the caller's stickiness" {
-  (stickiness, x, y, series) = each(
-    (5.0, 502.0, 196.0, 1),
-    (5.0, 501.0, 196.0, 0),
-    (1.0, 504.0, 200.0, 1),
-    (1.0, 503.0, 200.0, 0),
-  )
-
-  var inspector = inspect_wide([with_outage, just_below], Options { stickiness })
-  _ = inspector.shake(200.0)
-  inspector.move_to(x, y)
-  expect inspector.focus?.series == series
-}
-
-test "the crosshair still follows the pointer along its new line" {
-  var inspector = switched_to(List.filled_by(1001, i => Sample.point(F64(i) / 10.0, 47.5)))
-  inspector.move_to(502.0, 200.0)
-  expect inspector.shown() == (1, 502)
-}
-
-test "on its new line, the crosshair still snaps as far as the caller said" {
-  spiked: List<Sample> = [:point(0.0, 40.0), :point(51.0, 40.0), :point(51.7, 50.0)]
-  var inspector = inspect_wide([with_outage, spiked], Options { snap: 8.0 })
-  for x in [490.0, 509.0, 510.0] { inspector.move_to(x, 200.0) }
-  expect inspector.shown() == (1, 2)
-}
-
-test "the new line isn't kept across a gap, and the line that takes over is kept in turn" {
-  var inspector = switched_to([:point(50.3, 999.0), :gap, :point(50.5, 50.0)])
-  expect inspector.shown() == (1, 2)
-  inspector.move_to(502.0, 200.0)
-  expect inspector.shown() == (0, 1)
-  inspector.move_to(506.0, 200.0)
-  expect inspector.shown() == (0, 1)
-}
-
-test "the new line is kept through a pan, unless its point goes out of view" {
-  var inspector = switched_to(just_below)
-  (bottom, series) = each((1.0, 1), (49.0, 0))
-  inspector.set_axes(Axes { ..inspector.axes(), y: [Axis((bottom, bottom + 100.0), (400.0, 0.0))] })
-  inspector.move_to(504.0, 200.0)
-  expect inspector.shown() == (series, 1)
-}
-
-test "straying, hiding the crosshair or moving it by key lets go of the new line" {
-  var inspector = switched_to(just_below)
-  far = Pixel { x: 510.0, y: 200.0 }
-  _ = inspector.handle(each(:pointer_move(far), :pointer_leave, :key(:escape), :key(:right)))
-  inspector.move_to(504.0, 200.0)
-  expect inspector.shown() == (0, 1)
-}
-
-test "a key that moves nothing doesn't let go of the new line, though leaving then does" {
-  var inspector = switched_to(just_below)
-  inspector.press([:down, :delete])
-  has_left = each(false, true)
-  if has_left { _ = inspector.handle(:pointer_leave) }
-  inspector.move_to(504.0, 200.0)
-  expect inspector.shown() == (if has_left { 0 } else { 1 }, 1)
-}
-
 fn without_x(samples: [Sample], x: F64) -> List<Sample> {
   samples.filter(sample => not (sample is :point(here, _) and here == x))
-}
-
-test "new data lets go of the new line only if it hides the crosshair" {
-  var inspector = switched_to(just_below)
-  (line, expected) = each(
-    (level(47.5, tens), (1, 5)),
-    (level(47.0, tens), (1, 5)),
-    (without_x(level(47.0, tens), 50.0), (0, 1)),
-  )
-  inspector.set_series([Series(with_outage), Series(line)])
-  inspector.move_to(504.0, 200.0)
-  expect inspector.shown() == expected
-}
-
-test "a point that's exactly as far as the pointer snaps is picked, wherever it is" {
-  day = F64(each(50, 7))
-  var inspector = inspect_wide([[:point(day, 50.0)]])
-  inspector.move_to(day * 10.0 + 4.0)
-  expect inspector.shown() == (0, 0)
-}
-
-test "only near the end of a segment that's out of view is the next one's far end picked" {
-  var inspector = inspect_wide([
-    [:point(0.0, 50.0), :point(50.0, 150.0), :point(60.0, 150.0), :point(100.0, 50.0)],
-  ])
-  records = [503.0, 505.0, 595.0, 597.0].map(x => {
-    inspector.move_to(x, 10.0)
-    inspector.shown()?.1
-  })
-
-  expect records == [0, none, none, 3]
-}
-
-test "pointing straight at one side of a jump doesn't pick the other" {
-  var inspector = inspect([[:point(7.0, 10.0), :gap, :point(7.0, 90.0)]])
-  inspector.move_to(7.0, 10.0)
-  expect inspector.shown() == (0, 0)
-}
-
-test "the crosshair stays on its point as the axes change" {
-  var inspector = inspect([level(50.0, tens)])
-  inspector.move_to(30.0)
-  inspector.zoom((20.0, 40.0), (0.0, 400.0))
-  expect inspector.shown() == (0, 3) and inspector.readout()?.crosshair.pixel_x == 200.0
-  inspector.zoom((50.0, 60.0))
-  expect inspector.shown() == (0, 3) and inspector.readout()?.crosshair.pixel_x is none
 }
 
 test "bad input is refused, and changes nothing" {
@@ -585,21 +403,6 @@ fn inspect_days() -> Inspector {
   var inspector = inspect([level(50.0, wholes(0, 90))])
   inspector.zoom((0.0, 90.0), (0.0, 900.0))
   inspector
-}
-
-test "a crosshair that Escape hid stays hidden under a resting pointer, until it moves or presses" {
-  var inspector = inspect_days()
-  resting = Pixel { x: 300.0, y: 50.0 }
-  _ = inspector.handle(:pointer_move(resting))
-  inspector.press(each([:escape], [:right, :escape]))
-  expect inspector.handle(:pointer_move(resting)) == :ignored and inspector.readout() is none
-
-  inspector.set_series(copy inspector.series())
-  inspector.set_axes(copy inspector.axes())
-  expect inspector.handle(:pointer_move(resting)) == :ignored and inspector.readout() is none
-
-  _ = inspector.handle(each(:pointer_move(Pixel { ..resting, x: 301.0 }), :pointer_down(resting)))
-  expect inspector.shown() == (0, 30)
 }
 
 test "an edge that's grabbed from beside it and put back leaves the week as it was" {

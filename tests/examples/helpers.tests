@@ -1,6 +1,12 @@
 // The charts that the examples start from, and short ways to act on one and see what it shows.
 
 import chartbrush { Axes, Axis, Inspector, Key, Options, Pixel, Sample, Series }
+import /core/fixtures { level, plain_axes, wholes }
+
+// Each value is drawn at the pixel with the same number.
+pub fn inspect(lines: [List<Sample>]) -> Inspector {
+  Inspector(lines.map(samples => Series(samples)), plain_axes())
+}
 
 // A unit of x is 10 pixels, and a unit of y is 4, counting up from pixel 400.
 pub fn wide_axes(x: (F64, F64) = (0.0, 100.0), y_pixels: (F64, F64) = (400.0, 0.0)) -> Axes {
@@ -9,6 +15,22 @@ pub fn wide_axes(x: (F64, F64) = (0.0, 100.0), y_pixels: (F64, F64) = (400.0, 0.
 
 pub fn inspect_wide(lines: [List<Sample>], options: Options = Options {}) -> Inspector {
   Inspector(lines.map(samples => Series(samples)), wide_axes(), options)
+}
+
+// A reading for each of days 0 to 90, 10 pixels apart.
+pub fn inspect_days() -> Inspector {
+  var inspector = inspect([level(50.0, wholes(0, 90))])
+  zoom(edit inspector, (0.0, 90.0), (0.0, 900.0))
+  inspector
+}
+
+// Sets the x axis, and gives the chart the plain y axis.
+pub fn zoom(edit inspector: Inspector, values: (F64, F64), pixels: (F64, F64) = (0.0, 100.0)) {
+  inspector.set_axes(Axes { ..plain_axes(), x: Axis(values, pixels) })
+}
+
+pub fn without_x(samples: [Sample], x: F64) -> List<Sample> {
+  samples.filter(sample => not (sample is :point(here, _) and here == x))
 }
 
 pub fn move_to(edit inspector: Inspector, x: F64, y: F64 = 50.0) {
