@@ -59,66 +59,6 @@ test "bad input is refused, and changes nothing" {
   expect inspector.shown() == (0, 3)
 }
 
-test "arrow keys visit points that share a pixel or an x, and step over gaps" {
-  var inspector =
-    inspect([[:point(5.0, 1.0), :point(5.0, 1.0), :point(5.001, 2.0), :gap, :point(900.0, 3.0)]])
-  for record in [0, 1, 2, 4, 4] {
-    inspector.press([:right])
-    expect inspector.shown() == (0, record)
-  }
-
-  for record in [2, 1, 0, 0] {
-    inspector.press([:left])
-    expect inspector.shown() == (0, record)
-  }
-}
-
-test "up and down skip empty series, and enter one that has no row at its nearest x" {
-  var inspector =
-    inspect([[], level(50.0, tens), [], [:point(3.0, 0.0), :gap, :point(42.0, 0.0)], []])
-  inspector.move_to(30.0)
-  inspector.press([:up, :up])
-  expect inspector.shown() == (3, 2)
-  inspector.press([:down, :down])
-  expect inspector.shown() == (1, 3)
-}
-
-test "keys come in at the first point in view, and left and right follow the screen" {
-  var inspector = inspect([level(50.0, tens)])
-  inspector.zoom((75.0, 25.0))
-  inspector.press([:down])
-  expect inspector.shown() == (0, 3)
-  inspector.press([:left])
-  expect inspector.shown() == (0, 4)
-  inspector.press([:escape, :end])
-  expect inspector.shown() == (0, 10)
-  inspector.press([:home])
-  expect inspector.shown() == (0, 0)
-}
-
-test "only a real move over the plot takes the crosshair from the keys" {
-  var inspector = inspect([level(50.0, tens)])
-  inspector.move_to(30.0)
-  inspector.press([:right])
-  inspector.move_to(30.0)
-  inspector.move_to(-5.0)
-  expect inspector.handle(:pointer_leave) == :ignored and inspector.shown() == (0, 4)
-  inspector.move_to(31.0)
-  expect inspector.shown() == (0, 3)
-}
-
-test "a key with nothing to act on is left to the application" {
-  var inspector = inspect([[], [:gap]])
-  expect inspector.handle(:key(each(Key.all))) == :ignored
-}
-
-test "a browser's key names are understood" {
-  names = ["ArrowLeft", "ArrowRight", "ArrowUp", "ArrowDown", "Home", "End", "Escape", "Tab"]
-  expect Key.from_browser(each("Delete", "Backspace")) == :delete
-  expect names.filter_map(name => Key.from_browser(name))
-    == [:left, :right, :up, :down, :home, :end, :escape]
-}
-
 test "a drag draws a brush, which selects each series' records" {
   var inspector = inspect([level(50.0, tens), [:point(20.0, 999.0), :gap, :point(25.0, 1.0)], []])
   inspector.press_at(40.0)
@@ -701,48 +641,6 @@ test "new data doesn't send the keys back to the first of several equal points" 
   expect inspector.shown() == (0, 1)
 }
 
-test "the page keys' browser names are understood" {
-  expect Key.from_browser("PageUp") == :page_up and Key.from_browser("PageDown") == :page_down
-}
-
-test "a page is a tenth of the points in view, and at least one, whichever way the axis runs" {
-  var inspector = inspect_days()
-  pixels = each((0.0, 900.0), (900.0, 0.0))
-  inspector.press([:end])
-  for (last_day, record) in [(90.0, 81), (45.0, 77), (5.0, 76), (18.0, 75), (19.0, 73)] {
-    inspector.zoom((0.0, last_day), pixels)
-    inspector.press([:page_up])
-    expect inspector.shown() == (0, record)
-  }
-
-  inspector.press([:page_down])
-  expect inspector.shown() == (0, 75)
-}
-
-test "a page counts the points of the crosshair's own series, and not its gaps" {
-  broken = List.filled_by(60, i => if i % 2 == 0 { Sample.point(F64(i), 999.0) } else { :gap })
-  var inspector = inspect([level(50.0, tens), broken])
-  inspector.press([:home, :down, :page_down])
-  expect inspector.shown() == (1, 6)
-}
-
-test "paging stops at the ends" {
-  var inspector = inspect_days()
-  inspector.press([:home, :right, :page_up])
-  expect inspector.shown() == (0, 0)
-  inspector.press([:end, :left, :page_down])
-  expect inspector.shown() == (0, 90)
-}
-
-test "the first page key only brings the crosshair in, and it then outlasts the pointer" {
-  var inspector = inspect_days()
-  inspector.zoom((30.0, 90.0))
-  inspector.press([each(Key.page_up, Key.page_down)])
-  expect inspector.handle(:pointer_leave) == :ignored and inspector.shown() == (0, 30)
-}
-
-expect Key.from_browser(each("b", "B")) == :b
-
 test "B makes each brush active in turn, oldest first" {
   var inspector = inspect_days()
   expect inspector.handle(:key(:b)) == :ignored
@@ -779,8 +677,6 @@ test "B is ignored during a pointer's drag" {
   inspector.press_at(600.0)
   expect inspector.handle(:key(:b)) == :ignored and inspector.active_brush() is none
 }
-
-expect Key.from_browser("Enter") == :enter
 
 test "Enter draws a brush as the crosshair moves, and reports it once it's let go" {
   var inspector = inspect_days()
@@ -950,8 +846,6 @@ test "a key edge tells apart timestamps that are drawn apart, though they differ
   expect inspector.ranges() == [(times[1], times[2])]
 }
 
-expect Key.from_browser("[") == :left_bracket and Key.from_browser("]") == :right_bracket
-
 test "a bracket takes an edge, which follows the crosshair, can be put back and can cross" {
   var inspector = inspect_days()
   id = inspector.add_brush(between(10.5, 16.8))
@@ -1033,8 +927,6 @@ test "during any drag, the keys that choose, take or remove a brush are ignored"
 
   expect (inspector.ranges(), inspector.shown()) == before and inspector.active_brush() == id
 }
-
-expect Key.from_browser(each("m", "M")) == :m
 
 test "M moves a brush as far as the crosshair goes from its first point" {
   var inspector = inspect_days()

@@ -1,8 +1,8 @@
 // Examples of Up and Down.
 
 import chartbrush { Axes, Axis, Event, Inspector, Key, MissingAxis, Pixel, Range, Sample, Series }
-import /core/fixtures { between, level, reciprocal, wholes }
-import ./helpers { inspect_wide, move_to, press, shown, wide_axes }
+import /core/fixtures { between, level, reciprocal, tens, wholes }
+import ./helpers { inspect, inspect_wide, move_to, press, shown, wide_axes }
 
 // Presses each key, and returns what's shown after it.
 fn visit(edit inspector: Inspector, keys: [Key]) -> List<(Int, Int)> {
@@ -265,4 +265,14 @@ test "letting go of a key drag, or canceling it, doesn't end a run" {
   var inspector = inspect_sparse()
   move_to(edit inspector, 700.0, 40.0)
   expect visit(edit inspector, [:enter, :down, each(:enter, :escape), :down]).last() == (2, 70)
+}
+
+test "up and down skip empty series, and enter one that has no row at its nearest x" {
+  var inspector =
+    inspect([[], level(50.0, tens), [], [:point(3.0, 0.0), :gap, :point(42.0, 0.0)], []])
+  move_to(edit inspector, 30.0)
+  press(edit inspector, [:up, :up])
+  expect shown(inspector) == (3, 2)
+  press(edit inspector, [:down, :down])
+  expect shown(inspector) == (1, 3)
 }
