@@ -59,55 +59,10 @@ test "bad input is refused, and changes nothing" {
   expect inspector.shown() == (0, 3)
 }
 
-test "a drag draws a brush, which selects each series' records" {
-  var inspector = inspect([level(50.0, tens), [:point(20.0, 999.0), :gap, :point(25.0, 1.0)], []])
-  inspector.press_at(40.0)
-  inspector.move_to(30.0)
-  expect inspector.ranges() == [(30.0, 40.0)]
-  :brush_changed(id) = inspector.release_at(20.0) else panic("a brush was drawn")
-  expect inspector.records(id) == [[2, 3, 4], [0, 2], []]
-
-  inspector.zoom(each((25.0, 26.0), (1e9, -1e9), (70.0, 80.0)), (0.0, 7.0))
-  expect inspector.records(id) == [[2, 3, 4], [0, 2], []]
-}
-
-test "a click, or a press outside the plot, draws nothing" {
-  var inspector = inspect([level(50.0, tens)])
-  inspector.drag(40.0, 42.0)
-  inspector.drag(-1.0, 42.0)
-  expect inspector.ranges() == [] and not inspector.is_dragging()
-}
-
-test "the caller says how far a click may go" {
-  var inspector = inspect_wide([], Options { drag_threshold: 10.0 })
-  inspector.drag(500.0, 509.0)
-  expect inspector.ranges() == []
-  inspector.drag(500.0, 510.0)
-  expect inspector.ranges() == [(50.0, 51.0)]
-}
-
 test "a drag from end to end takes the whole view, though there are points just inside it" {
   var inspector = inspect([level(50.0, [0.25, 99.75])])
   inspector.drag(0.0, 100.0)
   expect inspector.ranges() == [(0.0, 100.0)]
-}
-
-test "keys move the crosshair during a drag, and Escape then cancels only the drag" {
-  var inspector = inspect([level(50.0, tens)])
-  inspector.press_at(20.0)
-  inspector.move_to(50.0)
-  inspector.press([:end, :left])
-  expect inspector.shown() == (0, 9) and inspector.ranges() == [(20.0, 50.0)]
-  inspector.press([:escape])
-  expect inspector.shown() == (0, 9) and inspector.ranges() == []
-}
-
-test "a drag carries on outside the plot, and stops at the axis's end" {
-  var inspector = inspect([level(50.0, tens)])
-  inspector.press_at(50.0)
-  _ = inspector.handle(:pointer_leave)
-  inspector.move_to(500.0, -500.0)
-  expect inspector.ranges() == [(50.0, 100.0)]
 }
 
 test "a drag from one point's pixel to another's includes both" {
@@ -117,37 +72,6 @@ test "a drag from one point's pixel to another's includes both" {
   pixels = [from, from + 5].map(i => inspector.axes().x.nearest_pixel(F64(i) * 10.0).round())
   inspector.drag(pixels[0], pixels[1])
   expect inspector.ranges() == [(F64(from) * 10.0, F64(from + 5) * 10.0)]
-}
-
-test "a zoom during a drag moves neither edge" {
-  var inspector = inspect([level(50.0, tens)])
-  inspector.press_at(20.0)
-  inspector.move_to(50.0)
-  inspector.zoom((0.0, 10.0))
-  _ = inspector.release_at(50.0)
-  expect inspector.ranges() == [(20.0, 50.0)]
-}
-
-test "a drag is dropped by Escape, a cancel, or another press" {
-  var inspector = inspect([level(50.0, tens)])
-  inspector.press_at(20.0)
-  inspector.move_to(50.0)
-  _ = inspector.handle(each(:key(:escape), :pointer_cancel, :pointer_down(Pixel {
-    x: 60.0,
-    y: 0.0,
-  })))
-
-  _ = inspector.release_at(60.0)
-  expect inspector.ranges() == []
-}
-
-test "a press outside the plot isn't ignored if it drops a drag" {
-  var inspector = inspect([])
-  inspector.press_at(20.0)
-  inspector.move_to(50.0)
-  outside = Event.pointer_down(Pixel { x: -5.0, y: 50.0 })
-  expect inspector.handle(outside) == :handled and inspector.ranges() == []
-  expect inspector.handle(outside) == :ignored
 }
 
 test "the caller can add, set and remove brushes, and an id isn't reused" {
@@ -168,107 +92,6 @@ test "an edge is resized, and can cross the other one" {
   expect inspector.ranges() == [(20.0, 70.0)]
   inspector.drag(20.0, 90.0)
   expect inspector.ranges() == [(70.0, 90.0)]
-}
-
-test "a press that's exactly within reach of an edge resizes its brush" {
-  var inspector = inspect([])
-  _ = inspector.add_brush(between(7.0, 60.0))
-  inspector.drag(2.0, 20.0)
-  expect inspector.ranges() == [(25.0, 60.0)]
-}
-
-test "of two overlapping brushes of one width, a press takes the newer" {
-  var inspector = inspect([])
-  _ = inspector.add_brush(between(7.0, 57.0))
-  newer = inspector.add_brush(between(25.0, 75.0))
-  expect inspector.grab_at(Pixel { x: 40.0, y: 50.0 })?.brush.id == newer
-}
-
-// Each value is drawn at the pixel with the same number.
-fn zoomed_out(ranges: [(F64, F64)]) -> Inspector {
-  var inspector = inspect_wide([level(50.0, wholes(0, 1000))])
-  inspector.zoom((0.0, 1000.0), (0.0, 1000.0))
-  for (low, high) in ranges { _ = inspector.add_brush(between(low, high)) }
-  inspector
-}
-
-test "a press in the middle of a narrow brush doesn't take its neighbor" {
-  var inspector = zoomed_out([])
-  inspector.zoom((0.0, 100.0), (0.0, 1000.0))
-  inspector.drag(100.0, 400.0)
-  inspector.drag(410.0, 470.0)
-  inspector.zoom((0.0, 1000.0), (0.0, 1000.0))
-  if each(true, false) {
-    inspector.drag(44.0, 44.0)
-    inspector.press([:delete])
-    expect inspector.ranges() == [(10.0, 40.0)]
-  } else {
-    inspector.drag(44.0, 144.0)
-    expect inspector.ranges() == [(10.0, 40.0), (141.0, 147.0)]
-  }
-}
-
-test "brushes that only touch don't overlap, even if rounding takes one into the other" {
-  edge = each(40.0, 40.00000000000001)
-  var inspector = zoomed_out([(10.0, edge), (40.0, 46.0)])
-  inspector.drag(43.0, 143.0)
-  expect inspector.ranges() == [(10.0, edge), (140.0, 146.0)]
-}
-
-test "an edge can be grabbed from inside a brush that overlaps its own" {
-  var inspector = zoomed_out([(10.0, 40.0), (0.0, 500.0)])
-  inspector.drag(44.0, 144.0)
-  expect inspector.ranges() == [(10.0, 140.0), (0.0, 500.0)]
-}
-
-test "a brush that's around two others doesn't let a press in one take the other" {
-  var inspector = zoomed_out([(10.0, 40.0), (41.0, 47.0), (0.0, 500.0)])
-  inspector.drag(44.0, 144.0)
-  expect inspector.ranges() == [(10.0, 40.0), (141.0, 147.0), (0.0, 500.0)]
-}
-
-// A brush of 20 to 60, and then a zoom.
-fn zoomed_in(view: (F64, F64)) -> Inspector {
-  var inspector = inspect_wide([level(50.0)])
-  inspector.drag(200.0, 600.0)
-  inspector.zoom(view, (0.0, 1000.0))
-  inspector
-}
-
-test "a drag in a brush that covers the view draws a new one, and a click still makes it active" {
-  (view, drawn) = each(
-    ((30.0, 50.0), (32.0, 38.0)),
-    ((20.0, 60.0), (24.0, 36.0)),
-    ((20.0, 60.00000000000001), (24.0, 36.0)),
-  )
-
-  var inspector = zoomed_in(view)
-  covering = inspector.active_brush()
-  inspector.drag(100.0, 400.0)
-  expect inspector.ranges() == [(20.0, 60.0), drawn] and inspector.active_brush() != covering
-
-  expect inspector.grab_at(Pixel { x: 800.0, y: 50.0 }) is none
-  inspector.press_at(800.0)
-  expect inspector.release_at(802.0) == :handled and inspector.active_brush() == covering
-}
-
-test "a brush that covers the view can still be resized by an edge in view, or moved by the keys" {
-  var inspector = zoomed_in((20.0, 60.0))
-  by_keys = each(false, true)
-  if by_keys { inspector.press([:m, :right, :enter]) } else { inspector.drag(0.0, 250.0) }
-  expect inspector.ranges() == [if by_keys { (21.0, 61.0) } else { (30.0, 60.0) }]
-}
-
-test "a brush that's short of covering the view can be moved" {
-  var inspector = zoomed_in(each((19.999, 50.0), (30.0, 60.001)))
-  expect inspector.grab_at(Pixel { x: 500.0, y: 50.0 })?.part == :body
-}
-
-test "removing a brush that covers the view doesn't cancel a press in it" {
-  var inspector = zoomed_in((30.0, 50.0))
-  inspector.press_at(100.0)
-  expect inspector.remove_brush(inspector.brushes()[0].id) and inspector.is_dragging()
-  expect inspector.release_at(100.0) == :handled and inspector.active_brush() is none
 }
 
 test "resizing leaves alone an edge that's out of view" {
@@ -571,17 +394,6 @@ test "a brush can be brought back to the value that it was grabbed by, after a p
   inspector.zoom((first_day, first_day + 90.0), (0.0, 900.0))
   expect inspector.release_at(130.0 - 10.0 * first_day) == :handled
   expect inspector.ranges() == [(10.02, 16.02)]
-}
-
-test "a click on a brush, or a canceled drag, leaves it as it was" {
-  var inspector = inspect([level(50.0, tens)])
-  inspector.drag(20.0, 60.0)
-  x = each(22.0, 40.0, 63.0)
-  inspector.drag(x, x + 1.0)
-  inspector.press_at(x)
-  inspector.move_to(90.0)
-  inspector.press([:escape])
-  expect inspector.release_at(90.0) == :ignored and inspector.ranges() == [(20.0, 60.0)]
 }
 
 test "a brush that's removed during its drag doesn't come back" {

@@ -1,6 +1,6 @@
 // The charts that the examples start from, and short ways to act on one and see what it shows.
 
-import chartbrush { Axes, Axis, Inspector, Key, Options, Pixel, Sample, Series }
+import chartbrush { Axes, Axis, BrushId, Inspector, Key, Options, Outcome, Pixel, Sample, Series }
 import /core/fixtures { level, plain_axes, wholes }
 
 // Each value is drawn at the pixel with the same number.
@@ -37,6 +37,19 @@ pub fn move_to(edit inspector: Inspector, x: F64, y: F64 = 50.0) {
   _ = inspector.handle(:pointer_move(Pixel { x, y }))
 }
 
+pub fn press_at(edit inspector: Inspector, x: F64, y: F64 = 50.0) {
+  _ = inspector.handle(:pointer_down(Pixel { x, y }))
+}
+
+pub fn release_at(edit inspector: Inspector, x: F64, y: F64 = 50.0) -> Outcome {
+  inspector.handle(:pointer_up(Pixel { x, y }))
+}
+
+pub fn drag(edit inspector: Inspector, from: F64, to: F64, y: F64 = 50.0) {
+  press_at(edit inspector, from, y)
+  _ = release_at(edit inspector, to, y)
+}
+
 pub fn press(edit inspector: Inspector, keys: [Key]) {
   for key in keys { _ = inspector.handle(:key(key)) }
 }
@@ -45,4 +58,12 @@ pub fn press(edit inspector: Inspector, keys: [Key]) {
 pub fn shown(inspector: Inspector) -> (Int, Int)? {
   crosshair = (try inspector.readout()).crosshair
   (crosshair.series, crosshair.point.record)
+}
+
+pub fn ranges(inspector: Inspector) -> List<(F64, F64)> {
+  inspector.brushes().map(brush => (brush.range.low, brush.range.high))
+}
+
+pub fn records(inspector: Inspector, id: BrushId) -> List<List<Int>>? {
+  (try inspector.selection(id)).map(points => points.map(point => Int(point.record)))
 }
