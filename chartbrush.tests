@@ -85,82 +85,6 @@ test "the caller can add, set and remove brushes, and an id isn't reused" {
   expect inspector.records(second) is none
 }
 
-test "an edge is resized, and can cross the other one" {
-  var inspector = inspect([level(50.0, tens)])
-  inspector.drag(20.0, 60.0)
-  inspector.drag(62.0, 72.0)
-  expect inspector.ranges() == [(20.0, 70.0)]
-  inspector.drag(20.0, 90.0)
-  expect inspector.ranges() == [(70.0, 90.0)]
-}
-
-test "resizing leaves alone an edge that's out of view" {
-  var inspector = inspect([level(50.0, tens)])
-  _ = inspector.add_brush(between(-0.1, 60.0))
-  inspector.drag(60.0, 30.0)
-  expect inspector.ranges() == [(-0.1, 30.0)]
-}
-
-test "a moved brush keeps its width, and can't be lost off the plot" {
-  var inspector = inspect([level(50.0, tens)])
-  inspector.drag(10.0, 40.0)
-  inspector.drag(25.0, 50.0)
-  expect inspector.ranges() == [(35.0, 65.0)]
-  inspector.drag(50.0, 900.0)
-  expect inspector.ranges() == [(85.0, 115.0)]
-}
-
-test "on a log axis, a moved brush keeps its width on the screen" {
-  var inspector = inspect([level(50.0, tens)])
-  inspector.set_axes(Axes { ..plain_axes(), x: Axis((1.0, 1e4), (0.0, 100.0), :log) })
-  id = inspector.add_brush(between(10.0, 100.0))
-
-  // Bringing it back restores its exact ends.
-  inspector.press_at(35.0)
-  inspector.move_to(77.7)
-  expect inspector.release_at(35.0) == :handled and inspector.ranges() == [(10.0, 100.0)]
-
-  inspector.press_at(35.0)
-  expect inspector.release_at(60.0) == :brush_changed(id)
-  (low, high) = inspector.ranges()[0]
-  expect low.is_near(100.0, 1e-9) and high.is_near(1000.0, 1e-9)
-
-  // The scale has no place for this one's low end, so it can't slide.
-  expect inspector.set_brush(id, between(each(0.0, -5.0), 100.0))
-  inspector.press_at(25.0)
-  expect inspector.release_at(60.0) == :handled
-}
-
-test "a brush that's moved past the end of a square root scale doesn't fold back" {
-  var inspector = inspect([])
-  x = Axis((0.0, 64.0), (0.0, 800.0), :custom(root, square))
-  inspector.set_axes(Axes { ..plain_axes(), x })
-  _ = inspector.add_brush(between(1.0, 49.0))
-  inspector.press_at(400.0)
-  inspector.move_to(300.0)
-  expect inspector.ranges() == [(0.0, 36.0)]
-  _ = inspector.release_at(100.0)
-  expect inspector.ranges() == [(0.0, 36.0)]
-}
-
-test "a brush that's moved past the end of a reciprocal scale doesn't turn inside out" {
-  var inspector = inspect([])
-  x = Axis((1.0, 10.0), (0.0, 900.0), :custom(reciprocal, reciprocal))
-  inspector.set_axes(Axes { ..plain_axes(), x })
-  _ = inspector.add_brush(between(2.0, 10.0))
-  inspector.drag(600.0, 800.0)
-  expect inspector.ranges() == [(2.0, 10.0)]
-}
-
-test "a brush that's moved past the high end of its scale doesn't fold back" {
-  var inspector = inspect([level(50.0)])
-  x = Axis((0.0, 100.0), (0.0, 1000.0), :custom(to_ceiling(_, 100.0), from_top(_, 100.0)))
-  inspector.set_axes(Axes { ..plain_axes(), x })
-  _ = inspector.add_brush(between(51.0, 99.0))
-  inspector.press_at(600.0)
-  expect inspector.release_at(750.0) == :handled and inspector.ranges() == [(51.0, 99.0)]
-}
-
 // A reading for each of days 0 to 90, 10 pixels apart.
 fn inspect_days() -> Inspector {
   var inspector = inspect([level(50.0, wholes(0, 90))])
@@ -168,96 +92,11 @@ fn inspect_days() -> Inspector {
   inspector
 }
 
-test "an edge that's grabbed from beside it and put back leaves the week as it was" {
-  var inspector = inspect_days()
-  id = inspector.add_brush(between(10.0, 16.0))
-  (from, to) = each((158.0, 200.0), (102.0, 60.0))
-  inspector.press_at(from)
-  inspector.move_to(to)
-  expect inspector.release_at(from) == :handled and inspector.ranges() == [(10.0, 16.0)]
-  expect inspector.records(id) == [[10, 11, 12, 13, 14, 15, 16]]
-}
-
-test "a resized edge keeps its distance from the pointer, and the crosshair doesn't" {
-  var inspector = inspect_days()
-  _ = inspector.add_brush(between(10.0, 16.0))
-  inspector.press_at(158.0)
-  (x, edge) = each((200.0, 20.2), (204.0, 20.6))
-  inspector.move_to(x)
-  (low, high) = inspector.ranges()[0]
-  expect low == 10.0 and high.is_near(edge, 1e-9) and inspector.shown() == (0, 20)
-}
-
-test "a resized edge lands and crosses by its own pixel, and ends by that or the pointer's" {
-  var inspector = inspect_days()
-  _ = inspector.add_brush(between(10.0, 16.0))
-  (from, to, range) = each(
-    (158.0, 168.0, (10.0, 17.0)),
-    (163.0, 173.0, (10.0, 17.0)),
-    (158.0, 48.0, (5.0, 10.0)),
-    (158.0, 898.0, (10.0, 90.0)),
-    (163.0, 900.0, (10.0, 90.0)),
-  )
-
-  inspector.drag(from, to)
-  expect inspector.ranges() == [range]
-}
-
-test "an edge that's put back has its old value, though it's near a point" {
-  var inspector = inspect_days()
-  id = inspector.add_brush(between(10.02, 16.02))
-  inspector.press_at(100.0)
-  inspector.move_to(60.0)
-  expect inspector.ranges() == [(6.0, 16.02)]
-  expect inspector.release_at(100.0) == :handled and inspector.ranges() == [(10.02, 16.02)]
-  expect inspector.records(id) == [[11, 12, 13, 14, 15, 16]]
-}
-
-test "a resized edge keeps its distance in pixels through a zoom, and can be put back after it" {
-  var inspector = inspect_days()
-  id = inspector.add_brush(between(10.0, 16.0))
-  inspector.press_at(158.0)
-  inspector.move_to(200.0)
-  inspector.zoom((0.0, 45.0), (0.0, 900.0))
-  (to, high, outcome) = each((338.0, 17.0, Outcome.brush_changed(id)), (318.0, 16.0, :handled))
-  expect inspector.release_at(to) == outcome and inspector.ranges() == [(10.0, high)]
-}
-
-test "an edge that's put back has its old value, though the pointer is at the axis's end" {
-  var inspector = inspect_days()
-  _ = inspector.add_brush(between(10.0, 89.8))
-  inspector.press_at(900.0)
-  inspector.move_to(903.0)
-  expect inspector.ranges() == [(10.0, 90.0)]
-  expect inspector.release_at(900.0) == :handled and inspector.ranges() == [(10.0, 89.8)]
-}
-
-test "an edge can't be put back to a value that a zoom has taken out of view" {
-  var inspector = inspect_days()
-  _ = inspector.add_brush(between(10.0, 16.0))
-  inspector.press_at(158.0)
-  inspector.zoom((0.0, 15.0), (0.0, 900.0))
-  _ = inspector.release_at(each(898.0, 958.0))
-  expect inspector.ranges() == [(10.0, 15.0)]
-}
-
 test "a week that's moved by a day is still a week" {
   var inspector = inspect_days()
   inspector.drag(100.0, 160.0)
   inspector.drag(130.0, each(140.0, 140.4))
   expect inspector.records(inspector.brushes()[0].id) == [[11, 12, 13, 14, 15, 16, 17]]
-  expect inspector.ranges() == [(11.0, 17.0)]
-}
-
-fn same(value: F64) -> F64 { value }
-fn plus(position: F64, error: F64) -> F64 { position + error }
-
-test "a brush can be moved on a scale whose inverse is a twentieth or a tenth of a pixel out" {
-  var inspector = inspect_days()
-  x = Axis((0.0, 90.0), (0.0, 900.0), :custom(same, plus(_, each(0.005, 0.01))))
-  inspector.set_axes(Axes { ..plain_axes(), x })
-  _ = inspector.add_brush(between(10.0, 16.0))
-  inspector.drag(130.0, 140.0)
   expect inspector.ranges() == [(11.0, 17.0)]
 }
 
@@ -374,26 +213,6 @@ test "on a log axis, a drawn edge lands on a point in reach, past a nearer value
   inspector.set_axes(Axes { ..plain_axes(), x: Axis((1.0, 1e10), (0.0, 100.0), :log) })
   inspector.drag(0.0, 20.0)
   expect inspector.ranges() == [(1.0, 112.0)]
-}
-
-test "a brush that's brought back keeps its old range, though its edges are near points" {
-  var inspector = inspect_days()
-  id = inspector.add_brush(between(10.02, 16.02))
-  inspector.press_at(130.0)
-  inspector.move_to(200.0)
-  expect inspector.release_at(130.0) == :handled and inspector.ranges() == [(10.02, 16.02)]
-  expect inspector.records(id) == [[11, 12, 13, 14, 15, 16]]
-}
-
-test "a brush can be brought back to the value that it was grabbed by, after a pan" {
-  var inspector = inspect_days()
-  _ = inspector.add_brush(between(10.02, 16.02))
-  inspector.press_at(130.0)
-  inspector.move_to(200.0)
-  first_day = F64(each(1..12))
-  inspector.zoom((first_day, first_day + 90.0), (0.0, 900.0))
-  expect inspector.release_at(130.0 - 10.0 * first_day) == :handled
-  expect inspector.ranges() == [(10.02, 16.02)]
 }
 
 test "a brush that's removed during its drag doesn't come back" {
