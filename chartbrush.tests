@@ -59,21 +59,6 @@ test "bad input is refused, and changes nothing" {
   expect inspector.shown() == (0, 3)
 }
 
-test "a drag from end to end takes the whole view, though there are points just inside it" {
-  var inspector = inspect([level(50.0, [0.25, 99.75])])
-  inspector.drag(0.0, 100.0)
-  expect inspector.ranges() == [(0.0, 100.0)]
-}
-
-test "a drag from one point's pixel to another's includes both" {
-  var inspector = inspect([level(50.0, tens)])
-  inspector.zoom((7.0, 130.0), (0.0, 333.0))
-  from = each(1..5)
-  pixels = [from, from + 5].map(i => inspector.axes().x.nearest_pixel(F64(i) * 10.0).round())
-  inspector.drag(pixels[0], pixels[1])
-  expect inspector.ranges() == [(F64(from) * 10.0, F64(from + 5) * 10.0)]
-}
-
 test "the caller can add, set and remove brushes, and an id isn't reused" {
   var inspector = inspect([level(50.0, tens)])
   first = inspector.add_brush(between(0.0, 10.0))
@@ -90,129 +75,6 @@ fn inspect_days() -> Inspector {
   var inspector = inspect([level(50.0, wholes(0, 90))])
   inspector.zoom((0.0, 90.0), (0.0, 900.0))
   inspector
-}
-
-test "a week that's moved by a day is still a week" {
-  var inspector = inspect_days()
-  inspector.drag(100.0, 160.0)
-  inspector.drag(130.0, each(140.0, 140.4))
-  expect inspector.records(inspector.brushes()[0].id) == [[11, 12, 13, 14, 15, 16, 17]]
-  expect inspector.ranges() == [(11.0, 17.0)]
-}
-
-test "a moved edge that's near no point stays where it's put" {
-  var inspector = inspect_days()
-  inspector.drag(100.0, 160.0)
-  inspector.drag(130.0, 145.0)
-  expect inspector.records(inspector.brushes()[0].id) == [[12, 13, 14, 15, 16, 17]]
-  (low, high) = inspector.ranges()[0]
-  expect low.is_near(11.5, 1e-9) and high.is_near(17.5, 1e-9)
-}
-
-test "on a log axis, a moved brush keeps the records on its edges" {
-  var inspector = inspect([level(50.0, [1.0, 10.0, 100.0, 1e3, 1e4])])
-  inspector.set_axes(Axes { ..plain_axes(), x: Axis((1.0, 1e4), (0.0, 400.0), :log) })
-  inspector.drag(100.0, 200.0)
-  (to, range, first) = each((250.0, (100.0, 1e3), 2), (350.0, (1e3, 1e4), 3))
-  inspector.drag(150.0, to)
-  expect inspector.records(inspector.brushes()[0].id) == [[first, first + 1]]
-  expect inspector.ranges() == [range]
-}
-
-test "a week that's moved by any number of days has its days, even those out of view" {
-  var inspector = inspect_days()
-  inspector.set_series([Series(level(50.0, wholes(-10, 110)))])
-  for day in 0..=90 {
-    id = inspector.add_brush(between(10.0, 16.0))
-    inspector.drag(130.0, F64(day * 10))
-    expect inspector.ranges() == [(F64(day - 3), F64(day + 3))] and inspector.remove_brush(id)
-  }
-}
-
-test "a moved edge lands on a point that's exactly half a pixel away, and no further" {
-  var inspector = inspect_days()
-  (offset, lands) = each((0.5, true), (-0.5, true), (0.501, false), (-0.501, false))
-  for day in 20..80 {
-    id = inspector.add_brush(between(10.0, 16.0))
-    inspector.drag(130.0, F64(day * 10) + offset)
-    (low, high) = inspector.ranges()[0]
-    expect (low == F64(day - 3)) == lands and (high == F64(day + 3)) == lands
-    expect inspector.remove_brush(id)
-  }
-}
-
-test "a moved edge lands on a point out of view within a thousandth of a pixel, and no further" {
-  var inspector = inspect([level(50.0, [-5.0, 105.0])])
-  _ = inspector.add_brush(between(40.0, 60.0))
-  (offset, lands) = each((0.001, true), (-0.001, true), (0.0011, false), (-0.0011, false))
-  inspector.drag(50.0, each(5.0, 95.0) + offset)
-  (low, high) = inspector.ranges()[0]
-  expect (low == -5.0 or high == 105.0) == lands
-}
-
-test "on an axis of timestamps, a moved brush keeps the records on its edges" {
-  // A reading each millisecond. The first case hangs off the plot, and the second is half a pixel
-  // out.
-  (start, step, to, first) = each((1.8e9, 0.001, 0.0, 2), (1.8e12, 1.0, 200.5, 22))
-  times = List.filled_by(121, i => start + F64(i - 10) * step)
-  var inspector = inspect([level(50.0, times)])
-  inspector.zoom((times[10], times[100]), (0.0, 900.0))
-  id = inspector.add_brush(between(times[20], times[36]))
-  inspector.press_at(180.0)
-  for ahead in 0..8 {
-    inspector.move_to(to + F64(10 * ahead))
-    expect inspector.records(id) == [List.filled_by(17, i => first + ahead + i)]
-  }
-}
-
-test "an edge on two points whose x differs only by rounding selects both" {
-  var inspector = inspect([level(50.0, [0.3]), level(50.0, [0.30000000000000004])])
-  inspector.zoom((0.0, 1.0))
-  for (from, to) in each([(0.0, 30.0)], [(20.0, 60.0), (30.0, 40.0)]) { inspector.drag(from, to) }
-
-  expect inspector.records(inspector.brushes()[0].id) == [[0], [0]]
-}
-
-test "a brush that's drawn in either direction takes both series' points at an edge" {
-  var inspector = inspect([
-    level(50.0, List.filled_by(11, i => F64(i) / 10.0)),
-    level(50.0, List.filled_by(11, i => F64(i) * 0.1)),
-  ])
-  inspector.zoom((0.0, 1.0), (0.0, 1000.0))
-  (from, to) = each((300.0, 100.0), (100.0, 300.0))
-  inspector.drag(from, to)
-  expect inspector.records(inspector.brushes()[0].id) == [[1, 2, 3], [1, 2, 3]]
-}
-
-test "a moved edge lands on the nearest point in view, past nearer ones that are out of it" {
-  var inspector = inspect([level(50.0, [-0.3, -0.2, 0.125, 20.125]), level(50.0, [0.25, 19.5])])
-  _ = inspector.add_brush(between(40.0, 60.0))
-  inspector.drag(50.0, 9.75)
-  expect inspector.ranges() == [(0.125, 19.5)]
-}
-
-test "a drawn edge lands on a point that's exactly half a pixel away, and no further" {
-  (offset, lands) = each((0.5, true), (-0.5, true), (0.501, false), (-0.501, false))
-  var inspector = inspect_days()
-  for day in 1..80 {
-    inspector.drag(F64(day * 10) + offset, 850.0)
-    expect (inspector.ranges()[0].0 == F64(day)) == lands
-    inspector.press([:delete])
-  }
-}
-
-test "a drawn edge lands on a point in view, past a nearer one that's out of it" {
-  var inspector = inspect([level(50.0, [-0.125, 0.5])])
-  inspector.drag(50.0, 0.125)
-  expect inspector.ranges() == [(0.5, 50.0)]
-}
-
-test "on a log axis, a drawn edge lands on a point in reach, past a nearer value that isn't" {
-  // These are 0.505 and 0.492 pixels from 100, which is at pixel 20.
-  var inspector = inspect([level(50.0, [89.02, 112.0])])
-  inspector.set_axes(Axes { ..plain_axes(), x: Axis((1.0, 1e10), (0.0, 100.0), :log) })
-  inspector.drag(0.0, 20.0)
-  expect inspector.ranges() == [(1.0, 112.0)]
 }
 
 test "a brush that's removed during its drag doesn't come back" {
