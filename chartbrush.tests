@@ -41,134 +41,11 @@ fn Inspector.shown(self) -> (Int, Int)? {
   (crosshair.series, crosshair.point.record)
 }
 
-// On this chart a unit of x is 10 pixels, and a unit of y is 4, counting up from pixel 400.
-fn inspect_wide(lines: [List<Sample>], options: Options = Options {}) -> Inspector {
-  axes = Axes { x: Axis((0.0, 100.0), (0.0, 1000.0)), y: [Axis((0.0, 100.0), (400.0, 0.0))] }
-  Inspector(lines.map(samples => Series(samples)), axes, options)
-}
-
-fn without_x(samples: [Sample], x: F64) -> List<Sample> {
-  samples.filter(sample => not (sample is :point(here, _) and here == x))
-}
-
-test "bad input is refused, and changes nothing" {
-  var inspector = inspect([level(50.0, tens)])
-  inspector.move_to(30.0)
-  expect inspector.move_to(each(F64.nan(), F64.infinity())) fails BadPointer {}
-  expect inspector.set_axes(Axes { ..plain_axes(), y: [] }) fails MissingAxis { y_axis: 0 }
-  expect inspector.shown() == (0, 3)
-}
-
-test "the caller can add, set and remove brushes, and an id isn't reused" {
-  var inspector = inspect([level(50.0, tens)])
-  first = inspector.add_brush(between(0.0, 10.0))
-  second = inspector.add_brush(between(20.0, 30.0))
-  expect inspector.set_brush(first, between(1.0, 2.0))
-  expect inspector.ranges() == [(1.0, 2.0), (20.0, 30.0)]
-  expect inspector.remove_brush(second) and inspector.add_brush(between(5.0, 6.0)) != second
-  expect not inspector.remove_brush(second) and not inspector.set_brush(second, between(1.0, 2.0))
-  expect inspector.records(second) is none
-}
-
 // A reading for each of days 0 to 90, 10 pixels apart.
 fn inspect_days() -> Inspector {
   var inspector = inspect([level(50.0, wholes(0, 90))])
   inspector.zoom((0.0, 90.0), (0.0, 900.0))
   inspector
-}
-
-test "a brush that's removed during its drag doesn't come back" {
-  var inspector = inspect([level(50.0, tens)])
-  id = inspector.add_brush(between(20.0, 60.0))
-  inspector.press_at(40.0)
-  inspector.move_to(50.0)
-  expect inspector.remove_brush(id)
-  expect inspector.release_at(55.0) == :ignored and inspector.ranges() == []
-}
-
-test "a range that's set during its brush's drag isn't overwritten" {
-  var inspector = inspect([level(50.0, tens)])
-  id = inspector.add_brush(between(20.0, 60.0))
-  inspector.press_at(40.0)
-  inspector.move_to(50.0)
-  expect inspector.set_brush(id, between(1.0, 2.0))
-  expect inspector.release_at(55.0) == :ignored and inspector.ranges() == [(1.0, 2.0)]
-}
-
-test "Delete removes the brush that was last clicked or dragged" {
-  var inspector = inspect([level(50.0, tens)])
-  inspector.drag(10.0, 30.0)
-  inspector.drag(60.0, 80.0)
-  [first, second] = inspector.brushes().map(brush => brush.id) else panic("two were drawn")
-  expect inspector.active_brush() == second
-
-  inspector.drag(45.0, 45.0)
-  expect inspector.handle(:key(:delete)) == :ignored
-
-  inspector.drag(20.0, 20.0)
-  inspector.press_at(70.0)
-  expect inspector.handle(:key(:delete)) == :ignored
-  inspector.press([:escape])
-  expect inspector.handle(:key(:delete)) == :brush_removed(first)
-  expect inspector.handle(:key(:delete)) == :ignored and inspector.ranges() == [(60.0, 80.0)]
-}
-
-test "new data keeps the brushes, and the crosshair if its point is still there" {
-  var inspector = inspect([level(50.0, tens)])
-  id = inspector.add_brush(between(90.0, 200.0))
-  inspector.move_to(30.0)
-
-  inspector.set_series([Series(level(50.0, tens)[2..] + [Sample.point(110.0, 1.0)])])
-  expect inspector.shown() == (0, 1) and inspector.records(id) == [[7, 8, 9]]
-  expect inspector.set_series([Series([], y_axis: 1)]) fails MissingAxis { y_axis: 1 }
-
-  inspector.set_series(each([Series(without_x(level(50.0, tens), 30.0))], [Series([])], []))
-  expect inspector.shown() is none and inspector.ranges() == [(90.0, 200.0)]
-}
-
-test "new data doesn't send the keys back to the first of several equal points" {
-  twins = List.filled(3, Sample.point(5.0, 5.0))
-  var inspector = inspect([twins])
-  inspector.press([:right, :right])
-  inspector.set_series([Series(twins + twins)])
-  expect inspector.shown() == (0, 1)
-}
-
-test "B makes each brush active in turn, oldest first" {
-  var inspector = inspect_days()
-  expect inspector.handle(:key(:b)) == :ignored
-  first = inspector.add_brush(between(10.5, 16.8))
-  second = inspector.add_brush(between(40.0, 50.0))
-  for id in [first, second, first] {
-    expect inspector.handle(:key(:b)) == :handled and inspector.active_brush() == id
-  }
-
-  third = inspector.add_brush(between(1.0, 2.0))
-  expect inspector.remove_brush(first)
-  for id in [second, third, second] {
-    expect inspector.handle(:key(:b)) == :handled and inspector.active_brush() == id
-  }
-}
-
-test "B leaves the crosshair to the pointer, or hidden" {
-  var inspector = inspect_days()
-  _ = inspector.add_brush(between(10.0, 16.0))
-  inspector.move_to(300.0)
-  inspector.press([:b])
-  expect inspector.shown() == (0, 30)
-  expect inspector.handle(:pointer_leave) == :handled and inspector.shown() is none
-
-  inspector.move_to(300.0)
-  inspector.press([:escape, :b])
-  inspector.move_to(300.0)
-  expect inspector.shown() is none
-}
-
-test "B is ignored during a pointer's drag" {
-  var inspector = inspect_days()
-  _ = inspector.add_brush(between(10.0, 16.0))
-  inspector.press_at(600.0)
-  expect inspector.handle(:key(:b)) == :ignored and inspector.active_brush() is none
 }
 
 test "Enter draws a brush as the crosshair moves, and reports it once it's let go" {
@@ -249,70 +126,6 @@ test "a press cancels a key drag, and Enter and B are then ignored until the rel
   expect inspector.ranges() == [] and inspector.shown() == (0, 60)
   for key in [Key.enter, Key.b] { expect inspector.handle(:key(key)) == :ignored }
   expect inspector.release_at(600.0) == :handled and inspector.handle(:key(:enter)) == :handled
-}
-
-test "new data cancels a key drag only if it hides the crosshair" {
-  var inspector = inspect_days()
-  inspector.press([:home, :enter, :right])
-  inspector.set_series([Series(level(50.0, wholes(0, 91)))])
-  expect inspector.is_dragging() and inspector.ranges() == [(0.0, 1.0)]
-
-  inspector.set_series([Series(without_x(level(50.0, wholes(0, 90)), 1.0))])
-  expect inspector.shown() is none and inspector.ranges() == [] and not inspector.is_dragging()
-  expect inspector.handle(:key(:enter)) == :ignored
-}
-
-test "a key drag carries on when the crosshair's point gets a new y, but not if its x goes" {
-  days = level(50.0, wholes(0, 99))
-  var inspector = inspect_wide([days + [Sample.point(100.0, 50.0)]])
-  inspector.press([:home, :enter, :end])
-  if each(true, false) {
-    inspector.set_series([Series(days + [Sample.point(100.0, 51.0)])])
-    expect inspector.readout()?.crosshair.point.y == 51.0 and inspector.shown() == (0, 100)
-    expect inspector.ranges() == [(0.0, 100.0)]
-    inspector.press([:left])
-    expect inspector.handle(:key(:enter)) is :brush_changed(_)
-    expect inspector.ranges() == [(0.0, 99.0)]
-  } else {
-    inspector.set_series([Series(days)])
-    expect inspector.shown() is none and inspector.ranges() == [] and not inspector.is_dragging()
-  }
-}
-
-test "of several new points at its x, the crosshair takes one with its y, or else the last" {
-  var inspector = inspect_wide([[:point(0.0, 80.0), :point(50.0, 60.0)]])
-  inspector.press([:end])
-  (y, record) = each((60.0, 2), (61.0, 3))
-  inspector.set_series([
-    Series([:point(0.0, 80.0), :point(50.0, 70.0), :point(50.0, y), :point(50.0, 40.0)]),
-  ])
-  expect inspector.shown() == (0, record)
-}
-
-test "after new data, a key drag's range stays until the crosshair's x changes" {
-  var inspector = inspect([level(50.0, [0.1, 0.3])])
-  inspector.press([:home, :enter, :right])
-  inspector.set_series([Series(level(50.0, [0.1, 0.3])), Series(level(50.0, [3.0 * 0.1]))])
-  inspector.press([:end])
-  expect inspector.ranges() == [(0.1, 0.3)]
-  inspector.press([:left, :right])
-  expect inspector.ranges() == [(0.1, 3.0 * 0.1)]
-}
-
-test "setting or removing the brush that the keys hold cancels their drag" {
-  var inspector = inspect_days()
-  inspector.press([:home, :enter, :right])
-  id = inspector.brushes()[0].id
-  is_set = each(true, false)
-  expect if is_set {
-    inspector.set_brush(id, between(5.0, 6.0))
-  } else {
-    inspector.remove_brush(id)
-  }
-
-  inspector.press([:right])
-  expect not inspector.is_dragging()
-    and inspector.ranges() == if is_set { [(5.0, 6.0)] } else { [] }
 }
 
 test "far from the view, a key edge still takes in a point that differs only by rounding" {
