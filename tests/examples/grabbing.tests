@@ -1,8 +1,10 @@
 // Examples of which brush a press takes, and by which part.
 
-import chartbrush { Inspector, Pixel }
+import chartbrush { Grab, Inspector, Pixel }
 import /core/fixtures { between, level, wholes }
-import ./helpers { drag, inspect, inspect_wide, press, press_at, ranges, release_at, zoom }
+import ./helpers {
+  drag, inspect, inspect_wide, move_to, press, press_at, ranges, release_at, wide_axes, zoom,
+}
 
 test "a press that's exactly within reach of an edge resizes its brush" {
   var inspector = inspect([])
@@ -49,6 +51,15 @@ test "brushes that only touch don't overlap, even if rounding takes one into the
   expect ranges(inspector) == [(10.0, edge), (140.0, 146.0)]
 }
 
+test "brushes only touch if rounding takes the later one's low edge into the one that's pressed" {
+  var inspector = inspect_wide([level(50.0, wholes(0, 1000))])
+  inspector.set_axes(wide_axes(x: (0.0, 1000.0)))
+  _ = inspector.add_brush(between(40.0, 46.0))
+  _ = inspector.add_brush(between(45.99999999999999, 80.0))
+  drag(edit inspector, 43.0, 143.0, y: 200.0)
+  expect ranges(inspector) == [(140.0, 146.0), (45.99999999999999, 80.0)]
+}
+
 test "an edge can be grabbed from inside a brush that overlaps its own" {
   var inspector = zoomed_out([(10.0, 40.0), (0.0, 500.0)])
   drag(edit inspector, 44.0, 144.0)
@@ -86,6 +97,15 @@ test "a drag in a brush that covers the view draws a new one, and a click still 
   expect release_at(edit inspector, 802.0) == :handled and inspector.active_brush() == covering
 }
 
+test "a brush covers the view though rounding leaves it short at its low end" {
+  var inspector = inspect_wide([level(50.0)])
+  _ = inspector.add_brush(between(20.0, 60.0))
+  inspector.set_axes(wide_axes(x: (19.999999999999996, 50.0)))
+  expect inspector.grab_at(Pixel { x: 500.0, y: 200.0 }) is none
+  drag(edit inspector, 500.0, 800.0, y: 200.0)
+  expect ranges(inspector) == [(20.0, 60.0), (35.0, 44.0)]
+}
+
 test "a brush that covers the view can still be resized by an edge in view, or moved by the keys" {
   var inspector = zoomed_in((20.0, 60.0))
   by_keys = each(false, true)
@@ -108,4 +128,31 @@ test "removing a brush that covers the view doesn't cancel a press in it" {
   press_at(edit inspector, 100.0)
   expect inspector.remove_brush(inspector.brushes()[0].id) and inspector.is_dragging()
   expect release_at(edit inspector, 100.0) == :handled and inspector.active_brush() is none
+}
+
+test "a click leaves no brush active if the newest that covered the view has been removed" {
+  var inspector = inspect_wide([level(50.0)])
+  first = inspector.add_brush(between(-10.0, 110.0))
+  second = inspector.add_brush(between(-20.0, 120.0))
+  drag(edit inspector, 500.0, 500.0, y: 200.0)
+  expect inspector.active_brush() == second
+  press(edit inspector, [:b])
+  expect inspector.active_brush() == first
+
+  press_at(edit inspector, 500.0, y: 200.0)
+  expect inspector.remove_brush(second)
+  expect release_at(edit inspector, 500.0, y: 200.0) == :handled
+  expect inspector.active_brush() is none
+}
+
+test "during a drag, grab_at goes by the brushes as they're shown, though a press doesn't" {
+  var inspector = inspect_wide([level(50.0)])
+  press_at(edit inspector, 200.0, y: 200.0)
+  move_to(edit inspector, 600.0, y: 200.0)
+  [brush] = inspector.brushes() else panic("one brush is being drawn")
+  expect inspector.grab_at(Pixel { x: 400.0, y: 200.0 }) == Grab { brush, part: :body }
+  expect inspector.grab_at(Pixel { x: 600.0, y: 200.0 }) == Grab { brush, part: :high_edge }
+
+  drag(edit inspector, 400.0, 500.0, y: 200.0)
+  expect ranges(inspector) == [(40.0, 50.0)]
 }

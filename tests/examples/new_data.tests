@@ -74,3 +74,15 @@ test "after new data, a key drag's range stays until the crosshair's x changes" 
   press(edit inspector, [:left, :right])
   expect ranges(inspector) == [(0.1, 3.0 * 0.1)]
 }
+
+test "the crosshair and a key drag go by the series' place in the list, whatever line is there" {
+  var inspector = inspect_wide([level(50.0)])
+  press(edit inspector, [:home, :enter, :right])
+  inspector.set_series([Series(level(90.0)), Series(level(50.0))])
+  crosshair = inspector.readout()?.crosshair else panic("there's no crosshair")
+  expect crosshair.series == 0 and crosshair.point.x == 1.0 and crosshair.point.y == 90.0
+
+  press(edit inspector, [:right])
+  :brush_changed(id) = inspector.handle(:key(:enter)) else panic("a brush was drawn")
+  expect inspector.brush_range(id) == between(0.0, 2.0)
+}

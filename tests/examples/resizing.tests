@@ -1,9 +1,10 @@
 // Examples of resizing a brush with the pointer.
 
-import chartbrush { Outcome }
+import chartbrush { Axes, Axis, Outcome }
 import /core/fixtures { between, level, tens }
 import ./helpers {
-  drag, inspect, inspect_days, move_to, press_at, ranges, records, release_at, shown, zoom,
+  drag, inspect, inspect_days, inspect_wide, move_to, press_at, ranges, records, release_at, shown,
+  wide_axes, zoom,
 }
 
 test "an edge is resized, and can cross the other one" {
@@ -93,4 +94,13 @@ test "an edge can't be put back to a value that a zoom has taken out of view" {
   zoom(edit inspector, (0.0, 15.0), (0.0, 900.0))
   _ = release_at(edit inspector, each(898.0, 958.0))
   expect ranges(inspector) == [(10.0, 15.0)]
+}
+
+test "the pointer decides where it's beyond one end of the axis, and the edge is beyond the other" {
+  var inspector = inspect_wide([level(50.0)])
+  id = inspector.add_brush(between(20.0, 60.0))
+  press_at(edit inspector, 605.0, y: 200.0)
+  inspector.set_axes(Axes { ..wide_axes(), x: Axis((0.0, 100.0), (0.0, 4.0)) })
+  expect release_at(edit inspector, 4.5, y: 200.0) == :brush_changed(id)
+  expect ranges(inspector) == [(20.0, 100.0)]
 }
