@@ -4,7 +4,7 @@
 import chartbrush { Brush, BrushId, Event, Inspector, Key, Outcome, PointId, Range }
 import random
 import /core/fixtures { between }
-import ./scenes { Scene, brink, has_landed, inspect, spot, value_of }
+import ./scenes { Scene, brink, has_landed, inspect_scene, spot, value_of }
 
 // A key drag: the key that began it, its brush and the crosshair's x then, and the range shown now.
 data Held { key: Key, brush: Brush, home: F64, is_low: Bool, shown: Range }
@@ -167,7 +167,7 @@ test "brushes follow the keys, whatever comes between them" (
   seed: u64,
 ) {
   scenes = [scene, other]
-  charts = [inspect(scene) else return, inspect(other) else return]
+  charts = [inspect_scene(scene) else return, inspect_scene(other) else return]
   var model = Model { inspector: charts[0], view: scene }
   for (a, b) in [scene.brush, other.brush] {
     range = between(value_of(a), value_of(b))

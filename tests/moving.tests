@@ -2,14 +2,14 @@
 
 import chartbrush { Axes, Axis, BrushId, Inspector, Range, Sample, Scale, Series }
 import /core/fixtures { between, level, wholes }
-import ./scenes { Percent, Scene, brink, has_landed, inspect, spot, value_of }
+import ./scenes { Percent, Scene, brink, has_landed, inspect_scene, spot, value_of }
 
 // A brush that's being moved, with its range from before and the pixel where it was grabbed.
 data Move { inspector: Inspector, id: BrushId, original: Range, grabbed: F64 }
 
 // Returns none if the scene has no body of a brush in view to grab.
 fn start_move(scene: Scene) -> Move? {
-  var inspector = try inspect(scene)
+  var inspector = try inspect_scene(scene)
   axis = inspector.axes().x
   original = try Range.of(value_of(scene.brush.0), value_of(scene.brush.1))
   id = inspector.add_brush(original)

@@ -3,7 +3,7 @@
 
 import chartbrush { Axes, Axis, BrushPart, Event, Inspector, Options, Pixel, Range }
 import /core/fixtures { between }
-import ./scenes { Percent, Scene, Tenths, inspect, spot, value_of }
+import ./scenes { Percent, Scene, Tenths, inspect_scene, spot, value_of }
 
 const width = 32
 
@@ -104,7 +104,7 @@ test "a press between the edges of a brush that overlaps no other takes that one
   scene: Scene,
   cuts: List<(Tenths, Bool)>,
 ) {
-  var inspector = inspect(scene) else return
+  var inspector = inspect_scene(scene) else return
   axis = inspector.axes().x
 
   // The brushes lie end to end, with some left out. Some have no width.
@@ -133,7 +133,7 @@ test "away from its edges, a drag does what it would without a brush that covers
   margins: (Margin, Margin),
   drags: List<(Percent, Percent)>,
 ) {
-  var without = inspect(scene) else return
+  var without = inspect_scene(scene) else return
   (a, b) = (value_of(scene.brush.0), value_of(scene.brush.1))
   _ = without.add_brush(between(a, b))
 

@@ -42,7 +42,7 @@ pub fn value_of(tenths: Tenths) -> F64 { F64(tenths) / 10.0 }
 pub fn spot(x: F64) -> Pixel { Pixel { x, y: 0.0 } }
 
 // The chart without its brush, or none if the view is empty.
-pub fn inspect(scene: Scene) -> Inspector? {
+pub fn inspect_scene(scene: Scene) -> Inspector? {
   if scene.view.0 == scene.view.1 { return none }
   scale: Scale = match scene.spread {
     :linear => :linear

@@ -1,7 +1,7 @@
 // Draws and resizes brushes on generated charts, and compares their edges with the points' pixels.
 
 import chartbrush { BrushId, Inspector, Range }
-import ./scenes { Percent, Scene, Tenths, Width, inspect, spot, value_of }
+import ./scenes { Percent, Scene, Tenths, Width, inspect_scene, spot, value_of }
 
 fn xs_in_view(inspector: Inspector) -> List<F64> {
   xs = inspector.series().flat_map(line => line.points.map(point => point.x))
@@ -35,7 +35,7 @@ test "a drawn brush runs from the press to the release, unless that's a click" (
   stop: Percent,
   others: List<Percent>,
 ) {
-  fresh = inspect(scene) else return
+  fresh = inspect_scene(scene) else return
   fixed = F64(stop * scene.width) / 100.0
   for other in pixels_to_try(fresh, others) + [fixed - 3.0, fixed + 2.9] {
     for (from, to) in [(fixed, other), (other, fixed)] {
@@ -79,7 +79,7 @@ data Resize {
 
 // Returns none if a press there doesn't grab that edge of the scene's brush.
 fn start_resize(scene: Scene, is_low: Bool, beside: Beside) -> Resize? {
-  var inspector = try inspect(scene)
+  var inspector = try inspect_scene(scene)
   original = try Range.of(value_of(scene.brush.0), value_of(scene.brush.1))
   id = inspector.add_brush(original)
   (edge, anchor) = if is_low {
@@ -155,7 +155,7 @@ test "a resized edge keeps its distance from the pointer and the other stays put
   resize.check_move(resize.grabbed + 3.0)
   resize.check_moves(stops)
 
-  zoomed = inspect(Scene { ..scene, view: next_view, width: next_width }) else return
+  zoomed = inspect_scene(Scene { ..scene, view: next_view, width: next_width }) else return
   resize.inspector.set_axes(zoomed.axes())
   resize.check_move(-50.0)
   resize.check_moves(stops)
