@@ -1,8 +1,9 @@
 // Laws about several calls, each written as a function that makes them. Users can't import this.
 
 import ./chartbrush { Axes, Axis, BrushId, Event, Inspector, Key, Outcome, Pixel, PointId, Series }
-import ./core/brushes { drawn_to, spans }
+import ./core/brushes { drawn_to }
 import ./core/chart { is_scroll }
+import ./core/landing { spans }
 import ./core/navigation { Way, next_stop, scroll_keeps_stops, step_back, stops_from }
 import ./core/picking { is_fair }
 import ./core/readout { shows }

@@ -3,12 +3,11 @@
 import ./axis { Axis }
 import ./chart { Chart, Distance }
 import ./grabbing { Grab }
+import ./landing {
+  is_close, is_offset, land_carried_brush, land_drawn_edge, land_key_edge, land_moved_brush,
+  land_resized_edge, only, spans,
+}
 import ./range { Edge, Range }
-
-// Pixels that are this close are taken to be the same.
-const same_spot = 0.001
-
-const half_pixel = 0.5
 
 // An id is never used again after its brush is removed.
 pub type BrushId = distinct Int
@@ -81,11 +80,6 @@ pub spec fn Brushes.holds_edge(self, range: Range, axis: Axis, x: F64) -> Bool {
     and is_offset(axis, edge, offset, x)
 }
 
-// Whether an edge is in view, and is drawn just this many pixels past x.
-spec fn is_offset(axis: Axis, edge: F64, offset: F64, x: F64) -> Bool {
-  axis.to_pixel(edge) is some(home) and identical(offset, home - x)
-}
-
 // What the keys hold, apart from where the crosshair has gone since.
 pub spec fn Brushes.key_grip(self) -> (BrushId, KeyAction, F64)? {
   if @drag is some(drag) and drag.hold is :keys(hold) {
@@ -108,24 +102,6 @@ pub spec fn Brushes.is_drawing(self, axis: Axis) -> Bool {
     and spans(axis, hold.range, hold.first_x, hold.first_x)
     and drag.draft is some(draft)
     and spans(axis, draft, hold.first_x, hold.last_x)
-}
-
-// Whether a range has both values, and goes beyond them by no more than rounding.
-pub spec fn spans(axis: Axis, range: Range, a: F64, b: F64) -> Bool {
-  opaque
-
-  range.has(a)
-    and range.has(b)
-    and (is_close(axis, range.low, a) or is_close(axis, range.low, b))
-    and (is_close(axis, range.high, a) or is_close(axis, range.high, b))
-}
-
-// Four floats at the size of x, or the axis's allowance for rounding as a share of its view.
-spec fn is_close(axis: Axis, end: F64, x: F64) -> Bool {
-  per_pixel = (axis.values.high - axis.values.low) / (axis.pixels.high - axis.pixels.low)
-  end == x
-    or (end - x).abs() <= 4.0 * F64.epsilon() * x.abs()
-    or (end - x).abs() <= axis.rounding * per_pixel
 }
 
 // The crosshair's x may be a zero of the other sign from the one that the brush last followed.
@@ -230,7 +206,7 @@ pub fn Brushes.press(edit self, chart: Chart, x: F64, grab: Grab?) {
   id = grab?.brush.id else @new_id()
   axis = chart.axes.x
   grip: Grip = match grab {
-    none => :drawing(edge_at(chart, x))
+    none => :drawing(land_drawn_edge(chart, x))
     some(Grab { brush, part: :body }) => :carrying(brush.range, axis.to_value(x))
     some(Grab { brush, part }) => {
       Range { low, high } = brush.range
@@ -262,15 +238,17 @@ pub fn Brushes.drag_to(edit self, chart: Chart, x: F64, threshold: Distance) {
   if drag.draft is none and (x - hold.pressed_x).abs() < threshold { return }
 
   drag.draft = match hold.grip {
-    :drawing(anchor) => anchor.covering(edge_at(chart, x))
-    :resizing(anchor, edge, offset) => only(anchor).covering(resized_edge(chart, edge, offset, x))
-    :carrying(range, grabbed) => carry(chart, range, grabbed, x) else drag.draft else range
+    :drawing(anchor) => anchor.covering(land_drawn_edge(chart, x))
+    :resizing(anchor, edge, offset) =>
+      only(anchor).covering(land_resized_edge(chart, edge, offset, x))
+    :carrying(range, grabbed) =>
+      land_carried_brush(chart, range, grabbed, x) else drag.draft else range
   }
 }
 
 // Begins a new brush with the keys, at the crosshair's x.
 pub fn Brushes.begin_at(edit self, chart: Chart, x: F64) {
-  range = key_edge(chart, x)
+  range = land_key_edge(chart, x)
   id = @new_id()
   hold = KeyHold { action: :drawing, range, first_x: x, last_x: x }
   @drag = Drag { id, hold: :keys(hold), draft: range }
@@ -297,11 +275,11 @@ pub fn Brushes.follow(edit self, chart: Chart, x: F64) {
   hold.last_x = x
   range = hold.range
   drag.draft = match hold.action {
-    :drawing => range.covering(key_edge(chart, x))
+    :drawing => range.covering(land_key_edge(chart, x))
     _ if x == hold.first_x => range
-    :moving => slide(chart, range, hold.first_x, x) else drag.draft else range
-    :resizing(:low) => only(range.high).covering(key_edge(chart, x))
-    :resizing(:high) => only(range.low).covering(key_edge(chart, x))
+    :moving => land_moved_brush(chart, range, hold.first_x, x) else drag.draft else range
+    :resizing(:low) => only(range.high).covering(land_key_edge(chart, x))
+    :resizing(:high) => only(range.low).covering(land_key_edge(chart, x))
   }
 }
 
@@ -321,123 +299,3 @@ pub fn Brushes.release(edit self) -> BrushId? {
 }
 
 pub fn Brushes.cancel(edit self) { @drag = none }
-
-// The values that an edge at a pixel has to cover. Within half a pixel of a point, it lands there,
-// so that rounding can't leave out a point that the edge was on.
-fn edge_at(chart: Chart, x: F64) -> Range {
-  axis = chart.axes.x
-  value = axis.to_value(x)
-  if x <= axis.pixels.low or x >= axis.pixels.high { return only(value) }
-
-  // The nearer of a series' two neighbors may be out of view or out of reach when the other isn't.
-  neighbors = chart.series.flat_map(line => line.around(value).map(point => point.x))
-  in_reach =
-    neighbors.filter(other => axis.values.has(other) and axis.is_within(other, x, half_pixel))
-  nearest = in_reach.min_by(other => (other - value).abs()) else return only(value)
-  land_on(chart, nearest)
-}
-
-// The values that a resized edge has to cover, when the pointer is at x.
-fn resized_edge(chart: Chart, edge: F64, offset: F64, x: F64) -> Range {
-  claim if chart.axes.x.pixels.has(x) and is_offset(chart.axes.x, edge, offset, x) {
-    identical(result.low, edge) and identical(result.high, edge)
-  }
-
-  axis = chart.axes.x
-
-  // The offset is finite, so taking it from itself leaves 0.
-  prove if axis.to_pixel(edge) is some(home) and axis.pixels.has(x) { (home - x).abs() <= 1e10 }
-
-  // Back where its old value is drawn, it has that value, whatever points or ends are near.
-  if axis.to_pixel(edge) is some(home) and (home - x - offset).abs() <= same_spot + axis.rounding {
-    return only(edge)
-  }
-
-  // A pointer that's at an end takes the edge there, since it may have no room to go further.
-  Range { low, high } = axis.pixels
-  if x <= low or x >= high { return edge_at(chart, x) }
-
-  // The offset is rounded, which mustn't keep the edge short of an end.
-  pixel = x + offset
-  if pixel <= low + axis.rounding { return edge_at(chart, low) }
-  if pixel >= high - axis.rounding { return edge_at(chart, high) }
-  edge_at(chart, pixel)
-}
-
-// The range of a brush that's carried to a pixel, or none if the scale has no place for an end.
-fn carry(chart: Chart, range: Range, grabbed: F64, x: F64) -> Range? {
-  axis = chart.axes.x
-  to = axis.to_value(x)
-
-  // Back where it was grabbed, a brush has its old range, whatever points are near its edges.
-  if axis.is_within(to, axis.project(grabbed), same_spot) { return range }
-  slide(chart, range, grabbed, to)
-}
-
-// Slides a range as far as it is from one value to another, and lands its edges.
-fn slide(chart: Chart, range: Range, from: F64, to: F64) -> Range? {
-  slid = try chart.axes.x.slide(range, from, to)
-  land_edge(chart, slid.low).covering(land_edge(chart, slid.high))
-}
-
-// A moved edge lands on the nearest point in view that's within half a pixel. It may be off the
-// plot, where it only lands on a point that rounding made it miss.
-fn land_edge(chart: Chart, edge: F64) -> Range {
-  axis = chart.axes.x
-  pixel = axis.project(edge)
-
-  // The neighbors of an edge that's off the plot may not include the nearest point in view.
-  neighbors =
-    chart.series.flat_map(line => line.around(edge) + line.around(axis.values.nearest(edge)))
-
-  in_reach = neighbors.filter(point => {
-    reach = if axis.values.has(point.x) { half_pixel } else { same_spot }
-    axis.is_within(point.x, pixel, reach)
-  })
-
-  nearest = in_reach.min_by(point => (axis.project(point.x) - pixel).abs()) else return only(edge)
-  land_on(chart, nearest.x)
-}
-
-// An edge on a point is also on those whose x differs only by rounding, as 3 * 0.1 does from 0.3.
-fn land_on(chart: Chart, x: F64) -> Range {
-  axis = chart.axes.x
-  pixel = axis.project(x)
-  take_in(chart, x, other => axis.is_within(other, pixel, 0.0))
-}
-
-// The values that an edge at the crosshair's x has to cover. Unlike a pointer, it can be anywhere.
-fn key_edge(chart: Chart, x: F64) -> Range {
-  claim spans(chart.axes.x, result, x, x)
-
-  take_in(chart, x, other => chart.axes.x.is_rounding_of(other, x))
-}
-
-// The range of x and the points around it that count as the same.
-fn take_in(chart: Chart, x: F64, is_same: pure fn(F64) -> Bool) -> Range {
-  claim result.has(x)
-  claim (result.low == x or is_same(result.low)) and (result.high == x or is_same(result.high))
-
-  var landed = only(x)
-  for line in chart.series {
-    invariant landed.has(x)
-    invariant landed.low == x or is_same(landed.low)
-    invariant landed.high == x or is_same(landed.high)
-
-    points = line.points
-    start = points.partition_point(point => point.x < x and not is_same(point.x))
-    end = points.partition_point(point => point.x <= x or is_same(point.x))
-    if start < end {
-      prove points[start].x >= x or is_same(points[start].x)
-      prove points[end - 1].x <= x or is_same(points[end - 1].x)
-      (low, high) = (min(landed.low, points[start].x), max(landed.high, points[end - 1].x))
-      landed = Range.of(low, high) else panic("every point is finite")
-    }
-  }
-
-  landed
-}
-
-fn only(value: F64) -> Range {
-  Range.of(value, value) else panic("every edge and point is finite")
-}
