@@ -3,31 +3,14 @@
 import ./axis { Axis }
 import ./chart { Chart, Distance }
 import ./grabbing { Grab }
-import ./landing {
-  is_close, is_offset, land_carried_brush, land_drawn_edge, land_key_edge, land_moved_brush,
-  land_resized_edge, only, spans,
-}
+import ./landing { is_close, land_key_edge, land_moved_brush, only, spans }
+import ./pointer_drag { PointerHold }
 import ./range { Edge, Range }
 
 // An id is never used again after its brush is removed.
 pub type BrushId = distinct Int
 
 pub data Brush { id: BrushId, range: Range }
-
-// Drawing and resizing both stretch a brush from the edge that stays put. A resize keeps the held
-// edge's old value, and how many pixels past the pointer it was at the press. A move carries the
-// original range by the value that was under the pointer, so that rounding doesn't build up.
-type Grip =
-  | drawing(anchor: Range)
-  | resizing(anchor: F64, edge: F64, offset: F64)
-  | carrying(range: Range, grabbed: F64)
-
-type PointerHold {
-  grip: Grip,
-  pressed_x: F64,
-  last_x: F64,
-  clicked: BrushId?,  // The brush that becomes active if the press turns out to be a click.
-}
 
 pub type KeyAction = drawing | moving | resizing(Edge)
 
@@ -72,12 +55,7 @@ pub spec fn Brushes.held(self) -> BrushId? { @drag?.id }
 
 // Whether the drag holds an edge of a range, as a press at x on this axis took it.
 pub spec fn Brushes.holds_edge(self, range: Range, axis: Axis, x: F64) -> Bool {
-  @drag is some(drag)
-    and drag.hold is :pointer(hold)
-    and hold.grip is :resizing(anchor, edge, offset)
-    and ((edge == range.low and anchor == range.high)
-      or (edge == range.high and anchor == range.low))
-    and is_offset(axis, edge, offset, x)
+  @drag is some(drag) and drag.hold is :pointer(hold) and hold.holds_edge(range, axis, x)
 }
 
 // What the keys hold, apart from where the crosshair has gone since.
@@ -204,19 +182,8 @@ pub fn Brushes.press(edit self, chart: Chart, x: F64, grab: Grab?) {
   proved require if grab is some(taken) { @settled.has(taken.brush.id) }
 
   id = grab?.brush.id else @new_id()
-  axis = chart.axes.x
-  grip: Grip = match grab {
-    none => :drawing(land_drawn_edge(chart, x))
-    some(Grab { brush, part: :body }) => :carrying(brush.range, axis.to_value(x))
-    some(Grab { brush, part }) => {
-      Range { low, high } = brush.range
-      (anchor, edge) = if part == :low_edge { (high, low) } else { (low, high) }
-      :resizing(anchor, edge, axis.nearest_pixel(edge) - x)
-    }
-  }
-
-  clicked = grab?.brush.id else @newest_covering(axis)
-  @drag = Drag { id, hold: :pointer(PointerHold { grip, pressed_x: x, last_x: x, clicked }) }
+  clicked = grab?.brush.id else @newest_covering(chart.axes.x)
+  @drag = Drag { id, hold: :pointer(PointerHold(chart, x, grab, clicked)) }
 }
 
 // A brush that covers the view has no body to grab, but can still be clicked.
@@ -232,18 +199,7 @@ fn Brushes.newest_covering(self, axis: Axis) -> BrushId? {
 pub fn Brushes.drag_to(edit self, chart: Chart, x: F64, threshold: Distance) {
   edit drag = @drag else return
   :pointer(hold) = edit drag.hold else return
-
-  // After a zoom, a pointer that hasn't moved is over another value, and the brush mustn't follow.
-  if replace(edit hold.last_x, x) == x { return }
-  if drag.draft is none and (x - hold.pressed_x).abs() < threshold { return }
-
-  drag.draft = match hold.grip {
-    :drawing(anchor) => anchor.covering(land_drawn_edge(chart, x))
-    :resizing(anchor, edge, offset) =>
-      only(anchor).covering(land_resized_edge(chart, edge, offset, x))
-    :carrying(range, grabbed) =>
-      land_carried_brush(chart, range, grabbed, x) else drag.draft else range
-  }
+  drag.draft = hold.drag_to(chart, x, threshold, drag.draft)
 }
 
 // Begins a new brush with the keys, at the crosshair's x.
