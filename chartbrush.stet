@@ -11,6 +11,7 @@ import ./core/axis
 import ./core/brushes { Brushes }
 import ./core/chart { Chart, has_y_axes }
 import ./core/grabbing { grab_at }
+import ./core/key_drag
 import ./core/navigation { Step, entry_point, next_stop, outermost_point, take_step }
 import ./core/picking { is_fair, pick, pick_on_line }
 import ./core/range
@@ -44,7 +45,7 @@ pub type Brush = brushes.Brush
 pub type BrushId = brushes.BrushId
 pub type BrushPart = grabbing.BrushPart
 pub type Grab = grabbing.Grab
-pub type KeyAction = brushes.KeyAction
+pub type KeyAction = key_drag.KeyAction
 pub type KeyDrag = brushes.KeyDrag
 
 // These are all in pixels.

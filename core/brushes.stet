@@ -1,24 +1,20 @@
-// The brushes, and the drag that's under way. Every range here is in data values.
+// Stores the brushes, and the draft of the one that's being dragged. Every range here is in data
+// values. pointer_drag.stet and key_drag.stet work out the drafts.
 
 import ./axis { Axis }
 import ./chart { Chart, Distance }
 import ./grabbing { Grab }
-import ./landing { is_close, land_key_edge, land_moved_brush, only, spans }
+import ./key_drag { KeyAction, KeyHold }
+import ./landing { is_close, land_key_edge, spans }
 import ./pointer_drag { PointerHold }
-import ./range { Edge, Range }
+import ./range { Range }
 
 // An id is never used again after its brush is removed.
 pub type BrushId = distinct Int
 
 pub data Brush { id: BrushId, range: Range }
 
-pub type KeyAction = drawing | moving | resizing(Edge)
-
 pub data KeyDrag { id: BrushId, action: KeyAction }
-
-// The keys follow the crosshair's x, which is a value and not a pixel. The range and the first x
-// are from when they took hold.
-type KeyHold { action: KeyAction, range: Range, first_x: F64, last_x: F64 }
 
 type Hold = pointer(PointerHold) | keys(KeyHold)
 
@@ -49,55 +45,6 @@ pub type Brushes {
     }
   }
   claim every method { @next_id >= old @next_id }
-
-// The brush that's being dragged, or the id that one which is being drawn will have.
-pub spec fn Brushes.held(self) -> BrushId? { @drag?.id }
-
-// Whether the drag holds an edge of a range, as a press at x on this axis took it.
-pub spec fn Brushes.holds_edge(self, range: Range, axis: Axis, x: F64) -> Bool {
-  @drag is some(drag) and drag.hold is :pointer(hold) and hold.holds_edge(range, axis, x)
-}
-
-// What the keys hold, apart from where the crosshair has gone since.
-pub spec fn Brushes.key_grip(self) -> (BrushId, KeyAction, F64)? {
-  if @drag is some(drag) and drag.hold is :keys(hold) {
-    (drag.id, hold.action, hold.first_x)
-  } else {
-    none
-  }
-}
-
-// Whether a key drag, if there is one, has followed the crosshair to x.
-pub spec fn Brushes.has_followed(self, x: F64) -> Bool {
-  if @drag is some(drag) and drag.hold is :keys(hold) { hold.last_x == x }
-}
-
-// Whether the keys are drawing a brush, which runs from where they began to where they last were.
-pub spec fn Brushes.is_drawing(self, axis: Axis) -> Bool {
-  @drag is some(drag)
-    and drag.hold is :keys(hold)
-    and hold.action == :drawing
-    and spans(axis, hold.range, hold.first_x, hold.first_x)
-    and drag.draft is some(draft)
-    and spans(axis, draft, hold.first_x, hold.last_x)
-}
-
-// The crosshair's x may be a zero of the other sign from the one that the brush last followed.
-pub proof fn drawn_to(brushes: Brushes, axis: Axis, x: F64) {
-  require brushes.is_drawing(axis) and brushes.has_followed(x)
-
-  claim brushes.key_grip() is some((id, _, first_x))
-    and brushes.range(id) is some(range)
-    and spans(axis, range, first_x, x)
-
-  if brushes.drag is some(drag) and drag.hold is :keys(hold) {
-    prove identical(hold.last_x, x) or (hold.last_x == 0.0 and x == 0.0)
-    prove every end: F64 { is_close(axis, end, hold.last_x) == is_close(axis, end, x) }
-  }
-}
-
-// Whether an id has ever been given out.
-pub spec fn Brushes.has_used(self, id: BrushId) -> Bool { Int(id) <= @next_id }
 
 pub fn Brushes.new() -> Brushes { Brushes {} }
 
@@ -130,15 +77,7 @@ pub fn Brushes.is_key_drag(self) -> Bool { @drag is some(drag) and drag.hold is 
 pub fn Brushes.key_drag(self) -> KeyDrag? {
   drag = try @drag
   :keys(hold) = drag.hold else return none
-
-  // An edge that has crossed the other has changed sides.
-  action: KeyAction = match hold.action {
-    :resizing(:low) if hold.last_x > hold.range.high => :resizing(:high)
-    :resizing(:high) if hold.last_x < hold.range.low => :resizing(:low)
-    else => hold.action
-  }
-
-  KeyDrag { id: drag.id, action }
+  KeyDrag { id: drag.id, action: hold.current_action() }
 }
 
 pub fn Brushes.add(edit self, range: Range) -> BrushId {
@@ -206,16 +145,14 @@ pub fn Brushes.drag_to(edit self, chart: Chart, x: F64, threshold: Distance) {
 pub fn Brushes.begin_at(edit self, chart: Chart, x: F64) {
   range = land_key_edge(chart, x)
   id = @new_id()
-  hold = KeyHold { action: :drawing, range, first_x: x, last_x: x }
-  @drag = Drag { id, hold: :keys(hold), draft: range }
+  @drag = Drag { id, hold: :keys(KeyHold(:drawing, range, x)), draft: range }
 }
 
 // Takes hold of a brush with the keys, which have put the crosshair at x.
 pub fn Brushes.take_hold(edit self, brush: Brush, action: KeyAction, x: F64) {
   proved require action != :drawing and identical(@settled.get(brush.id), brush.range)
 
-  hold = KeyHold { action, range: brush.range, first_x: x, last_x: x }
-  @drag = Drag { id: brush.id, hold: :keys(hold) }
+  @drag = Drag { id: brush.id, hold: :keys(KeyHold(action, brush.range, x)) }
 }
 
 // Has a brush that the keys hold follow the crosshair to an x.
@@ -224,19 +161,7 @@ pub fn Brushes.follow(edit self, chart: Chart, x: F64) {
 
   edit drag = @drag else return
   :keys(hold) = edit drag.hold else return
-
-  // After a zoom or new data, the same x could give another range.
-  if x == hold.last_x { return }
-
-  hold.last_x = x
-  range = hold.range
-  drag.draft = match hold.action {
-    :drawing => range.covering(land_key_edge(chart, x))
-    _ if x == hold.first_x => range
-    :moving => land_moved_brush(chart, range, hold.first_x, x) else drag.draft else range
-    :resizing(:low) => only(range.high).covering(land_key_edge(chart, x))
-    :resizing(:high) => only(range.low).covering(land_key_edge(chart, x))
-  }
+  drag.draft = hold.follow(chart, x, drag.draft)
 }
 
 // Ends the drag, and returns the brush that it drew or changed, if any.
@@ -255,3 +180,52 @@ pub fn Brushes.release(edit self) -> BrushId? {
 }
 
 pub fn Brushes.cancel(edit self) { @drag = none }
+
+// Whether an id has ever been given out.
+pub spec fn Brushes.has_used(self, id: BrushId) -> Bool { Int(id) <= @next_id }
+
+// The brush that's being dragged, or the id that one which is being drawn will have.
+pub spec fn Brushes.held(self) -> BrushId? { @drag?.id }
+
+// Whether the drag holds an edge of a range, as a press at x on this axis took it.
+pub spec fn Brushes.holds_edge(self, range: Range, axis: Axis, x: F64) -> Bool {
+  @drag is some(drag) and drag.hold is :pointer(hold) and hold.holds_edge(range, axis, x)
+}
+
+// What the keys hold, apart from where the crosshair has gone since.
+pub spec fn Brushes.key_grip(self) -> (BrushId, KeyAction, F64)? {
+  if @drag is some(drag) and drag.hold is :keys(hold) {
+    (drag.id, hold.action, hold.first_x)
+  } else {
+    none
+  }
+}
+
+// Whether a key drag, if there is one, has followed the crosshair to x.
+pub spec fn Brushes.has_followed(self, x: F64) -> Bool {
+  if @drag is some(drag) and drag.hold is :keys(hold) { hold.last_x == x }
+}
+
+// Whether the keys are drawing a brush, which runs from where they began to where they last were.
+pub spec fn Brushes.is_drawing(self, axis: Axis) -> Bool {
+  @drag is some(drag)
+    and drag.hold is :keys(hold)
+    and hold.action == :drawing
+    and spans(axis, hold.range, hold.first_x, hold.first_x)
+    and drag.draft is some(draft)
+    and spans(axis, draft, hold.first_x, hold.last_x)
+}
+
+// The crosshair's x may be a zero of the other sign from the one that the brush last followed.
+pub proof fn drawn_to(brushes: Brushes, axis: Axis, x: F64) {
+  require brushes.is_drawing(axis) and brushes.has_followed(x)
+
+  claim brushes.key_grip() is some((id, _, first_x))
+    and brushes.range(id) is some(range)
+    and spans(axis, range, first_x, x)
+
+  if brushes.drag is some(drag) and drag.hold is :keys(hold) {
+    prove identical(hold.last_x, x) or (hold.last_x == 0.0 and x == 0.0)
+    prove every end: F64 { is_close(axis, end, hold.last_x) == is_close(axis, end, x) }
+  }
+}
