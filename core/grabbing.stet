@@ -3,10 +3,22 @@
 import ./axis { Axis }
 import ./brushes { Brush, BrushId }
 import ./chart { Distance }
-import ./range { Range }
+import ./range { Edge, Range }
 
 // The low edge is the one with the lower value, whichever side of the screen it's on.
 pub type BrushPart = low_edge | high_edge | body
+
+fn BrushPart.of(edge: Edge) -> BrushPart {
+  if edge == :low { :low_edge } else { :high_edge }
+}
+
+internal fn BrushPart.edge(self) -> Edge? {
+  match self {
+    :low_edge => :low
+    :high_edge => :high
+    :body => none
+  }
+}
 
 pub data Grab { brush: Brush, part: BrushPart }
 
@@ -93,32 +105,45 @@ fn innermost_edges(candidates: [Candidate]) -> (F64, F64)? {
   inner
 }
 
+// The part of one brush that a press would take, if there were no others. An edge has to be in view
+// and within reach.
 fn candidate(brush: Brush, axis: Axis, x: F64, edge_reach: Distance) -> Candidate? {
   claim (result?.is_inside == true) == is_pressed_in(brush.range, axis, x)
 
   pixels = try axis.pixels_of(brush.range)
   width = pixels.high - pixels.low
   is_inside = (pixels.nearest(x) - x).abs() <= axis.rounding
-
-  // A narrow brush keeps its middle half to be moved by.
-  reach = if is_inside { min(edge_reach, width / 4.0) } else { edge_reach }
-  is_on_left = x + axis.rounding < pixels.low + width / 2.0
-
-  // If only one edge is in view, it's that one, even where no width is left to tell the sides by.
-  (has_low, has_high) = (axis.values.has(brush.range.low), axis.values.has(brush.range.high))
-  is_low = if has_low == has_high { is_on_left != axis.is_reversed() } else { has_low }
-  (part, value) = if is_low {
-    (BrushPart.low_edge, brush.range.low)
-  } else {
-    (BrushPart.high_edge, brush.range.high)
-  }
-
-  if axis.to_pixel(value) is some(edge) and (edge - x).abs() <= reach + axis.rounding {
-    return Candidate { grab: Grab { brush, part }, distance: (edge - x).abs(), is_inside, width }
+  edge = edge_meant(brush.range, pixels, axis, x)
+  if axis.to_pixel(brush.range.value_at(edge)) is some(pixel) {
+    distance = (pixel - x).abs()
+    if distance <= reach_of_edge(edge_reach, width, is_inside) + axis.rounding {
+      return Candidate {
+        grab: Grab { brush, part: BrushPart.of(edge) },
+        distance,
+        is_inside,
+        width,
+      }
+    }
   }
 
   if not is_inside { return none }
   Candidate { grab: Grab { brush, part: :body }, distance: F64.infinity(), is_inside, width }
+}
+
+// The edge on the pointer's side of a brush that's drawn at these pixels. If only one edge is in
+// view, it's that one, even where no width is left to tell the sides by.
+fn edge_meant(range: Range, pixels: Range, axis: Axis, x: F64) -> Edge {
+  (has_low, has_high) = (axis.values.has(range.low), axis.values.has(range.high))
+  if has_low and not has_high { return :low }
+  if has_high and not has_low { return :high }
+
+  is_on_left = x + axis.rounding < pixels.low + (pixels.high - pixels.low) / 2.0
+  if is_on_left != axis.is_reversed() { :low } else { :high }
+}
+
+// A narrow brush keeps its middle half to be moved by.
+fn reach_of_edge(edge_reach: Distance, width: F64, is_inside: Bool) -> F64 {
+  if is_inside { min(edge_reach, width / 4.0) } else { edge_reach }
 }
 
 // Whether x is on the part of a range that's in view, rounding aside.

@@ -30,8 +30,7 @@ pub fn KeyHold.follow(edit self, chart: Chart, x: F64, draft: Range?) -> Range? 
     :drawing => @range.covering(land_key_edge(chart, x))
     _ if x == @first_x => @range
     :moving => land_moved_brush(chart, @range, @first_x, x) else draft else @range
-    :resizing(:low) => only(@range.high).covering(land_key_edge(chart, x))
-    :resizing(:high) => only(@range.low).covering(land_key_edge(chart, x))
+    :resizing(held) => only(@range.value_at(held.opposite())).covering(land_key_edge(chart, x))
   }
 }
 

@@ -28,11 +28,12 @@ pub fn PointerHold.new(chart: Chart, x: F64, grab: Grab?, clicked: BrushId?) -> 
   axis = chart.axes.x
   grip: Grip = match grab {
     none => :drawing(land_drawn_edge(chart, x))
-    some(Grab { brush, part: :body }) => :carrying(brush.range, axis.to_value(x))
-    some(Grab { brush, part }) => {
-      Range { low, high } = brush.range
-      (anchor, edge) = if part == :low_edge { (high, low) } else { (low, high) }
-      :resizing(anchor, edge, axis.nearest_pixel(edge) - x)
+    some(Grab { brush, part }) => match part.edge() {
+      none => :carrying(brush.range, axis.to_value(x))
+      some(held) => {
+        edge = brush.range.value_at(held)
+        :resizing(brush.range.value_at(held.opposite()), edge, axis.nearest_pixel(edge) - x)
+      }
     }
   }
 

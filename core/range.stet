@@ -5,6 +5,10 @@ pub type Range { pub readonly low: F64, pub readonly high: F64 }
 // The low edge is the one with the lower value, whichever side of the screen it's on.
 pub type Edge = low | high
 
+internal fn Edge.opposite(self) -> Edge {
+  if self == :low { :high } else { :low }
+}
+
 // The ends may come in either order. Returns none if one of them isn't finite.
 pub fn Range.of(a: F64, b: F64) -> Range? {
   claim (result is not none) == (a.is_finite() and b.is_finite())
@@ -15,6 +19,10 @@ pub fn Range.of(a: F64, b: F64) -> Range? {
 }
 
 pub fn Range.has(self, value: F64) -> Bool { @low <= value <= @high }
+
+internal fn Range.value_at(self, edge: Edge) -> F64 {
+  if edge == :low { @low } else { @high }
+}
 
 // The smallest range that holds both.
 pub fn Range.covering(self, other: Range) -> Range {
