@@ -25,15 +25,6 @@ pub data Grab { brush: Brush, part: BrushPart }
 // The distance is to the edge that's grabbed, and is infinite for a body.
 data Candidate { grab: Grab, distance: F64, is_inside: Bool, width: F64 }
 
-// The nearest edge wins, and where two brushes meet, the one that the pointer is in. Among bodies
-// it's the narrowest, so that a wide brush can't bury a narrow one, and then the newest.
-fn Candidate.beats(self, older: Candidate, rounding: F64) -> Bool {
-  if @distance + rounding < older.distance { return true }
-  if older.distance + rounding < @distance { return false }
-  if @is_inside != older.is_inside { return @is_inside }
-  @width <= older.width + rounding
-}
-
 // The brushes come oldest first.
 pub fn grab_at(brushes: [Brush], axis: Axis, x: F64, edge_reach: Distance) -> Grab? {
   claim if result is some(grab) {
@@ -62,7 +53,7 @@ pub fn grab_at(brushes: [Brush], axis: Axis, x: F64, edge_reach: Distance) -> Gr
   }
 
   candidates = brushes.filter_map(brush => candidate(brush, axis, x, edge_reach))
-  inner = innermost_edges(candidates)
+  pressed = innermost_edges(candidates)
   prove every brush in brushes {
     if is_pressed_in(brush.range, axis, x) {
       any found in candidates { found.is_inside and identical(found.grab.brush, brush) }
@@ -71,12 +62,7 @@ pub fn grab_at(brushes: [Brush], axis: Axis, x: F64, edge_reach: Distance) -> Gr
 
   var best: Candidate? = none
   for next in candidates {
-    range = next.grab.brush.range
-    if next.grab.part == :body and axis.is_covered_by(range) { continue }
-    if not next.is_inside and inner is some((low, high)) {
-      if not (axis.is_below(low, range.high) and axis.is_below(range.low, high)) { continue }
-    }
-
+    if next.is_covering_body(axis) or next.is_only_a_neighbor(pressed, axis) { continue }
     if best is some(older) and not next.beats(older, axis.rounding) { continue }
     best = next
   }
@@ -84,22 +70,53 @@ pub fn grab_at(brushes: [Brush], axis: Axis, x: F64, edge_reach: Distance) -> Gr
   best?.grab
 }
 
-// The highest low edge and the lowest high edge of the brushes that the press is in. A range that
-// passes both overlaps all of those brushes.
-fn innermost_edges(candidates: [Candidate]) -> (F64, F64)? {
+// The nearest edge wins, and where two brushes meet, the one that the pointer is in. Among bodies
+// it's the narrowest, so that a wide brush can't bury a narrow one, and then the newest.
+fn Candidate.beats(self, older: Candidate, rounding: F64) -> Bool {
+  if @distance + rounding < older.distance { return true }
+  if older.distance + rounding < @distance { return false }
+  if @is_inside != older.is_inside { return @is_inside }
+  @width <= older.width + rounding
+}
+
+// A brush that covers the view has no body to drag, since it would seem not to move.
+fn Candidate.is_covering_body(self, axis: Axis) -> Bool {
+  @grab.part == :body and axis.is_covered_by(@grab.brush.range)
+}
+
+// A press that's inside some brushes can't take one that it's outside, unless that overlaps each.
+fn Candidate.is_only_a_neighbor(self, pressed: InnermostEdges?, axis: Axis) -> Bool {
+  not @is_inside and pressed is some(edges) and not edges.are_overlapped_by(@grab.brush.range, axis)
+}
+
+// The innermost edges of the brushes that a press is in. They aren't a range, since `highest_low`
+// is above `lowest_high` if two of those brushes share the press's pixel but no value.
+data InnermostEdges { highest_low: F64, lowest_high: F64 }
+
+// Whether a range overlaps every one of those brushes. Touching doesn't count, rounding aside.
+fn InnermostEdges.are_overlapped_by(self, range: Range, axis: Axis) -> Bool {
+  axis.is_below(@highest_low, range.high) and axis.is_below(range.low, @lowest_high)
+}
+
+// Returns none if the press is in no brush.
+fn innermost_edges(candidates: [Candidate]) -> InnermostEdges? {
   claim every found in candidates {
     if found.is_inside {
-      result is some((low, high))
-        and found.grab.brush.range.low <= low
-        and high <= found.grab.brush.range.high
+      result is some(edges)
+        and found.grab.brush.range.low <= edges.highest_low
+        and edges.lowest_high <= found.grab.brush.range.high
     }
   }
 
-  var inner: (F64, F64)? = none
+  var inner: InnermostEdges? = none
   for found in candidates {
     if not found.is_inside { continue }
     Range { low, high } = found.grab.brush.range
-    inner = if inner is some(edges) { (max(edges.0, low), min(edges.1, high)) } else { (low, high) }
+    inner = if inner is some(InnermostEdges { highest_low, lowest_high }) {
+      InnermostEdges { highest_low: max(highest_low, low), lowest_high: min(lowest_high, high) }
+    } else {
+      InnermostEdges { highest_low: low, lowest_high: high }
+    }
   }
 
   inner
