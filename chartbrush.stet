@@ -10,7 +10,7 @@ must only panic explicitly
 import ./core/axis
 import ./core/brushes { Brushes }
 import ./core/chart { Chart, has_y_axes }
-import ./core/grabbing { grab_at }
+import ./core/grabbing { grab_at, press_at }
 import ./core/key_drag
 import ./core/navigation { Step, entry_point, next_stop, outermost_point, take_step }
 import ./core/picking { is_fair, pick, pick_on_line }
@@ -361,7 +361,8 @@ fn Inspector.press_pointer(edit self, at: Pixel) -> Outcome {
     return if was_dragging { :handled } else { outcome }
   }
 
-  @brush_set.press(@chart, at.x, @grab_at(at))
+  press = press_at(@brushes(), @chart.axes.x, at.x, @options.edge_reach)
+  @brush_set.press(@chart, at.x, press)
   :handled
 }
 

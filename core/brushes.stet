@@ -3,7 +3,7 @@
 
 import ./axis { Axis }
 import ./chart { Chart, Distance }
-import ./grabbing { Grab }
+import ./grabbing { Press }
 import ./key_drag { KeyAction, KeyHold }
 import ./landing { is_close, land_key_edge, spans }
 import ./pointer_drag { PointerHold }
@@ -117,22 +117,11 @@ fn Brushes.new_id(edit self) -> BrushId {
 }
 
 // A press that grabs nothing begins a new brush.
-pub fn Brushes.press(edit self, chart: Chart, x: F64, grab: Grab?) {
-  proved require if grab is some(taken) { @settled.has(taken.brush.id) }
+pub fn Brushes.press(edit self, chart: Chart, x: F64, press: Press) {
+  proved require if press.grab is some(taken) { @settled.has(taken.brush.id) }
 
-  id = grab?.brush.id else @new_id()
-  clicked = grab?.brush.id else @newest_covering(chart.axes.x)
-  @drag = Drag { id, hold: :pointer(PointerHold(chart, x, grab, clicked)) }
-}
-
-// A brush that covers the view has no body to grab, but can still be clicked.
-fn Brushes.newest_covering(self, axis: Axis) -> BrushId? {
-  var newest: BrushId? = none
-  for id, range in @settled {
-    if axis.is_covered_by(range) { newest = id }
-  }
-
-  newest
+  id = press.grab?.brush.id else @new_id()
+  @drag = Drag { id, hold: :pointer(PointerHold(chart, x, press)) }
 }
 
 pub fn Brushes.drag_to(edit self, chart: Chart, x: F64, threshold: Distance) {
@@ -167,16 +156,21 @@ pub fn Brushes.follow(edit self, chart: Chart, x: F64) {
 // Ends the drag, and returns the brush that it drew or changed, if any.
 pub fn Brushes.release(edit self) -> BrushId? {
   drag = try @drag.take()
-  @active = if drag.draft is none and drag.hold is :pointer(hold) {
-    if hold.clicked is some(id) and @settled.has(id) { id } else { none }
-  } else {
-    drag.id
-  }
-
+  @active = @active_after(drag)
   range = try drag.draft
   if @settled.get(drag.id) == range { return none }
   @settled[drag.id] = range
   drag.id
+}
+
+// A drag makes its own brush active. A click makes active the one that was clicked, unless that has
+// been removed since the press.
+fn Brushes.active_after(self, drag: Drag) -> BrushId? {
+  if drag.draft is none and drag.hold is :pointer(hold) {
+    if hold.clicked is some(id) and @settled.has(id) { id } else { none }
+  } else {
+    drag.id
+  }
 }
 
 pub fn Brushes.cancel(edit self) { @drag = none }

@@ -22,10 +22,19 @@ internal fn BrushPart.edge(self) -> Edge? {
 
 pub data Grab { brush: Brush, part: BrushPart }
 
+// What a press leads to: the part that it grabs if it goes on to be a drag, and the brush that it
+// makes active if it turns out to be a click.
+pub data Press { grab: Grab?, clicked: BrushId? }
+
 // The distance is to the edge that's grabbed, and is infinite for a body.
 data Candidate { grab: Grab, distance: F64, is_inside: Bool, width: F64 }
 
-// The brushes come oldest first.
+// The brushes come oldest first, here and in `grab_at`.
+pub fn press_at(brushes: [Brush], axis: Axis, x: F64, edge_reach: Distance) -> Press {
+  grab = grab_at(brushes, axis, x, edge_reach)
+  Press { grab, clicked: grab?.brush.id else newest_covering(brushes, axis) }
+}
+
 pub fn grab_at(brushes: [Brush], axis: Axis, x: F64, edge_reach: Distance) -> Grab? {
   claim if result is some(grab) {
     any brush in brushes { identical(brush, grab.brush) }
@@ -82,6 +91,11 @@ fn Candidate.beats(self, older: Candidate, rounding: F64) -> Bool {
 // A brush that covers the view has no body to drag, since it would seem not to move.
 fn Candidate.is_covering_body(self, axis: Axis) -> Bool {
   @grab.part == :body and axis.is_covered_by(@grab.brush.range)
+}
+
+// Such a brush can still be clicked, where a press grabs nothing else.
+fn newest_covering(brushes: [Brush], axis: Axis) -> BrushId? {
+  brushes.last_where(brush => axis.is_covered_by(brush.range))?.id
 }
 
 // A press that's inside some brushes can't take one that it's outside, unless that overlaps each.

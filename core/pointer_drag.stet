@@ -3,7 +3,7 @@
 import ./axis { Axis }
 import ./brushes { BrushId }
 import ./chart { Chart, Distance }
-import ./grabbing { Grab }
+import ./grabbing { Grab, Press }
 import ./landing { is_offset, land_carried_brush, land_drawn_edge, land_resized_edge, only }
 import ./range { Range }
 
@@ -24,9 +24,9 @@ pub type PointerHold {
 }
 
 // A press that grabs nothing begins a new brush.
-pub fn PointerHold.new(chart: Chart, x: F64, grab: Grab?, clicked: BrushId?) -> PointerHold {
+pub fn PointerHold.new(chart: Chart, x: F64, press: Press) -> PointerHold {
   axis = chart.axes.x
-  grip: Grip = match grab {
+  grip: Grip = match press.grab {
     none => :drawing(land_drawn_edge(chart, x))
     some(Grab { brush, part }) => match part.edge() {
       none => :carrying(brush.range, axis.to_value(x))
@@ -37,7 +37,7 @@ pub fn PointerHold.new(chart: Chart, x: F64, grab: Grab?, clicked: BrushId?) -> 
     }
   }
 
-  PointerHold { grip, pressed_x: x, last_x: x, clicked }
+  PointerHold { grip, pressed_x: x, last_x: x, clicked: press.clicked }
 }
 
 // Follows the pointer to x. `draft` is the range that the drag has given so far, and this returns
