@@ -117,6 +117,9 @@ internal fn Axis.unclipped_pixel(self, value: F64) -> F64 {
 
   pixel = @project(value)
   if @values.has(value) { return @pixels.nearest(pixel) }
+
+  // A value that's beyond one end belongs on that side. Rounding can draw it just inside the end,
+  // so the side is judged from the middle. A NaN is on neither side.
   middle = (@pixels.low + @pixels.high) / 2.0
   if (value > @values.high) == @is_reversed() {
     if pixel < middle { pixel } else { -F64.infinity() }

@@ -32,6 +32,9 @@ MissingAxis is Shown {
   fn text(self) -> Text { "the chart needs a y axis at position {@y_axis}" }
 }
 
+// `order` has all that the order of rows depends on, which with several y axes is a copy of them.
+// It's kept apart from `axes` so that Up and Down never read those. That's how they're proved to go
+// the same way after a scroll of one y axis, which changes `axes` but not `order`.
 pub type Chart { pub readonly series: List<Series>, pub readonly axes: Axes, order: Order }
   claim has_y_axes(@axes, @series)
   claim identical(@order, Order.of(@axes.y))
@@ -127,7 +130,7 @@ pub fn Chart.y_axis(self, series: Size) -> read Axis {
 pub fn Chart.rank(self, id: PointId) -> Rank {
   require @has(id)
 
-  claim not (result.0.is_nan() or result.1.is_nan() or result.2.is_nan())
+  claim not (result.place.is_nan() or result.unclipped.is_nan() or result.unplaced_depth.is_nan())
 
   @order.rank(@series[id.series].y_axis, @point(id).y)
 }

@@ -10,24 +10,32 @@ pub fn Order.of(y_axes: [Axis]) -> Order {
   if y_axes is [only] { :by_value(only.is_reversed()) } else { :by_pixel(y_axes) }
 }
 
-// The lowest rank is at the top.
-pub type Rank = (F64, F64, F64)
+// Where a point comes from top to bottom. The fields are compared in turn, and each grows down the
+// screen. `place` is all that's needed on one y axis, and the others break its ties on several.
+pub data Rank {
+  place: F64,                 // The value's depth on one y axis, and on several its row's pixel.
+  unclipped: F64 = 0.0,       // Rows at one edge go by where their points would be drawn.
+  unplaced_depth: F64 = 0.0,  // Points that would be drawn nowhere go by value.
+}
+
+Rank is Ordered
 
 pub fn Order.rank(self, y_axis: Size, y: F64) -> Rank {
   match self {
-    :by_value(is_reversed) => (depth(y, is_reversed), 0.0, 0.0)
+    :by_value(is_reversed) => Rank { place: depth(y, is_reversed) }
     :by_pixel(y_axes) => {
       axis = y_axes.get(y_axis) else panic("every series has its y axis")
       pixel = axis.unclipped_pixel(y)
-
-      // Rows at one edge go by where their points would be drawn, and by value if that's nowhere.
-      tie = if pixel.is_finite() { 0.0 } else { depth(y, axis.is_reversed()) }
-      (axis.pixels.nearest(pixel), pixel, tie)
+      Rank {
+        place: axis.pixels.nearest(pixel),
+        unclipped: pixel,
+        unplaced_depth: if pixel.is_finite() { 0.0 } else { depth(y, axis.is_reversed()) },
+      }
     }
   }
 }
 
-// Grows down the screen.
+// A value, with its sign chosen so that it grows down the screen.
 fn depth(y: F64, is_reversed: Bool) -> F64 {
   if is_reversed { -y } else { y }
 }

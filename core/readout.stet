@@ -71,11 +71,10 @@ pub fn row_points(chart: Chart, focus: PointId) -> List<PointId> {
     chart.has(id) and is_faithful_reading(reading_of(chart, id), chart, focus)
   }
 
-  claim every series, line in chart.series {
-    result.count(id => id.series == series) == readings_due(line, chart.point(focus).x)
-  }
+  claim result.has(focus)
 
-  claim result.has(focus) and result.all_distinct(id => id.series)
+  // Each line that's drawn has one row, and no other line has any.
+  claim result.all_distinct(id => id.series)
   claim every series, line in chart.series {
     (any id in result { id.series == series }) == is_drawn_at(line.points, chart.point(focus).x)
   }
