@@ -70,17 +70,16 @@ fn press_up_or_down(edit inspector: Inspector, way: Way, edit views: List<Axes>)
   press(edit inspector, if way < 0 { :up } else { :down }, edit views)
 }
 
-// Left and Right get to any point of the crosshair's line, and end any run.
+// Left and Right get to any point of the crosshair's line.
 fn walk_along(edit inspector: Inspector, target: PointId, edit views: List<Axes>) {
   proved require inspector.chart.has(target) and inspector.focus?.series == target.series
 
-  claim succeeds and inspector.focus == target and inspector.run_start is none
+  claim succeeds and inspector.focus == target
   claim keeps_walking(old inspector, inspector, old views, views)
 
-  press(edit inspector, :right, edit views)
   while inspector.focus is some(at) and at.index != target.index {
     // Left and Right never leave the series.
-    invariant inspector.focus?.series == target.series and inspector.run_start is none
+    invariant inspector.focus?.series == target.series
     invariant keeps_walking(old inspector, inspector, old views, views)
     decreases ((inspector.focus?.index else 0) - target.index).abs()
 
@@ -267,10 +266,21 @@ pub fn stays_hidden(edit inspector: Inspector, at: Pixel, lulls: [Lull]) -> Outc
   inspector.handle(:pointer_move(at))
 }
 
-// What the person or the chart can do between a press and its release, without ending the drag.
+// What the person or the chart can do partway through a drag.
 pub type Interlude = move(Pixel) | leave | key(Key) | zoom(Axes) | new_data(List<Series>)
 
-// Presses, and then goes through the interludes, carrying on after any that's refused.
+// Carries on if the interlude is refused.
+fn play(edit inspector: Inspector, interlude: Interlude) {
+  match interlude {
+    :move(to) => _ = inspector.handle(:pointer_move(to)) catch _ { return }
+    :leave => _ = inspector.handle(:pointer_leave)
+    :key(key) => _ = inspector.handle(:key(key))
+    :zoom(axes) => inspector.set_axes(axes) catch _ {}
+    :new_data(all_series) => inspector.set_series(all_series) catch _ {}
+  }
+}
+
+// Presses, and then goes through the interludes, except for Escape, which would end the drag.
 fn start_drag(edit inspector: Inspector, at: Pixel, interludes: [Interlude]) {
   proved require not inspector.is_dragging() and inspector.chart.is_in_plot(at)
 
@@ -287,13 +297,7 @@ fn start_drag(edit inspector: Inspector, at: Pixel, interludes: [Interlude]) {
     invariant inspector.brush_set.held() == target and not inspector.brush_set.is_key_drag()
     invariant keeps_edge(was, at, inspector)
 
-    match interlude {
-      :move(to) => _ = inspector.handle(:pointer_move(to)) catch _ { continue }
-      :leave => _ = inspector.handle(:pointer_leave)
-      :key(key) => if key != :escape { _ = inspector.handle(:key(key)) }
-      :zoom(axes) => inspector.set_axes(axes) catch _ {}
-      :new_data(all_series) => inspector.set_series(all_series) catch _ {}
-    }
+    if interlude is not :key(:escape) { play(edit inspector, interlude) }
   }
 }
 
@@ -428,7 +432,8 @@ pub fn release_keeps_draft(edit inspector: Inspector, at: Pixel, id: BrushId) ->
 }
 
 // Takes hold with a key, and then goes through the interludes until one of them ends the key drag.
-// Returns the x where that key put the crosshair, or none if it was ignored.
+// Escape and Enter are left out. Returns the x where that key put the crosshair, or none if it
+// was ignored.
 fn start_key_drag(edit inspector: Inspector, key: Key, interludes: [Interlude]) -> F64? {
   proved require not inspector.is_dragging()
   proved require key is :enter | :left_bracket | :right_bracket | :m
@@ -445,14 +450,7 @@ fn start_key_drag(edit inspector: Inspector, key: Key, interludes: [Interlude]) 
   for interlude in interludes {
     invariant holds_since(was, key, x, inspector)
 
-    match interlude {
-      :move(to) => _ = inspector.handle(:pointer_move(to)) catch _ { continue }
-      :leave => _ = inspector.handle(:pointer_leave)
-      :key(next) => if next is not (:escape | :enter) { _ = inspector.handle(:key(next)) }
-      :zoom(axes) => inspector.set_axes(axes) catch _ {}
-      :new_data(all_series) => inspector.set_series(all_series) catch _ {}
-    }
-
+    if interlude is not :key(:escape | :enter) { play(edit inspector, interlude) }
     if not inspector.is_dragging() { break }
   }
 

@@ -2,7 +2,7 @@ import ./chartbrush { Sample }
 
 type Small = Int where 0 <= it <= 30
 
-// Each line is a few short pieces, so that many lines meet few others, or none.
+// Each line is a few short pieces, so that most lines have no row at any one x.
 fn line_of(pieces: [(Small, Bool)]) -> Series {
   Series(pieces.first_items(4).sorted().flat_map(((x, breaks)) => {
     point = Sample.point(F64(x), F64(x % 3))

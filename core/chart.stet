@@ -3,7 +3,7 @@
 import ./axis { Axis }
 import ./order { Order, Rank }
 import ./range { Range }
-import ./series { Point, Series, is_twin }
+import ./series { Point, Series }
 
 pub data Pixel { x: F64, y: F64 }
 
@@ -119,6 +119,8 @@ pub spec fn Chart.stands_for(self, id: PointId, wanted: Point) -> Bool {
 spec fn Chart.has_twin(self, series: Int, wanted: Point) -> Bool {
   @series.get(series) is some(line) and any point in line.points { is_twin(point, wanted) }
 }
+
+spec fn is_twin(a: Point, b: Point) -> Bool { a.x == b.x and a.y == b.y }
 
 pub fn Chart.y_axis(self, series: Size) -> read Axis {
   require series < @series.size

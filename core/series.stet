@@ -172,8 +172,6 @@ pub spec fn is_exactly_inside(selected: [Point], points: [Point], range: Range) 
     and is_in_order(selected)
 }
 
-pub spec fn is_twin(a: Point, b: Point) -> Bool { a.x == b.x and a.y == b.y }
-
 spec fn includes(points: [Point], point: Point) -> Bool {
   any other in points { identical(other, point) }
 }
