@@ -14,6 +14,7 @@ import ./core/grabbing { grab_at, press_at }
 import ./core/key_drag
 import ./core/navigation { Step, entry_point, next_stop, outermost_point, take_step }
 import ./core/picking { is_fair, pick, pick_on_line }
+import ./core/placement { Placement }
 import ./core/range
 import ./core/readout { fits_plot, is_complete, is_faithful, is_spaced, readout_at }
 import ./core/series
@@ -123,29 +124,26 @@ pub type Inspector {
   internal readonly chart: Chart,
   internal readonly options: Options,
   pub readonly focus: PointId? = none,  // The point that the crosshair is on.
-  is_keyboard_focus: Bool = false,
-  // Escape hid the crosshair, and the pointer has rested since.
-  internal readonly is_dismissed: Bool = false,
+  internal readonly placement: Placement = :hidden,
   internal readonly pointer: Pixel? = none,  // Where it was last seen.
-  // Where pointing took the crosshair to its line from another, while that still holds it there.
-  internal readonly switched_at: Pixel? = none,
-  // Where a run of Up and Down began, while nothing else has placed the crosshair since.
-  internal readonly run_start: PointId? = none,
   internal readonly brush_set: Brushes = Brushes(),
 }
-  claim if @focus is some(id) { @chart.has(id) } else { @switched_at is none }
-  claim if @is_keyboard_focus { @focus is not none }
-  claim if @run_start is some(start) { @is_keyboard_focus and @chart.has(start) }
-  claim if @brush_set.is_key_drag() { @is_keyboard_focus }
+  claim (@focus is none) == (@placement is :hidden | :dismissed)
+  claim if @focus is some(id) { @chart.has(id) }
+  claim if @placement.run_start() is some(start) { @chart.has(start) }
+  claim if @brush_set.is_key_drag() { @placement.is_by_keys() }
   claim if @focus is some(id) { @brush_set.has_followed(@chart.point(id).x) }
-  claim if @is_dismissed { @focus is none and not @brush_set.is_dragging() }
+  claim if @placement.is_dismissed() { not @brush_set.is_dragging() }
   claim every pub method except [handle] {
-    if @is_keyboard_focus { old @is_keyboard_focus }
+    if @placement.is_by_keys() { (old @placement).is_by_keys() }
   }
   claim every pub method except [handle] {
-    @is_dismissed == old @is_dismissed and identical(@pointer, old @pointer)
+    @placement.is_dismissed() == (old @placement).is_dismissed()
+      and identical(@pointer, old @pointer)
   }
-  claim every pub method except [handle, set_series] { @run_start == old @run_start }
+  claim every pub method except [handle, set_series] {
+    @placement.run_start() == (old @placement).run_start()
+  }
   claim every pub method { identical(@options, old @options) }
   claim every pub method {
     every used: BrushId {
@@ -200,7 +198,7 @@ pub fn Inspector.set_series(edit self, take all_series: List<Series>) fails Miss
   }
 
   claim if succeeds { identical(@series(), old all_series) } else { identical(self, old self) }
-  claim if succeeds { @run_start is none }
+  claim if succeeds { @placement.run_start() is none }
 
   // The crosshair stays exactly if its series still has a point at its x. It keeps its y if it can,
   // and otherwise takes the last point there.
@@ -217,13 +215,12 @@ pub fn Inspector.set_series(edit self, take all_series: List<Series>) fails Miss
 
   focused = @focus.map(id => (id.series, @chart.point(id)))
   @chart.set_series(all_series)
-  @run_start = none
-  @focus = if focused is some((position, point)) { @chart.find(position, point) } else { none }
-  if @focus is none {
-    @is_keyboard_focus = false
-    @switched_at = none
-    if @brush_set.is_key_drag() { @brush_set.cancel() }
-  }
+  (position, point) = focused else return
+  @focus = @chart.find(position, point)
+  if @focus is not none { return @placement.end_run() }
+
+  @placement = :hidden
+  if @brush_set.is_key_drag() { @brush_set.cancel() }
 }
 
 pub fn Inspector.handle(edit self, event: Event) -> Outcome fails BadPointer {
@@ -236,9 +233,9 @@ pub fn Inspector.handle(edit self, event: Event) -> Outcome fails BadPointer {
   // A pointer event leaves the crosshair in view, on the pointer's side of every gap, or hides it.
   claim if succeeds and event is not :key(_) {
     if leaves_crosshair_alone(was, event) {
-      @focus == was.focus and @is_keyboard_focus == was.is_keyboard_focus
+      @focus == was.focus and @placement.is_by_keys() == was.placement.is_by_keys()
     } else {
-      not @is_keyboard_focus
+      not @placement.is_by_keys()
         and if @focus is some(id) {
           position_of(event) is some(at) and @chart.is_in_plot(at) and is_fair(@chart, at, id)
         }
@@ -248,8 +245,9 @@ pub fn Inspector.handle(edit self, event: Event) -> Outcome fails BadPointer {
   // That exception depends on who placed the crosshair and where the pointer was, so both are
   // exact.
   claim if succeeds and event is :key(key) {
-    is_by_key = was.is_keyboard_focus or is_step(key) or (takes_hold(key) and result != :ignored)
-    @is_keyboard_focus == (@focus is not none and is_by_key)
+    is_by_key =
+      was.placement.is_by_keys() or is_step(key) or (takes_hold(key) and result != :ignored)
+    @placement.is_by_keys() == (@focus is not none and is_by_key)
   }
 
   claim if succeeds {
@@ -260,20 +258,22 @@ pub fn Inspector.handle(edit self, event: Event) -> Outcome fails BadPointer {
   // Only an Escape that hides the crosshair dismisses it. That ends when a key shows it, or the
   // pointer really moves, presses, leaves or is canceled.
   claim if succeeds {
-    @is_dismissed
+    @placement.is_dismissed()
       == if event is :key(key) {
-        @focus is none and (was.is_dismissed or (key == :escape and was.focus is not none))
+        @focus is none
+          and (was.placement.is_dismissed() or (key == :escape and was.focus is not none))
       } else {
-        was.is_dismissed and (is_stray_release(was, event) or is_dismissed_move(was, event))
+        was.placement.is_dismissed()
+          and (is_stray_release(was, event) or is_dismissed_move(was, event))
       }
   }
 
   // Up and Down go by the point where their run began. Whatever else places the crosshair, or hides
   // it, ends the run.
   claim if event is :key(:up | :down) and was.focus is some(from) {
-    start = was.run_start else from
+    start = was.placement.run_start() else from
     succeeds
-      and @run_start == start
+      and @placement.run_start() == start
       and @focus == next_stop(was.chart, start, from, if event == :key(:up) { -1 } else { 1 })
   } else if succeeds {
     is_placed = if event is :key(key) {
@@ -282,7 +282,8 @@ pub fn Inspector.handle(edit self, event: Event) -> Outcome fails BadPointer {
       not leaves_crosshair_alone(was, event)
     }
 
-    @run_start == if is_placed or @focus is none { none } else { was.run_start }
+    @placement.run_start()
+      == if is_placed or @focus is none { none } else { was.placement.run_start() }
   }
 
   // There's nothing to redraw after an event that's ignored.
@@ -343,7 +344,7 @@ pub fn Inspector.handle(edit self, event: Event) -> Outcome fails BadPointer {
 
 fn Inspector.move_pointer(edit self, at: Pixel) -> Outcome {
   // Hiding the readout changes the page, so a browser may report a move where there's been none.
-  if @is_dismissed and @pointer == at { return :ignored }
+  if @placement.is_dismissed() and @pointer == at { return :ignored }
 
   outcome = @hover(at)
   @brush_set.drag_to(@chart, at.x, @options.drag_threshold)
@@ -383,44 +384,59 @@ fn Inspector.cancel_drag(edit self) -> Outcome {
   :handled
 }
 
+// Takes the crosshair to the pointer, or hides it if that's off the plot, unless the keys keep it.
 fn Inspector.hover(edit self, pointer: Pixel?) -> Outcome {
-  @is_dismissed = false
-  has_moved = replace(edit @pointer, pointer) != pointer
   over_plot = if pointer is some(at) and @chart.is_in_plot(at) { pointer } else { none }
-  if not @is_near_switch(pointer) { @switched_at = none }
-  if @brush_set.is_key_drag() { return :ignored }
+  is_real_move = over_plot is not none and pointer != @pointer
+  @track_pointer(pointer)
+  if @keys_keep_crosshair(is_real_move) { return :ignored }
 
-  // A browser reports a move when the page changes under a resting pointer, which mustn't undo what
-  // the keys did.
-  if @is_keyboard_focus and (over_plot is none or not has_moved) { return :ignored }
-  @is_keyboard_focus = false
-  @run_start = none
-
-  at = over_plot else return @clear_focus()
+  at = over_plot else return @hide_crosshair()
   @point_at(at)
   :handled
 }
 
-fn Inspector.is_near_switch(self, pointer: Pixel?) -> Bool {
-  @switched_at is some(spot) and pointer is some(at) and spot.distance_to(at) <= @options.stickiness
+// A line that the crosshair has changed to is only kept while the pointer is near where it did.
+fn Inspector.track_pointer(edit self, pointer: Pixel?) {
+  @pointer = pointer
+  spot = @placement.switched_at() else return
+  is_near = pointer is some(at) and spot.distance_to(at) <= @options.stickiness
+  if not is_near { @placement.forget_switch() }
+}
+
+// A browser reports a move when the page changes under a resting pointer, which mustn't undo what
+// the keys did. In a key drag, a real move mustn't either.
+fn Inspector.keys_keep_crosshair(self, is_real_move: Bool) -> Bool {
+  @brush_set.is_key_drag() or (@placement.is_by_keys() and not is_real_move)
 }
 
 // One pixel can change which line is closest by any amount, as at a gap or a steep step. So near a
 // change of line, the other lines aren't considered unless the crosshair can't stay on its own.
 fn Inspector.point_at(edit self, at: Pixel) {
-  proved require not @is_keyboard_focus and not @is_dismissed
+  proved require not @brush_set.is_key_drag()
 
-  if @switched_at is not none
+  if @placement.switched_at() is some(spot)
       and @focus is some(id)
       and pick_on_line(@chart, at, id, @options.snap) is some(kept) {
     @focus = kept
+    @placement = :by_pointer(spot)
     return
   }
 
   held = @focus?.series
   @focus = pick(@chart, at, held, @options.snap, @options.stickiness)
-  has_switched = held is not none and @focus is some(picked) and picked.series != held
-  @switched_at = if has_switched { at } else { none }
+  @placement = match @focus {
+    none => :hidden
+    some(picked) if held is not none and picked.series != held => :by_pointer(at)
+    some(_) => :by_pointer(none)
+  }
+}
+
+fn Inspector.hide_crosshair(edit self) -> Outcome {
+  proved require not @brush_set.is_key_drag()
+
+  @placement = :hidden
+  if @focus.take() is none { :ignored } else { :handled }
 }
 
 fn Inspector.press_key(edit self, key: Key) -> Outcome {
@@ -447,7 +463,7 @@ fn Inspector.press_key(edit self, key: Key) -> Outcome {
 fn Inspector.begin_brush(edit self) -> Outcome {
   if @is_dragging() { return :ignored }
   id = @focus else return :ignored
-  @place_crosshair(id)
+  @place_by_key(id)
   @brush_set.begin_at(@chart, @chart.point(id).x)
   :handled
 }
@@ -460,7 +476,7 @@ fn Inspector.take_hold(edit self, action: KeyAction) -> Outcome {
   range = @brush_range(id) else panic("the active brush exists")
   edge = if action is :resizing(held) { held } else { :low }
   to = outermost_point(@chart, range, edge, @focus?.series) else return :ignored
-  @place_crosshair(to)
+  @place_by_key(to)
   @brush_set.take_hold(Brush { id, range }, action, @chart.point(to).x)
   :handled
 }
@@ -478,39 +494,28 @@ fn Inspector.navigate(edit self, step: Step) -> Outcome {
 
   // The first arrow key only brings the crosshair in, so that the entry point isn't skipped.
   is_entering = @focus is none and step is not (:first_point | :last_point)
-  start = @run_start else from
+  start = @placement.run_start() else from
   to = if is_entering { from } else { take_step(@chart, from, step, start) }
-  @place_crosshair(to)
-  if step is :line_above | :line_below and not is_entering { @run_start = start }
+  is_in_run = step is :line_above | :line_below and not is_entering
+  @place_by_key(to, run_start: if is_in_run { start } else { none })
   :handled
 }
 
-fn Inspector.place_crosshair(edit self, to: PointId) {
-  proved require @chart.has(to)
+fn Inspector.place_by_key(edit self, to: PointId, run_start: PointId? = none) {
+  proved require @chart.has(to) and if run_start is some(start) { @chart.has(start) }
 
-  if @focus != to { @switched_at = none }
-  @is_dismissed = false
+  // A key that moves nothing doesn't let go of a line that the pointer has changed to.
+  @placement = :by_keys(if @focus == to { @placement.switched_at() } else { none }, run_start)
   @focus = to
-  @run_start = none
-  @is_keyboard_focus = true
   @brush_set.follow(@chart, @chart.point(to).x)
 }
 
 fn Inspector.dismiss(edit self) -> Outcome {
   proved require not @is_dragging()
 
-  outcome = @clear_focus()
-  if outcome == :handled { @is_dismissed = true }
-  outcome
-}
-
-fn Inspector.clear_focus(edit self) -> Outcome {
-  proved require not @brush_set.is_key_drag()
-
-  @is_keyboard_focus = false
-  @switched_at = none
-  @run_start = none
-  if @focus.take() is none { :ignored } else { :handled }
+  if @focus.take() is none { return :ignored }
+  @placement = :dismissed
+  :handled
 }
 
 // Returns the crosshair and its rows, or none if it isn't on a point.
@@ -626,7 +631,7 @@ spec fn is_stray_release(was: Inspector, event: Event) -> Bool {
 }
 
 spec fn is_dismissed_move(was: Inspector, event: Event) -> Bool {
-  was.is_dismissed and event is :pointer_move(at) and was.pointer == at
+  was.placement.is_dismissed() and event is :pointer_move(at) and was.pointer == at
 }
 
 spec fn is_step(key: Key) -> Bool {
@@ -659,7 +664,7 @@ spec fn leaves_crosshair_alone(was: Inspector, event: Event) -> Bool {
   is_real_move = position_of(event) is some(at) and was.chart.is_in_plot(at) and was.pointer != at
   is_stray_release(was, event)
     or is_shut_out(was, event)
-    or (was.is_keyboard_focus and not is_real_move)
+    or (was.placement.is_by_keys() and not is_real_move)
 }
 
 // Pointing with no drag under way, and the keys that move the crosshair with no key drag.

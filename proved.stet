@@ -33,7 +33,7 @@ pub fn walk_to(edit inspector: Inspector, target: PointId, edit views: List<Axes
 
 // One run of Up or Down gets to any line that has points.
 fn cross_to(edit inspector: Inspector, series: Size, edit views: List<Axes>) {
-  proved require inspector.focus is not none and inspector.run_start is none
+  proved require inspector.focus is not none and inspector.placement.run_start() is none
   proved require inspector.chart.has(PointId { series, index: 0 })
 
   claim succeeds and inspector.focus?.series == series
@@ -45,7 +45,7 @@ fn cross_to(edit inspector: Inspector, series: Size, edit views: List<Axes>) {
   var at = stops.find(start) else return
   while at != goal {
     invariant 0 <= at < stops.size and inspector.focus == stops[at]
-    invariant (inspector.run_start else stops[at]) == start
+    invariant (inspector.placement.run_start() else stops[at]) == start
     invariant keeps_walking(old inspector, inspector, old views, views)
     decreases (at - goal).abs()
 
@@ -64,8 +64,8 @@ fn press_up_or_down(edit inspector: Inspector, way: Way, edit views: List<Axes>)
   claim succeeds and keeps_walking(was, inspector, old views, views)
   claim if (old views).is_empty() { views.is_empty() and identical(inspector.chart, was.chart) }
   claim was.focus is some(from)
-    and inspector.run_start == (was.run_start else from)
-    and inspector.focus == next_stop(was.chart, was.run_start else from, from, way)
+    and inspector.placement.run_start() == (was.placement.run_start() else from)
+    and inspector.focus == next_stop(was.chart, was.placement.run_start() else from, from, way)
 
   press(edit inspector, if way < 0 { :up } else { :down }, edit views)
 }
@@ -119,7 +119,7 @@ pub fn comes_back(edit inspector: Inspector, is_up_first: Bool, edit views: List
   claim succeeds and result
 
   from = inspector.focus else return true
-  start = inspector.run_start else from
+  start = inspector.placement.run_start() else from
   way: Way = if is_up_first { -1 } else { 1 }
   proof step_back(inspector.chart, start, from, way)
   press_up_or_down(edit inspector, way, edit views)
@@ -142,14 +142,15 @@ pub fn goes_by_rows(
   row: Size,
   is_up: Bool,
 ) -> ProofOnly<Bool> {
-  require inspector.focus is not none and inspector.run_start is none
+  require inspector.focus is not none and inspector.placement.run_start() is none
 
   claim succeeds and result
 
   var stayed = copy inspector, no_views = List<Axes>()
   for step in run {
     invariant identical(inspector.chart, stayed.chart) and no_views.is_empty()
-    invariant inspector.focus is some(at) and stayed.focus == (inspector.run_start else at)
+    invariant inspector.focus is some(at)
+      and stayed.focus == (inspector.placement.run_start() else at)
 
     match step {
       :up => press_up_or_down(edit inspector, -1, edit no_views)
@@ -228,7 +229,8 @@ pub fn stays_settled(edit inspector: Inspector, start: Pixel, spots: [Pixel]) ->
   spec var can_stay = true
   for at in spots {
     invariant if can_stay {
-      inspector.focus?.series == second.series and identical(inspector.switched_at, start)
+      inspector.focus?.series == second.series
+        and identical(inspector.placement.switched_at(), start)
     }
 
     spec can_stay = can_stay and inspector.focus is some(id) and is_fair(inspector.chart, at, id)
@@ -251,7 +253,7 @@ pub fn stays_hidden(edit inspector: Inspector, at: Pixel, lulls: [Lull]) -> Outc
 
   _ = inspector.handle(:key(:escape))
   for lull in lulls {
-    invariant inspector.is_dismissed and inspector.pointer == at
+    invariant inspector.placement.is_dismissed() and inspector.pointer == at
 
     match lull {
       :move => _ = inspector.handle(:pointer_move(at))
