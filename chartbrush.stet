@@ -20,6 +20,8 @@ import ./core/readout { fits_plot, is_complete, is_faithful, is_spaced, readout_
 import ./core/series
 import ./core/spacing
 
+part inspector/event_rules
+
 pub type Sample = series.Sample
 pub type Point = series.Point
 pub type Series = series.Series
@@ -223,107 +225,40 @@ pub fn Inspector.set_series(edit self, take all_series: List<Series>) fails Miss
   if @brush_set.is_key_drag() { @brush_set.cancel() }
 }
 
+// The rules that its claims name are in inspector/event_rules.stet.
 pub fn Inspector.handle(edit self, event: Event) -> Outcome fails BadPointer {
   spec was = old self
 
+  // What an event leaves alone. There's nothing to redraw after one that's ignored.
   claim fails == (position_of(event) is some(at) and not (at.x.is_finite() and at.y.is_finite()))
   claim if fails { identical(self, was) }
   claim identical(@chart, was.chart) and identical(@options, was.options)
-
-  // A pointer event leaves the crosshair in view, on the pointer's side of every gap, or hides it.
-  claim if succeeds and event is not :key(_) {
-    if leaves_crosshair_alone(was, event) {
-      @focus == was.focus and @placement.is_by_keys() == was.placement.is_by_keys()
-    } else {
-      not @placement.is_by_keys()
-        and if @focus is some(id) {
-          position_of(event) is some(at) and @chart.is_in_plot(at) and is_fair(@chart, at, id)
-        }
-    }
+  claim if succeeds and result == :ignored {
+    @focus == was.focus and identical(@brush_set, was.brush_set)
   }
 
-  // That exception depends on who placed the crosshair and where the pointer was, so both are
-  // exact.
-  claim if succeeds and event is :key(key) {
-    is_by_key =
-      was.placement.is_by_keys() or is_step(key) or (takes_hold(key) and result != :ignored)
-    @placement.is_by_keys() == (@focus is not none and is_by_key)
-  }
+  // The crosshair.
+  claim if succeeds { points_fairly(was, event, self) }
+  claim if succeeds { remembers_pointer(was, event, self) }
+  claim if succeeds { remembers_keys(was, event, result, self) }
+  claim if succeeds { remembers_escape(was, event, self) }
 
-  claim if succeeds {
-    is_unseen = event is :key(_) or is_stray_release(was, event) or is_dismissed_move(was, event)
-    identical(@pointer, if is_unseen { was.pointer } else { position_of(event) })
-  }
-
-  // Only an Escape that hides the crosshair dismisses it. That ends when a key shows it, or the
-  // pointer really moves, presses, leaves or is canceled.
-  claim if succeeds {
-    @placement.is_dismissed()
-      == if event is :key(key) {
-        @focus is none
-          and (was.placement.is_dismissed() or (key == :escape and was.focus is not none))
-      } else {
-        was.placement.is_dismissed()
-          and (is_stray_release(was, event) or is_dismissed_move(was, event))
-      }
-  }
-
-  // Up and Down go by the point where their run began. Whatever else places the crosshair, or hides
-  // it, ends the run.
+  // Up and Down go by the point where their run began.
   claim if event is :key(:up | :down) and was.focus is some(from) {
     start = was.placement.run_start() else from
     succeeds
       and @placement.run_start() == start
       and @focus == next_stop(was.chart, start, from, if event == :key(:up) { -1 } else { 1 })
   } else if succeeds {
-    is_placed = if event is :key(key) {
-      is_step(key) or (takes_hold(key) and not was.is_dragging() and result != :ignored)
-    } else {
-      not leaves_crosshair_alone(was, event)
-    }
-
-    @placement.run_start()
-      == if is_placed or @focus is none { none } else { was.placement.run_start() }
+    ends_run_if_placed(was, event, result, self)
   }
 
-  // There's nothing to redraw after an event that's ignored.
-  claim if succeeds and result == :ignored {
-    @focus == was.focus and identical(@brush_set, was.brush_set)
-  }
-
+  // The brushes, and their drags.
   claim if only_inspects(was, event) { identical(@brush_set, was.brush_set) }
-
-  // A key drag ignores the pointer unless it presses, and no drag can begin or choose another.
+  claim if event is :key(:b) { changes_only_active_brush(was, self) }
   claim if succeeds and is_shut_out(was, event) { result == :ignored }
-
-  // A key drag begins exactly when a key that takes hold has something to take.
-  claim if event is :key(key) and takes_hold(key) and not was.is_dragging() {
-    can_begin = if key == :enter { was.focus is not none } else { selects_a_point(was) }
-    succeeds and @brush_set.is_key_drag() == can_begin and (result == :ignored) != can_begin
-  }
-
-  // B changes only which brush is active.
-  claim if event is :key(:b) {
-    identical(self, Inspector { ..was, brush_set: @brush_set })
-      and identical(@brushes(), was.brushes())
-  }
-
-  // An event makes a lasting change to a brush exactly when it says so.
-  claim if succeeds {
-    every id: BrushId {
-      (before, after) = (was.brush_set.settled.get(id), @brush_set.settled.get(id))
-      if result == :brush_changed(id) {
-        (if was.brush_set.is_key_drag() { event is :key(:enter) } else { event is :pointer_up(_) })
-          and was.brush_set.held() == id
-          and after is not none
-          and after != before
-      } else if result == :brush_removed(id) {
-        event is :key(:delete) and was.active_brush() == id and before is not none and after is none
-      } else {
-        identical(after, before)
-      }
-    }
-  }
+  claim if succeeds { begins_key_drag_if_able(was, event, result, self) }
+  claim if succeeds { reports_lasting_changes(was, event, result, self) }
 
   if event is :pointer_move(at) | :pointer_down(at) | :pointer_up(at) {
     if not at.x.is_finite() or not at.y.is_finite() { fail BadPointer {} }
@@ -620,59 +555,4 @@ spec fn changes_only(was: Inspector, now: Inspector, id: BrushId) -> Bool {
     and every other: BrushId {
       other == id or identical(now.brush_range(other), was.brush_range(other))
     }
-}
-
-spec fn position_of(event: Event) -> Pixel? {
-  if event is :pointer_move(at) | :pointer_down(at) | :pointer_up(at) { at } else { none }
-}
-
-spec fn is_stray_release(was: Inspector, event: Event) -> Bool {
-  event is :pointer_up(_) and not was.is_pointer_drag()
-}
-
-spec fn is_dismissed_move(was: Inspector, event: Event) -> Bool {
-  was.placement.is_dismissed() and event is :pointer_move(at) and was.pointer == at
-}
-
-spec fn is_step(key: Key) -> Bool {
-  key is :left | :right | :up | :down | :home | :end | :page_up | :page_down
-}
-
-spec fn takes_hold(key: Key) -> Bool { key is :enter | :left_bracket | :right_bracket | :m }
-
-spec fn selects_a_point(was: Inspector) -> Bool {
-  was.active_brush() is some(id)
-    and was.brush_range(id) is some(range)
-    and any line in was.series() {
-      any point in line.points { range.low <= point.x <= range.high }
-    }
-}
-
-// The events that a drag under way ignores.
-spec fn is_shut_out(was: Inspector, event: Event) -> Bool {
-  match event {
-    :pointer_move(_) | :pointer_up(_) | :pointer_leave | :pointer_cancel =>
-      was.brush_set.is_key_drag()
-    :key(:b | :left_bracket | :right_bracket | :m | :delete) => was.is_dragging()
-    :key(:enter) => was.is_pointer_drag()
-    :pointer_down(_) | :key(_) => false
-  }
-}
-
-// Only a real move over the plot takes the crosshair from the keys, and in a key drag only a press.
-spec fn leaves_crosshair_alone(was: Inspector, event: Event) -> Bool {
-  is_real_move = position_of(event) is some(at) and was.chart.is_in_plot(at) and was.pointer != at
-  is_stray_release(was, event)
-    or is_shut_out(was, event)
-    or (was.placement.is_by_keys() and not is_real_move)
-}
-
-// Pointing with no drag under way, and the keys that move the crosshair with no key drag.
-spec fn only_inspects(was: Inspector, event: Event) -> Bool {
-  match event {
-    :pointer_leave => true
-    :pointer_move(_) | :pointer_up(_) | :pointer_cancel | :key(:escape) => not was.is_dragging()
-    :pointer_down(_) => false
-    :key(key) => is_step(key) and not was.brush_set.is_key_drag()
-  }
 }
