@@ -27,6 +27,10 @@ pub fn readout_at(chart: Chart, focus: PointId, row_height: RowHeight) -> Readou
 
   points = row_points(chart, focus)
   readings = points.map(id => reading_of(chart, id))
+  prove every series, line in chart.series {
+    points.count(id => id.series == series) == readings_due(line, chart.point(focus).x)
+  }
+
   prove every series in 0..chart.series.size {
     count_for(readings, series) == points.count(id => id.series == series)
   }
