@@ -142,18 +142,17 @@ fn candidate(brush: Brush, axis: Axis, x: F64, edge_reach: Distance) -> Candidat
   claim (result?.is_inside == true) == is_pressed_in(brush.range, axis, x)
 
   pixels = try axis.pixels_of(brush.range)
+  to_brush = (pixels.nearest(x) - x).abs()
+  if to_brush > edge_reach + axis.rounding { return none }
+
   width = pixels.high - pixels.low
-  is_inside = (pixels.nearest(x) - x).abs() <= axis.rounding
+  is_inside = to_brush <= axis.rounding
   edge = edge_meant(brush.range, pixels, axis, x)
   if axis.to_pixel(brush.range.value_at(edge)) is some(pixel) {
     distance = (pixel - x).abs()
     if distance <= reach_of_edge(edge_reach, width, is_inside) + axis.rounding {
-      return Candidate {
-        grab: Grab { brush, part: BrushPart.of(edge) },
-        distance,
-        is_inside,
-        width,
-      }
+      grab = Grab { brush, part: BrushPart.of(edge) }
+      return Candidate { grab, distance, is_inside, width }
     }
   }
 
