@@ -273,6 +273,18 @@ pub type Interlude = move(Pixel) | leave | key(Key) | zoom(Axes) | new_data(List
 
 // Carries on if the interlude is refused.
 fn play(edit inspector: Inspector, interlude: Interlude) {
+  proved require inspector.is_dragging() and interlude is not :key(:escape)
+  proved require not (inspector.brush_set.is_key_drag() and interlude is :key(:enter))
+
+  spec was = old inspector.brush_set
+
+  claim succeeds and identical(inspector.brush_set.settled, was.settled)
+  claim if not was.is_key_drag() {
+    inspector.brush_set.held() == was.held() and not inspector.brush_set.is_key_drag()
+  }
+
+  claim if inspector.is_dragging() { identical(inspector.brush_set.key_grip(), was.key_grip()) }
+
   match interlude {
     :move(to) => _ = inspector.handle(:pointer_move(to)) catch _ { return }
     :leave => _ = inspector.handle(:pointer_leave)
@@ -345,6 +357,7 @@ pub fn cancel_undoes_drag(
 
   start_drag(edit inspector, from, interludes)
   _ = inspector.handle(last)
+  prove identical(inspector.brush_set.settled, (old inspector).brush_set.settled)
 }
 
 // A press during a drag does just what it would after that drag was canceled, so the laws about a
