@@ -1,11 +1,13 @@
 # chartbrush
 
-A crosshair, keyboard navigation and draggable range selections (*brushes*) for a chart that you
-draw yourself. Give an `Inspector` your series and axes, pass it pointer and key events, and draw
-what it returns. It holds its state in data values, so that state follows the data when the chart is
-resized or zoomed. It does no input or output.
+This package makes a chart answer when someone points at it or uses the keyboard. It runs a
+crosshair, a readout of the values there, and draggable range selections, which are called
+*brushes*. You draw the chart yourself, and the package does no input or output. It holds its state
+in data values, so that state follows the data when the chart is resized or zoomed.
 
-Add it to a Stet program with `stet add path/to/chartbrush charts/chartbrush`.
+## Getting started
+Add it to a Stet program with `stet add path/to/chartbrush charts/chartbrush`. Then give an
+`Inspector` your series and axes, pass it each pointer and key event, and draw what it returns.
 
 ```stet
 import charts/chartbrush { Axes, Axis, Inspector, Pixel, Series }
@@ -33,175 +35,116 @@ fn main() {
 }
 ```
 
-A point's `record` is its position in the list that you gave, counting gaps. demo/main.stet is a
-longer session with two series, a resize of a brush, a zoom and a key drag.
+A point's `record` is its position in the list that you gave, counting gaps.
+
+These commands run the demo and the checks, from this folder.
+
+```sh
+stet run demo/main.stet         # Plays a longer session, with two series, a zoom and a key drag.
+stet prove --thorough           # Proves the claims, which takes a few minutes.
+stet test --thorough --scripts  # Runs the tests, and times the largest charts.
+```
 
 ## What you supply
-| Call | What it's for |
+| Call | What it does |
 |-|-|
-| `Series(samples, y_axis: 0)` | Points in order of x, with `:gap` wherever the line breaks. It fails for a value that's out of order or isn't finite. |
-| `Axis(values, pixels, scale)` | The scale is `:linear`, `:log` or `:custom(forward, inverse)`. Either pair may run backward. A custom `inverse` has to be good to a tenth of a pixel, or a brush that's being moved stays where it was last shown. |
-| `Inspector(series, axes, options)` | `Options` has the row height and the pointer's tolerances, in pixels. |
-| `handle(event)` | Returns `:ignored`, `:handled`, `:brush_changed(id)` or `:brush_removed(id)`. Keep sending moves and the release while a drag is outside the plot. |
+| `Series(samples, y_axis: 0)` | It takes points in order of x, with `:gap` wherever the line breaks. It fails for a value that's out of order or isn't finite. |
+| `Axis(values, pixels, scale)` | It maps two values to two pixels, and either pair may run backward. The scale is `:linear`, `:log` or `:custom(forward, inverse)`. |
+| `Inspector(series, axes, options)` | It fails if a y axis is missing. `Options` has the row height and the pointer's tolerances. The distances on this page are the defaults. |
+| `handle(event)` | It returns `:ignored`, `:handled`, `:brush_changed(id)` or `:brush_removed(id)`, and fails for a position that isn't finite. Keep sending moves and the release while a drag is outside the plot. `Key.from_browser` converts a browser's key names. |
 | `set_axes(axes)` | Call it after a resize, a zoom or a pan. |
-| `set_series(series)` | Swaps in new data, and keeps the brushes. The crosshair and a key drag stay if the series at the same place in the list still has a point at the crosshair's x. |
-| `add_brush`, `set_brush`, `remove_brush` | Change brushes from code, with a range from `Range.of(a, b)`. |
+| `set_series(series)` | It swaps in new data, and keeps the brushes. The crosshair and a key drag stay if the series at the same place in the list still has a point at the crosshair's x. Otherwise the crosshair hides, and that drag is canceled. |
+| `add_brush`, `set_brush`, `remove_brush` | They change brushes from code, with a range from `Range.of(a, b)`. Setting or removing a brush cancels a drag of it. |
 
 ## What you draw
 | Call | What it returns |
 |-|-|
-| `readout()` | The crosshair's point and pixels, and a row for each series that's drawn at its x. A pixel is none if it's out of view. Readings that have no room for a row are in `crowded_out`. |
-| `brushes()` | Each brush's id and range. `axes().x.pixels_of(range)` says where it goes. |
-| `selection(id)` | The points in a brush, ends included, as a slice for each series. |
-| `active_brush()`, `grab_at(pixel)` | The brush to highlight, and what a press would grab, for the cursor. During a drag, `grab_at` goes by the brushes as they're shown. |
-| `key_drag()` | The brush that the keys hold, if any, and whether they're `:drawing`, `:moving` or `:resizing` its `:low` or `:high` edge. An edge that has crossed the other is named for its new side. |
+| `readout()` | It has the crosshair's point and pixels, and a row for each series that's drawn at its x. A pixel is none if it's out of view. Readings that have no room for a row are in `crowded_out`. |
+| `brushes()` | It lists each brush's id and range, oldest first. `axes().x.pixels_of(range)` says where to draw one. |
+| `selection(id)` | It gives the points in a brush, ends included, as a slice for each series. |
+| `active_brush()` | It names the brush to highlight. |
+| `grab_at(pixel)` | It says what a press would grab, so that you can choose a cursor. During a drag, it goes by the brushes as they're shown. |
+| `key_drag()` | It names the brush that the keys hold, if any, and says whether they're `:drawing`, `:moving` or `:resizing` its `:low` or `:high` edge. An edge that has crossed the other is named for its new side. |
+
+Rows go from top to bottom by where their points are drawn, or would be if the plot went on. The
+keys may take the crosshair out of view, and you can then scroll to follow it. With one y axis, no
+scroll or zoom changes the order of the rows.
 
 ## What the person does
 | Input | Effect |
 |-|-|
 | Point | The crosshair goes to a point on the closest line, and keeps that line until another is more than 4 pixels closer. After a change of line, it keeps the new one while the pointer is within 4 pixels of where that happened. |
-| Drag | Draws a brush, moves one by its body, or resizes one by an edge, which keeps its distance from the pointer. An edge that comes within half a pixel of a point in view lands on it. A brush or an edge that's put back is exactly as it was. A brush that covers the whole view has no body to drag, so a new one can be drawn there, though a click still makes it active. |
-| Left, Right, Home, End | The neighboring, first or last point of the series. `Key.from_browser` converts a browser's key names. |
-| Page Up, Page Down | Toward the series' first or last point, by a tenth of its points in view. |
-| Up, Down | The point in the readout's row above or below. Presses one after another are a *run*, and all go by the readout where it began, so they keep their place. A line that has points but no row comes beyond the top or bottom row, at its nearest point. |
-| Enter | Begins a brush at the crosshair, which then follows the keys that move it. That's a *key drag*. Enter again lets go. The pointer is ignored meanwhile, but a press cancels it. |
-| `[`, `]` | Begins a key drag of the active brush's left or right edge, from its outermost selected point. |
-| M | Begins a key drag of all of the active brush, from its first selected point. It goes as far along the screen as the crosshair does. |
-| Escape | Cancels a drag, or else hides the crosshair until the pointer really moves or presses, or a key shows it. |
-| B | Makes the next brush active, oldest first. A brush that's clicked or dragged becomes active too. |
-| Delete | Removes the active brush. |
+| Drag | A drag draws a brush, moves one by its body, or resizes one by an edge. An edge that comes within half a pixel of a point in view lands on it. A brush that covers the whole view has no body to drag, so a new one can be drawn there, though a click still makes it active. |
+| Left, Right, Home, End | The crosshair goes to the neighboring, first or last point of its series. |
+| Page Up, Page Down | It goes toward the series' first or last point, by a tenth of its points in view. |
+| Up, Down | It goes to the point in the readout's row above or below. Presses one after another are a *run*, and all go by the readout where it began, so they keep their place. A line that has points but no row comes beyond the top or bottom row, at its nearest point. |
+| Enter | A brush begins at the crosshair, and then follows the keys that move it. That's a *key drag*, and Enter again lets go. The pointer is ignored meanwhile, but a press cancels it. |
+| `[`, `]` | A key drag takes the active brush's left or right edge, from its outermost selected point. |
+| M | A key drag takes all of the active brush, from its first selected point. The brush goes as far along the screen as the crosshair does. |
+| Escape | A drag is canceled. With no drag, the crosshair hides until the pointer really moves or presses, or a key shows it. |
+| B | The next brush becomes active, oldest first. A brush that's clicked or dragged becomes active too. |
+| Delete | The active brush is removed. |
 
-Rows go from top to bottom by where their points are drawn, or would be if the plot went on. With one
-y axis, no scroll or zoom changes that order, so you can scroll to follow the crosshair. **With several
-y axes, scrolling may change it.** If you scroll between presses there, Up and Down may miss a line, or
-fail to undo each other.
+NOTES.md has the finer rules.
 
-With five series of a million points each across 1,000 pixels, a pointer move takes two
-milliseconds or less, even in a drag, and a key a few microseconds, or about ten when it moves a
-brush (test/large.stet). Up or Down takes under a millisecond on a thousand lines with five million
-points in all, however many gaps they have (test/many_lines.stet).
+## Limits
+- With several y axes, scrolling may change the order of the rows. If you scroll between presses
+  there, Up and Down may miss a line, or fail to undo each other.
+- The pointer may pick a line in another pane, if that line is closer.
+- The pointer can't pick a line that has no point in view, even where the line crosses the view.
+- A custom scale's `inverse` has to be good to a tenth of a pixel, or a brush that's being moved
+  stays where it was last shown.
+- With five series of a million points each across 1,000 pixels, a pointer move takes two
+  milliseconds or less, even in a drag. A key takes a few microseconds, or about ten when it moves a
+  brush (test/large.stet). Up or Down takes under a millisecond on a thousand lines with five
+  million points in all, however many gaps they have (test/many_lines.stet).
 
 ## What's proved
-**Your data**
-- A series of finite points in order is accepted, and has exactly the points that you gave. An
-  `Inspector` refuses series and axes only for a missing y axis, and an event only for a position that
-  isn't finite. A call that's refused changes nothing.
-- An axis has the view and the pixels that you gave. Which axes `Axis` accepts is only tested.
-- A new `Inspector` has your series, axes and options, and no brush. No call changes the options.
-- `set_axes` changes no brush, no selection, and not the crosshair's point.
-- `set_series` changes no axis, and keeps the crosshair exactly if its series still has a point at
-  that x. It takes one with the same y, or else the last. Which of several with that y is only tested.
-  It changes no brush and ends no drag, except that hiding the crosshair cancels a key drag.
+- **Your data is kept.** A series of finite points in order is accepted, with exactly those points.
+  A call that an `Inspector` refuses changes nothing.
+- **Selections are exact.** One has every point in its brush's range, once and in order, and no
+  other. `set_axes` never changes a brush, a selection or the crosshair's point.
+- **The readout is true.** It has one reading for each series that's drawn at the crosshair's x, and
+  no others. Each is a real point, with no gap between it and the crosshair. Rows never overlap.
+- **The pointer keeps to what's drawn.** It never puts the crosshair out of view, or across a gap
+  from its own x. Within a tenth of a pixel of a point, it may count as at that point's x.
+- **The crosshair settles.** After a move changes its line, moves over the plot within 4 pixels of
+  that spot don't change it again, unless its point would be across a gap or out of view. Once
+  Escape hides it, moves to where the pointer rests don't bring it back.
+- **The keys reach everything.** The arrow keys reach any point, and if Up or Down moves the
+  crosshair, the other straight afterward puts it back. With Enter, they brush from any point to any
+  other. Between presses, the axes have to stay the same, or have one y axis that isn't turned over.
+  For brushing, the x axis has to stay the same too, and the brush may go beyond those points by
+  rounding. That's at most the values in a tenth of an average pixel, or a few floats.
+- **Up and Down follow the rows** of the readout where their run began, even after a zoom.
+- **New data keeps the crosshair** exactly if its series still has a point at that x. It changes no
+  brush, except that hiding the crosshair cancels a key drag.
+- **A drag changes only the brush that it holds,** and a canceled one changes no brush. A press
+  inside one brush takes another that it's outside only if the two overlap.
+- **A brush can be put back.** It's exactly as it was if the pointer brings an edge back to where it
+  pressed, on the same x axis, or if the keys bring the crosshair back to where they took hold.
+- **Changes are reported.** An event makes a lasting change to a brush exactly when `handle` says
+  so.
 
-**The crosshair**
-- The pointer never puts it on a point that's out of view, or on the far side of a gap from the
-  pointer's x. A pointer within a tenth of a pixel of a point may count as at that point's x. That a
-  point is picked at all, which one, and turning the pixel into a value are only tested.
-- Every pointer event places or hides it, except for these, which leave it alone: a release with no
-  drag under way, anything but a real move over the plot once the keys have placed it, and anything
-  but a press during a key drag.
-- Once a move has changed the crosshair's line, more moves over the plot within the margin
-  (`stickiness`) of that spot don't change it again, unless its point would be across a gap or out of
-  view.
-- When a line is picked afresh, the crosshair's line is kept unless another is closer by more than
-  the margin, and otherwise the closest is chosen. That's proved of the choice alone. Giving it the
-  right line and margin, and measuring the distances here and in the rule above, are only tested.
-- Once Escape has hidden it, it stays hidden and moves to the pointer's resting spot are ignored,
-  through any zooms and new data. Nothing else starts that. It ends just when the pointer really moves,
-  presses, leaves or is canceled, or a key shows the crosshair. That the pointer then picks a point
-  again is only tested.
-
-**The arrow keys**
-- From any state, the arrow keys alone reach any point.
-- If Up or Down moves the crosshair from a point, the other straight afterward puts it back there.
-- Enter and the arrow keys make a new brush from any point to any other. It has both, and goes beyond
-  them only by an allowance for rounding. That's at most the values in a tenth of an average pixel, or
-  a few floats at the size of that x. That it's usually far smaller, and that points within it are
-  taken in, are only tested.
-
-Those three are proved on any axes that stay the same between presses. With one y axis, they're also
-proved through any scrolls, zooms and resizes that don't turn that axis over. For the third, the x axis
-has to stay the same.
-
-**Up and Down**
-- They go to the point in the next row up or down, in the readout of the point where the run began,
-  even after a zoom. The readout that's shown by then may have another order. That rows are in the
-  order of their points on the screen, the order among those that are crowded out, and that the keys
-  don't wrap around are only tested.
-- A run ends exactly when the pointer or another key places the crosshair, it's hidden, or new data
-  is accepted. The press that shows the crosshair doesn't begin one.
-- One run goes through every line that has points, whether or not it has a row. Where a line with no
-  row comes in the order, and which point it gives, are only tested.
-
-**The readout**
-- It has one reading for each series that's drawn at the crosshair's x, and no others. Each is a real
-  point, with no gap between it and the crosshair. That it's the nearest is only tested.
-- A reading's pixels are those that its series' own axes give for its point, and each is none exactly
-  if that value is out of view. The axes' arithmetic is only tested.
-- The crosshair's own reading always has a row. Rows never overlap, and are inside the plot if it's
-  tall enough for one. A reading is crowded out only if another row wouldn't fit.
-
-**Brushes**
-- A selection has every point in the brush's range, once and in order, and no other. `brushes()`
-  lists each brush once, with that range.
-- Pointing with no drag under way leaves every brush alone. So do the arrow keys, the page keys, Home
-  and End, outside a key drag.
-- From inside one brush, `grab_at` names another that the press is outside only if the two overlap.
-  That it names a brush at all, which one, and working out a brush's pixels are only tested.
-- `grab_at` never names the body of a brush that covers the x axis's view. That a click still makes
-  that brush active is only tested.
-- A pointer's drag changes only the brush that `grab_at` named, or else a new one, whatever moves,
-  keys, zooms and new data come during it. If it's canceled, every brush is as it was before the press.
-- If an edge is grabbed, from anywhere in reach, and the pointer comes back sideways to the x that it
-  pressed and lets go, every brush is exactly as it was, and no change is reported. Any moves, zooms
-  and new data may come between, so long as the x axis is as it was at the press by the time that the
-  pointer comes back. Putting an edge back on a changed axis is only tested.
-- A press during a drag does to the brushes just what it would after that drag was canceled.
-- A release straight after a move to the same spot gives the range that was shown. A release returns
-  `:brush_changed` exactly if the range isn't what it was before the press. The only other events that
-  make a lasting change are Enter in a key drag, and Delete, which can only remove the active brush.
-  Both report it.
-- An event that's `:ignored` changes neither a brush nor the crosshair.
-- Adding, setting or removing a brush from code does just that, and cancels a drag of that brush
-  alone. A new brush never gets an id that's been used.
-
-**Brushing with the keys**
-- With no drag under way, Enter begins a key drag exactly if there's a crosshair, and `[`, `]` and M
-  exactly if the active brush selects a point. Which point the crosshair goes to is only tested.
-- A key drag that's canceled, by Escape, a press or new data, leaves every brush as it was, whatever
-  keys, moves, zooms and new data came during it.
-- A key drag changes only the brush that it holds. If the crosshair comes back to the x where it took
-  hold of an existing brush, that brush has its old range, and Enter reports no change. The range
-  elsewhere in a move or a resize is only tested.
-- Enter lets go with the range that was shown, makes the brush active, leaves the crosshair, and
-  reports a change exactly if the range is new.
-- A key drag ignores every pointer event but a press. Any drag ignores B, `[`, `]`, M and Delete, and a
-  pointer's drag ignores Enter.
-- B changes no brush, and leaves the crosshair alone. Which brush it makes active is only tested.
-
-The laws about several calls are in proved.stet, and those about a whole drag start with no other
-under way. The proofs trust the standard library's sort, and don't cover the functions of a custom
-scale.
+The claims in the code say more, and the laws about several calls are in proved.stet. Those about a
+whole drag start with no other under way. The proofs trust the standard library's sort, and don't
+cover the functions of a custom scale. A few internal assumptions are checked at run time, and would
+panic, so the proofs cover the calls that get past those.
 
 ## What's only tested
-Generated tests compare each of these with a plain reading of the rules.
+- **The arithmetic of pixels.** That's converting between values and pixels, measuring distances,
+  working out a brush's pixels, and which axes are accepted. The proofs take those answers as given.
+- **What the pointer picks.** That's whether it picks a point at all, which line and point that is,
+  which brush and part a press grabs, and which brush a click makes active.
+- **The range that a drag gives,** apart from the cases above. That includes landing on points,
+  keeping a moved brush's width, putting back a moved brush or an edge on a changed axis, and doing
+  the same in any units, such as timestamps.
+- **The layout of the readout.** That's whether a reading is the nearest point, whether the rows are
+  in the screen's order, which are kept when they don't all fit, and that they're moved as little as
+  possible.
+- **Where the keys go.** That's where the page keys, Home, End, `[`, `]` and M take the crosshair,
+  which brush B chooses, where a line with no row comes for Up and Down, and what `key_drag()` says
+  the keys are doing. It's also which of several equal points the crosshair takes in new data.
 
-| What | Where |
-|-|-|
-| Which line and point the pointer picks, and when a new line is let go | tests/pointing.tests |
-| That the crosshair comes back after Escape, and where | tests/hiding.tests |
-| What a press grabs where brushes overlap, lie side by side or cover the view, and which brush a click makes active | tests/pressing.tests |
-| The range from drawing, or from resizing through a zoom, and what counts as a click | tests/stretching.tests |
-| The range from a move, that it keeps its width and stays within its scale, how good an inverse has to be, and that a point on a moved edge is selected | tests/moving.tests |
-| Where the page keys, `[`, `]` and M take the crosshair, which brush B chooses, and the range all through a key drag | tests/keys.tests |
-| That landing, putting back, snapping, grabbing and key drags are the same in any units, including timestamps | tests/rounding.tests |
-| Which point a reading shows, the order of rows and of brushes, and that a shaking hand settles, in sessions with zooms, new data, brushes from code and two y axes | tests/sessions.tests |
-| Where Up and Down go all through a run, with crowded rows, ties and lines that have no row | tests/sessions.tests |
-| That the rows, Up and Down go by height through any scroll of one y axis, on extreme values too | tests/scrolling.tests |
-| That rows are moved apart as little as possible | core/spacing.tests |
-
-Examples test the conversion between values and pixels, where each key takes the crosshair, what
-`key_drag()` says the keys are doing, and which rows are kept when they don't all fit.
-
-A few internal assumptions are checked at run time, and would panic. The proofs cover the calls that
-get past those.
+The examples are in tests/examples, with a file for each topic. The tests in tests/ play generated
+charts and sessions, and compare them with a plain reading of the rules.
